@@ -1,0 +1,73 @@
+// What the kernel tells us about one process.
+import ./signals { SignalSet }
+
+pub type Pid = Int where it > 0
+
+// A time in hundredths of a second since the machine started, as /proc counts it.
+pub type Ticks = Int
+
+pub data Status {
+  pid: Pid,
+  name: Text,
+  parent: Int,
+  session: Int = 0,
+  started: Ticks = 0,
+  has_execed: Bool = true,  // It has loaded a program since it was forked.
+  has_ended: Bool = false,  // It's exiting or is a zombie, and has no thread left that runs.
+  is_thread: Bool = false,  // The ID is that of a thread other than a process's first.
+}
+
+pub data SignalState {
+  blocked: SignalSet = 0,            // Every thread blocks these, so they can't be delivered.
+  blocked_somewhere: SignalSet = 0,  // At least one thread blocks these, and could pass that on.
+  ignored: SignalSet = 0,
+  pending: SignalSet = 0,
+}
+
+pub data FileId { device: Int, inode: Int }
+
+// Many kernel objects share one inode, so a case holds whatever else tells them apart.
+pub type Kind =
+  | file
+  | folder
+  | device
+  | named_pipe
+  | pipe
+  | socket
+  | eventfd(id: Int)
+  | terminal_master(index: Int)
+  | signalfd(SignalSet)
+  | other(label: Text)
+
+// The thing that a descriptor is open on.
+pub data Target { file: FileId, mount: Int, kind: Kind }
+
+// A flock or an open file description lock. These belong to the open file, so they're inherited
+// with it. POSIX record locks belong to a process, and are left out.
+pub data Lock { is_exclusive: Bool, range: Text = "0 EOF", taker: Pid? = none }
+
+// What all copies of a descriptor have in common, and separate opens of a file needn't.
+pub data OpenState { flags: Int = 0, offset: Int = 0, lock: Lock? = none }
+
+pub data Descriptor {
+  number: Int,
+  target: Target,
+  path: Text? = none,
+  is_deleted: Bool = false,
+  closes_on_exec: Bool = false,
+  // Processes can't all be read at one instant. Reading each twice shows what was changing.
+  first: OpenState,
+  latest: OpenState,
+}
+
+pub fn Descriptor.is_writable(self) -> Bool { @latest.flags % 4 != 0 }
+
+// Returns the lock, if it was held throughout the inspection.
+pub fn Descriptor.lock(self) -> Lock? {
+  if @first.lock == @latest.lock { @latest.lock } else { none }
+}
+
+pub data Folder { file: FileId, path: Text? = none, is_deleted: Bool = false }
+
+// The folder is none if the process moved to another during the inspection.
+pub data Files { descriptors: List<Descriptor> = [], folder: Folder? = none }
