@@ -1,0 +1,30 @@
+// The family tree, as a list in which ancestors come before their descendants.
+import ./process { Files, SignalState, Status }
+
+// A position in a Family's list of members.
+pub type MemberId = Size
+
+pub data Member {
+  status: Status,
+  parent: MemberId? = none,      // The nearest ancestor that was inspected.
+  is_orphan: Bool = false,       // Its real parent has exited, so `parent` is somebody further up.
+  signals: SignalState? = none,  // This and `files` are none if they couldn't be read.
+  files: Files? = none,
+}
+
+pub type Family { pub readonly members: List<Member> = [] }
+  // So the tree has no cycles, and a walk up it always ends.
+  claim every id in 0..@members.size {
+    if @members[id].parent is some(parent) { parent < id }
+  }
+
+pub fn Family.new() -> Family { Family {} }
+
+pub fn Family.add(edit self, take member: Member) -> MemberId {
+  require if member.parent is some(parent) { parent < @members.size }
+
+  @members.push(member)
+  @members.size - 1
+}
+
+pub fn Family.parent_of(self, id: MemberId) -> MemberId? { @members[id].parent }

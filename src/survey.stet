@@ -1,0 +1,202 @@
+// Takes a picture of a family of processes while they start, change and exit.
+//
+// A process ID can be reused at any moment, so a survey is only about the processes that started
+// before its *cutoff*, and reads nothing until that time has come. If an ID's owner turns out,
+// after a read, to have started before the cutoff, then it has had the ID all along, and what was
+// read is its own. Later processes are left out, which also stops a survey from chasing a family
+// that keeps growing.
+import tasks
+import ./family { Family, Member, MemberId }
+import ./process { Descriptor, Files, Pid, SignalState, Status, Ticks }
+
+pub port Processes {
+  now() readonly -> Ticks
+  status(pid: Pid) readonly within forever -> found(Status) | gone | unreadable(Text)
+  children(pid: Pid) readonly within forever -> found(List<Pid>) | unreadable(Text)
+  signals(pid: Pid) readonly within forever -> found(SignalState) | unreadable(Text)
+  files(pid: Pid) readonly within forever -> found(Files) | unreadable(Text)
+}
+
+// Something that the survey couldn't see.
+pub type Gap = exited(Status) | unreadable(pid: Pid, problem: Text)
+
+pub data Survey { family: Family, gaps: List<Gap> }
+
+// It's long enough for a child that's between fork and exec to get past that.
+const pause_between_looks = 50ms
+
+// Only `wait_for_cutoff` makes one, so it's always in the past.
+pub type Cutoff { pub readonly time: Ticks }
+
+pub fn wait_for_cutoff() -> Cutoff {
+  time = Processes.now() + 1
+  while Processes.now() < time { pause(10ms) }
+  Cutoff { time }
+}
+
+fn pause(time: Duration) {
+  if tasks.sleep(time) is not :woke { fail NoAnswer {} }
+}
+
+// One reading of a process. Whatever is missing from it is explained in `problems`.
+data Look {
+  status: Status,
+  children: List<Pid> = [],
+  signals: SignalState? = none,
+  files: Files? = none,
+  problems: List<Text> = [],
+}
+
+pub type Presence = present(Status) | absent | unreadable(Text)
+
+// Finds out whether the process that had this ID at the cutoff is still running.
+pub fn presence(pid: Pid, cutoff: Cutoff) -> Presence {
+  match Processes.status(pid) {
+    :found(status) if status.started < cutoff.time and not status.has_ended => :present(status)
+    :found(_) | :gone => :absent
+    :unreadable(why) => :unreadable(why)
+    :timed_out | :canceled | :malformed => fail NoAnswer {}
+  }
+}
+
+// Reads whichever process has this ID, so the result can't be trusted until `look` has checked it.
+fn read_unchecked(pid: Pid, status: Status) -> Look {
+  var seen = Look { status }
+  match Processes.children(pid) {
+    :found(children) => seen.children = children
+    :unreadable(why) => seen.problems.push("its children couldn't be listed: {why}")
+    :timed_out | :canceled | :malformed => fail NoAnswer {}
+  }
+
+  match Processes.signals(pid) {
+    :found(signals) => seen.signals = signals
+    :unreadable(why) => seen.problems.push("its signals couldn't be read: {why}")
+    :timed_out | :canceled | :malformed => fail NoAnswer {}
+  }
+
+  match Processes.files(pid) {
+    :found(files) => seen.files = files
+    :unreadable(why) => seen.problems.push("its descriptors and folder couldn't be read: {why}")
+    :timed_out | :canceled | :malformed => fail NoAnswer {}
+  }
+
+  seen
+}
+
+type Sighting = seen(Look) | absent | exited(Status) | unreadable(Text)
+
+fn look(pid: Pid, cutoff: Cutoff) -> Sighting {
+  before = match presence(pid, cutoff) {
+    :present(status) => status
+    :absent => return :absent
+    :unreadable(why) => return :unreadable(why)
+  }
+
+  unchecked = read_unchecked(pid, before)
+  match presence(pid, cutoff) {
+    :present(status) => :seen(Look { ..unchecked, status })
+    :absent => :exited(before)
+    :unreadable(why) => :unreadable(why)
+  }
+}
+
+// A process that the walk reached. `via` is the position of the visit that led to it.
+data Visit { look: Look, via: Size? }
+
+// Visits the root, the orphans and their descendants, each after its ancestors.
+fn walk(root: Pid, orphans: [Pid], cutoff: Cutoff, edit gaps: List<Gap>) -> List<Visit> {
+  var visits = List<Visit>(), reached = Set<Pid>(), queue = Deque<(Pid, Size?)>()
+  queue.push_back((root, none))
+  while queue.pop_front() is some((pid, via)) {
+    // A process that's adopted during the walk can be listed under two parents.
+    if reached.has(pid) { continue }
+    reached.add(pid)
+
+    var position: Size? = none
+    match take look(pid, cutoff) {
+      :seen(seen) => {
+        position = visits.size
+        for child in seen.children { queue.push_back((child, position)) }
+        visits.push(Visit { look: seen, via })
+      }
+      :absent => {}
+      :exited(status) => gaps.push(:exited(status))
+      :unreadable(why) => gaps.push(:unreadable(pid, why))
+    }
+
+    if pid == root {
+      for orphan in orphans { queue.push_back((orphan, position)) }
+    }
+  }
+
+  visits
+}
+
+// Inspects `root`, and `orphans`, which are known to descend from it, and all their descendants.
+pub fn survey(root: Pid, orphans: [Pid], cutoff: Cutoff) -> Survey {
+  var gaps = List<Gap>(), family = Family.new()
+  visits = walk(root, orphans, cutoff, edit gaps)
+  pause(pause_between_looks)
+
+  // For each visit, this has its member or, if it was lost, the nearest member above it.
+  var nearest = List<MemberId?>()
+  for visit in visits {
+    first = visit.look
+    pid = first.status.pid
+    parent = if visit.via is some(via) { nearest[via] } else { none }
+    var member = parent
+    match look(pid, cutoff) {
+      :seen(latest) => {
+        is_orphan = match parent {
+          some(id) => family.members[id].status.pid != latest.status.parent
+          none => pid != root
+        }
+
+        member = family.add(Member { ..lasting_state(first, latest), parent, is_orphan })
+        for problem in Set.of(first.problems + latest.problems) {
+          gaps.push(:unreadable(pid, problem))
+        }
+      }
+      :absent | :exited(_) => gaps.push(:exited(first.status))
+      :unreadable(why) => gaps.push(:unreadable(pid, why))
+    }
+
+    nearest.push(member)
+  }
+
+  Survey { family, gaps }
+}
+
+// Keeps what both looks found, since something that came and went isn't a leak.
+fn lasting_state(first: Look, latest: Look) -> Member {
+  Member {
+    status: latest.status,
+    signals: lasting_signals(first.signals, latest.signals),
+    files: lasting_files(first.files, latest.files),
+  }
+}
+
+fn lasting_signals(first: SignalState?, latest: SignalState?) -> SignalState? {
+  a = try first
+  b = try latest
+  SignalState {
+    blocked: a.blocked & b.blocked,
+    blocked_somewhere: a.blocked_somewhere & b.blocked_somewhere,
+    ignored: a.ignored & b.ignored,
+    pending: a.pending & b.pending,
+  }
+}
+
+fn lasting_files(first: Files?, latest: Files?) -> Files? {
+  a = try first
+  b = try latest
+  by_number = Map.of(b.descriptors, descriptor => (descriptor.number, descriptor))
+  Files {
+    descriptors: a.descriptors.filter_map(before => {
+      after = try by_number.get(before.number)
+      if after.target != before.target { return none }
+      Descriptor { ..before, closes_on_exec: after.closes_on_exec, latest: after.latest }
+    }),
+    folder: if a.folder?.file == b.folder?.file { a.folder } else { none },
+  }
+}

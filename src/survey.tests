@@ -1,0 +1,159 @@
+import ./samples { file }
+
+// A fake process ignores one set of signals and holds one file, which both give away its serial
+// number. So a reading that mixes two processes can be recognized.
+data Fake { serial: u8, parent: Int, started: Ticks = 0, is_denied: Bool = false }
+
+type SmallPid = Int where 1 <= it <= 7
+type Change = exit | reused_by_stranger | reused_by_child(of: SmallPid)
+data Event { at_call: u8, pid: SmallPid, change: Change }
+
+// Time stands still at the cutoff, so an ID is reused in the very tick that's hardest to tell.
+const cutoff = Cutoff { time: 100 }
+
+shared type FakeProcesses { running: Map<Pid, Fake>, events: List<Event> = [], calls: Int = 0 }
+
+// 2 is the root, with children 3 and 4 and grandchildren 5 and 6. 1 and 7 are outside the family.
+const parents = [(1, 0), (2, 1), (3, 2), (4, 2), (5, 3), (6, 3), (7, 1)]
+
+fn machine() -> FakeProcesses {
+  var running = Map<Pid, Fake>()
+  for (pid, parent) in parents { running[pid] = Fake { serial: u8(pid), parent } }
+  FakeProcesses { running }
+}
+
+// Lets the events that are due happen, and then returns the process that has the ID.
+fn FakeProcesses.step(edit self, pid: Pid) -> Fake? {
+  for event in @events.filter(event => event.at_call == @calls) {
+    _ = @running.swap_remove(event.pid)
+    for other in @running.keys() {
+      if @running[other].parent == event.pid { @running[other].parent = 1 }
+    }
+
+    parent = match event.change {
+      :exit => continue
+      :reused_by_stranger => 1
+      :reused_by_child(of) => of
+    }
+
+    @running[event.pid] = Fake { serial: 99, parent, started: cutoff.time }
+  }
+
+  @calls += 1
+  @running.get(pid)
+}
+
+FakeProcesses is Processes {
+  fn now(edit self) -> Ticks {
+    @calls += 1
+    @calls / 3
+  }
+
+  fn status(edit self, pid: Pid) -> Processes.status {
+    fake = @step(pid) else return :gone
+    :found(Status { pid, name: "p{fake.serial}", parent: fake.parent, started: fake.started })
+  }
+
+  fn children(edit self, pid: Pid) -> Processes.children {
+    if @step(pid) is none { return :unreadable("gone") }
+    :found(@running.keys().filter(other => @running[other].parent == pid).sorted())
+  }
+
+  fn signals(edit self, pid: Pid) -> Processes.signals {
+    fake = @step(pid) else return :unreadable("gone")
+    :found(SignalState { ignored: fake.serial })
+  }
+
+  fn files(edit self, pid: Pid) -> Processes.files {
+    fake = @step(pid) else return :unreadable("gone")
+    if fake.is_denied { return :unreadable("denied") }
+    :found(Files { descriptors: [file(3, fake.serial)] })
+  }
+}
+
+with Processes = machine()
+
+// Writes each member as its ID and its parent's, with a ~ between them if it's an orphan.
+fn outline(found: Survey) -> Text {
+  members = found.family.members
+  members
+    .map(member => {
+      above = if member.parent is some(id) { members[id].status.pid } else { 0 }
+      "{member.status.pid}{if member.is_orphan { "~" } else { "<" }}{above}"
+    })
+    .join(" ")
+}
+
+fn expect_no_mix_up(events: List<Event>) {
+  Processes.events = events
+  found = survey(2, [], cutoff)
+  for member in found.family.members {
+    pid = member.status.pid
+    expect 2 <= pid <= 6
+    expect member.status.name == "p{pid}"
+    expect member.signals == SignalState { ignored: u64(pid) }
+    expect member.files == Files { descriptors: [file(3, pid)] }
+    if member.parent is some(id) {
+      above = found.family.members[id].status.pid
+      expect parents.has((pid, above)) or (above == 2 and member.is_orphan)
+    }
+  }
+
+  // Exiting isn't a failure to read, and doesn't cost the survey anyone outside that branch.
+  expect found.gaps.all(gap => gap is :exited(_))
+  for (pid, parent) in parents[1..6] {
+    if not events.any(event => event.pid == pid or event.pid == parent or event.pid == 2) {
+      expect found.family.members.any(member => member.status.pid == pid)
+    }
+  }
+}
+
+test "a quiet family is found whole, and nobody else is read" {
+  found = survey(2, [], cutoff)
+  expect outline(found) == "2<0 3<2 4<2 5<3 6<3"
+  expect found.gaps.is_empty()
+  expect Processes.status.calls.all(call => 2 <= call.args.pid <= 6)
+}
+
+test "one exit or reuse, at every possible moment" {
+  change: Change = each(:exit, :reused_by_stranger, :reused_by_child(2), :reused_by_child(3))
+  expect_no_mix_up([Event { at_call: u8(each(0..51)), pid: each(2..7), change }])
+}
+
+test "many exits and reuses" (events: List<Event>) {
+  expect_no_mix_up(events.map(event => Event { ..event, at_call: event.at_call % 51 }))
+}
+
+test "the children of a process that exits midway are kept, as orphans" {
+  Processes.events = [Event { at_call: 25, pid: 3, change: :reused_by_stranger }]
+  found = survey(2, [], cutoff)
+  expect outline(found) == "2<0 4<2 5~2 6~2"
+  expect found.gaps is [:exited(Status { pid: 3, .. })]
+}
+
+test "known orphans go below the root, or at the top if it's gone" {
+  expect outline(survey(3, [7], cutoff)) == "3<0 5<3 6<3 7~3"
+  expect outline(survey(8, [4, 7], cutoff)) == "4~0 7~0"
+}
+
+test "a process that can't be read is kept, and reported once" {
+  Processes.running[3].is_denied = true
+  found = survey(2, [], cutoff)
+  expect outline(found) == "2<0 3<2 4<2 5<3 6<3"
+  expect found.family.members[1].files is none
+  expect found.gaps is [:unreadable(3, "its descriptors and folder couldn't be read: denied")]
+}
+
+test "the cutoff is after all that has started, and has come" {
+  began = Processes.now()
+  time = wait_for_cutoff().time
+  expect began < time <= Processes.now()
+}
+
+test "only what both looks found is kept" {
+  first = Files { descriptors: [file(3, 1, offset: 5), file(4, 2), file(5, 3)] }
+  latest = Files { descriptors: [file(3, 1, offset: 9), file(4, 7), file(6, 3)] }
+  moved = Descriptor { ..file(3, 1, offset: 5), latest: file(3, 1, offset: 9).latest }
+  expect lasting_files(first, latest) == Files { descriptors: [moved] }
+  expect lasting_signals(SignalState { blocked: 3 }, SignalState { blocked: 6 })?.blocked == 2
+}
