@@ -14,7 +14,7 @@ pub port Processes {
   status(pid: Pid) readonly within forever -> found(Status) | gone | unreadable(Text)
   children(pid: Pid) readonly within forever -> found(List<Pid>) | unreadable(Text)
   signals(pid: Pid) readonly within forever -> found(SignalState) | unreadable(Text)
-  files(pid: Pid) readonly within forever -> found(Files) | unreadable(Text)
+  files(pid: Pid) within forever -> found(Files) | unreadable(Text)
 }
 
 // Something that the survey couldn't see.

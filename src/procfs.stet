@@ -1,0 +1,182 @@
+// Answers the survey's questions from the real /proc. Any read here may find that its process,
+// thread or descriptor has gone. It's the survey that checks whose ID it was.
+import file_details
+import io
+import system
+import unix
+import ./proc_text
+import ./process {
+  Descriptor, FileId, Files, Folder, Kind, Pid, SignalState, Status, Target, Ticks,
+}
+import ./survey { Processes }
+
+pub data ProcFs {}
+
+pub ProcFs is Processes {
+  fn now(self) -> Ticks { Process.read_clock(:since_boot) / 10_000_000 }
+
+  fn status(self, pid: Pid) -> Processes.status {
+    status = read_status(pid) catch e { return :unreadable(describe(e)) }
+    if status is some(found) { :found(found) } else { :gone }
+  }
+
+  fn children(self, pid: Pid) -> Processes.children {
+    :found(read_children(pid) catch e { return :unreadable(describe(e)) })
+  }
+
+  fn signals(self, pid: Pid) -> Processes.signals {
+    :found(read_signals(pid) catch e { return :unreadable(describe(e)) })
+  }
+
+  fn files(self, pid: Pid) -> Processes.files {
+    :found(read_files(pid) catch e { return :unreadable(describe(e)) })
+  }
+}
+
+// Returns what's wrong with this system's /proc, if anything.
+pub fn why_unusable() -> Text? {
+  own = read_if_present("/proc/self/stat") catch e { return describe(e) }
+  if proc_text.parse_stat(own else "")?.pid != Process.pid() {
+    return "/proc isn't mounted, or belongs to another PID namespace"
+  }
+
+  // Without these lists, finding a family would mean reading every process on the machine.
+  children = read_if_present("/proc/thread-self/children") catch e { return describe(e) }
+  if children is none {
+    return "this kernel doesn't list children (CONFIG_PROC_CHILDREN)"
+  }
+
+  none
+}
+
+fn describe(error: io.Error) -> Text {
+  if error.reason is :denied { "permission denied" } else { error.unquoted() }
+}
+
+fn malformed(path: Path) -> io.Error { io.error(path, :invalid) }
+
+// Returns none if the file's subject has gone.
+fn read_if_present(path: Path) -> Text? {
+  bytes = io.read(path) catch e {
+    // If a process goes after its file has been opened, the error isn't :missing.
+    if e.reason is :missing or not io.exists(path) { return none }
+    fail e
+  }
+
+  bytes.utf8_lossy()
+}
+
+fn list_numbers(folder: Path) -> List<Int> {
+  io.list_names(folder).filter_map(name => name.to_int()).sorted()
+}
+
+fn read_status(pid: Pid) -> Status? {
+  path: Path = "/proc/{pid}/stat"
+  proc_text.parse_stat(try read_if_present(path)) else fail malformed(path)
+}
+
+fn read_children(pid: Pid) -> List<Pid> {
+  var children = Set<Pid>()
+  for thread in list_numbers("/proc/{pid}/task") {
+    path: Path = "/proc/{pid}/task/{thread}/children"
+
+    // The kernel may skip a child if another exits while it's listing them, so ask twice.
+    for _ in 0..2 {
+      text = read_if_present(path) else continue
+      children.extend(proc_text.parse_children(text) else fail malformed(path))
+    }
+  }
+
+  // The auditor isn't a suspect, even if it's pointed at the shell that it runs in.
+  children.filter(child => child != Process.pid()).keys().sorted()
+}
+
+// Returns none if the thread has ended.
+fn read_thread(pid: Pid, id: Int) -> SignalState? {
+  path: Path = "/proc/{pid}/task/{id}/status"
+  thread = proc_text.parse_thread(try read_if_present(path)) else fail malformed(path)
+  if thread.has_ended { none } else { thread.signals }
+}
+
+fn read_signals(pid: Pid) -> SignalState {
+  tasks: Path = "/proc/{pid}/task"
+  threads = list_numbers(tasks).filter_map(id => read_thread(pid, id))
+  var all = threads.first() else fail io.error(tasks, :missing)
+  for thread in threads {
+    all.blocked &= thread.blocked
+    all.blocked_somewhere |= thread.blocked
+    all.pending |= thread.pending
+  }
+
+  all
+}
+
+// A process outlives its first thread, whose files can't be read after that. So this reads them
+// through a thread that's running, both before and afterward.
+fn read_files(pid: Pid) -> Files {
+  tasks: Path = "/proc/{pid}/task"
+  for id in list_numbers(tasks).sorted_by(id => id != pid) {
+    if read_thread(pid, id) is none { continue }
+    thread: Path = "{tasks}/{id}"
+    files = read_files_of(thread) catch e {
+      if read_thread(pid, id) is none { continue }
+      fail e
+    }
+
+    if read_thread(pid, id) is not none { return files }
+  }
+
+  fail io.error(tasks, :changed)
+}
+
+fn read_files_of(thread: Path) -> Files {
+  descriptors = list_numbers("{thread}/fd").filter_map(number => read_descriptor(thread, number))
+  folder = follow("{thread}/cwd").map(found => {
+    Folder { file: found.id(), path: found.path, is_deleted: found.metadata.links == 0 }
+  })
+
+  Files { descriptors, folder }
+}
+
+// Returns none if the descriptor has been closed.
+fn read_descriptor(thread: Path, number: Int) -> Descriptor? {
+  found = try follow("{thread}/fd/{number}")
+  path: Path = "{thread}/fdinfo/{number}"
+  info = proc_text.parse_fdinfo(try read_if_present(path)) else fail malformed(path)
+  Descriptor {
+    number,
+    target: Target { file: found.id(), mount: info.mount, kind: info.kind else found.kind() },
+    path: found.path,
+    is_deleted: found.metadata.links == 0,
+    closes_on_exec: info.closes_on_exec,
+    first: info.state,
+    latest: info.state,
+  }
+}
+
+data LinkTarget { metadata: unix.Metadata, path: Text? }
+
+// Looks at what one of /proc's links leads to. That's never opened for reading or writing, which
+// could disturb a pipe or a device.
+fn follow(link: Path) -> LinkTarget? {
+  metadata = try file_details.metadata(link.any_links(), follow: true)
+
+  // Pipes, sockets and deleted files have no path. It's only a label, so no failure here matters.
+  path = if Disk.real_path(link.any_links()) is :ok(name) { name } else { none }
+  LinkTarget { metadata, path }
+}
+
+fn LinkTarget.id(self) -> FileId { FileId { device: @metadata.device, inode: @metadata.inode } }
+
+fn LinkTarget.kind(self) -> Kind {
+  is_on_disk = @path is not none or @metadata.links == 0
+  match @metadata.kind {
+    :file => :file
+    :folder => :folder
+    :char_device | :block_device => :device
+    :pipe => if is_on_disk { :named_pipe } else { :pipe }
+    :socket => if is_on_disk { :other("socket file") } else { :socket }
+    :link => :other("symbolic link")
+    :unknown => :other("kernel object")
+  }
+}

@@ -1,0 +1,66 @@
+"""Starts real process families for the scripts in this folder, and audits them."""
+import contextlib
+import os
+import signal
+import subprocess
+import sys
+import textwrap
+
+PROGRAM = os.environ["PROGRAM"]
+
+# Each daemon starts clean: in /, with no signal blocked or ignored. It ends when its input does.
+PRELUDE = """
+import ctypes, fcntl, os, signal, socket, subprocess, sys, threading, time
+HERE = os.getcwd()
+os.chdir("/")
+signal.pthread_sigmask(signal.SIG_SETMASK, [])
+for number in signal.valid_signals() - {signal.SIGKILL, signal.SIGSTOP}:
+    signal.signal(number, signal.SIG_DFL)
+
+def leaky(name, flags=os.O_RDWR):
+    fd = os.open(f"{HERE}/{name}", flags | os.O_CREAT)
+    os.set_inheritable(fd, True)
+    return fd
+
+def spawn(*command, **options):
+    return subprocess.Popen(command or ["cat"], close_fds=False, restore_signals=False, **options)
+
+def ready(*words):
+    print(*words, flush=True)
+    sys.stdin.read()
+"""
+
+
+@contextlib.contextmanager
+def daemon(code):
+    """Runs the code until it calls ready(), and yields its ID and the words that it passed."""
+    process = subprocess.Popen(
+        [sys.executable, "-c", PRELUDE + textwrap.dedent(code)],
+        stdin=subprocess.PIPE, stdout=subprocess.PIPE, text=True, start_new_session=True)
+    try:
+        line = process.stdout.readline()
+        assert line, "the daemon didn't start"
+        yield process.pid, line.split()
+    finally:
+        os.killpg(process.pid, signal.SIGKILL)
+        process.wait()
+
+
+def audit(*arguments, status):
+    """Runs the auditor, checks its exit code and returns all that it printed."""
+    run = subprocess.run([PROGRAM, *map(str, arguments)], capture_output=True, text=True, timeout=100)
+    output = run.stdout + run.stderr
+    assert run.returncode == status, f"exit code {run.returncode}\n{output}"
+    return output
+
+
+def expect(output, *parts):
+    for part in parts:
+        assert part in output, f"expected {part!r} in:\n{output}"
+
+
+def run_tests(names):
+    for name, test in list(names.items()):
+        if name.startswith("test_"):
+            print(name, flush=True)
+            test()
