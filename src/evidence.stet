@@ -1,0 +1,105 @@
+// Weighs whether one process's descriptor is a copy of another's, or was opened separately.
+import ./process { Descriptor }
+
+pub type Confidence = thin | likely | strong
+
+pub table Clue        | text: Str {
+  same_object         | "the very same kernel object"
+  same_exclusive_lock | "the same exclusive lock"
+  same_inode          | "same inode and flags"
+  same_number         | "same descriptor number"
+  same_offset         | "same offset"
+  same_shared_lock    | "a shared lock with the same taker"
+  no_offset           | "no offset to compare"
+  moving_offset       | "the offset kept moving"
+  close_on_exec       | "but it's close-on-exec, so it may have been opened anew"
+  indirect            | "but the parent wasn't seen with it"
+}
+
+pub data Evidence { confidence: Confidence, clues: List<Clue> }
+
+// What's known about the process that may have inherited a descriptor.
+pub data Heir {
+  has_execed: Bool,
+  is_child: Bool,  // The other descriptor is its own parent's.
+}
+
+// Returns the evidence that `held` is a copy of `source`, or none if there's no reason to think so.
+pub fn weigh(source: Descriptor, held: Descriptor, heir: Heir) -> Evidence? {
+  if source.target != held.target or have_different_flags(source, held) { return none }
+  if conclusive_clue(source, held) is some(clue) {
+    return Evidence { confidence: :strong, clues: [clue] }
+  }
+
+  if have_different_locks(source, held) or have_different_offsets(source, held) { return none }
+
+  // Each of these could be a coincidence, as when two programs both get descriptor 3.
+  var support = List<Clue>()
+  if source.number == held.number { support.push(:same_number) }
+  if have_same_offset(source, held) { support.push(:same_offset) }
+  if have_same_locker(source, held) { support.push(:same_shared_lock) }
+
+  // An exec would have closed a close-on-exec descriptor. That isn't the end of the matter, since
+  // some runtimes set the flag on all that they inherit.
+  var doubts = List<Clue>()
+  if heir.has_execed and held.closes_on_exec { doubts.push(:close_on_exec) }
+  if not heir.is_child { doubts.push(:indirect) }
+
+  if support.size <= doubts.size { return none }
+  var clues: List<Clue> = [:same_inode]
+  clues.extend(support)
+  if not support.has(:same_offset) {
+    clues.push(if is_at_rest(source) and is_at_rest(held) { :no_offset } else { :moving_offset })
+  }
+
+  clues.extend(doubts)
+  Evidence { confidence: if support.size - doubts.size > 1 { :likely } else { :thin }, clues }
+}
+
+// Returns a clue that two separate opens of the same target couldn't produce.
+fn conclusive_clue(a: Descriptor, b: Descriptor) -> Clue? {
+  match a.target.kind {
+    :pipe | :socket | :eventfd(_) | :terminal_master(_) => :same_object
+    :file | :folder | :device | :named_pipe | :signalfd(_) | :other(_) => {
+      lock = try a.lock()
+      if lock.is_exclusive and b.lock() == lock { :same_exclusive_lock } else { none }
+    }
+  }
+}
+
+// Copies share their flags, lock and offset. But those can change between one reading and the next,
+// so two descriptors only differ if no reading of one agrees with the other.
+fn have_different_flags(a: Descriptor, b: Descriptor) -> Bool {
+  a.first.flags != b.first.flags
+    and a.first.flags != b.latest.flags
+    and a.latest.flags != b.first.flags
+    and a.latest.flags != b.latest.flags
+}
+
+fn have_different_locks(a: Descriptor, b: Descriptor) -> Bool {
+  a.first.lock == a.latest.lock and b.first.lock == b.latest.lock and a.first.lock != b.first.lock
+}
+
+fn have_different_offsets(a: Descriptor, b: Descriptor) -> Bool {
+  (is_at_rest(a) and not passes(b, a.first.offset))
+    or (is_at_rest(b) and not passes(a, b.first.offset))
+}
+
+fn is_at_rest(descriptor: Descriptor) -> Bool {
+  descriptor.first.offset == descriptor.latest.offset
+}
+
+fn passes(descriptor: Descriptor, offset: Int) -> Bool {
+  from = descriptor.first.offset
+  to = descriptor.latest.offset
+  min(from, to) <= offset <= max(from, to)
+}
+
+// Every open starts at 0, so agreeing on that says nothing.
+fn have_same_offset(a: Descriptor, b: Descriptor) -> Bool {
+  is_at_rest(a) and is_at_rest(b) and a.first.offset == b.first.offset and a.first.offset != 0
+}
+
+fn have_same_locker(a: Descriptor, b: Descriptor) -> Bool {
+  a.lock() is some(lock) and lock.taker is not none and b.lock() == lock
+}

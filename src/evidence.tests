@@ -1,0 +1,75 @@
+import ./process { Lock, OpenState }
+import ./samples { file, object }
+
+const child = Heir { has_execed: true, is_child: true }
+const exclusive = Lock { is_exclusive: true, taker: 10 }
+
+fn verdict(source: Descriptor, held: Descriptor, heir: Heir = child) -> Confidence? {
+  weigh(source, held, heir)?.confidence
+}
+
+fn moving(from: Int, to: Int) -> Descriptor {
+  Descriptor { ..file(3, 1, offset: from), latest: OpenState { flags: 1, offset: to } }
+}
+
+test "the same name, or even the same inode, earns no blame by itself" {
+  replaced = Descriptor { ..file(3, 2, offset: 40), path: file(3, 1).path }
+  expect verdict(file(3, 1, offset: 40), replaced) is none
+  expect verdict(file(3, 1), file(4, 1)) is none
+}
+
+test "the number and the offset each add weight" {
+  expect weigh(file(3, 1), file(3, 1), child)
+    == Evidence { confidence: :thin, clues: [:same_inode, :same_number, :no_offset] }
+  expect verdict(file(3, 1, offset: 40), file(4, 1, offset: 40)) == :thin
+  expect weigh(file(3, 1, offset: 40), file(3, 1, offset: 40), child)
+    == Evidence { confidence: :likely, clues: [:same_inode, :same_number, :same_offset] }
+}
+
+test "different offsets, flags or locks show separate opens" {
+  expect verdict(file(3, 1, offset: 40), file(3, 1, offset: 41)) is none
+  expect verdict(file(3, 1, flags: 0), file(3, 1, flags: 1)) is none
+  expect verdict(file(3, 1, lock: exclusive), file(3, 1)) is none
+  expect verdict(object(3, 1, :pipe, flags: 0), object(3, 1, :pipe, flags: 1)) is none
+}
+
+test "a pipe, a socket or an exclusive lock settles it, at any number" {
+  expect verdict(object(3, 1, :pipe), object(9, 1, :pipe)) == :strong
+  expect verdict(object(3, 1, :socket), object(9, 1, :socket)) == :strong
+  expect verdict(file(3, 1, lock: exclusive), file(9, 1, lock: exclusive)) == :strong
+  expect verdict(object(3, 1, :named_pipe), object(9, 1, :named_pipe)) is none
+}
+
+test "a shared lock only counts if one process took it" {
+  mine = Lock { is_exclusive: false, taker: 10 }
+  expect verdict(file(3, 1, lock: mine), file(3, 1, lock: mine)) == :likely
+  expect verdict(file(3, 1, lock: mine), file(3, 1, lock: Lock { ..mine, taker: 11 })) is none
+}
+
+test "the inode that kernel objects share proves nothing" {
+  expect verdict(object(3, 1, :eventfd(1)), object(3, 1, :eventfd(2))) is none
+  expect verdict(object(3, 1, :eventfd(1)), object(4, 1, :eventfd(1))) == :strong
+  expect verdict(object(3, 1, :other("timerfd")), object(3, 1, :other("timerfd"))) == :thin
+}
+
+test "a log that's being written is neither cleared nor condemned" {
+  expect weigh(moving(10, 30), moving(20, 40), child)
+    == Evidence { confidence: :thin, clues: [:same_inode, :same_number, :moving_offset] }
+  expect verdict(moving(10, 30), moving(30, 30)) == :thin
+  expect verdict(moving(10, 30), moving(0, 0)) is none
+}
+
+test "close-on-exec counts against a child that has been through exec" {
+  source = file(3, 1, offset: 40)
+  held = Descriptor { ..source, closes_on_exec: true }
+  expect verdict(source, held) == :thin
+  expect verdict(source, held, Heir { ..child, has_execed: false }) == :likely
+  expect verdict(file(3, 1), Descriptor { ..file(3, 1), closes_on_exec: true }) is none
+}
+
+test "a more distant relative needs more evidence" {
+  distant = Heir { ..child, is_child: false }
+  expect verdict(file(3, 1), file(3, 1), distant) is none
+  expect verdict(file(3, 1, offset: 40), file(3, 1, offset: 40), distant) == :thin
+  expect verdict(object(3, 1, :socket), object(3, 1, :socket), distant) == :strong
+}
