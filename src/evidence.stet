@@ -14,6 +14,7 @@ pub table Clue        | text: Str {
   moving_offset       | "the offset kept moving"
   close_on_exec       | "but it's close-on-exec, so it may have been opened anew"
   indirect            | "but the parent wasn't seen with it"
+  lock_taken_above    | "the lock was taken under an ancestor's process ID"
 }
 
 pub data Evidence { confidence: Confidence, clues: List<Clue> }

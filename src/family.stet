@@ -28,3 +28,14 @@ pub fn Family.add(edit self, take member: Member) -> MemberId {
 }
 
 pub fn Family.parent_of(self, id: MemberId) -> MemberId? { @members[id].parent }
+
+// Returns the member's ancestors, starting with the nearest.
+pub fn Family.ancestors(self, id: MemberId) -> List<MemberId> {
+  var found = List<MemberId>(), current = id
+  while @parent_of(current) is some(parent) {
+    found.push(parent)
+    current = parent
+  }
+
+  found
+}

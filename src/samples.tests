@@ -1,5 +1,7 @@
 // Short ways to write descriptors and families in tests.
-import ./process { Descriptor, FileId, Kind, Lock, OpenState, Target }
+import ./family { Family, Member, MemberId }
+import ./findings { Finding }
+import ./process { Descriptor, FileId, Files, Kind, Lock, OpenState, SignalState, Status, Target }
 
 // An open file, whose inode number is also its name.
 pub fn file(
@@ -23,4 +25,36 @@ pub fn file(
 pub fn object(number: Int, inode: Int, kind: Kind, flags: Int = 1) -> Descriptor {
   plain = file(number, inode, flags: flags)
   Descriptor { ..plain, target: Target { ..plain.target, kind }, path: none }
+}
+
+pub fn member(parent: MemberId?, descriptors: [Descriptor] = [], name: Str = "worker") -> Member {
+  Member {
+    status: Status { pid: 1, name, parent: 0 },
+    parent,
+    signals: SignalState {},
+    files: Files { descriptors: copy descriptors },
+  }
+}
+
+// The members get the process IDs 100, 101 and so on.
+pub fn family_of(members: [Member]) -> Family {
+  var family = Family.new()
+  for id, each_member in members {
+    _ = family.add(Member { ..each_member, status: Status { ..each_member.status, pid: 100 + id } })
+  }
+
+  family
+}
+
+// Writes each finding as its carriers, such as "0 origin, 1<0 heir strong".
+pub fn outline(found: [Finding]) -> List<Text> {
+  found.map(
+    finding => finding.carriers
+      .map(carrier => {
+        source = if carrier.source is some(id) { "<{id}" } else { "" }
+        confidence = if carrier.evidence is some(known) { " {known.confidence.name}" } else { "" }
+        "{carrier.member}{source} {carrier.role.name}{confidence}"
+      })
+      .join(", ")
+  )
 }

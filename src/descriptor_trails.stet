@@ -1,0 +1,136 @@
+// Traces each descriptor up the family tree, and gathers the copies of one open file in one
+// finding.
+import ./evidence { Evidence, Heir }
+import ./family { Family, MemberId }
+import ./findings { Carrier, Finding, Role }
+import ./process { Descriptor, Lock, Target }
+
+// A descriptor that has been traced, and the position of the trail that it's on.
+data Traced { descriptor: Descriptor, trail: Size }
+
+// All that has been traced, by process and target, and then by descriptor number.
+type Index = Map<(MemberId, Target), Map<Int, Traced>>
+
+data Link { source: MemberId, trail: Size, evidence: Evidence }
+
+// Relatives can have copies of a descriptor that their ancestor has since closed. Such copies have
+// equal fingerprints.
+data Fingerprint { target: Target, flags: Int, lock: Lock?, number_and_offset: (Int, Int)? }
+
+pub fn trace(family: Family) -> List<Finding> {
+  var trails = List<Finding>(), index: Index = Map(), by_fingerprint = Map<Fingerprint, Size>()
+  for id, member in family.members {
+    files = member.files else continue
+    ancestors = family.ancestors(id)
+    for held in files.descriptors {
+      var carrier = Carrier { member: id, number: held.number }, trail = trails.size
+      if find_source(family, index, id, ancestors, held) is some(link) {
+        carrier = Carrier { ..carrier, source: link.source, evidence: link.evidence }
+        carrier.role = role_of_copy(held)
+        trail = link.trail
+      } else if fingerprint(held, member.status.has_execed) is some(key) {
+        trail = by_fingerprint.get_or_insert(key, trails.size)
+      }
+
+      if trail == trails.size {
+        trails.push(Finding { item: :descriptor(held), carriers: [] })
+      }
+
+      trails[trail].carriers.push(carrier)
+      index.get_or_insert((id, held.target), Map())
+        .put(held.number, Traced { descriptor: held, trail })
+    }
+  }
+
+  for edit trail in trails { judge_tops(family, index, edit trail) }
+  trails.filter(trail => trail.has_heir())
+}
+
+// A lock is worth knowing about even on a standard stream.
+fn role_of_copy(held: Descriptor) -> Role {
+  if held.number <= 2 and held.lock() is none { :standard_stream } else { :heir }
+}
+
+// Finds the nearest ancestor that seems to have the same open file.
+fn find_source(
+  family: Family,
+  index: Index,
+  id: MemberId,
+  ancestors: [MemberId],
+  held: Descriptor,
+) -> Link? {
+  member = family.members[id]
+  for distance, source in ancestors {
+    candidates = index.get((source, held.target)) else continue
+    heir = Heir {
+      has_execed: member.status.has_execed,
+      is_child: distance == 0 and not member.is_orphan,
+    }
+
+    if find_match(candidates, held, heir) is some((trail, found)) {
+      return Link { source, trail, evidence: found }
+    }
+  }
+
+  none
+}
+
+// Prefers the descriptor with the same number, since inheritance keeps it.
+fn find_match(candidates: Map<Int, Traced>, held: Descriptor, heir: Heir) -> (Size, Evidence)? {
+  if candidates.get(held.number) is some(same)
+      and evidence.weigh(same.descriptor, held, heir) is some(found) {
+    return (same.trail, found)
+  }
+
+  for _, other in candidates {
+    if evidence.weigh(other.descriptor, held, heir) is some(found) { return (other.trail, found) }
+  }
+
+  none
+}
+
+// Returns what it would show if a distant relative had a descriptor just like this one.
+fn weigh_twin(held: Descriptor, has_execed: Bool) -> Evidence? {
+  evidence.weigh(held, held, Heir { has_execed, is_child: false })
+}
+
+// Returns none for a descriptor that's too ordinary to be recognized.
+fn fingerprint(held: Descriptor, has_execed: Bool) -> Fingerprint? {
+  is_conclusive = (try weigh_twin(held, has_execed)).confidence is :strong
+  Fingerprint {
+    target: held.target,
+    flags: held.latest.flags,
+    lock: held.lock(),
+    number_and_offset: if is_conclusive { none } else { (held.number, held.latest.offset) },
+  }
+}
+
+// A carrier with no source still seems to be an heir if it shares the open file with another such
+// process, or if an ancestor took its lock.
+fn judge_tops(family: Family, index: Index, edit trail: Finding) {
+  :descriptor(first) = trail.item
+  first_member = trail.carriers[0].member
+  is_shared = trail.carriers.any(other => other.source is none and other.member != first_member)
+  for edit carrier in trail.carriers {
+    if carrier.source is not none { continue }
+    number = carrier.number else panic("a descriptor's carrier has a number")
+    held = index[(carrier.member, first.target)][number].descriptor
+    carrier.evidence = if is_shared {
+      weigh_twin(held, family.members[carrier.member].status.has_execed)
+    } else {
+      weigh_lock_taker(family, carrier.member, held)
+    }
+
+    if carrier.evidence is not none { carrier.role = role_of_copy(held) }
+  }
+}
+
+// The kernel only records the taker's ID, which may since have been reused, so this is thin.
+fn weigh_lock_taker(family: Family, id: MemberId, held: Descriptor) -> Evidence? {
+  taker = try held.lock()?.taker
+  if not family.ancestors(id).any(above => family.members[above].status.pid == taker) {
+    return none
+  }
+
+  Evidence { confidence: :thin, clues: [:lock_taken_above] }
+}

@@ -1,0 +1,109 @@
+import ./family { Member }
+import ./samples { family_of, file, member, object, outline }
+
+const locked = file(5, 1, lock: Lock { is_exclusive: true, taker: 100 })
+
+fn traced(members: [Member]) -> List<Text> { outline(trace(family_of(members))) }
+
+test "a chain is followed to the highest process that has it" {
+  expect traced([member(none), member(0, [locked]), member(1, [locked]), member(2, [locked])])
+    == ["1 heir thin, 2<1 heir strong, 3<2 heir strong"]
+  pipe = object(4, 2, :pipe)
+  expect traced([member(none), member(0, [pipe]), member(1, [pipe])])
+    == ["1 origin, 2<1 heir strong"]
+}
+
+test "forty workers make one finding, whether or not the daemon still has it" {
+  daemon = member(none, if each(true, false) { [locked] } else { [] })
+  [finding] = trace(family_of([daemon] + List.filled(40, member(0, [locked])))) else panic("one")
+  expect finding.carriers.count(carrier => carrier.role is :heir) == 40
+}
+
+test "a trail passes over a process that has closed its copy, or can't be read" {
+  between = each(member(0), Member { ..member(0), files: none })
+  expect traced([member(none, [locked]), between, member(1, [locked])])
+    == ["0 origin, 2<0 heir strong"]
+}
+
+test "standard streams are meant to be inherited, unless they hold a lock" {
+  output = object(1, 2, :pipe)
+  expect traced([member(none, [output]), member(0, [output])]).is_empty()
+  expect traced([member(none, [output]), member(0, [output]), member(1, [object(7, 2, :pipe)])])
+    == ["0 origin, 1<0 standard_stream strong, 2<1 heir strong"]
+  expect traced([member(none, [locked]), member(0, [Descriptor { ..locked, number: 0 }])])
+    == ["0 origin, 1<0 heir strong"]
+}
+
+test "workers that each open the same file aren't blamed" {
+  expect traced([
+    member(none, [file(3, 1, offset: 9)]),
+    member(0, [file(3, 1)]),
+    member(0, [file(3, 1)]),
+  ]).is_empty()
+}
+
+test "two opens of one file are two findings" {
+  both = [file(3, 1, offset: 9), file(4, 1, offset: 70)]
+  expect traced([member(none, both), member(0, both[..1]), member(0, both[1..])])
+    == ["0 origin, 1<0 heir likely", "0 origin, 2<0 heir likely"]
+}
+
+test "a process's own copies aren't a leak, and don't double one" {
+  copies = [object(3, 1, :socket), object(4, 1, :socket)]
+  expect traced([member(none, copies), member(0)]).is_empty()
+  expect traced([member(none, copies), member(0, copies)]).size == 1
+}
+
+test "a lock that a worker took for itself is its own business" {
+  own = file(5, 1, lock: Lock { is_exclusive: true, taker: 101 })
+  expect traced([member(none), member(0, [own])]).is_empty()
+}
+
+// A model of the kernel's part: each open has its own offset, and a fork copies the descriptors.
+type Step = fork(u8) | open(u8, is_socket: Bool) | close(u8, which: u8)
+
+test "findings match what really was inherited" (steps: List<Step>) {
+  var parents: List<MemberId?> = [none], tables: List<List<Descriptor>> = [[]]
+  for serial, step in steps {
+    match step {
+      :fork(who) => {
+        parents.push(Int(who) % tables.size)
+        tables.push(tables[Int(who) % tables.size])
+      }
+      :open(who, is_socket) => {
+        edit table = tables[Int(who) % tables.size]
+        var number = 3
+        while table.any(held => held.number == number) { number += 1 }
+
+        // All the files have one name and one inode.
+        table.push(
+          if is_socket { object(number, serial + 1, :socket) } else { file(number, 0, serial + 1) }
+        )
+      }
+      :close(who, which) => {
+        edit table = tables[Int(who) % tables.size]
+        if table.size > 0 { _ = table.remove(Int(which) % table.size) }
+      }
+    }
+  }
+
+  family = family_of(List.filled_by(tables.size, id => member(parents[id], tables[id])))
+  found = trace(family)
+  var holders = Map<Descriptor, List<MemberId>>()
+  for id, table in tables {
+    for held in table { holders.get_or_insert(held, []).push(id) }
+  }
+
+  holders.retain((_, ids) => ids.size > 1)
+  expect found.size == holders.size
+  for finding in found {
+    :descriptor(held) = finding.item
+    ids = holders[held]
+    expect finding.carriers.map(carrier => carrier.member) == ids
+    for carrier in finding.carriers {
+      var above = parents[carrier.member]
+      while above is some(id) and not ids.has(id) { above = parents[id] }
+      expect carrier.source == above
+    }
+  }
+}

@@ -1,0 +1,24 @@
+// A finding is one thing that seems to have been inherited, with all the processes that carry it.
+import ./evidence { Evidence }
+import ./family { MemberId }
+import ./process { Descriptor }
+
+pub type Item = descriptor(Descriptor)
+
+pub type Role =
+  | origin           // Nothing suggests that it inherited the item.
+  | heir             // It seems to have inherited the item by accident.
+  | standard_stream  // It has the item as descriptor 0, 1 or 2, which are meant to be passed on.
+
+pub data Carrier {
+  member: MemberId,
+  number: Int? = none,       // The descriptor. A process with two copies is a carrier twice.
+  source: MemberId? = none,  // The nearest ancestor that has the item. Without one, the trail ends.
+  evidence: Evidence? = none,
+  role: Role = :origin,
+}
+
+// The carriers are in the family's order, so the first is at the top of a trail.
+pub data Finding { item: Item, carriers: List<Carrier> }
+
+pub fn Finding.has_heir(self) -> Bool { @carriers.any(carrier => carrier.role is :heir) }
