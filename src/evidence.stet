@@ -3,6 +3,10 @@ import ./process { Descriptor }
 
 pub type Confidence = thin | likely | strong
 
+pub fn strongest(confidences: [Confidence]) -> Confidence? {
+  confidences.max_by(level => Int(level))
+}
+
 pub table Clue        | text: Str {
   same_object         | "the very same kernel object"
   same_exclusive_lock | "the same exclusive lock"

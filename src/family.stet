@@ -39,3 +39,13 @@ pub fn Family.ancestors(self, id: MemberId) -> List<MemberId> {
 
   found
 }
+
+// Returns the nearest member that's at or above both of these.
+pub fn Family.meeting_point(self, first: MemberId, second: MemberId) -> MemberId? {
+  var a = first, b = second
+  while a != b {
+    if a > b { a = try @parent_of(a) } else { b = try @parent_of(b) }
+  }
+
+  a
+}

@@ -1,9 +1,16 @@
 // A finding is one thing that seems to have been inherited, with all the processes that carry it.
 import ./evidence { Evidence }
-import ./family { MemberId }
+import ./family { Member, MemberId }
 import ./process { Descriptor }
 
 pub type Item = descriptor(Descriptor)
+
+// Returns true if the part of the process that could have this item was read.
+pub fn Item.is_visible_in(self, member: Member) -> Bool {
+  match self {
+    :descriptor(_) => member.files is not none
+  }
+}
 
 pub type Role =
   | origin           // Nothing suggests that it inherited the item.
