@@ -1,0 +1,109 @@
+// Draws the processes that carry a finding as a tree, with look-alike siblings on one line.
+import printf
+import ./blame { Culprit }
+import ./family { Family, MemberId }
+import ./findings { Carrier, Finding }
+
+const max_listed_pids = 4
+
+// Names some processes, as in "worker (101)" or "worker x40 (101, 102, 103, 104, ...)".
+pub fn name_group(family: Family, ids: [MemberId]) -> Text {
+  names = Set.of(ids.map(id => printf.replace_control_chars(family.members[id].status.name)))
+  pids = ids.first_items(max_listed_pids).map(id => "{family.members[id].status.pid}")
+  count = if ids.size > 1 { " x{ids.size}" } else { "" }
+  more = if ids.size > max_listed_pids { ", ..." } else { "" }
+  "{names.keys().join("/")}{count} ({pids.join(", ")}{more})"
+}
+
+type Tree {
+  notes: Map<MemberId, Text>,  // What to say about each process that's drawn.
+  children: Map<MemberId, List<MemberId>>,
+  folds_siblings: Bool,
+}
+
+pub fn draw(
+  family: Family,
+  finding: Finding,
+  culprit: Culprit,
+  folds_siblings: Bool,
+) -> List<Text> {
+  var tree = Tree { notes: notes_for(family, finding, culprit), children: Map(), folds_siblings }
+  var roots = List<MemberId>(), lines = List<Text>()
+  for id in tree.notes.keys().sorted() {
+    if family.parent_of(id) is some(parent) and tree.notes.has(parent) {
+      tree.children.get_or_insert(parent, []).push(id)
+    } else {
+      roots.push(id)
+    }
+  }
+
+  for group in tree.group(family, roots) { tree.draw_group(family, group, "", "", edit lines) }
+  lines
+}
+
+// Covers the carriers, and the processes that the item must have passed through to reach them.
+fn notes_for(family: Family, finding: Finding, culprit: Culprit) -> Map<MemberId, Text> {
+  var notes = Map<MemberId, Text>()
+  for carrier in finding.carriers {
+    edit note = notes.get_or_insert(carrier.member, "")
+    if not note.is_empty() { note.add("; ") }
+    note.add(describe(carrier))
+  }
+
+  former = if culprit is :former_carrier(id) { id } else { none }
+  for carrier in finding.carriers {
+    highest = (carrier.source else former) else continue
+    var current = carrier.member
+    while family.parent_of(current) is some(id) and id >= highest and not notes.has(id) {
+      is_visible = finding.item.is_visible_in(family.members[id])
+      notes[id] = if is_visible { "doesn't have it now" } else { "couldn't be read" }
+      current = id
+    }
+  }
+
+  notes
+}
+
+fn describe(carrier: Carrier) -> Text {
+  holding = if carrier.number is some(number) { "fd {number}" } else { "has it" }
+  found = carrier.evidence else return holding
+  match carrier.role {
+    :standard_stream => "{holding}, a standard stream"
+    :origin | :heir =>
+      "{holding}, {found.confidence.name}: {found.clues.map(clue => clue.text).join(", ")}"
+  }
+}
+
+fn Tree.group(self, family: Family, ids: [MemberId]) -> List<List<MemberId>> {
+  if not @folds_siblings { return ids.map(id => [id]) }
+  var groups = Map<(Text, Text, Bool), List<MemberId>>()
+  for id in ids {
+    member = family.members[id]
+    groups.get_or_insert((member.status.name, @notes[id], member.is_orphan), []).push(id)
+  }
+
+  groups.values()
+}
+
+fn Tree.draw_group(
+  self,
+  family: Family,
+  group: [MemberId],
+  branch: Str,
+  indent: Str,
+  edit lines: List<Text>,
+) {
+  orphan = if family.members[group[0]].is_orphan { ", orphaned" } else { "" }
+  lines.push("{branch}{name_group(family, group)}{orphan}: {@notes[group[0]]}")
+
+  var children = List<MemberId>()
+  for id in group {
+    if @children.get(id) is some(own) { children.extend(own) }
+  }
+
+  below = @group(family, children)
+  for position, next in below {
+    (fork, stem) = if position == below.size - 1 { ("└─ ", "   ") } else { ("├─ ", "│  ") }
+    @draw_group(family, next, "{indent}{fork}", "{indent}{stem}", edit lines)
+  }
+}
