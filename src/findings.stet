@@ -29,3 +29,5 @@ pub data Carrier {
 pub data Finding { item: Item, carriers: List<Carrier> }
 
 pub fn Finding.has_heir(self) -> Bool { @carriers.any(carrier => carrier.role is :heir) }
+
+pub fn Finding.heirs(self) -> List<Carrier> { @carriers.filter(carrier => carrier.role is :heir) }

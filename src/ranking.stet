@@ -1,0 +1,72 @@
+// Orders findings by the harm that they can do, and by how likely they are to be real accidents.
+import ./evidence { Confidence }
+import ./family { Family }
+import ./findings { Finding }
+import ./process { Descriptor }
+
+pub type Rank = high | medium | low
+
+// Findings of one rank are listed in this order.
+pub table Harm    | rank: Rank | text: Str {
+  lock_held       | :high      | "The lock stays held until every one of these processes has closed it."
+  socket_held     | :medium    | "Its port or connection stays open until every one of them has closed it."
+  pipe_never_ends | :medium    | "Its reader sees no end of input until every one of them has closed it."
+  space_held      | :medium    | "Its space isn't freed until every one of them has closed it."
+  access_granted  | :low       | "They keep it open, and can use it whatever their own permissions are."
+}
+
+pub data Assessment {
+  rank: Rank,
+  harm: Harm,
+  confidence: Confidence,  // The best evidence against any heir.
+  is_fork_only: Bool,  // No heir has loaded another program, so they may well know what they have.
+  heir_count: Size,
+}
+
+pub fn assess(family: Family, finding: Finding) -> Assessment {
+  heirs = finding.heirs()
+  harm = harm_of(finding)
+  confidence = evidence.strongest(heirs.filter_map(heir => heir.evidence?.confidence))
+    else panic("a finding has an heir, and an heir has evidence")
+  is_fork_only = not heirs.any(heir => family.members[heir.member].status.has_execed)
+  Assessment {
+    rank: discount(harm.rank, is_doubtful: confidence is :thin or is_fork_only),
+    harm,
+    confidence,
+    is_fork_only,
+    heir_count: Set.of(heirs.map(heir => heir.member)).size,
+  }
+}
+
+table discount(rank: Rank, is_doubtful: Bool) -> Rank {
+  :high   | false => :high
+  :high   | true  => :medium
+  :medium | false => :medium
+  _       | _     => :low
+}
+
+fn harm_of(finding: Finding) -> Harm {
+  match finding.item {
+    :descriptor(held) => harm_of_descriptor(held)
+  }
+}
+
+fn harm_of_descriptor(held: Descriptor) -> Harm {
+  if held.lock() is not none { return :lock_held }
+  match held.target.kind {
+    :socket => :socket_held
+    :pipe | :named_pipe if held.is_writable() => :pipe_never_ends
+    :file if held.is_deleted => :space_held
+    else => :access_granted
+  }
+}
+
+pub data Ranked { finding: Finding, assessment: Assessment }
+
+// Returns the findings with the most pressing first.
+pub fn rank(family: Family, found: [Finding]) -> List<Ranked> {
+  found.map(finding => Ranked { finding, assessment: assess(family, finding) }).sorted_by(entry => {
+    judged = entry.assessment
+    (Int(judged.rank), Int(judged.harm), -Int(judged.confidence), -judged.heir_count)
+  })
+}

@@ -1,0 +1,46 @@
+import ./descriptor_trails
+import ./family { Member }
+import ./process { Lock }
+import ./samples { family_of, file, member, object }
+
+const locked = file(9, 1, lock: Lock { is_exclusive: true })
+
+fn ranked(members: [Member]) -> List<Text> {
+  family = family_of(members)
+  rank(family, descriptor_trails.trace(family)).map(entry => {
+    "{entry.assessment.rank.name} {entry.assessment.harm.name} {entry.assessment.heir_count}"
+  })
+}
+
+test "the worst harm comes first, and then the most heirs" {
+  all = [
+    file(3, 2, offset: 1),
+    object(4, 3, :pipe, flags: 0),
+    Descriptor { ..file(5, 4, offset: 1), is_deleted: true },
+    object(6, 5, :pipe),
+    object(7, 6, :socket),
+    object(8, 7, :socket),
+    locked,
+  ]
+  expect ranked([member(none, all), member(0, all), member(0, [all[5]])]) == [
+    "high lock_held 1",
+    "medium socket_held 2",
+    "medium socket_held 1",
+    "medium pipe_never_ends 1",
+    "medium space_held 1",
+    "low access_granted 1",
+    "low access_granted 1",
+  ]
+}
+
+test "thin evidence costs a rank" {
+  deleted = Descriptor { ..file(5, 4), is_deleted: true }
+  expect ranked([member(none, [deleted]), member(0, [deleted])]) == ["low space_held 1"]
+}
+
+test "so does having only plain forks as heirs" {
+  var fork = member(0, [locked])
+  fork.status.has_execed = false
+  expect ranked([member(none, [locked]), fork]) == ["medium lock_held 1"]
+  expect ranked([member(none, [locked]), fork, member(1, [locked])]) == ["high lock_held 2"]
+}
