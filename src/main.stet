@@ -1,13 +1,19 @@
 import cli
 import io
 import system
+import ./descriptor_trails
 import ./process { Pid }
 import ./procfs
+import ./ranking
+import ./report
 import ./survey { Processes, Survey }
 
 // Finds descriptors, blocked or ignored signals and working folders that a daemon's children
 // probably inherited by accident.
-data Options { command: Command }
+data Options {
+  expand: Bool,  // give each process its own line, even if it's just like its siblings
+  command: Command,
+}
 
 type Command =
   | inspect(pid: Pid)  // audit a running daemon and its descendants
@@ -32,13 +38,23 @@ fn inspect(pid: Pid) -> Survey {
 }
 
 fn audit(options: Options) -> u8 {
-  found = match options.command {
+  surveyed = match options.command {
     :inspect(pid) => inspect(pid)
   }
 
-  for member in found.family.members { Console.print("{member.status.pid} {member.status.name}") }
+  if surveyed.family.members.is_empty() {
+    fail Refusal { message: "it exited before it could be inspected" }
+  }
 
-  0
+  found = ranking.rank(surveyed.family, descriptor_trails.trace(surveyed.family))
+  io.write_stdout(report.write(surveyed, found, folds_siblings: not options.expand))
+  exit_code(has_findings: not found.is_empty(), is_complete: surveyed.is_complete())
+}
+
+table exit_code(has_findings: Bool, is_complete: Bool) -> u8 {
+  true  | _     => 1
+  false | true  => 0
+  false | false => 3
 }
 
 fn refuse(message: Str) -> u8 {
@@ -52,6 +68,7 @@ fn main() -> u8 {
     audit(options) catch e {
       match e {
         Refusal(refusal) => refuse(refusal.message)
+        io.Error(error) => refuse(error.unquoted())
         NoAnswer(_) => refuse("the inspection was interrupted")
       }
     }

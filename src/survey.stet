@@ -22,6 +22,9 @@ pub type Gap = exited(Status) | unreadable(pid: Pid, problem: Text)
 
 pub data Survey { family: Family, gaps: List<Gap> }
 
+// A process that has exited holds nothing, so it doesn't make a survey incomplete.
+pub fn Survey.is_complete(self) -> Bool { @gaps.all(gap => gap is :exited(_)) }
+
 // It's long enough for a child that's between fork and exec to get past that.
 const pause_between_looks = 50ms
 

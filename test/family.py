@@ -17,7 +17,42 @@ def test_children_of_every_thread_are_found_and_zombies_are_not():
         os.waitid(os.P_PID, zombie.pid, os.WEXITED | os.WNOWAIT)
         ready()
     """) as (pid, _):
-        assert len(audit("inspect", pid, status=0).splitlines()) == 3
+        assert audit("inspect", pid, status=0) == "0 findings in 3 processes.\n"
+
+
+def test_the_family_is_left_as_it_was_and_outsiders_are_left_out():
+    with daemon("""
+        fcntl.flock(leaky("outer.lock"), fcntl.LOCK_EX)
+        outsider = spawn()
+        if os.fork() == 0:
+            ready(os.getpid(), outsider.pid, spawn().pid)
+        time.sleep(60)
+    """) as (pid, [root, outsider, child]):
+        output = audit("inspect", root, status=1)
+        expect(output, f"({root}): fd 3", f"cat ({child})", "1 finding in 2 processes.")
+        assert f"({pid})" not in output and f"({outsider})" not in output, output
+        assert audit("inspect", root, status=1) == output
+
+
+def test_a_family_that_never_stops_changing():
+    with daemon("""
+        def churn():
+            while True:
+                spare = leaky("spare", os.O_RDONLY)
+                os.set_inheritable(spare, False)
+                spawn("sh", "-c", "sleep 0.0$(($$ % 9)); exit").wait()
+                os.close(spare)
+                threading.Thread(target=time.sleep, args=[0.01]).start()
+        fcntl.flock(leaky("churn.lock"), fcntl.LOCK_EX)
+        steady = spawn()
+        for _ in range(8):
+            threading.Thread(target=churn).start()
+        ready(steady.pid)
+    """) as (pid, [steady]):
+        for _ in range(40):
+            output = audit("inspect", pid, status=1)
+            expect(output, "1. [high] Exclusive lock", f"cat ({steady}): fd 3, strong")
+            assert output.count("churn.lock\n") == 1 and "Warning" not in output, output
 
 
 def test_only_a_running_process_can_be_inspected():

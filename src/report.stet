@@ -1,0 +1,114 @@
+// Puts an audit's results into words.
+import printf
+import ./blame { Blame }
+import ./chain
+import ./family { Family }
+import ./findings { Finding, Item }
+import ./process { Descriptor }
+import ./ranking { Ranked }
+import ./survey { Gap, Survey }
+
+pub fn write(surveyed: Survey, found: [Ranked], folds_siblings: Bool) -> Text {
+  var lines = List<Text>()
+  for position, entry in found {
+    lines.push("{position + 1}. [{entry.assessment.rank.name}] {title(entry.finding.item)}")
+    for line in explain(surveyed.family, entry, folds_siblings) { lines.push("   {line}") }
+    lines.push("")
+  }
+
+  for gap in surveyed.gaps { lines.push(describe_gap(gap)) }
+  lines.push(summary(surveyed, found.size))
+
+  // Names of files and processes are chosen by the programs under inspection.
+  lines.map(line => "{printf.replace_control_chars(line)}\n").join("")
+}
+
+fn title(item: Item) -> Text {
+  match item {
+    :descriptor(held) => descriptor_title(held)
+  }
+}
+
+fn descriptor_title(held: Descriptor) -> Text {
+  noun: Text = match held.target.kind {
+    :file => if held.is_deleted { "deleted or memory-only file" } else { "file" }
+    :folder => if held.is_deleted { "deleted folder" } else { "folder" }
+    :device => "device"
+    :named_pipe => "named pipe"
+    :pipe => if held.is_writable() { "write end of a pipe" } else { "read end of a pipe" }
+    :socket => "socket"
+    :eventfd(_) => "eventfd"
+    :terminal_master(index) => "master side of terminal {index}, from"
+    :signalfd(_) => "signalfd"
+    :other(label) => label
+  }
+
+  subject = "{noun} {held.path else "(inode {held.target.file.inode})"}"
+  lock = held.lock() else return "Open {subject}"
+  "{if lock.is_exclusive { "Exclusive" } else { "Shared" }} lock on {subject}"
+}
+
+fn explain(family: Family, entry: Ranked, folds_siblings: Bool) -> List<Text> {
+  blamed = blame.assign(family, entry.finding)
+  var lines: List<Text> = [entry.assessment.harm.text]
+  lines.append(describe_blame(family, blamed))
+  if blamed.confidence is :thin { lines.push("The evidence for that is thin.") }
+  if entry.assessment.is_fork_only {
+    lines.push("Only forks of the same program have it, so it may be deliberate.")
+  }
+
+  for line in chain.draw(family, entry.finding, blamed.culprit, folds_siblings) {
+    lines.push("  {line}")
+  }
+
+  if lost_name_hint(family, entry.finding) is some(hint) { lines.push(hint) }
+  lines
+}
+
+// The runtime resolves /proc's links but can't read their text, which has a deleted file's name.
+fn lost_name_hint(family: Family, finding: Finding) -> Text? {
+  top = finding.carriers[0]
+  link = match finding.item {
+    :descriptor(held) if held.is_deleted => "fd/{held.number}"
+    else => return none
+  }
+
+  "To see the name that it had: readlink /proc/{family.members[top.member].status.pid}/{link}"
+}
+
+fn describe_blame(family: Family, blamed: Blame) -> List<Text> {
+  verb = match blamed.confidence {
+    :strong => "Passed down"
+    :likely => "Probably passed down"
+    :thin => "Possibly passed down"
+  }
+
+  match blamed.culprit {
+    :carriers(ids, end) => [
+      "{verb} by {chain.name_group(family, ids)}. The trail ends there: {end.text}.",
+    ]
+    :former_carrier(id) => [
+      "The trail ends: no ancestor was seen with it. {chain.name_group(family, [id])} may once have had it.",
+    ]
+    :unknown => ["The trail ends: whatever passed it down has exited."]
+  }
+}
+
+fn describe_gap(gap: Gap) -> Text {
+  match gap {
+    :exited(status) =>
+      "Note: {status.name} ({status.pid}) exited during the inspection, and is left out."
+    :unreadable(pid, problem) => "Warning: process {pid}: {problem}."
+  }
+}
+
+fn summary(surveyed: Survey, finding_count: Size) -> Text {
+  processes = surveyed.family.members.size.with_noun("process", "processes")
+  caveat = if surveyed.is_complete() {
+    ""
+  } else {
+    " Part of the family couldn't be read, so there may be more."
+  }
+
+  "{finding_count.with_noun("finding", "findings")} in {processes}.{caveat}"
+}
