@@ -7,7 +7,7 @@ pub table TrailEnd  | text: Str {
   top_of_family     | "nothing above it was inspected"
   parent_exited     | "its parent has exited"
   parent_unreadable | "its parent couldn't be read"
-  parent_lacks_it   | "its parent doesn't seem to share it"
+  parent_lacks_it   | "it doesn't seem to have come from its parent"
 }
 
 pub type Culprit =

@@ -108,7 +108,7 @@ fn fingerprint(held: Descriptor, has_execed: Bool) -> Fingerprint? {
 // A carrier with no source still seems to be an heir if it shares the open file with another such
 // process, or if an ancestor took its lock.
 fn judge_tops(family: Family, index: Index, edit trail: Finding) {
-  :descriptor(first) = trail.item
+  :descriptor(first) = trail.item else panic("these are trails of descriptors")
   first_member = trail.carriers[0].member
   is_shared = trail.carriers.any(other => other.source is none and other.member != first_member)
   for edit carrier in trail.carriers {

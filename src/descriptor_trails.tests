@@ -97,7 +97,7 @@ test "findings match what really was inherited" (steps: List<Step>) {
   holders.retain((_, ids) => ids.size > 1)
   expect found.size == holders.size
   for finding in found {
-    :descriptor(held) = finding.item
+    :descriptor(held) = finding.item else panic("only descriptors were traced")
     ids = holders[held]
     expect finding.carriers.map(carrier => carrier.member) == ids
     for carrier in finding.carriers {

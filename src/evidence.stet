@@ -19,6 +19,10 @@ pub table Clue        | text: Str {
   close_on_exec       | "but it's close-on-exec, so it may have been opened anew"
   indirect            | "but the parent wasn't seen with it"
   lock_taken_above    | "the lock was taken under an ancestor's process ID"
+  same_setting        | "same as above"
+  only_some_threads   | "but only some of the parent's threads block it"
+  commonly_set        | "but many programs set this for themselves"
+  may_be_from_fork    | "the parent may have set it just while it forked"
 }
 
 pub data Evidence { confidence: Confidence, clues: List<Clue> }

@@ -2,13 +2,15 @@
 import ./evidence { Evidence }
 import ./family { Member, MemberId }
 import ./process { Descriptor }
+import ./signals { SignalSet, Treatment }
 
-pub type Item = descriptor(Descriptor)
+pub type Item = descriptor(Descriptor) | signals(Treatment, SignalSet)
 
 // Returns true if the part of the process that could have this item was read.
 pub fn Item.is_visible_in(self, member: Member) -> Bool {
   match self {
     :descriptor(_) => member.files is not none
+    :signals(_, _) => member.signals is not none
   }
 }
 

@@ -6,6 +6,7 @@ import ./process { Pid }
 import ./procfs
 import ./ranking
 import ./report
+import ./signal_trails
 import ./survey { Processes, Survey }
 
 // Finds descriptors, blocked or ignored signals and working folders that a daemon's children
@@ -46,7 +47,9 @@ fn audit(options: Options) -> u8 {
     fail Refusal { message: "it exited before it could be inspected" }
   }
 
-  found = ranking.rank(surveyed.family, descriptor_trails.trace(surveyed.family))
+  family = surveyed.family
+  traced = descriptor_trails.trace(family) + signal_trails.trace(family)
+  found = ranking.rank(family, signal_trails.merge(traced))
   io.write_stdout(report.write(surveyed, found, folds_siblings: not options.expand))
   exit_code(has_findings: not found.is_empty(), is_complete: surveyed.is_complete())
 }

@@ -3,16 +3,22 @@ import ./evidence { Confidence }
 import ./family { Family }
 import ./findings { Finding }
 import ./process { Descriptor }
+import ./signals { SignalSet, Treatment }
 
 pub type Rank = high | medium | low
 
 // Findings of one rank are listed in this order.
-pub table Harm    | rank: Rank | text: Str {
-  lock_held       | :high      | "The lock stays held until every one of these processes has closed it."
-  socket_held     | :medium    | "Its port or connection stays open until every one of them has closed it."
-  pipe_never_ends | :medium    | "Its reader sees no end of input until every one of them has closed it."
-  space_held      | :medium    | "Its space isn't freed until every one of them has closed it."
-  access_granted  | :low       | "They keep it open, and can use it whatever their own permissions are."
+pub table Harm      | rank: Rank | text: Str {
+  stop_waiting      | :high      | "A process has been asked to stop, and the signal is still waiting to get in."
+  lock_held         | :high      | "The lock stays held until every one of these processes has closed it."
+  cannot_be_stopped | :high      | "A plain kill has no effect on them."
+  socket_held       | :medium    | "Its port or connection stays open until every one of them has closed it."
+  pipe_never_ends   | :medium    | "Its reader sees no end of input until every one of them has closed it."
+  space_held        | :medium    | "Its space isn't freed until every one of them has closed it."
+  signal_lost       | :medium    | "These signals don't reach them."
+  children_lost     | :medium    | "They can't collect the exit codes of their own children."
+  signal_ignored    | :low       | "A program that expects the default handling of these may misbehave."
+  access_granted    | :low       | "They keep it open, and can use it whatever their own permissions are."
 }
 
 pub data Assessment {
@@ -25,7 +31,7 @@ pub data Assessment {
 
 pub fn assess(family: Family, finding: Finding) -> Assessment {
   heirs = finding.heirs()
-  harm = harm_of(finding)
+  harm = harm_of(family, finding)
   confidence = evidence.strongest(heirs.filter_map(heir => heir.evidence?.confidence))
     else panic("a finding has an heir, and an heir has evidence")
   is_fork_only = not heirs.any(heir => family.members[heir.member].status.has_execed)
@@ -45,10 +51,25 @@ table discount(rank: Rank, is_doubtful: Bool) -> Rank {
   _       | _     => :low
 }
 
-fn harm_of(finding: Finding) -> Harm {
+fn harm_of(family: Family, finding: Finding) -> Harm {
   match finding.item {
     :descriptor(held) => harm_of_descriptor(held)
+    :signals(treatment, set) => {
+      var pending: SignalSet = 0
+      for heir in finding.heirs() {
+        if family.members[heir.member].signals is some(state) { pending |= state.pending }
+      }
+
+      harm_of_signals(treatment, set, pending)
+    }
   }
+}
+
+fn harm_of_signals(treatment: Treatment, set: SignalSet, pending: SignalSet) -> Harm {
+  if (set & pending & signals.stop_requests) != 0 { return :stop_waiting }
+  if signals.has(set, signals.term) { return :cannot_be_stopped }
+  if treatment is :blocked or (set & signals.stop_requests) != 0 { return :signal_lost }
+  if signals.has(set, signals.chld) { :children_lost } else { :signal_ignored }
 }
 
 fn harm_of_descriptor(held: Descriptor) -> Harm {

@@ -44,3 +44,14 @@ test "so does having only plain forks as heirs" {
   expect ranked([member(none, [locked]), fork]) == ["medium lock_held 1"]
   expect ranked([member(none, [locked]), fork, member(1, [locked])]) == ["high lock_held 2"]
 }
+
+test "signals that ask a process to stop matter most" {
+  expect harm_of_signals(:blocked, signals.only(signals.int), signals.only(signals.int))
+    == :stop_waiting
+  expect harm_of_signals(:ignored, signals.only(signals.term), 0) == :cannot_be_stopped
+  expect harm_of_signals(:ignored, signals.only(signals.hup), 0) == :signal_lost
+  expect harm_of_signals(:blocked, signals.only(signals.pipe), signals.only(signals.term))
+    == :signal_lost
+  expect harm_of_signals(:ignored, signals.only(signals.chld), 0) == :children_lost
+  expect harm_of_signals(:ignored, signals.only(signals.pipe), 0) == :signal_ignored
+}

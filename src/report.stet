@@ -6,6 +6,7 @@ import ./family { Family }
 import ./findings { Finding, Item }
 import ./process { Descriptor }
 import ./ranking { Ranked }
+import ./signals
 import ./survey { Gap, Survey }
 
 pub fn write(surveyed: Survey, found: [Ranked], folds_siblings: Bool) -> Text {
@@ -26,6 +27,9 @@ pub fn write(surveyed: Survey, found: [Ranked], folds_siblings: Bool) -> Text {
 fn title(item: Item) -> Text {
   match item {
     :descriptor(held) => descriptor_title(held)
+    :signals(treatment, set) => {
+      "{if treatment is :blocked { "Blocked" } else { "Ignored" }} {signals.describe(set)}"
+    }
   }
 }
 

@@ -36,6 +36,14 @@ pub fn member(parent: MemberId?, descriptors: [Descriptor] = [], name: Str = "wo
   }
 }
 
+pub fn blocking(parent: MemberId?, set: u64) -> Member {
+  Member { ..member(parent), signals: SignalState { blocked: set, blocked_somewhere: set } }
+}
+
+pub fn ignoring(parent: MemberId?, set: u64) -> Member {
+  Member { ..member(parent), signals: SignalState { ignored: set } }
+}
+
 // The members get the process IDs 100, 101 and so on.
 pub fn family_of(members: [Member]) -> Family {
   var family = Family.new()

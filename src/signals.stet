@@ -6,6 +6,22 @@ pub type Signal = Int where 1 <= it <= 64
 // Bit n - 1 stands for signal n, as in /proc.
 pub type SignalSet = u64
 
+// The two ways to keep a signal from arriving.
+pub type Treatment = blocked | ignored
+
+pub const hup: Signal = 1
+pub const int: Signal = 2
+pub const quit: Signal = 3
+pub const pipe: Signal = 13
+pub const term: Signal = 15
+pub const chld: Signal = 17
+pub const xfsz: Signal = 25
+
+pub const stop_requests: SignalSet = only(hup) | only(int) | only(quit) | only(term)
+
+// The C library manages these for its threads, and programs have no say in them.
+pub const reserved_by_libc: SignalSet = only(32) | only(33)
+
 pub fn only(signal: Signal) -> SignalSet { u64(1) << (signal - 1) }
 
 pub fn has(set: SignalSet, signal: Signal) -> Bool { (set & only(signal)) != 0 }
@@ -30,3 +46,18 @@ expect list(0x8000_0000_0000_4001).map(signal => name(signal))
   == ["SIGHUP", "SIGTERM", "SIGRTMIN+30"]
 
 expect name(16) == "SIG16"
+
+// Names the signals in a set, or just the best known of a large one.
+pub fn describe(set: SignalSet) -> Text {
+  most_named = 6
+  all = list(set)
+  if all.size <= most_named { return all.map(signal => name(signal)).join(", ") }
+  named = all
+    .sorted_by(signal => not has(stop_requests, signal))
+    .first_items(4)
+    .map(signal => name(signal))
+  "{named.join(", ")} and {all.size - named.size} more signals"
+}
+
+expect describe(0x4001) == "SIGHUP, SIGTERM"
+expect describe(~u64(0)) == "SIGHUP, SIGINT, SIGQUIT, SIGTERM and 60 more signals"

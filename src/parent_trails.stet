@@ -1,0 +1,41 @@
+// Traces a setting that a child starts out with and may then change, such as its working folder.
+// Unlike an open file, a setting has no identity, so it's only traced from child to parent.
+import ./evidence { Evidence }
+import ./family { Family, Member, MemberId }
+import ./findings { Carrier }
+
+// Returns the carriers of each trail that has an heir. `setting_of` is none for a process with
+// nothing suspicious. `weigh` is told whether the process's parent has the same setting.
+pub fn trace<K: Key + Copy>(
+  family: Family,
+  setting_of: fn(Member) -> K?,
+  weigh: fn(MemberId, Bool) -> Evidence?,
+) -> List<List<Carrier>> {
+  // Siblings with the same setting go on one trail, so that it's reported once.
+  var trails = Map<(K, MemberId?), List<Carrier>>(), trail_of = Map<MemberId, (K, MemberId?)>()
+  var sources = Set<MemberId>()
+  for id, member in family.members {
+    setting = setting_of(member) else continue
+    matches_parent = member.parent is some(above) and setting_of(family.members[above]) == setting
+    found = weigh(id, matches_parent)
+    var carrier = Carrier { member: id, evidence: found }, trail = (setting, member.parent)
+    if found is not none {
+      carrier.role = :heir
+      if matches_parent and member.parent is some(parent) {
+        carrier.source = parent
+        sources.add(parent)
+        trail = trail_of[parent]
+      }
+    }
+
+    trails.get_or_insert(trail, []).push(carrier)
+    trail_of[id] = trail
+  }
+
+  // A process that neither got the setting nor passed it on has no part in a finding.
+  trails.values()
+    .map(
+      carriers => carriers.filter(carrier => carrier.role is :heir or sources.has(carrier.member))
+    )
+    .filter(carriers => not carriers.is_empty())
+}

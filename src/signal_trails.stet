@@ -1,0 +1,107 @@
+// Traces blocked and ignored signals up the family tree. Both survive fork and exec.
+import ./evidence { Clue, Evidence }
+import ./family { Family, Member, MemberId }
+import ./findings { Carrier, Finding }
+import ./parent_trails
+import ./signals { Signal, SignalSet, Treatment }
+
+// Returns one finding for each signal and trail.
+pub fn trace(family: Family) -> List<Finding> {
+  var found = List<Finding>()
+  for treatment in Treatment.all {
+    for signal in signals.list(~signals.reserved_by_libc) {
+      trails = parent_trails.trace(
+        family,
+        member => if can_pass_on(member, treatment, signal) { signal } else { none },
+        (id, matches_parent) => weigh(family, id, treatment, signal, matches_parent),
+      )
+
+      for carriers in take trails {
+        found.push(Finding { item: :signals(treatment, signals.only(signal)), carriers })
+      }
+    }
+  }
+
+  found
+}
+
+// Merges the findings for signals that came down the same trail, as those of one mask do.
+pub fn merge(found: [Finding]) -> List<Finding> {
+  var merged = List<Finding>(), sets = Map<(Treatment, List<Carrier>), SignalSet>()
+  for finding in found {
+    if finding.item is :signals(treatment, set) {
+      sets.get_or_insert((treatment, finding.carriers), 0) |= set
+    } else {
+      merged.push(finding)
+    }
+  }
+
+  merged
+    + sets.map(((treatment, carriers), set) => Finding { item: :signals(treatment, set), carriers })
+}
+
+// A child gets the mask of whichever thread forked it.
+fn can_pass_on(member: Member, treatment: Treatment, signal: Signal) -> Bool {
+  state = member.signals else return false
+  signals.has(if treatment is :blocked { state.blocked_somewhere } else { state.ignored }, signal)
+}
+
+// A blocked signal still gets through if one thread accepts it.
+fn is_deaf_to(member: Member, treatment: Treatment, signal: Signal) -> Bool {
+  state = member.signals else return false
+  signals.has(if treatment is :blocked { state.blocked } else { state.ignored }, signal)
+}
+
+// A process can always have set this for itself, so the evidence is never strong.
+fn weigh(
+  family: Family,
+  id: MemberId,
+  treatment: Treatment,
+  signal: Signal,
+  matches_parent: Bool,
+) -> Evidence? {
+  member = family.members[id]
+  if not is_deaf_to(member, treatment, signal) { return none }
+  if treatment is :blocked and has_own_signalfd(family, id, signal) { return none }
+  if not matches_parent {
+    // A parent often blocks signals just while it forks. That's a guess, so it's only made for the
+    // signal that matters most.
+    is_descendant = member.parent is not none or member.is_orphan
+    if signal != signals.term or not is_descendant { return none }
+    return Evidence { confidence: :thin, clues: [:may_be_from_fork] }
+  }
+
+  parent = family.members[member.parent else panic("it matches its parent")]
+  var doubts = List<Clue>()
+  if member.is_orphan { doubts.push(:indirect) }
+  if not is_deaf_to(parent, treatment, signal) { doubts.push(:only_some_threads) }
+  if is_commonly_set(treatment, signal) { doubts.push(:commonly_set) }
+  var clues: List<Clue> = [:same_setting]
+  clues.extend(doubts)
+  Evidence { confidence: if doubts.is_empty() { :likely } else { :thin }, clues }
+}
+
+// Many runtimes ignore SIGPIPE and SIGXFSZ as they start, and shells block SIGCHLD as they wait.
+fn is_commonly_set(treatment: Treatment, signal: Signal) -> Bool {
+  match treatment {
+    :blocked => signal == signals.chld
+    :ignored => signal == signals.pipe or signal == signals.xfsz
+  }
+}
+
+// A process has to block a signal to read it from a signalfd. But a program that was handed one
+// along with the mask knows nothing about either.
+fn has_own_signalfd(family: Family, id: MemberId, signal: Signal) -> Bool {
+  member = family.members[id]
+  files = member.files else return false
+  files.descriptors.any(held => {
+    :signalfd(set) = held.target.kind else return false
+    if not signals.has(set, signal) { return false }
+    if held.closes_on_exec or not member.status.has_execed { return true }
+    parent = member.parent else return true
+    parents_files = family.members[parent].files else return true
+    not parents_files.descriptors.any(
+      other => other.number == held.number and other.target == held.target
+    )
+  })
+}

@@ -1,0 +1,65 @@
+import ./process { Descriptor, SignalState }
+import ./samples { blocking, family_of, ignoring, member, object, outline }
+
+const term = signals.only(signals.term)
+const hup = signals.only(signals.hup)
+
+fn traced(members: [Member]) -> List<Text> { outline(merge(trace(family_of(members)))) }
+
+test "a signal is traced as far up as it's set without a break" {
+  expect traced([
+    ignoring(none, hup),
+    member(0),
+    ignoring(1, hup),
+    ignoring(2, hup),
+    ignoring(3, hup),
+  ]) == ["2 origin, 3<2 heir likely, 4<3 heir likely"]
+}
+
+test "what only the daemon does, or only a worker, isn't a finding" {
+  expect traced([blocking(none, term), member(0)]).is_empty()
+  expect traced([member(none), blocking(0, hup), ignoring(0, hup)]).is_empty()
+  expect traced([blocking(none, hup), ignoring(0, hup)]).is_empty()
+}
+
+test "a whole mask in forty workers is one finding" {
+  mask = ~signals.only(signals.chld)
+  [finding] = merge(trace(family_of([blocking(none, mask)] + List.filled(40, blocking(0, mask)))))
+    else panic("there's one finding")
+  expect finding.item == :signals(:blocked, mask & ~signals.reserved_by_libc)
+  expect finding.carriers.size == 41
+}
+
+test "workers that each pass a signal on make one finding, without those that don't" {
+  expect traced(
+    [member(none)] + List.filled(3, ignoring(0, hup)) + [ignoring(1, hup), ignoring(3, hup)]
+  ) == ["1 origin, 3 origin, 4<1 heir likely, 5<3 heir likely"]
+}
+
+test "workers that can't be stopped are reported even if their parent can" {
+  expect traced([member(none), blocking(0, term), blocking(0, term)])
+    == ["1 heir thin, 2 heir thin"]
+}
+
+test "one thread can pass a mask on, but doesn't make a process deaf" {
+  partly = SignalState { blocked_somewhere: term }
+  expect traced([Member { ..member(none), signals: partly }, blocking(0, term)])
+    == ["0 origin, 1<0 heir thin"]
+  expect traced([blocking(none, term), Member { ..member(0), signals: partly }]).is_empty()
+}
+
+test "an ignored SIGPIPE and an orphan's signals are thin evidence" {
+  pipe = signals.only(signals.pipe)
+  expect traced([ignoring(none, pipe), ignoring(0, pipe)]) == ["0 origin, 1<0 heir thin"]
+  expect traced([ignoring(none, hup), Member { ..ignoring(0, hup), is_orphan: true }])
+    == ["0 origin, 1<0 heir thin"]
+}
+
+test "a signalfd excuses a blocked signal, unless it leaked too" {
+  reader = object(3, 1, :signalfd(term))
+  daemon = Member { ..blocking(none, term), files: member(none, [reader]).files }
+  leaked = Member { ..daemon, parent: 0 }
+  own = Member { ..leaked, files: member(0, [Descriptor { ..reader, closes_on_exec: true }]).files }
+  expect traced([daemon, own]).is_empty()
+  expect traced([daemon, leaked]) == ["0 origin, 1<0 heir likely"]
+}

@@ -1,0 +1,31 @@
+#!/usr/bin/env python3
+"""Passes real signal settings down, and checks who is blamed."""
+import os
+import signal
+
+from harness import audit, daemon, expect, run_tests
+
+
+def test_a_worker_that_ignores_a_request_to_stop():
+    with daemon("""
+        signal.pthread_sigmask(signal.SIG_BLOCK, [signal.SIGTERM, signal.SIGUSR1])
+        signal.signal(signal.SIGHUP, signal.SIG_IGN)
+        ready(spawn().pid)
+    """) as (pid, [worker]):
+        expect(audit("inspect", pid, status=1), "1. [high] Blocked SIGUSR1, SIGTERM",
+               "2. [medium] Ignored SIGHUP", "Probably passed down by", "2 findings")
+        os.kill(int(worker), signal.SIGTERM)
+        expect(audit("inspect", pid, status=1), "has been asked to stop")
+
+
+def test_a_mask_from_one_thread():
+    with daemon("""
+        def other_thread():
+            signal.pthread_sigmask(signal.SIG_BLOCK, [signal.SIGUSR2])
+            ready(spawn().pid)
+        threading.Thread(target=other_thread).start()
+    """) as (pid, _):
+        expect(audit("inspect", pid, status=1), "Blocked SIGUSR2", "only some of the parent's threads")
+
+
+run_tests(globals())
