@@ -20,6 +20,7 @@ pub table Clue        | text: Str {
   indirect            | "but the parent wasn't seen with it"
   lock_taken_above    | "the lock was taken under an ancestor's process ID"
   same_setting        | "same as above"
+  same_folder         | "same inode"
   only_some_threads   | "but only some of the parent's threads block it"
   commonly_set        | "but many programs set this for themselves"
   may_be_from_fork    | "the parent may have set it just while it forked"

@@ -1,15 +1,15 @@
 // A finding is one thing that seems to have been inherited, with all the processes that carry it.
 import ./evidence { Evidence }
 import ./family { Member, MemberId }
-import ./process { Descriptor }
+import ./process { Descriptor, Folder }
 import ./signals { SignalSet, Treatment }
 
-pub type Item = descriptor(Descriptor) | signals(Treatment, SignalSet)
+pub type Item = descriptor(Descriptor) | signals(Treatment, SignalSet) | folder(Folder)
 
 // Returns true if the part of the process that could have this item was read.
 pub fn Item.is_visible_in(self, member: Member) -> Bool {
   match self {
-    :descriptor(_) => member.files is not none
+    :descriptor(_) | :folder(_) => member.files is not none
     :signals(_, _) => member.signals is not none
   }
 }

@@ -2,6 +2,7 @@ import cli
 import io
 import system
 import ./descriptor_trails
+import ./folder_trails
 import ./process { Pid }
 import ./procfs
 import ./ranking
@@ -48,7 +49,8 @@ fn audit(options: Options) -> u8 {
   }
 
   family = surveyed.family
-  traced = descriptor_trails.trace(family) + signal_trails.trace(family)
+  traced =
+    descriptor_trails.trace(family) + signal_trails.trace(family) + folder_trails.trace(family)
   found = ranking.rank(family, signal_trails.merge(traced))
   io.write_stdout(report.write(surveyed, found, folds_siblings: not options.expand))
   exit_code(has_findings: not found.is_empty(), is_complete: surveyed.is_complete())

@@ -17,6 +17,8 @@ pub table Harm      | rank: Rank | text: Str {
   space_held        | :medium    | "Its space isn't freed until every one of them has closed it."
   signal_lost       | :medium    | "These signals don't reach them."
   children_lost     | :medium    | "They can't collect the exit codes of their own children."
+  folder_gone       | :medium    | "They can't create a file by a relative path."
+  mount_busy        | :low       | "Its file system can't be unmounted while they're there."
   signal_ignored    | :low       | "A program that expects the default handling of these may misbehave."
   access_granted    | :low       | "They keep it open, and can use it whatever their own permissions are."
 }
@@ -54,6 +56,7 @@ table discount(rank: Rank, is_doubtful: Bool) -> Rank {
 fn harm_of(family: Family, finding: Finding) -> Harm {
   match finding.item {
     :descriptor(held) => harm_of_descriptor(held)
+    :folder(folder) => if folder.is_deleted { :folder_gone } else { :mount_busy }
     :signals(treatment, set) => {
       var pending: SignalSet = 0
       for heir in finding.heirs() {

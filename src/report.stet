@@ -27,6 +27,10 @@ pub fn write(surveyed: Survey, found: [Ranked], folds_siblings: Bool) -> Text {
 fn title(item: Item) -> Text {
   match item {
     :descriptor(held) => descriptor_title(held)
+    :folder(folder) => {
+      name = folder.path else "(inode {folder.file.inode})"
+      "{if folder.is_deleted { "Deleted working" } else { "Working" }} folder {name}"
+    }
     :signals(treatment, set) => {
       "{if treatment is :blocked { "Blocked" } else { "Ignored" }} {signals.describe(set)}"
     }
@@ -72,8 +76,9 @@ fn explain(family: Family, entry: Ranked, folds_siblings: Bool) -> List<Text> {
 // The runtime resolves /proc's links but can't read their text, which has a deleted file's name.
 fn lost_name_hint(family: Family, finding: Finding) -> Text? {
   top = finding.carriers[0]
-  link = match finding.item {
+  link: Text = match finding.item {
     :descriptor(held) if held.is_deleted => "fd/{held.number}"
+    :folder(folder) if folder.is_deleted => "cwd"
     else => return none
   }
 

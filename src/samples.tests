@@ -1,7 +1,9 @@
 // Short ways to write descriptors and families in tests.
 import ./family { Family, Member, MemberId }
 import ./findings { Finding }
-import ./process { Descriptor, FileId, Files, Kind, Lock, OpenState, SignalState, Status, Target }
+import ./process {
+  Descriptor, FileId, Files, Folder, Kind, Lock, OpenState, SignalState, Status, Target,
+}
 
 // An open file, whose inode number is also its name.
 pub fn file(
@@ -42,6 +44,11 @@ pub fn blocking(parent: MemberId?, set: u64) -> Member {
 
 pub fn ignoring(parent: MemberId?, set: u64) -> Member {
   Member { ..member(parent), signals: SignalState { ignored: set } }
+}
+
+pub fn working_in(parent: MemberId?, inode: Int, path: Str) -> Member {
+  folder = Folder { file: FileId { device: 1, inode }, path }
+  Member { ..member(parent), files: Files { folder } }
 }
 
 // The members get the process IDs 100, 101 and so on.

@@ -1,5 +1,5 @@
 #!/usr/bin/env python3
-"""Passes real signal settings down, and checks who is blamed."""
+"""Passes real signal settings and working folders down, and checks who is blamed."""
 import os
 import signal
 
@@ -26,6 +26,19 @@ def test_a_mask_from_one_thread():
         threading.Thread(target=other_thread).start()
     """) as (pid, _):
         expect(audit("inspect", pid, status=1), "Blocked SIGUSR2", "only some of the parent's threads")
+
+
+def test_a_working_folder_that_is_then_deleted():
+    os.mkdir("release")
+    with daemon("""
+        os.chdir(f"{HERE}/release")
+        workers = [spawn(), spawn(cwd="/")]
+        ready(workers[0].pid)
+    """) as (pid, [worker]):
+        expect(audit("inspect", pid, status=1), f"1. [low] Working folder {os.getcwd()}/release",
+               f"cat ({worker})", "1 finding in 3 processes.")
+        os.rmdir("release")
+        expect(audit("inspect", pid, status=1), "1. [medium] Deleted working folder")
 
 
 run_tests(globals())
