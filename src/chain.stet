@@ -68,6 +68,7 @@ fn describe(carrier: Carrier) -> Text {
   holding = if carrier.number is some(number) { "fd {number}" } else { "has it" }
   found = carrier.evidence else return holding
   match carrier.role {
+    :intended => "{holding}, marked as intended"
     :standard_stream => "{holding}, a standard stream"
     :origin | :heir =>
       "{holding}, {found.confidence.name}: {found.clues.map(clue => clue.text).join(", ")}"

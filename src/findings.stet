@@ -17,6 +17,7 @@ pub fn Item.is_visible_in(self, member: Member) -> Bool {
 pub type Role =
   | origin           // Nothing suggests that it inherited the item.
   | heir             // It seems to have inherited the item by accident.
+  | intended         // It would be an heir, but the author has marked the item as intended.
   | standard_stream  // It has the item as descriptor 0, 1 or 2, which are meant to be passed on.
 
 pub data Carrier {

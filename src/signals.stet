@@ -61,3 +61,20 @@ pub fn describe(set: SignalSet) -> Text {
 
 expect describe(0x4001) == "SIGHUP, SIGTERM"
 expect describe(~u64(0)) == "SIGHUP, SIGINT, SIGQUIT, SIGTERM and 60 more signals"
+
+// Reads a list such as "SIGHUP,term,10".
+pub fn parse_set(text: Str) -> SignalSet? {
+  var set: SignalSet = 0
+  for word in text.split(',') { set |= only(try parse(word.trim())) }
+  set
+}
+
+fn parse(word: Str) -> Signal? {
+  if word.parse_digits(10) is some(number) { return Signal.of(number) }
+  wanted = "SIG{word.upper_ascii().trim_prefix("SIG")}"
+  list(~u64(0)).first_where(signal => name(signal) == wanted)
+}
+
+test "every signal's name reads back" (signal: Signal) {
+  expect parse_set(name(signal)) == only(signal)
+}
