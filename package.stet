@@ -5,4 +5,4 @@ limits src/main.stet
   // The links in /proc lead to whatever a process has open, which can be anywhere.
   may read anything
   may run nothing
-  only src/procfs may use files
+  only src/procfs, src/main may use files

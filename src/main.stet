@@ -1,26 +1,26 @@
 import cli
 import io
 import system
-import ./descriptor_trails
-import ./folder_trails
+import ./audit
+import ./marks { InvalidMark, Mark }
 import ./process { Pid }
 import ./procfs
-import ./ranking
 import ./report
-import ./signal_trails
 import ./survey { Processes, Survey }
 
 // Finds descriptors, blocked or ignored signals and working folders that a daemon's children
 // probably inherited by accident.
 data Options {
-  expand: Bool,  // give each process its own line, even if it's just like its siblings
+  intended: List<Text>,      // don't report this, as in 'file /var/log/* in worker'
+  intended_file: cli.File?,  // read such marks from a file, one on each line
+  expand: Bool,              // give each process its own line, even if it's just like its siblings
   command: Command,
 }
 
 type Command =
   | inspect(pid: Pid)  // audit a running daemon and its descendants
 
-Options is cli.Cli { command as "COMMAND" }
+Options is cli.Cli { intended as "--intended MARK", command as "COMMAND" }
 
 // The audit couldn't begin.
 data Refusal { message: Text }
@@ -39,7 +39,14 @@ fn inspect(pid: Pid) -> Survey {
   survey.survey(pid, [], cutoff)
 }
 
-fn audit(options: Options) -> u8 {
+fn read_marks(options: Options) -> List<Mark> {
+  given = options.intended.map(line => marks.parse(line))
+  file = options.intended_file else return given
+  given + marks.parse_lines(io.read_text(file.path()))
+}
+
+fn run(options: Options) -> u8 {
+  intended = read_marks(options)
   surveyed = match options.command {
     :inspect(pid) => inspect(pid)
   }
@@ -48,18 +55,9 @@ fn audit(options: Options) -> u8 {
     fail Refusal { message: "it exited before it could be inspected" }
   }
 
-  family = surveyed.family
-  traced =
-    descriptor_trails.trace(family) + signal_trails.trace(family) + folder_trails.trace(family)
-  found = ranking.rank(family, signal_trails.merge(traced))
-  io.write_stdout(report.write(surveyed, found, folds_siblings: not options.expand))
-  exit_code(has_findings: not found.is_empty(), is_complete: surveyed.is_complete())
-}
-
-table exit_code(has_findings: Bool, is_complete: Bool) -> u8 {
-  true  | _     => 1
-  false | true  => 0
-  false | false => 3
+  audited = audit.run(surveyed, intended)
+  io.write_stdout(report.write(audited, folds_siblings: not options.expand))
+  audited.exit_code()
 }
 
 fn refuse(message: Str) -> u8 {
@@ -70,9 +68,10 @@ fn main() -> u8 {
   options = cli.read<Options>("inherit-audit") catch e { return cli.report(e) }
   if procfs.why_unusable() is some(why) { return refuse(why) }
   with Processes = procfs.ProcFs {} {
-    audit(options) catch e {
+    run(options) catch e {
       match e {
         Refusal(refusal) => refuse(refusal.message)
+        InvalidMark(mark) => refuse("invalid mark '{mark.text}': {mark.problem}")
         io.Error(error) => refuse(error.unquoted())
         NoAnswer(_) => refuse("the inspection was interrupted")
       }

@@ -1,24 +1,28 @@
 // Puts an audit's results into words.
 import printf
+import shlex
+import ./audit { Audit }
 import ./blame { Blame }
 import ./chain
 import ./family { Family }
 import ./findings { Finding, Item }
+import ./marks
 import ./process { Descriptor }
 import ./ranking { Ranked }
 import ./signals
-import ./survey { Gap, Survey }
+import ./survey { Gap }
 
-pub fn write(surveyed: Survey, found: [Ranked], folds_siblings: Bool) -> Text {
+pub fn write(audited: Audit, folds_siblings: Bool) -> Text {
   var lines = List<Text>()
-  for position, entry in found {
+  for position, entry in audited.findings {
     lines.push("{position + 1}. [{entry.assessment.rank.name}] {title(entry.finding.item)}")
-    for line in explain(surveyed.family, entry, folds_siblings) { lines.push("   {line}") }
+    for line in explain(audited.survey.family, entry, folds_siblings) { lines.push("   {line}") }
     lines.push("")
   }
 
-  for gap in surveyed.gaps { lines.push(describe_gap(gap)) }
-  lines.push(summary(surveyed, found.size))
+  for gap in audited.survey.gaps { lines.push(describe_gap(gap)) }
+  for mark in audited.unused_marks { lines.push("Note: the mark '{mark.text}' matched nothing.") }
+  lines.push(summary(audited))
 
   // Names of files and processes are chosen by the programs under inspection.
   lines.map(line => "{printf.replace_control_chars(line)}\n").join("")
@@ -70,6 +74,8 @@ fn explain(family: Family, entry: Ranked, folds_siblings: Bool) -> List<Text> {
   }
 
   if lost_name_hint(family, entry.finding) is some(hint) { lines.push(hint) }
+  options = marks.suggest(family, entry.finding).map(mark => "--intended {shlex.quote(mark)}")
+  lines.push("If it's on purpose: {options.join(" ")}")
   lines
 }
 
@@ -111,13 +117,16 @@ fn describe_gap(gap: Gap) -> Text {
   }
 }
 
-fn summary(surveyed: Survey, finding_count: Size) -> Text {
-  processes = surveyed.family.members.size.with_noun("process", "processes")
-  caveat = if surveyed.is_complete() {
-    ""
-  } else {
-    " Part of the family couldn't be read, so there may be more."
+fn summary(audited: Audit) -> Text {
+  processes = audited.survey.family.members.size.with_noun("process", "processes")
+  var text = "{audited.findings.size.with_noun("finding", "findings")} in {processes}."
+  if audited.intended_count > 0 {
+    text.add(" {audited.intended_count} more marked as intended.")
   }
 
-  "{finding_count.with_noun("finding", "findings")} in {processes}.{caveat}"
+  if not audited.survey.is_complete() {
+    text.add(" Part of the family couldn't be read, so there may be more.")
+  }
+
+  text
 }

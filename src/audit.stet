@@ -1,0 +1,34 @@
+// Turns a survey into ranked findings.
+import ./descriptor_trails
+import ./folder_trails
+import ./marks { Mark }
+import ./ranking { Ranked }
+import ./signal_trails
+import ./survey { Survey }
+
+pub data Audit {
+  survey: Survey,
+  findings: List<Ranked>,
+  intended_count: Size,  // How many findings the marks hid.
+  unused_marks: List<Mark>,
+}
+
+pub fn run(take surveyed: Survey, intended: [Mark]) -> Audit {
+  family = surveyed.family
+  traced =
+    descriptor_trails.trace(family) + signal_trails.trace(family) + folder_trails.trace(family)
+
+  // Signals are merged after this, so that a mark can pick one signal out of a mask.
+  sorted = marks.apply(intended, family, traced)
+  findings = ranking.rank(family, signal_trails.merge(sorted.open))
+  Audit {
+    survey: surveyed,
+    findings,
+    intended_count: signal_trails.merge(sorted.intended).size,
+    unused_marks: sorted.unused,
+  }
+}
+
+pub fn Audit.exit_code(self) -> u8 {
+  if not @findings.is_empty() { 1 } else if @survey.is_complete() { 0 } else { 3 }
+}
