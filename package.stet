@@ -4,5 +4,8 @@ stet 55 sha384:26ddffcae810c9e652173bd82c143449b901fbec22662ef3d37be99e9c436ea6b
 limits src/main.stet
   // The links in /proc lead to whatever a process has open, which can be anywhere.
   may read anything
-  may run nothing
+  may edit $--output
+  may run anything
+  only src/launch may use programs
+  nobody may use ProcessControl, Exec.signal, Exec.signal_adopted
   only src/procfs, src/main may use files

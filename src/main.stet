@@ -2,6 +2,7 @@ import cli
 import io
 import system
 import ./audit
+import ./launch { LaunchError }
 import ./marks { InvalidMark, Mark }
 import ./process { Pid }
 import ./procfs
@@ -19,7 +20,15 @@ data Options {
 
 type Command =
   | inspect(pid: Pid)  // audit a running daemon and its descendants
+  // start a daemon, audit it and leave it running
+  | launch(program: cli.Setting, arguments: cli.Rest, Launch)
 
+data Launch {
+  settle: Duration = 1s,  // how long to let it start up
+  output: cli.File?,      // add its output and errors to this file, instead of discarding them
+}
+
+Launch is cli.Cli
 Options is cli.Cli { intended as "--intended MARK", command as "COMMAND" }
 
 // The audit couldn't begin.
@@ -49,14 +58,20 @@ fn run(options: Options) -> u8 {
   intended = read_marks(options)
   surveyed = match options.command {
     :inspect(pid) => inspect(pid)
+    :launch(program, arguments, how) =>
+      launch.start_and_survey(program.setting(), arguments.texts(), how.output?.path(), how.settle)
   }
 
-  if surveyed.family.members.is_empty() {
+  if surveyed.family.members.is_empty() and surveyed.is_complete() {
     fail Refusal { message: "it exited before it could be inspected" }
   }
 
   audited = audit.run(surveyed, intended)
   io.write_stdout(report.write(audited, folds_siblings: not options.expand))
+  if options.command is :launch(_, _, _) {
+    io.write_stdout(report.left_running(audited.survey.family))
+  }
+
   audited.exit_code()
 }
 
@@ -72,6 +87,7 @@ fn main() -> u8 {
       match e {
         Refusal(refusal) => refuse(refusal.message)
         InvalidMark(mark) => refuse("invalid mark '{mark.text}': {mark.problem}")
+        LaunchError(error) => refuse(error.message)
         io.Error(error) => refuse(error.unquoted())
         NoAnswer(_) => refuse("the inspection was interrupted")
       }

@@ -130,3 +130,15 @@ fn summary(audited: Audit) -> Text {
 
   text
 }
+
+// Names the processes at the top of what was launched, so that the author can stop them.
+pub fn left_running(family: Family) -> Text {
+  var text = ""
+  for id, member in family.members {
+    if member.parent is none or member.is_orphan {
+      text.add("Left running: {chain.name_group(family, [id])} and its descendants.\n")
+    }
+  }
+
+  text
+}

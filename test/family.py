@@ -1,6 +1,9 @@
 #!/usr/bin/env python3
 """Checks which real processes the auditor finds."""
-from harness import audit, daemon, expect, run_tests
+import ctypes
+import subprocess
+
+from harness import PROGRAM, audit, daemon, expect, run_tests
 
 
 def test_children_of_every_thread_are_found_and_zombies_are_not():
@@ -53,6 +56,22 @@ def test_a_family_that_never_stops_changing():
             output = audit("inspect", pid, status=1)
             expect(output, "1. [high] Exclusive lock", f"cat ({steady}): fd 3, strong")
             assert output.count("churn.lock\n") == 1 and "Warning" not in output, output
+
+
+def test_a_family_that_cannot_be_read_gets_no_all_clear():
+    def give_up_ptrace():  # Root could read it otherwise. For anyone else, this does nothing.
+        PR_CAPBSET_DROP, CAP_SYS_PTRACE = 24, 19
+        ctypes.CDLL(None).prctl(PR_CAPBSET_DROP, CAP_SYS_PTRACE, 0, 0, 0)
+
+    with daemon("""
+        PR_SET_DUMPABLE = 4
+        ctypes.CDLL(None).prctl(PR_SET_DUMPABLE, 0, 0, 0, 0)
+        ready()
+    """) as (pid, _):
+        run = subprocess.run([PROGRAM, "inspect", str(pid)], capture_output=True, text=True,
+                             preexec_fn=give_up_ptrace)
+        expect(run.stdout, f"Warning: process {pid}", "permission denied", "there may be more")
+        assert run.returncode == 3 and run.stderr == "", run
 
 
 def test_only_a_running_process_can_be_inspected():

@@ -1,0 +1,99 @@
+// Starts a daemon, and finds its descendants even if it forks and lets their parents exit.
+import exec
+import tasks
+import unix
+import ./process { Pid, Status }
+import ./survey { Cutoff, Gap, Processes, Survey }
+
+pub data LaunchError { message: Text }
+
+// The daemon is left running. Its output goes to the end of `output`, or is discarded. If it got
+// the auditor's streams, it would keep a reader of the report waiting.
+pub fn start_and_survey(
+  program: Setting,
+  arguments: [Text],
+  output: Path?,
+  settle: Duration,
+) -> Survey {
+  if Exec.adopt_orphans() is :failed(reason) {
+    fail LaunchError { message: "can't keep track of orphans: {reason}" }
+  }
+
+  earlier = own_children()
+  options = exec.Start {
+    output: if output is some(path) { :file(path, :append) } else { :discard },
+    error: :same_as_output,
+    group: :new_session,
+  }
+
+  child = match exec.start_detached(exec.any_program(program, arguments), options) {
+    :started(child) => child
+    :not_runnable => fail LaunchError { message: "{program} isn't a program" }
+    :failed(reason) => fail LaunchError { message: "can't start {program}: {reason}" }
+  }
+
+  // Nothing waits for the child before the survey is over, so its ID can't be reused.
+  root = Pid.of(Exec.pid(child)) else panic("a child has an ID until it's waited for")
+  if tasks.sleep(settle) is not :woke { fail NoAnswer {} }
+
+  cutoff = survey.wait_for_cutoff()
+  var gaps = List<Gap>()
+  orphans = find_orphans(root, earlier, cutoff, edit gaps)
+  var surveyed = survey.survey(root, orphans, cutoff)
+
+  // A daemon that was still detaching itself may have slipped past the survey.
+  var repeated = List<Gap>()
+  for pid in find_orphans(root, earlier, survey.wait_for_cutoff(), edit repeated) {
+    if not surveyed.family.members.any(member => member.status.pid == pid)
+        and not orphans.has(pid) {
+      gaps.push(:unreadable(pid, "it was orphaned during the inspection (try a longer --settle)"))
+    }
+  }
+
+  surveyed.gaps.append(gaps)
+  if surveyed.family.members.is_empty() and surveyed.is_complete() {
+    fail LaunchError { message: "{program} {describe_end(child)}, and left nothing to inspect" }
+  }
+
+  surveyed
+}
+
+fn describe_end(child: exec.ChildId) -> Text {
+  match tasks.limit_waits(1s, () => Exec.wait(child)) {
+    :exited(code) => "exited with {code}"
+    :killed(signal) => "was killed by signal {signal}"
+    else => "ended"
+  }
+}
+
+fn own_children() -> List<Pid> {
+  match Processes.children(Process.pid()) {
+    :found(children) => children
+    :unreadable(why) => fail LaunchError { message: "can't keep track of orphans: {why}" }
+    :timed_out | :canceled | :malformed => fail NoAnswer {}
+  }
+}
+
+// Returns the processes that the auditor has adopted from the daemon's family.
+fn find_orphans(root: Pid, earlier: [Pid], cutoff: Cutoff, edit gaps: List<Gap>) -> List<Pid> {
+  var orphans = List<Pid>()
+  for pid in own_children() {
+    if pid == root or earlier.has(pid) { continue }
+    match survey.presence(pid, cutoff) {
+      :present(status) if is_from_daemon(status, root, had_children: not earlier.is_empty()) =>
+        orphans.push(pid)
+      :present(_) =>
+        gaps.push(:unreadable(pid, "it's an orphan that may not be the daemon's, so it's left out"))
+      :unreadable(why) => gaps.push(:unreadable(pid, why))
+      :absent => {}
+    }
+  }
+
+  orphans
+}
+
+// A shell that execs the auditor hands over its own children, whose orphans are then adopted too.
+// Those can't be in the daemon's session.
+fn is_from_daemon(orphan: Status, root: Pid, had_children: Bool) -> Bool {
+  not had_children or orphan.session == root
+}

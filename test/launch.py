@@ -1,0 +1,83 @@
+#!/usr/bin/env python3
+"""Has the auditor launch daemons. Each runs until the file "alive" is removed, or for a minute."""
+import os
+import re
+import signal
+import subprocess
+import sys
+import time
+
+from harness import PRELUDE, PROGRAM, audit, expect, run_tests
+
+LINGER = """
+def linger():
+    for _ in range(600):
+        if os.path.exists(f"{HERE}/alive"):
+            time.sleep(0.1)
+    os._exit(0)
+"""
+
+# One process, which lasts as long as this script.
+IDLE = f"tail --pid={os.getpid()} -f /dev/null >/dev/null 2>&1"
+
+
+def python(code):
+    return [sys.executable, "-c", PRELUDE + LINGER + code]
+
+
+def test_a_daemon_that_forks_twice_is_followed_and_left_running():
+    output = audit("launch", "--settle", "3s", "--output", "log", "--", *python("""
+if os.fork(): os._exit(0)
+os.setsid()
+if os.fork(): os._exit(0)
+fcntl.flock(leaky("daemon.lock"), fcntl.LOCK_EX)
+if os.fork(): print(os.getpid(), file=sys.stderr, flush=True)
+linger()
+"""), status=1)
+    pid = int(open("log").read())
+    expect(output, "daemon.lock", f"({pid}). The trail ends there: its parent has exited.",
+           "1 finding in 2 processes.")
+    assert re.search(rf"Left running: \S+ \({pid}\)", output), output
+    time.sleep(0.2)
+    expect(audit("inspect", pid, status=1), "1 finding in 2 processes.")
+
+
+def test_the_auditor_leaks_nothing_into_the_daemon():
+    script = f"cd /; {IDLE}; true"
+    with open("alive") as held:
+        run = subprocess.run([PROGRAM, "launch", "sh", "-c", script], pass_fds=[held.fileno()],
+                             stdout=subprocess.PIPE, text=True, preexec_fn=default_signals)
+    expect(run.stdout, "0 findings in 2 processes.")
+    assert run.returncode == 0
+
+
+def default_signals():
+    for number in signal.valid_signals() - {signal.SIGKILL, signal.SIGSTOP}:
+        signal.signal(number, signal.SIG_DFL)
+
+
+def test_children_of_the_shell_that_ran_the_auditor_are_outsiders():
+    script = f'{IDLE} & (sleep 1; {IDLE} &) & exec "$0" launch --settle 3s -- sh -c "exec {IDLE}"'
+    run = subprocess.run(["sh", "-c", script, PROGRAM], stdout=subprocess.PIPE, text=True)
+    expect(run.stdout, "0 findings in 1 process.", "may not be the daemon's")
+    assert run.returncode == 3
+
+
+def test_a_daemon_that_detaches_during_the_inspection_is_never_lost():
+    for delay in range(0, 120, 8):
+        script = f"cd /; sleep 0.{delay:03}; {IDLE} & exit"
+        run = subprocess.run([PROGRAM, "launch", "--settle", "50ms", "sh", "-c", script],
+                             capture_output=True, text=True)
+        assert "Left running" in run.stdout or "was orphaned" in run.stdout, run
+
+
+def test_a_daemon_that_fails():
+    expect(audit("launch", "--", "sh", "-c", "exit 7", status=2), "sh exited with 7")
+    expect(audit("launch", "./missing", status=2), "can't start ./missing")
+
+
+open("alive", "w").close()
+try:
+    run_tests(globals())
+finally:
+    os.remove("alive")
