@@ -159,11 +159,24 @@ data LinkTarget { metadata: unix.Metadata, path: Text? }
 // Looks at what one of /proc's links leads to. That's never opened for reading or writing, which
 // could disturb a pipe or a device.
 fn follow(link: Path) -> LinkTarget? {
-  metadata = try file_details.metadata(link.any_links(), follow: true)
+  metadata = try metadata_behind(link)
 
   // Pipes, sockets and deleted files have no path. It's only a label, so no failure here matters.
   path = if Disk.real_path(link.any_links()) is :ok(name) { name } else { none }
   LinkTarget { metadata, path }
+}
+
+// The runtime follows a link in several steps, to check it against the program's limits, and says
+// "denied" if the link vanishes between two of them. So only a denial that lasts is a real one.
+fn metadata_behind(link: Path) -> unix.Metadata? {
+  var tries_left = 50
+  loop {
+    return file_details.metadata(link.any_links(), follow: true) catch e {
+      tries_left -= 1
+      if e.reason is not :denied or tries_left == 0 { fail e }
+      continue
+    }
+  }
 }
 
 fn LinkTarget.id(self) -> FileId { FileId { device: @metadata.device, inode: @metadata.inode } }

@@ -58,6 +58,20 @@ def test_a_family_that_never_stops_changing():
             assert output.count("churn.lock\n") == 1 and "Warning" not in output, output
 
 
+def test_descriptors_that_close_while_they_are_read():
+    with daemon("""
+        print(flush=True)
+        while True:
+            fds = [leaky("brief") for _ in range(10)] + [fd for _ in range(5) for fd in os.pipe()]
+            time.sleep(0.0001)
+            for fd in fds:
+                os.close(fd)
+            time.sleep(0.0001)
+    """) as (pid, _):
+        for _ in range(60):
+            assert audit("inspect", pid, status=0) == "0 findings in 1 process.\n"
+
+
 def test_a_family_that_cannot_be_read_gets_no_all_clear():
     def give_up_ptrace():  # Root could read it otherwise. For anyone else, this does nothing.
         PR_CAPBSET_DROP, CAP_SYS_PTRACE = 24, 19
