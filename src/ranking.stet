@@ -11,14 +11,14 @@ pub type Rank = high | medium | low
 pub table Harm      | rank: Rank | text: Str {
   stop_waiting      | :high      | "A process has been asked to stop, and the signal is still waiting to get in."
   lock_held         | :high      | "The lock stays held until every one of these processes has closed it."
-  cannot_be_stopped | :high      | "A plain kill has no effect on them."
+  cannot_be_stopped | :high      | "A plain kill has no effect on the processes that inherited this."
   socket_held       | :medium    | "Its port or connection stays open until every one of them has closed it."
   pipe_never_ends   | :medium    | "Its reader sees no end of input until every one of them has closed it."
   space_held        | :medium    | "Its space isn't freed until every one of them has closed it."
-  signal_lost       | :medium    | "These signals don't reach them."
-  children_lost     | :medium    | "They can't collect the exit codes of their own children."
-  folder_gone       | :medium    | "They can't create a file by a relative path."
-  mount_busy        | :low       | "Its file system can't be unmounted while they're there."
+  signal_lost       | :medium    | "Such a signal never reaches the processes that inherited this."
+  children_lost     | :medium    | "These processes can't collect the exit codes of their own children."
+  folder_gone       | :medium    | "These processes can't create a file by a relative path."
+  mount_busy        | :low       | "Its file system can't be unmounted while these processes are there."
   signal_ignored    | :low       | "A program that expects the default handling of these may misbehave."
   access_granted    | :low       | "They keep it open, and can use it whatever their own permissions are."
 }
