@@ -14,7 +14,7 @@ pub table Clue        | text: Str {
   same_number         | "same descriptor number"
   same_offset         | "same offset"
   same_shared_lock    | "a shared lock with the same taker"
-  no_offset           | "no offset to compare"
+  no_offset           | "no telling offset"
   moving_offset       | "the offset kept moving"
   close_on_exec       | "but it's close-on-exec, so it may have been opened anew"
   indirect            | "but the parent wasn't seen with it"
@@ -105,9 +105,11 @@ fn passes(descriptor: Descriptor, offset: Int) -> Bool {
   min(from, to) <= offset <= max(from, to)
 }
 
-// Every open starts at 0, so agreeing on that says nothing.
+// Every open starts at 0 and most readers stop at the end, so agreeing on those says nothing.
 fn have_same_offset(a: Descriptor, b: Descriptor) -> Bool {
-  is_at_rest(a) and is_at_rest(b) and a.first.offset == b.first.offset and a.first.offset != 0
+  offset = b.first.offset
+  is_ordinary = offset == 0 or (offset == b.file_size and not b.is_writable())
+  is_at_rest(a) and is_at_rest(b) and a.first.offset == offset and not is_ordinary
 }
 
 fn have_same_locker(a: Descriptor, b: Descriptor) -> Bool {

@@ -73,3 +73,12 @@ test "a more distant relative needs more evidence" {
   expect verdict(file(3, 1, offset: 40), file(3, 1, offset: 40), distant) == :thin
   expect verdict(object(3, 1, :socket), object(3, 1, :socket), distant) == :strong
 }
+
+test "two shells that have each read the same script aren't related by that" {
+  script = Descriptor { ..file(10, 1, offset: 70, flags: 0), file_size: 70, closes_on_exec: true }
+  expect verdict(script, script) is none
+
+  // A writer is only at the end if it wrote last, or shares its offset with the one that did.
+  log = Descriptor { ..file(3, 1, offset: 70), file_size: 70 }
+  expect verdict(log, log) == :likely
+}

@@ -54,6 +54,7 @@ pub data Descriptor {
   target: Target,
   path: Text? = none,
   is_deleted: Bool = false,
+  file_size: Int = 0,
   closes_on_exec: Bool = false,
   // Processes can't all be read at one instant. Reading each twice shows what was changing.
   first: OpenState,

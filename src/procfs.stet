@@ -148,6 +148,7 @@ fn read_descriptor(thread: Path, number: Int) -> Descriptor? {
     target: Target { file: found.id(), mount: info.mount, kind: info.kind else found.kind() },
     path: found.path,
     is_deleted: found.metadata.links == 0,
+    file_size: found.metadata.size,
     closes_on_exec: info.closes_on_exec,
     first: info.state,
     latest: info.state,

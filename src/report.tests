@@ -31,7 +31,7 @@ test "a whole report" {
        Possibly passed down by daemon (100). The trail ends there: nothing above it was inspected.
        The evidence for that is thin.
          daemon (100): fd 3
-         └─ worker x2 (101, 102): fd 3, thin: same inode and flags, same descriptor number, no offset to compare
+         └─ worker x2 (101, 102): fd 3, thin: same inode and flags, same descriptor number, no telling offset
        If it's on purpose: --intended 'file /files/2 in worker'
 
     3 findings in 3 processes.
