@@ -30,5 +30,8 @@ pub fn run(take surveyed: Survey, intended: [Mark]) -> Audit {
 }
 
 pub fn Audit.exit_code(self) -> u8 {
+  claim (result == 0)
+    == (@findings.size == 0 and every gap in @survey.gaps { gap is not :unreadable(_, _) })
+
   if not @findings.is_empty() { 1 } else if @survey.is_complete() { 0 } else { 3 }
 }

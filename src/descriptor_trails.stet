@@ -59,6 +59,9 @@ fn find_source(
   ancestors: [MemberId],
   held: Descriptor,
 ) -> Link? {
+  proved require every above in ancestors { family.descends(id, above) }
+  claim if result is some(link) { family.descends(id, link.source) }
+
   member = family.members[id]
   for distance, source in ancestors {
     candidates = index.get((source, held.target)) else continue

@@ -36,6 +36,27 @@ pub data Heir {
 
 // Returns the evidence that `held` is a copy of `source`, or none if there's no reason to think so.
 pub fn weigh(source: Descriptor, held: Descriptor, heir: Heir) -> Evidence? {
+  claim if result is not none { source.target.file == held.target.file }
+
+  // Having the same file open isn't enough.
+  claim if result is not none and held.target.kind is :file {
+    source.number == held.number
+      or (source.latest.offset == held.latest.offset and held.latest.offset != 0)
+      or (source.latest.lock == held.latest.lock and held.latest.lock is not none)
+  }
+
+  // Two unlocked files that stay at different offsets can only have been opened separately.
+  claim if held.target.kind is :file
+      and held.latest.lock is none
+      and source.first == source.latest
+      and held.first == held.latest
+      and source.latest.offset != held.latest.offset {
+    result is none
+  }
+
+  // What a child simply inherited is never missed.
+  claim if held == source and heir.is_child and not held.closes_on_exec { result is not none }
+
   if source.target != held.target or have_different_flags(source, held) { return none }
   if conclusive_clue(source, held) is some(clue) {
     return Evidence { confidence: :strong, clues: [clue] }
@@ -64,6 +85,17 @@ pub fn weigh(source: Descriptor, held: Descriptor, heir: Heir) -> Evidence? {
 
   clues.extend(doubts)
   Evidence { confidence: if support.size - doubts.size > 1 { :likely } else { :thin }, clues }
+}
+
+pub proof fn names_carry_no_weight(
+  source: Descriptor,
+  held: Descriptor,
+  heir: Heir,
+  a: Text?,
+  b: Text?,
+) {
+  claim weigh(Descriptor { ..source, path: a }, Descriptor { ..held, path: b }, heir)
+    == weigh(source, held, heir)
 }
 
 // Returns a clue that two separate opens of the same target couldn't produce.

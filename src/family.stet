@@ -29,10 +29,25 @@ pub fn Family.add(edit self, take member: Member) -> MemberId {
 
 pub fn Family.parent_of(self, id: MemberId) -> MemberId? { @members[id].parent }
 
+pub spec fn Family.descends(self, id: Int, from: Int) -> Bool {
+  decreases max(id, 0)
+
+  if not 0 <= id < @members.size { return false }
+  parent = @members[id].parent else return false
+  parent < id and (parent == from or @descends(parent, from))
+}
+
 // Returns the member's ancestors, starting with the nearest.
 pub fn Family.ancestors(self, id: MemberId) -> List<MemberId> {
+  claim every above in result { @descends(id, above) }
+
   var found = List<MemberId>(), current = id
   while @parent_of(current) is some(parent) {
+    invariant every above in found { @descends(id, above) }
+    invariant every above: Int {
+      if @descends(current, above) { @descends(id, above) }
+    }
+
     found.push(parent)
     current = parent
   }

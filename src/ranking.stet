@@ -32,6 +32,8 @@ pub data Assessment {
 }
 
 pub fn assess(family: Family, finding: Finding) -> Assessment {
+  claim if result.confidence is :thin { result.rank is not :high }
+
   heirs = finding.heirs()
   harm = harm_of(family, finding)
   confidence = evidence.strongest(heirs.filter_map(heir => heir.evidence?.confidence))

@@ -54,6 +54,12 @@ pub type Presence = present(Status) | absent | unreadable(Text)
 
 // Finds out whether the process that had this ID at the cutoff is still running.
 pub fn presence(pid: Pid, cutoff: Cutoff) -> Presence {
+  claim if succeeds and result is :present(status) {
+    status.started < cutoff.time
+      and not status.has_ended
+      and Processes.status(pid: pid) returned :found(status)
+  }
+
   match Processes.status(pid) {
     :found(status) if status.started < cutoff.time and not status.has_ended => :present(status)
     :found(_) | :gone => :absent
@@ -89,6 +95,10 @@ fn read_unchecked(pid: Pid, status: Status) -> Look {
 type Sighting = seen(Look) | absent | exited(Status) | unreadable(Text)
 
 fn look(pid: Pid, cutoff: Cutoff) -> Sighting {
+  // A reading is only kept if, after it, the ID still belongs to a process from before the cutoff.
+  claim after read_unchecked(read_pid, _) returned _ { presence(read_pid, cutoff) called }
+  claim if succeeds and result is :seen(_) { last presence(pid, cutoff) returned :present(_) }
+
   before = match presence(pid, cutoff) {
     :present(status) => status
     :absent => return :absent
