@@ -43,7 +43,6 @@ pub fn Family.ancestors(self, id: MemberId) -> List<MemberId> {
 
   var found = List<MemberId>(), current = id
   while @parent_of(current) is some(parent) {
-    invariant every above in found { @descends(id, above) }
     invariant every above: Int {
       if @descends(current, above) { @descends(id, above) }
     }
