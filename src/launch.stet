@@ -41,7 +41,12 @@ pub fn start_and_survey(
   orphans = find_orphans(root, earlier, cutoff, edit gaps)
   var surveyed = survey.survey(root, orphans, cutoff)
 
-  // A daemon that was still detaching itself may have slipped past the survey.
+  // A daemon that was still detaching itself may have slipped past the survey. Its children are
+  // only handed over at the very end of its exit.
+  if surveyed.family.members.is_empty() {
+    _ = tasks.limit_waits(1s, () => Exec.wait_without_reaping(child))
+  }
+
   var repeated = List<Gap>()
   for pid in find_orphans(root, earlier, survey.wait_for_cutoff(), edit repeated) {
     if not surveyed.family.members.any(member => member.status.pid == pid)
