@@ -3,16 +3,38 @@
 ## Open questions
 - **What happens to a daemon that the tool launched?** The spec says that the tool only observes,
   so it leaves the daemon running, and says which processes those are.
-- **Is reading the ID of a stranger "leaving the family"?** The tool only finds out that an ID has
-  been reused by reading the new owner's files in /proc. It throws away all that it read.
+- **Is a glance at a reused ID "leaving the family"?** The tool only finds out that an ID has been
+  reused by reading the new owner's files in /proc. It throws away all that it read.
 
 ## Rules that must always hold
 1. No process is blamed just because it has a file of the same name open.
 2. A process that exits, or whose ID is reused, is never mixed up with another.
 3. The tool only observes. It signals no process and changes none of their files.
-4. Nobody outside the family that I gave it shows up in the report.
+4. Nobody outside the family that I gave it is blamed or shown in a chain.
 5. A leak appears once, however many workers carry it, and the process that's named for it is
    their ancestor.
 6. Marking something as intended hides that thing and nothing else.
 7. The report says when evidence is thin, where a trail ends and what couldn't be read. It never
    gives the all-clear for a family that it couldn't see.
+
+## Other rules that a user would notice
+- The audit is of the family as it was when the inspection began. Later processes, zombies and the
+  auditor itself are left out. A process that exits midway gets a note.
+- Each process is read twice, at least 50 ms apart, and only what's there both times counts.
+- Descriptors 0, 1 and 2 are meant to be inherited, so they're only reported if they hold a lock.
+- POSIX record locks aren't inherited, so they don't count as locks. Locks from flock and open file
+  description locks do.
+- An offset isn't telling if it's 0, if it's moving, or if it's a reader's at the end of the file.
+- A descriptor that no ancestor has now is still reported if relatives share it, or if its lock was
+  taken under an ancestor's ID.
+- A signal only counts as blocked if every thread blocks it, and the process has no signalfd of its
+  own for it. Signals 32 and 33 belong to the C library, and are never reported.
+- A descendant that blocks or ignores SIGTERM is reported, on thin evidence, even if its parent
+  doesn't. No other signal is.
+- An ignored SIGPIPE or SIGXFSZ and a blocked SIGCHLD are always thin evidence.
+- The working folder / is never reported. In a mark, a deleted one is called `(unnamed)`.
+- A finding is hidden once marks cover all of its heirs. A mark that matches nothing gets a note.
+- A launched daemon gets its own session, /dev/null as its input, and none of the auditor's other
+  descriptors.
+- If the auditor already has children when it launches a daemon, as after a shell's `exec`, it only
+  takes orphans in the daemon's session, and warns of any others by their IDs.
