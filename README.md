@@ -68,7 +68,7 @@ It reads about 10,000 descriptors a second.
 Proved:
 - When two descriptors are compared, their names make no difference. They're never matched unless
   their inodes are the same, and for a regular file, the number, a nonzero offset or a lock too.
-  Unlocked files that rest at different offsets are never matched. A child's exact copy of its
+  Unlocked regular files at rest at different offsets are never matched. A child's exact copy of its
   parent's descriptor always is, unless it's close-on-exec.
 - A reading of a process is only kept if, afterward, its ID still belongs to a live process that
   started before the inspection's cutoff. That this keeps processes apart is tested, with an exit
