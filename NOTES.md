@@ -25,6 +25,8 @@
 - POSIX record locks aren't inherited, so they don't count as locks. Locks from flock and open file
   description locks do.
 - An offset isn't telling if it's 0, if it's moving, or if it's a reader's at the end of the file.
+- Epoll and inotify instances, timerfds and pidfds can all have one inode. One is cleared if what it
+  watches or is set to differs. If nothing differs, its number makes thin evidence, as for a file.
 - A descriptor that no ancestor has now is still reported if relatives share it, or if its lock was
   taken under an ancestor's ID.
 - A signal only counts as blocked if every thread blocks it, and the process has no signalfd of its

@@ -11,6 +11,7 @@ pub table Clue        | text: Str {
   same_object         | "the very same kernel object"
   same_exclusive_lock | "the same exclusive lock"
   same_inode          | "same inode and flags"
+  same_kind           | "same kind of kernel object and flags"
   same_number         | "same descriptor number"
   same_offset         | "same offset"
   same_shared_lock    | "a shared lock with the same taker"
@@ -54,6 +55,18 @@ pub fn weigh(source: Descriptor, held: Descriptor, heir: Heir) -> Evidence? {
     result is none
   }
 
+  // Nor can one object watch something all along, and never be seen to in another process.
+  claim if held.latest.lock is none
+      and held.target.kind is :anonymous(_)
+      and (only_first_has_a_detail(source, held) or only_first_has_a_detail(held, source)) {
+    result is none
+  }
+
+  // An inode that all objects of a kind share is never given as a reason.
+  claim if result is some(found) and held.target.kind is :anonymous(_) | :signalfd(_) {
+    not found.clues.has(:same_inode)
+  }
+
   // What a child simply inherited is never missed.
   claim if held == source and heir.is_child and not held.closes_on_exec { result is not none }
 
@@ -76,8 +89,9 @@ pub fn weigh(source: Descriptor, held: Descriptor, heir: Heir) -> Evidence? {
   if heir.has_execed and held.closes_on_exec { doubts.push(:close_on_exec) }
   if not heir.is_child { doubts.push(:indirect) }
 
-  if support.size <= doubts.size { return none }
-  var clues: List<Clue> = [:same_inode]
+  if support.size <= doubts.size or have_different_details(source, held) { return none }
+  shares_inode = held.target.kind is :anonymous(_) | :signalfd(_)
+  var clues: List<Clue> = [if shares_inode { :same_kind } else { :same_inode }]
   clues.extend(support)
   if not support.has(:same_offset) {
     clues.push(if is_at_rest(source) and is_at_rest(held) { :no_offset } else { :moving_offset })
@@ -85,6 +99,14 @@ pub fn weigh(source: Descriptor, held: Descriptor, heir: Heir) -> Evidence? {
 
   clues.extend(doubts)
   Evidence { confidence: if support.size - doubts.size > 1 { :likely } else { :thin }, clues }
+}
+
+spec fn only_first_has_a_detail(a: Descriptor, b: Descriptor) -> Bool {
+  any detail in a.first.details {
+    a.latest.details.has(detail)
+      and not b.first.details.has(detail)
+      and not b.latest.details.has(detail)
+  }
 }
 
 pub proof fn names_carry_no_weight(
@@ -102,7 +124,7 @@ pub proof fn names_carry_no_weight(
 fn conclusive_clue(a: Descriptor, b: Descriptor) -> Clue? {
   match a.target.kind {
     :pipe | :socket | :eventfd(_) | :terminal_master(_) => :same_object
-    :file | :folder | :device | :named_pipe | :signalfd(_) | :other(_) => {
+    :file | :folder | :device | :named_pipe | :signalfd(_) | :anonymous(_) | :other(_) => {
       lock = try a.lock()
       if lock.is_exclusive and b.lock() == lock { :same_exclusive_lock } else { none }
     }
@@ -125,6 +147,19 @@ fn have_different_locks(a: Descriptor, b: Descriptor) -> Bool {
 fn have_different_offsets(a: Descriptor, b: Descriptor) -> Bool {
   (is_at_rest(a) and not passes(b, a.first.offset))
     or (is_at_rest(b) and not passes(a, b.first.offset))
+}
+
+// Details can clear a descriptor, but they're no support: workers that each make an epoll instance
+// often watch the same socket with it.
+fn have_different_details(a: Descriptor, b: Descriptor) -> Bool {
+  lacks_lasting_detail(a, of: b) or lacks_lasting_detail(b, of: a)
+}
+
+fn lacks_lasting_detail(descriptor: Descriptor, of: Descriptor) -> Bool {
+  if of.first.details.is_empty() { return false }
+  seen = Set.of(descriptor.first.details + descriptor.latest.details)
+  lasting = Set.of(of.latest.details)
+  of.first.details.any(detail => lasting.has(detail) and not seen.has(detail))
 }
 
 fn is_at_rest(descriptor: Descriptor) -> Bool {

@@ -49,7 +49,30 @@ test "a shared lock only counts if one process took it" {
 test "the inode that kernel objects share proves nothing" {
   expect verdict(object(3, 1, :eventfd(1)), object(3, 1, :eventfd(2))) is none
   expect verdict(object(3, 1, :eventfd(1)), object(4, 1, :eventfd(1))) == :strong
-  expect verdict(object(3, 1, :other("timerfd")), object(3, 1, :other("timerfd"))) == :thin
+  timer = object(3, 1, :anonymous("timerfd"))
+  expect weigh(timer, timer, child)
+    == Evidence { confidence: :thin, clues: [:same_kind, :same_number, :no_offset] }
+}
+
+// Each letter is something that it watches.
+fn epoll(first: Str, latest: Str) -> Descriptor {
+  Descriptor {
+    ..object(3, 1, :anonymous("epoll instance")),
+    first: OpenState { details: first.char_list().map(letter => "{letter}") },
+    latest: OpenState { details: latest.char_list().map(letter => "{letter}") },
+  }
+}
+
+test "epoll instances that watch different things aren't copies, even if they're busy" {
+  expect verdict(epoll("a", "a"), epoll("b", "b")) is none
+  expect verdict(epoll("ab", "ab"), epoll("a", "a")) is none
+  expect verdict(epoll("a", "a"), epoll("ab", "ab")) is none
+  expect verdict(epoll("ax", "ay"), epoll("bx", "bz")) is none
+}
+
+test "one that's shared is still found while its watches come and go, but only thinly" {
+  expect verdict(epoll("a", "a"), epoll("a", "a")) == :thin
+  expect verdict(epoll("aw", "axy"), epoll("awx", "ayz")) == :thin
 }
 
 test "a log that's being written is neither cleared nor condemned" {

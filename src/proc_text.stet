@@ -82,6 +82,7 @@ pub fn parse_fdinfo(text: Str) -> DescriptorInfo? {
       flags: flags & ~close_on_exec_flag,
       offset: try number_of(text, "pos"),
       lock: locks.first_where(lock => lock.is_exclusive) else locks.first(),
+      details: text.split('\n').filter_map(line => parse_detail(line)),
     },
     mount: try number_of(text, "mnt_id"),
     closes_on_exec: (flags & close_on_exec_flag) != 0,
@@ -100,13 +101,27 @@ fn parse_lock(line: Str) -> Lock? {
   }
 }
 
+// Leaves out what flips back and forth in ordinary use, such as the events that are waited for.
+fn parse_detail(line: Str) -> Text? {
+  (key, some(value)) = line.cut(':') else return none
+  match key {
+    "tfd" | "inotify wd" => {
+      words = value.words().list()
+      watched = words.filter(word => word.starts_with("ino:") or word.starts_with("sdev:"))
+      "{key} {try words.first()} {watched.join(" ")}"
+    }
+    "clockid" | "it_interval" | "Pid" => "{key} {value.trim()}"
+    else => none
+  }
+}
+
 fn special_kind(text: Str) -> Kind? {
   if number_of(text, "eventfd-id") is some(id) { return :eventfd(id) }
   if number_of(text, "tty-index") is some(index) { return :terminal_master(index) }
   if signal_set_of(text, "sigmask") is some(set) { return :signalfd(set) }
-  if value_of(text, "tfd") is not none { return :other("epoll instance") }
-  if value_of(text, "clockid") is not none { return :other("timerfd") }
-  if value_of(text, "inotify wd") is not none { return :other("inotify instance") }
-  if value_of(text, "Pid") is not none { return :other("pidfd") }
+  if value_of(text, "tfd") is not none { return :anonymous("epoll instance") }
+  if value_of(text, "clockid") is not none { return :anonymous("timerfd") }
+  if value_of(text, "inotify wd") is not none { return :anonymous("inotify instance") }
+  if value_of(text, "Pid") is not none { return :anonymous("pidfd") }
   none
 }

@@ -58,7 +58,18 @@ test "objects that share an inode are told apart" {
   expect fdinfo("sigmask:\t0000000000004000\n").kind == :signalfd(0x4000)
   expect fdinfo("tty-index:\t2\n").kind == :terminal_master(2)
   expect fdinfo("tfd:  5 events: 19 data: 5  pos:0 ino:61af sdev:7\n").kind
-    == :other("epoll instance")
+    == :anonymous("epoll instance")
+}
+
+test "an anonymous object's details are what it watches, or how it's set" {
+  epoll = "tfd:  5 events: 19 data: 5  pos:0 ino:61af sdev:7\n"
+    + "tfd: 12 events: 1f data: c  pos:8 ino:f sdev:13\n"
+  expect fdinfo(epoll).state.details == ["tfd 5 ino:61af sdev:7", "tfd 12 ino:f sdev:13"]
+  expect fdinfo("inotify wd:1 ino:3c4a3 sdev:fe00000 mask:100 ignored_mask:0\n").state.details
+    == ["inotify wd 1 ino:3c4a3 sdev:fe00000"]
+  expect fdinfo("clockid: 1\nticks: 3\nit_value: (2, 71)\nit_interval: (5, 0)\n").state.details
+    == ["clockid 1", "it_interval (5, 0)"]
+  expect fdinfo("Pid:\t64\nNSpid:\t64\n").state.details == ["Pid 64"]
 }
 
 test "children" {

@@ -37,6 +37,7 @@ pub type Kind =
   | eventfd(id: Int)
   | terminal_master(index: Int)
   | signalfd(SignalSet)
+  | anonymous(label: Text)  // One with no ID of its own, such as an epoll instance.
   | other(label: Text)
 
 // The thing that a descriptor is open on.
@@ -47,7 +48,12 @@ pub data Target { file: FileId, mount: Int, kind: Kind }
 pub data Lock { is_exclusive: Bool, range: Text = "0 EOF", taker: Pid? = none }
 
 // What all copies of a descriptor have in common, and separate opens of a file needn't.
-pub data OpenState { flags: Int = 0, offset: Int = 0, lock: Lock? = none }
+pub data OpenState {
+  flags: Int = 0,
+  offset: Int = 0,
+  lock: Lock? = none,
+  details: List<Text> = [],  // Each thing that an anonymous object watches, or is set to.
+}
 
 pub data Descriptor {
   number: Int,

@@ -191,6 +191,6 @@ fn LinkTarget.kind(self) -> Kind {
     :pipe => if is_on_disk { :named_pipe } else { :pipe }
     :socket => if is_on_disk { :other("socket file") } else { :socket }
     :link => :other("symbolic link")
-    :unknown => :other("kernel object")
+    :unknown => :anonymous("kernel object")
   }
 }

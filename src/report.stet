@@ -52,7 +52,7 @@ fn descriptor_title(held: Descriptor) -> Text {
     :eventfd(_) => "eventfd"
     :terminal_master(index) => "master side of terminal {index}, from"
     :signalfd(_) => "signalfd"
-    :other(label) => label
+    :anonymous(label) | :other(label) => label
   }
 
   subject = "{noun} {held.path else "(inode {held.target.file.inode})"}"

@@ -43,6 +43,45 @@ def test_the_same_name_earns_no_blame():
         audit("inspect", pid, status=0)
 
 
+def test_forks_that_make_their_own_kernel_objects():
+    # Every epoll instance, inotify instance and timerfd has the same inode.
+    with daemon("""
+        libc = ctypes.CDLL(None)
+        def make_objects(serial):
+            poll = select.epoll()
+            watcher, timer = libc.inotify_init(), libc.timerfd_create(time.CLOCK_MONOTONIC, 0)
+            reader, writer = os.pipe()
+            poll.register(reader)
+            os.close(leaky(f"watched{serial}"))
+            libc.inotify_add_watch(watcher, f"{HERE}/watched{serial}".encode(), 2)
+            libc.timerfd_settime(timer, 0, (ctypes.c_long * 4)(100 + serial, 0, 100, 0), None)
+            return poll
+        original = make_objects(0)
+        for serial in range(1, 5):
+            if os.fork() == 0:
+                os.closerange(3, 8)
+                own = make_objects(serial)
+                os.kill(os.getpid(), signal.SIGSTOP)
+            os.wait3(os.WUNTRACED)
+        ready(original.fileno())
+    """) as (pid, [number]):
+        assert number == "3"
+        assert audit("inspect", pid, status=0) == "0 findings in 5 processes.\n"
+
+
+def test_an_epoll_instance_that_really_is_inherited():
+    with daemon("""
+        poll = select.epoll()
+        poll.register(os.pipe()[0])
+        os.set_inheritable(poll.fileno(), True)
+        workers = [spawn() for _ in range(4)]
+        ready()
+    """) as (pid, _):
+        output = audit("inspect", pid, status=1)
+        expect(output, "Open epoll instance", "cat x4 (", "thin: same kind of kernel object", "1 finding")
+        assert "same inode" not in output, output
+
+
 def test_each_kind_of_descriptor():
     with daemon("""
         listener = socket.create_server(("127.0.0.1", 0))

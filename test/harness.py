@@ -10,7 +10,7 @@ PROGRAM = os.environ["PROGRAM"]
 
 # Each daemon starts clean: in /, with no signal blocked or ignored. It ends when its input does.
 PRELUDE = """
-import ctypes, fcntl, os, signal, socket, subprocess, sys, threading, time
+import ctypes, fcntl, os, select, signal, socket, subprocess, sys, threading, time
 HERE = os.getcwd()
 os.chdir("/")
 signal.pthread_sigmask(signal.SIG_SETMASK, [])
