@@ -22,6 +22,7 @@ pub data Blame { culprit: Culprit, confidence: Confidence }
 
 pub fn assign(family: Family, finding: Finding) -> Blame {
   require finding.has_heir()
+  claim is_ancestor_of_heirs(family, result.culprit, finding)
 
   tops = finding.carriers.filter(carrier => carrier.source is none)
   top_ids = Set.of(tops.map(carrier => carrier.member))
@@ -30,19 +31,73 @@ pub fn assign(family: Family, finding: Finding) -> Blame {
   }))
 
   from_above = evidence.strongest(tops.filter_map(carrier => carrier.evidence?.confidence))
-  if from_tops is some(confidence) and (top_ids.size == 1 or from_above is none) {
-    end = trail_end(family, finding.item, tops[0].member)
-    return Blame { culprit: :carriers(top_ids.keys(), end), confidence }
+  culprit = find_culprit(family, finding)
+  confidence = (if culprit is :carriers(_, _) { from_tops } else { from_above }) else :thin
+  Blame { culprit, confidence }
+}
+
+// Each process that's named is above an heir, and each heir is below one that's named. The one
+// exception is a named process that seems to have inherited the item itself.
+pub spec fn is_ancestor_of_heirs(family: Family, culprit: Culprit, finding: Finding) -> Bool {
+  match culprit {
+    :carriers(named, _) => named.size > 0
+      and (every id in named {
+        (any carrier in finding.carriers { carrier.member == id })
+          and any heir in finding.carriers {
+            heir.role is :heir and family.descends(heir.member, id)
+          }
+      })
+      and every heir in finding.carriers {
+        if heir.role is :heir {
+          any id in named { family.is_at_or_below(heir.member, id) }
+        }
+      }
+    :former_carrier(named) => every carrier in finding.carriers {
+      family.descends(carrier.member, named)
+    }
+    :unknown => true
+  }
+}
+
+// This goes by the family tree, so it's right however the carriers came to be in one finding.
+fn find_culprit(family: Family, finding: Finding) -> Culprit {
+  claim is_ancestor_of_heirs(family, result, finding)
+
+  holders = Set.of(finding.carriers.map(carrier => carrier.member))
+  var tops = Set<MemberId>(), tops_above_heirs = Set<MemberId>(), is_from_higher_up = false
+  for at, carrier in finding.carriers {
+    invariant every id in tops_above_heirs {
+      tops.has(id)
+        and holders.has(id)
+        and any heir in finding.carriers { heir.role is :heir and family.descends(heir.member, id) }
+    }
+
+    invariant every done in finding.carriers[..at] {
+      tops.has(family.highest_in(holders, done.member))
+    }
+
+    invariant every done in finding.carriers[..at] {
+      if done.role is :heir {
+        top = family.highest_in(holders, done.member)
+        tops_above_heirs.has(top) or (top == done.member and is_from_higher_up)
+      }
+    }
+
+    top = family.highest_in(holders, carrier.member)
+    tops.add(top)
+    if top == carrier.member {
+      if carrier.role is not :origin { is_from_higher_up = true }
+    } else if carrier.role is :heir {
+      tops_above_heirs.add(top)
+    }
   }
 
-  Blame {
-    culprit: if common_ancestor(family, top_ids.keys()) is some(id) {
-      :former_carrier(id)
-    } else {
-      :unknown
-    },
-    confidence: from_above else panic("an heir has evidence, and its trail has a top"),
+  named = tops_above_heirs.keys().sorted()
+  if named.first() is some(first) and (tops.size == 1 or not is_from_higher_up) {
+    return :carriers(named, trail_end(family, finding.item, first))
   }
+
+  if common_ancestor(family, tops.keys()) is some(id) { :former_carrier(id) } else { :unknown }
 }
 
 fn trail_end(family: Family, item: Item, top: MemberId) -> TrailEnd {
@@ -52,8 +107,14 @@ fn trail_end(family: Family, item: Item, top: MemberId) -> TrailEnd {
 }
 
 fn common_ancestor(family: Family, ids: [MemberId]) -> MemberId? {
+  claim if result is some(found) {
+    every id in ids { family.descends(id, found) }
+  }
+
   var found = try family.parent_of(try ids.first())
-  for id in ids {
+  for at, id in ids {
+    invariant every done in ids[..at] { family.descends(done, found) }
+
     found = try family.meeting_point(found, try family.parent_of(id))
   }
 

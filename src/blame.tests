@@ -1,6 +1,9 @@
 import ./descriptor_trails
 import ./family { Member }
-import ./samples { family_of, file, member, object }
+import ./marks
+import ./samples { blocking, family_of, file, ignoring, member, object }
+import ./signal_trails
+import ./signals
 
 const socket = object(4, 1, :socket)
 
@@ -35,4 +38,29 @@ test "good evidence lower down doesn't firm up a thin step at the top" {
   moved = file(4, 1, offset: 9)
   expect blame([member(none, [file(3, 1, offset: 9)]), member(0, [moved]), member(1, [moved])])
     == Blame { culprit: :carriers([0], :top_of_family), confidence: :thin }
+}
+
+// Returns the culprit for the family's one signal, once the process named "meant" is excused.
+fn culprit_after_mark(members: [Member], mark: Str, meant: MemberId) -> Culprit {
+  var renamed = copy members
+  renamed[meant].status.name = "meant"
+  family = family_of(renamed)
+  [finding] = marks.apply(
+    [marks.parse("{mark} in meant")],
+    family,
+    signal_trails.trace(family),
+  ).open else panic("there's one finding")
+  assign(family, finding).culprit
+}
+
+test "a process isn't named once all the heirs below it are marked as intended" {
+  hup = signals.only(signals.hup)
+  siblings = [member(none), ignoring(0, hup), ignoring(0, hup), ignoring(1, hup), ignoring(2, hup)]
+  expect culprit_after_mark(siblings, "ignored HUP", meant: 3) == :carriers([2], :parent_lacks_it)
+
+  // The only heir that's left can't have passed the signal down to itself.
+  term = signals.only(signals.term)
+  line = [member(none), blocking(0, term), blocking(1, term)]
+  expect culprit_after_mark(line, "blocked TERM", meant: 1) == :carriers([1], :parent_lacks_it)
+  expect culprit_after_mark(line, "blocked TERM", meant: 2) == :former_carrier(0)
 }

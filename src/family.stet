@@ -37,6 +37,17 @@ pub spec fn Family.descends(self, id: Int, from: Int) -> Bool {
   parent < id and (parent == from or @descends(parent, from))
 }
 
+pub spec fn Family.is_at_or_below(self, id: Int, above: Int) -> Bool {
+  id == above or @descends(id, above)
+}
+
+pub proof fn descent_is_transitive(family: Family, low: Int, middle: Int, high: Int) {
+  about family.descends(low, middle), family.descends(middle, high)
+  claim if family.descends(low, middle) and family.descends(middle, high) {
+    family.descends(low, high)
+  }
+}
+
 // Returns the member's ancestors, starting with the nearest.
 pub fn Family.ancestors(self, id: MemberId) -> List<MemberId> {
   claim every above in result { @descends(id, above) }
@@ -56,10 +67,28 @@ pub fn Family.ancestors(self, id: MemberId) -> List<MemberId> {
 
 // Returns the nearest member that's at or above both of these.
 pub fn Family.meeting_point(self, first: MemberId, second: MemberId) -> MemberId? {
+  claim if result is some(met) { @is_at_or_below(first, met) and @is_at_or_below(second, met) }
+
   var a = first, b = second
   while a != b {
+    invariant @is_at_or_below(first, a) and @is_at_or_below(second, b)
+    invariant every above: Int {
+      if @descends(a, above) { @descends(first, above) }
+    }
+
+    invariant every above: Int {
+      if @descends(b, above) { @descends(second, above) }
+    }
+
     if a > b { a = try @parent_of(a) } else { b = try @parent_of(b) }
   }
 
   a
+}
+
+// Returns the highest of the member's ancestors that's in the set, or else the member itself.
+pub fn Family.highest_in(self, set: Set<MemberId>, id: MemberId) -> MemberId {
+  claim result == id or (@descends(id, result) and set.has(result))
+
+  @ancestors(id).last_where(above => set.has(above)) else id
 }
