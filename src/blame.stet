@@ -17,23 +17,37 @@ pub type Culprit =
   | former_carrier(MemberId)
   | unknown
 
-// `confidence` is that of the last step up the trail, which is what points at the culprit.
+// `confidence` is that of the best trail that leads from an heir to the culprit.
 pub data Blame { culprit: Culprit, confidence: Confidence }
 
 pub fn assign(family: Family, finding: Finding) -> Blame {
   require finding.has_heir()
   claim is_ancestor_of_heirs(family, result.culprit, finding)
+  claim if finding.is_all_thin() { result.confidence is :thin }
 
-  tops = finding.carriers.filter(carrier => carrier.source is none)
-  top_ids = Set.of(tops.map(carrier => carrier.member))
-  from_tops = evidence.strongest(finding.carriers.filter_map(carrier => {
-    if top_ids.has(try carrier.source) { carrier.evidence?.confidence } else { none }
-  }))
-
-  from_above = evidence.strongest(tops.filter_map(carrier => carrier.evidence?.confidence))
   culprit = find_culprit(family, finding)
-  confidence = (if culprit is :carriers(_, _) { from_tops } else { from_above }) else :thin
-  Blame { culprit, confidence }
+  named = if culprit is :carriers(ids, _) { Set.of(ids) } else { Set<MemberId>() }
+  Blame { culprit, confidence: best_trail(finding, named) }
+}
+
+// Weighs each trail from an heir up to a named carrier, or to its end, by its weakest step.
+fn best_trail(finding: Finding, named: Set<MemberId>) -> Confidence {
+  claim if finding.is_all_thin() { result is :thin }
+
+  var best = Confidence.thin, trail_to = Map<MemberId, Confidence>()
+  for carrier in finding.carriers {
+    if named.has(carrier.member) { continue }
+    var trail = carrier.evidence?.confidence else :thin
+    if carrier.source is some(source) and not named.has(source) {
+      trail = trail.weaker(trail_to.get(source) else :thin)
+    }
+
+    // If it has several copies, a child's could have come from any of them.
+    trail_to[carrier.member] = trail.weaker(trail_to.get(carrier.member) else :strong)
+    if carrier.role is :heir { best = best.stronger(trail) }
+  }
+
+  best
 }
 
 // Each process that's named is above an heir, and each heir is below one that's named. The one

@@ -4,6 +4,7 @@ import ./marks
 import ./samples { blocking, family_of, file, ignoring, member, object }
 import ./signal_trails
 import ./signals
+import ./process { Descriptor }
 
 const socket = object(4, 1, :socket)
 
@@ -63,4 +64,25 @@ test "a process isn't named once all the heirs below it are marked as intended" 
   line = [member(none), blocking(0, term), blocking(1, term)]
   expect culprit_after_mark(line, "blocked TERM", meant: 1) == :carriers([1], :parent_lacks_it)
   expect culprit_after_mark(line, "blocked TERM", meant: 2) == :former_carrier(0)
+}
+
+test "good evidence about a standard stream or an excused process doesn't firm up a thin heir" {
+  output = file(1, 1, offset: 9)
+  moved = Descriptor { ..output, number: 7 }
+  expect blame([member(none, [output]), member(0, [output, moved])]).confidence == :thin
+
+  log = file(3, 1, offset: 9)
+  family = family_of([member(none, [log]), member(0, [log]), member(0, [moved])])
+  [finding] = descriptor_trails.trace(family) else panic("there's one finding")
+  expect assign(family, finding).confidence == :likely
+  excused = marks.apply([marks.parse("fd 3")], family, [finding]).open[0]
+  expect assign(family, excused).confidence == :thin
+}
+
+test "a trail is only as good as its weakest step" {
+  output = file(1, 1, offset: 9)
+  moved = Descriptor { ..output, number: 7 }
+  between = member(0, if each(true, false) { [output] } else { [output, moved] })
+  below = [member(1, [moved]), member(2, [moved])]
+  expect blame([member(none, [output]), between] + below).confidence == :thin
 }

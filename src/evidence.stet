@@ -3,6 +3,14 @@ import ./process { Descriptor }
 
 pub type Confidence = thin | likely | strong
 
+pub fn Confidence.weaker(self, other: Confidence) -> Confidence {
+  if Int(other) < Int(self) { other } else { self }
+}
+
+pub fn Confidence.stronger(self, other: Confidence) -> Confidence {
+  if Int(other) > Int(self) { other } else { self }
+}
+
 pub fn strongest(confidences: [Confidence]) -> Confidence? {
   confidences.max_by(level => Int(level))
 }

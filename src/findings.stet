@@ -34,3 +34,10 @@ pub data Finding { item: Item, carriers: List<Carrier> }
 pub fn Finding.has_heir(self) -> Bool { @carriers.any(carrier => carrier.role is :heir) }
 
 pub fn Finding.heirs(self) -> List<Carrier> { @carriers.filter(carrier => carrier.role is :heir) }
+
+// Says that there's nothing better than thin evidence against any heir.
+pub spec fn Finding.is_all_thin(self) -> Bool {
+  every carrier in @carriers {
+    if carrier.role is :heir and carrier.evidence is some(found) { found.confidence is :thin }
+  }
+}

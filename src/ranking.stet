@@ -33,6 +33,7 @@ pub data Assessment {
 
 pub fn assess(family: Family, finding: Finding) -> Assessment {
   claim if result.confidence is :thin { result.rank is not :high }
+  claim if finding.is_all_thin() { result.confidence is :thin }
 
   heirs = finding.heirs()
   harm = harm_of(family, finding)
