@@ -29,6 +29,8 @@
   watches or is set to differs. If nothing differs, its number makes thin evidence, as for a file.
 - A descriptor that no ancestor has now is still reported if relatives share it, or if its lock was
   taken under an ancestor's ID.
+- Descriptors that agree in all but their numbers are taken for dups, and share a finding, if they
+  lead back to one process, or have a telling offset or a lock with a known taker.
 - The blame is as sure as the best trail from an heir to the process that's named, and a trail is as
   good as its weakest step. A process is only named for heirs that no mark covers.
 - A signal only counts as blocked if every thread blocks it, and the process has no signalfd of its

@@ -49,7 +49,8 @@ Two descriptors are only related if they have the same inode, mount and flags. T
 
 Short of strong evidence, different offsets or locks clear a descriptor. It also loses a step if it's
 close-on-exec in a process that has been through exec, and another if the parent wasn't seen with
-it. A process can choose signals and folders for itself, so they're at best likely.
+it, though a shared lock's taker is always at least thin evidence. A process can choose signals and
+folders for itself, so they're at best likely.
 
 Locks and SIGTERM rank **high**. Sockets, write ends of pipes, deleted files and folders, other
 blocked signals, and an ignored SIGHUP, SIGINT, SIGQUIT or SIGCHLD rank **medium**, and the rest

@@ -3,7 +3,7 @@
 import ./evidence { Evidence, Heir }
 import ./family { Family, MemberId }
 import ./findings { Carrier, Finding, Role }
-import ./process { Descriptor, Lock, Target }
+import ./process { Descriptor, Lock, OpenState, Target }
 
 // A descriptor that has been traced, and the position of the trail that it's on.
 data Traced { descriptor: Descriptor, trail: Size }
@@ -43,7 +43,47 @@ pub fn trace(family: Family) -> List<Finding> {
   }
 
   for edit trail in trails { judge_tops(family, index, edit trail) }
-  trails.filter(trail => trail.has_heir())
+  merge(trails.filter(trail => trail.has_heir()))
+}
+
+// All that dups of one open file have in common. If that's too ordinary to recognize the file by,
+// `holder` keeps apart the processes that could each have opened it.
+data Likeness {
+  target: Target,
+  path: Text?,
+  state: OpenState,
+  resting_offset: Int?,  // Dups are read in turn, so they needn't agree on an offset that's moving.
+  holder: MemberId?,
+}
+
+fn likeness(trail: Finding) -> Likeness {
+  :descriptor(held) = trail.item else panic("these are trails of descriptors")
+  Likeness {
+    target: held.target,
+    path: held.path,
+    state: OpenState { ..held.latest, offset: 0 },
+    resting_offset: if evidence.is_at_rest(held) { held.latest.offset } else { none },
+    holder: if evidence.is_recognizable(held) { none } else { trail.carriers[0].member },
+  }
+}
+
+// A trail follows a descriptor's number where it can, so a dup can start a second one.
+fn merge(take trails: List<Finding>) -> List<Finding> {
+  var merged = List<Finding>(), positions = Map<Likeness, Size>()
+  for trail in take trails {
+    position = positions.get_or_insert(likeness(trail), merged.size)
+    if position == merged.size {
+      merged.push(trail)
+    } else {
+      merged[position].carriers.extend(trail.carriers)
+    }
+  }
+
+  for edit finding in merged {
+    finding.carriers.sort_by(carrier => (carrier.member, carrier.number else 0))
+  }
+
+  merged
 }
 
 // A lock is worth knowing about even on a standard stream.

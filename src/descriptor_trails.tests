@@ -1,4 +1,5 @@
 import ./family { Member }
+import ./process { OpenState }
 import ./samples { family_of, file, member, object, outline }
 
 const locked = file(5, 1, lock: Lock { is_exclusive: true, taker: 100 })
@@ -49,9 +50,62 @@ test "two opens of one file are two findings" {
 }
 
 test "a process's own copies aren't a leak, and don't double one" {
-  copies = [object(3, 1, :socket), object(4, 1, :socket)]
+  original = each(
+    object(3, 1, :socket),
+    object(3, 1, :anonymous("timerfd")),
+    file(3, 1),
+    file(3, 1, offset: 9),
+    file(3, 1, lock: Lock { is_exclusive: true, taker: 100 }),
+    file(3, 1, lock: Lock { is_exclusive: false, taker: 100 }),
+    file(3, 1, lock: Lock { is_exclusive: false }),
+  )
+
+  copies = [original, Descriptor { ..original, number: 4 }]
   expect traced([member(none, copies), member(0)]).is_empty()
-  expect traced([member(none, copies), member(0, copies)]).size == 1
+  [finding] = trace(family_of([member(none, copies)] + List.filled(3, member(0, copies))))
+    else panic("there's one finding")
+  expect finding.heirs().map(heir => "{heir.member}:{heir.number else 0}").join(" ")
+    == "1:3 1:4 2:3 2:4 3:3 3:4"
+}
+
+test "a log and its dup are one finding while it's being written" {
+  log = Descriptor { ..file(3, 1, offset: 10), latest: file(3, 1, offset: 50).latest }
+  dup = Descriptor { ..file(4, 1, offset: 11), latest: file(4, 1, offset: 52).latest }
+  expect traced([member(none, [log, dup]), member(0, [log, dup])]).size == 1
+}
+
+const shared_lock = file(5, 1, lock: Lock { is_exclusive: false, taker: 100 })
+
+test "a shared lock is one finding, though each worker has moved it or set close-on-exec" {
+  closes_on_exec = each(true, false)
+  workers = List.filled_by(3, at => {
+    member(0, [Descriptor { ..shared_lock, number: 6 + at, closes_on_exec }])
+  })
+
+  expect traced([member(none)] + workers) == ["1 heir thin, 2 heir thin, 3 heir thin"]
+  expect traced([member(none, [shared_lock])] + workers)
+    == ["0 origin, 1<0 heir thin, 2<0 heir thin, 3<0 heir thin"]
+}
+
+test "what can't be recognized isn't merged across processes, names or watches" {
+  plain = file(3, 1)
+  expect traced([
+    member(none),
+    member(0, [plain]),
+    member(0, [plain]),
+    member(1, [plain]),
+    member(2, [plain]),
+  ]) == ["1 origin, 3<1 heir thin", "2 origin, 4<2 heir thin"]
+
+  links = [plain, Descriptor { ..file(4, 1), path: "/other" }]
+  expect traced([member(none, links), member(0, links)]).size == 2
+
+  polls = [3, 4].map(number => {
+    state = OpenState { details: ["tfd {number + 2}"] }
+    Descriptor { ..object(number, 1, :anonymous("epoll instance")), first: state, latest: state }
+  })
+
+  expect traced([member(none, polls), member(0, polls)]).size == 2
 }
 
 test "a lock that a worker took for itself is its own business" {

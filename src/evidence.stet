@@ -97,7 +97,9 @@ pub fn weigh(source: Descriptor, held: Descriptor, heir: Heir) -> Evidence? {
   if heir.has_execed and held.closes_on_exec { doubts.push(:close_on_exec) }
   if not heir.is_child { doubts.push(:indirect) }
 
-  if support.size <= doubts.size or have_different_details(source, held) { return none }
+  // Only one process took a lock, so no doubt explains how two come to hold it.
+  if support.size <= doubts.size and not support.has(:same_shared_lock) { return none }
+  if have_different_details(source, held) { return none }
   shares_inode = held.target.kind is :anonymous(_) | :signalfd(_)
   var clues: List<Clue> = [if shares_inode { :same_kind } else { :same_inode }]
   clues.extend(support)
@@ -126,6 +128,13 @@ pub proof fn names_carry_no_weight(
 ) {
   claim weigh(Descriptor { ..source, path: a }, Descriptor { ..held, path: b }, heir)
     == weigh(source, held, heir)
+}
+
+// Returns true if a copy of this descriptor would stand out, whatever its number.
+pub fn is_recognizable(held: Descriptor) -> Bool {
+  conclusive_clue(held, held) is not none
+    or have_same_offset(held, held)
+    or have_same_locker(held, held)
 }
 
 // Returns a clue that two separate opens of the same target couldn't produce.
@@ -170,7 +179,7 @@ fn lacks_lasting_detail(descriptor: Descriptor, of: Descriptor) -> Bool {
   of.first.details.any(detail => lasting.has(detail) and not seen.has(detail))
 }
 
-fn is_at_rest(descriptor: Descriptor) -> Bool {
+pub fn is_at_rest(descriptor: Descriptor) -> Bool {
   descriptor.first.offset == descriptor.latest.offset
 }
 

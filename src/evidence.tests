@@ -44,6 +44,9 @@ test "a shared lock only counts if one process took it" {
   mine = Lock { is_exclusive: false, taker: 10 }
   expect verdict(file(3, 1, lock: mine), file(3, 1, lock: mine)) == :likely
   expect verdict(file(3, 1, lock: mine), file(3, 1, lock: Lock { ..mine, taker: 11 })) is none
+
+  doubtful = Descriptor { ..file(4, 1, lock: mine), closes_on_exec: true }
+  expect verdict(file(3, 1, lock: mine), doubtful, Heir { ..child, is_child: false }) == :thin
 }
 
 test "the inode that kernel objects share proves nothing" {

@@ -14,6 +14,18 @@ def test_a_lock_in_forty_workers_appears_once():
         assert audit("inspect", pid, "--expand", status=1).count("─ cat (") == 40
 
 
+def test_a_shared_lock_and_its_dup_appear_once():
+    with daemon("""
+        lock = leaky("shared.lock")
+        fcntl.flock(lock, fcntl.LOCK_SH)
+        os.set_inheritable(os.dup(lock), True)
+        workers = [spawn() for _ in range(3)]
+        ready()
+    """) as (pid, _):
+        expect(audit("inspect", pid, status=1), "1. [high] Shared lock on file /",
+               f"({pid}): fd 3; fd 4", "cat x3 (", "1 finding in 4 processes.")
+
+
 def test_a_lock_that_the_daemon_has_closed():
     with daemon("""
         lock = leaky("closed.lock")
