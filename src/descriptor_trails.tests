@@ -1,4 +1,5 @@
 import ./family { Member }
+import ./kernel { Holding }
 import ./process { OpenState }
 import ./samples { family_of, file, member, object, outline }
 
@@ -158,6 +159,90 @@ test "findings match what really was inherited" (steps: List<Step>) {
       var above = parents[carrier.member]
       while above is some(id) and not ids.has(id) { above = parents[id] }
       expect carrier.source == above
+    }
+  }
+}
+
+// Says whether a copy of this would give itself away, whatever its number.
+fn stands_out(held: Descriptor) -> Bool {
+  held.target.kind is :socket or held.latest.offset != 0 or held.latest.lock?.taker is not none
+}
+
+// A carrier, with the position of its finding and what it really holds.
+data Reported { finding: Size, carrier: Carrier, truth: Holding }
+
+fn reported(holdings: [Holding], found: [Finding]) -> List<Reported> {
+  var all = List<Reported>()
+  for position, finding in found {
+    for carrier in finding.carriers {
+      truth = holdings.first_where(
+        held => held.member == carrier.member and held.descriptor.number == carrier.number
+      ) else panic("a carrier has the descriptor")
+      all.push(Reported { finding: position, carrier, truth })
+    }
+  }
+
+  all
+}
+
+test "through dups, locks, execs and exits, an open file is reported once" (
+  steps: List<kernel.Step>,
+) {
+  world = kernel.run(steps)
+  all = reported(world.holdings(), trace(world.family()))
+  for position, a in all {
+    for b in all[..position] {
+      expect a.truth != b.truth
+      if a.truth.open_file == b.truth.open_file and stands_out(a.truth.descriptor) {
+        expect a.finding == b.finding
+      }
+
+      // Nor does a finding gather opens that can be told apart.
+      if a.finding == b.finding {
+        expect a.truth.descriptor.target == b.truth.descriptor.target
+        expect a.truth.descriptor.latest == b.truth.descriptor.latest
+      }
+    }
+  }
+}
+
+test "through them too, what's plainly inherited is found, and the rest is at most thin" (
+  steps: List<kernel.Step>,
+) {
+  world = kernel.run(steps)
+  family = world.family()
+  holdings = world.holdings()
+  heirs = reported(holdings, trace(family)).filter(entry => entry.carrier.role is :heir)
+  for held in holdings {
+    holder = family.members[held.member]
+    copies =
+      holdings.filter(other => other.open_file == held.open_file and other.member != held.member)
+    is_in_parent = not holder.is_orphan
+      and copies.any(
+        other => other.member == holder.parent and other.descriptor.number == held.descriptor.number
+      )
+    is_above = copies.any(other => family.ancestors(held.member).has(other.member))
+    is_unmistakable =
+      held.descriptor.target.kind is :socket or held.descriptor.latest.lock?.taker is not none
+    if (is_in_parent and not held.descriptor.closes_on_exec) or (is_above and is_unmistakable) {
+      expect heirs.any(heir => heir.truth == held)
+    }
+  }
+
+  for heir in heirs {
+    held = heir.truth.descriptor
+    confidence = heir.carrier.evidence?.confidence else panic("an heir has evidence")
+
+    // Two opens only look alike if they're both unused, or if one process locked them both.
+    is_unique = held.target.kind is not :file
+      or held.latest.offset != 0
+      or held.latest.lock?.is_exclusive == true
+    if not is_unique {
+      expect confidence is :thin or (confidence is :likely and held.latest.lock?.taker is not none)
+    } else if heir.carrier.source is some(source) {
+      expect holdings.any(
+        other => other.member == source and other.open_file == heir.truth.open_file
+      )
     }
   }
 }
