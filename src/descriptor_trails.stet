@@ -2,7 +2,7 @@
 // finding.
 import ./evidence { Evidence, Heir }
 import ./family { Family, MemberId }
-import ./findings { Carrier, Finding, Role }
+import ./findings { Carrier, Finding, Role, times_listed }
 import ./process { Descriptor, Lock, OpenState, Target }
 
 // A descriptor that has been traced, and the position of the trail that it's on.
@@ -18,11 +18,31 @@ data Link { source: MemberId, trail: Size, evidence: Evidence }
 data Fingerprint { target: Target, flags: Int, lock: Lock?, number_and_offset: (Int, Int)? }
 
 pub fn trace(family: Family) -> List<Finding> {
+  // So a descriptor is never in two findings, or twice in one.
+  claim every who: Int, number: Int {
+    times_listed(result, who, number) <= family.times_open(who, number)
+  }
+
   var trails = List<Finding>(), index: Index = Map(), by_fingerprint = Map<Fingerprint, Size>()
   for id, member in family.members {
+    invariant every who: Int, number: Int {
+      times_listed(trails, who, number) == if who < id { family.times_open(who, number) } else { 0 }
+    }
+
     files = member.files else continue
     ancestors = family.ancestors(id)
-    for held in files.descriptors {
+    for at, held in files.descriptors {
+      invariant every who: Int, number: Int {
+        times_listed(trails, who, number)
+          == if who < id {
+            family.times_open(who, number)
+          } else if who == id {
+            files.descriptors[..at].count(done => done.number == number)
+          } else {
+            0
+          }
+      }
+
       var carrier = Carrier { member: id, number: held.number }, trail = trails.size
       if find_source(family, index, id, ancestors, held) is some(link) {
         carrier = Carrier { ..carrier, source: link.source, evidence: link.evidence }
@@ -42,8 +62,15 @@ pub fn trace(family: Family) -> List<Finding> {
     }
   }
 
-  for edit trail in trails { judge_tops(family, index, edit trail) }
-  merge(trails.filter(trail => trail.has_heir()))
+  for edit trail in trails {
+    invariant every who: Int, number: Int {
+      times_listed(trails, who, number) == family.times_open(who, number)
+    }
+
+    judge_tops(family, index, edit trail)
+  }
+
+  merge(findings.with_heirs(trails))
 }
 
 // All that dups of one open file have in common. If that's too ordinary to recognize the file by,
@@ -69,8 +96,16 @@ fn likeness(trail: Finding) -> Likeness {
 
 // A trail follows a descriptor's number where it can, so a dup can start a second one.
 fn merge(take trails: List<Finding>) -> List<Finding> {
+  claim every who: Int, number: Int {
+    times_listed(result, who, number) == times_listed(old trails, who, number)
+  }
+
   var merged = List<Finding>(), positions = Map<Likeness, Size>()
-  for trail in take trails {
+  for at, trail in take trails {
+    invariant every who: Int, number: Int {
+      times_listed(merged, who, number) == times_listed((old trails)[..at], who, number)
+    }
+
     position = positions.get_or_insert(likeness(trail), merged.size)
     if position == merged.size {
       merged.push(trail)
@@ -80,6 +115,10 @@ fn merge(take trails: List<Finding>) -> List<Finding> {
   }
 
   for edit finding in merged {
+    invariant every who: Int, number: Int {
+      times_listed(merged, who, number) == times_listed(old trails, who, number)
+    }
+
     finding.carriers.sort_by(carrier => (carrier.member, carrier.number else 0))
   }
 
@@ -151,10 +190,18 @@ fn fingerprint(held: Descriptor, has_execed: Bool) -> Fingerprint? {
 // A carrier with no source still seems to be an heir if it shares the open file with another such
 // process, or if an ancestor took its lock.
 fn judge_tops(family: Family, index: Index, edit trail: Finding) {
+  claim every who: Int, number: Int {
+    trail.times_listing(who, number) == (old trail).times_listing(who, number)
+  }
+
   :descriptor(first) = trail.item else panic("these are trails of descriptors")
   first_member = trail.carriers[0].member
   is_shared = trail.carriers.any(other => other.source is none and other.member != first_member)
   for edit carrier in trail.carriers {
+    invariant every who: Int, n: Int {
+      trail.times_listing(who, n) == (old trail).times_listing(who, n)
+    }
+
     if carrier.source is not none { continue }
     number = carrier.number else panic("a descriptor's carrier has a number")
     held = index[(carrier.member, first.target)][number].descriptor

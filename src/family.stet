@@ -92,3 +92,10 @@ pub fn Family.highest_in(self, set: Set<MemberId>, id: MemberId) -> MemberId {
 
   @ancestors(id).last_where(above => set.has(above)) else id
 }
+
+// Counts the member's descriptors that have this number. /proc lists each number once.
+pub spec fn Family.times_open(self, id: Int, number: Int) -> Int {
+  if not 0 <= id < @members.size { return 0 }
+  files = @members[id].files else return 0
+  files.descriptors.count(held => held.number == number)
+}

@@ -41,3 +41,21 @@ pub spec fn Finding.is_all_thin(self) -> Bool {
     if carrier.role is :heir and carrier.evidence is some(found) { found.confidence is :thin }
   }
 }
+
+pub spec fn Finding.times_listing(self, member: Int, number: Int) -> Int {
+  @carriers.count(carrier => carrier.member == member and carrier.number == number)
+}
+
+// Counts how often these findings list one descriptor of one member.
+pub spec fn times_listed(found: [Finding], member: Int, number: Int) -> Int {
+  found.sum(finding => finding.times_listing(member, number))
+}
+
+// Returns the findings that are worth reporting.
+pub fn with_heirs(found: [Finding]) -> List<Finding> {
+  claim every who: Int, number: Int {
+    times_listed(result, who, number) <= times_listed(found, who, number)
+  }
+
+  found.filter(finding => finding.has_heir())
+}
