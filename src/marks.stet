@@ -2,7 +2,7 @@
 import glob
 import printf
 import ./family { Family }
-import ./findings { Carrier, Finding, Item }
+import ./findings { Carrier, Finding, Item, Role }
 import ./process { Folder }
 import ./signals { SignalSet, Treatment }
 
@@ -48,7 +48,25 @@ pub fn parse_lines(text: Str) -> List<Mark> {
     .map(line => parse(line))
 }
 
+// Says what a mark means. It never reaches another program, another kind of thing, or a finding
+// with a signal that it doesn't list.
+pub spec fn Mark.is_about(self, family: Family, item: Item, carrier: Carrier) -> Bool {
+  holder = family.members.get(carrier.member) else return false
+  glob.matches_wildcard(@program, holder.status.name) and match (@subject, item) {
+    (:descriptor(number), _) => carrier.number == number
+    (:file(pattern), :descriptor(held)) =>
+      held.path is some(path) and glob.matches_wildcard(pattern, path)
+    (:folder(pattern), :folder(folder)) =>
+      glob.matches_wildcard(pattern, folder.path else "(unnamed)")
+    (:signals(treatment, marked), :signals(how, found)) =>
+      how == treatment and (found & marked) == found
+    else => false
+  }
+}
+
 fn Mark.covers(self, family: Family, item: Item, carrier: Carrier) -> Bool {
+  claim result == @is_about(family, item, carrier)
+
   if not glob.matches_wildcard(@program, family.members[carrier.member].status.name) {
     return false
   }
@@ -67,19 +85,86 @@ fn name_of(folder: Folder) -> Text { folder.path else "(unnamed)" }
 
 pub data Sorted { open: List<Finding>, intended: List<Finding>, unused: List<Mark> }
 
+pub spec fn is_marked(marks: [Mark], family: Family, item: Item, carrier: Carrier) -> Bool {
+  carrier.role is :heir and any mark in marks { mark.is_about(family, item, carrier) }
+}
+
+// Says that `after` is `before` with its marked heirs excused, and nothing else changed.
+pub spec fn is_excused(marks: [Mark], family: Family, before: Finding, after: Finding) -> Bool {
+  after.item == before.item
+    and after.carriers.size == before.carriers.size
+    and every at, carrier in before.carriers {
+      role = if is_marked(marks, family, before.item, carrier) {
+        Role.intended
+      } else {
+        carrier.role
+      }
+
+      after.carriers[at] == Carrier { ..carrier, role }
+    }
+}
+
+fn excuse(marks: [Mark], family: Family, edit finding: Finding, edit used: Set<Size>) {
+  claim is_excused(marks, family, old finding, finding)
+
+  for at, edit carrier in finding.carriers {
+    invariant every done, was in (old finding).carriers[..at] {
+      finding.carriers[done].role
+        == if is_marked(marks, family, finding.item, was) { Role.intended } else { was.role }
+    }
+
+    if carrier.role is :heir and use_marks(marks, family, finding.item, carrier, edit used) {
+      carrier.role = :intended
+    }
+  }
+}
+
+// Returns true if any mark covers the carrier, and adds the positions of all that do to `used`.
+fn use_marks(
+  marks: [Mark],
+  family: Family,
+  item: Item,
+  carrier: Carrier,
+  edit used: Set<Size>,
+) -> Bool {
+  claim result == any mark in marks { mark.is_about(family, item, carrier) }
+
+  var is_covered = false
+  for position, mark in marks {
+    invariant is_covered == any tried in marks[..position] { tried.is_about(family, item, carrier) }
+
+    if mark.covers(family, item, carrier) {
+      is_covered = true
+      used.add(position)
+    }
+  }
+
+  is_covered
+}
+
 // Excuses the heirs that a mark covers. A finding stays open until all of its heirs are excused.
 pub fn apply(marks: [Mark], family: Family, take found: List<Finding>) -> Sorted {
-  var used = Set<Size>()
-  for edit finding in found {
-    for edit carrier in finding.carriers {
-      if carrier.role is not :heir { continue }
-      for position, mark in marks {
-        if mark.covers(family, finding.item, carrier) {
-          carrier.role = :intended
-          used.add(position)
-        }
+  // An heir that no mark covers stays reported, along with the rest of its finding.
+  claim every before in old found {
+    every heir in before.carriers {
+      if heir.role is :heir and not is_marked(marks, family, before.item, heir) {
+        any after in result.open { is_excused(marks, family, before, after) }
       }
     }
+  }
+
+  // Nothing else is reported, so a finding whose heirs are all covered is hidden.
+  claim every after in result.open {
+    after.has_heir() and any before in old found { is_excused(marks, family, before, after) }
+  }
+
+  claim result.open.size + result.intended.size == (old found).size
+
+  var used = Set<Size>()
+  for at, edit finding in found {
+    invariant every done in 0..at { is_excused(marks, family, (old found)[done], found[done]) }
+
+    excuse(marks, family, edit finding, edit used)
   }
 
   var unused = List<Mark>()

@@ -1,9 +1,12 @@
+import ./audit
 import ./descriptor_trails
 import ./family { Member }
 import ./folder_trails
+import ./kernel
 import ./process { Descriptor, SignalState }
 import ./samples { family_of, file, member, object, outline, working_in }
 import ./signal_trails
+import ./survey { Survey }
 
 // A daemon and two children, which all have a file, a socket, two blocked signals and a folder.
 fn leaky(path: Str = "/log/a", name: Str = "worker") -> Family {
@@ -80,4 +83,86 @@ fn expect_suggestions_work(path: Str, name: Str) {
 test "the suggested marks hide their finding, whatever things are called" (path: Text, name: Text) {
   expect_suggestions_work("/a{path}", name)
   expect_suggestions_work("/a in b/*\\?\n ", " in [x] ")
+}
+
+// A mark in a form that a plain comparison can apply, so the model needs no patterns.
+type Meant =
+  | log
+  | any_file
+  | fd(u8)
+  | home
+  | blocked(kernel.KnownSignal)
+  | ignored(kernel.KnownSignal)
+
+data DrawnMark { meant: Meant, only_in_odd: Bool }
+
+fn DrawnMark.line(self) -> Text {
+  subject: Text = match @meant {
+    :log => "file /files/1"
+    :any_file => "file /files/*"
+    :fd(number) => "fd {3 + number % 4}"
+    :home => "folder /home"
+    :blocked(signal) => "blocked {signal.name}"
+    :ignored(signal) => "ignored {signal.name}"
+  }
+
+  if @only_in_odd { "{subject} in odd" } else { subject }
+}
+
+// One thing that one process is reported for. A mask is split into its signals.
+data Charge { item: Item, heir: Carrier }
+
+fn DrawnMark.excuses(self, family: Family, charge: Charge) -> Bool {
+  if @only_in_odd and family.members[charge.heir.member].status.name != "odd" { return false }
+  match @meant {
+    :log => charge.item is :descriptor(held) and held.target.file.inode == 1
+    :any_file => charge.item is :descriptor(held) and held.target.kind is :file
+    :fd(number) => charge.heir.number == 3 + number % 4
+    :home => charge.item is :folder(folder) and folder.path == "/home"
+    :blocked(signal) => charge.item == :signals(:blocked, signal.bit)
+    :ignored(signal) => charge.item == :signals(:ignored, signal.bit)
+  }
+}
+
+fn charges(findings: [Finding]) -> List<Charge> {
+  var all = List<Charge>()
+  for finding in findings {
+    for heir in finding.heirs() {
+      if finding.item is :signals(how, set) {
+        for signal in signals.list(set) {
+          all.push(Charge { item: :signals(how, signals.only(signal)), heir })
+        }
+      } else {
+        all.push(Charge { item: finding.item, heir })
+      }
+    }
+  }
+
+  all
+}
+
+test "an audit with marks is the one without, less just what they cover" (
+  steps: List<kernel.Step>,
+  drawn: List<DrawnMark>,
+) {
+  family = kernel.run(steps).family()
+  surveyed = Survey { family, gaps: [] }
+  given = drawn.first_items(3)
+  plain = audit.run(surveyed, [])
+  marked = audit.run(surveyed, given.map(mark => parse(mark.line())))
+
+  all = charges(plain.findings.map(entry => entry.finding))
+  expect Set.of(all) == Set.of(charges(traced(family)))
+  expected = all.filter(charge => not given.any(mark => mark.excuses(family, charge)))
+  left = charges(marked.findings.map(entry => entry.finding))
+  expect left.size == expected.size and Set.of(left) == Set.of(expected)
+  expect marked.unused_marks.map(mark => mark.text)
+    == given
+      .filter(mark => not all.any(charge => mark.excuses(family, charge)))
+      .map(mark => mark.line())
+
+  // The findings that no mark touches keep their chains, their ranks and their order.
+  untouched =
+    plain.findings.filter(entry => charges([entry.finding]).all(charge => expected.has(charge)))
+  expect marked.findings.filter(entry => untouched.has(entry)) == untouched
 }
