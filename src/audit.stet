@@ -14,6 +14,14 @@ pub data Audit {
 }
 
 pub fn run(take surveyed: Survey, intended: [Mark]) -> Audit {
+  claim result.survey.gaps == (old surveyed).gaps and result.survey.family == (old surveyed).family
+
+  // No descriptor is in two findings, or twice in one.
+  claim every who: Int, number: Int {
+    result.findings.sum(entry => entry.finding.times_listing(who, number))
+      <= (old surveyed).family.times_open(who, number)
+  }
+
   family = surveyed.family
   traced =
     descriptor_trails.trace(family) + signal_trails.trace(family) + folder_trails.trace(family)

@@ -53,9 +53,14 @@ pub spec fn times_listed(found: [Finding], member: Int, number: Int) -> Int {
 
 // Returns the findings that are worth reporting.
 pub fn with_heirs(found: [Finding]) -> List<Finding> {
+  claim result.size + found.count(finding => not finding.has_heir()) == found.size
   claim every who: Int, number: Int {
     times_listed(result, who, number) <= times_listed(found, who, number)
   }
 
   found.filter(finding => finding.has_heir())
+}
+
+pub spec fn Finding.lists_no_descriptor(self) -> Bool {
+  every carrier in @carriers { carrier.number is none }
 }

@@ -6,6 +6,9 @@ import ./parent_trails
 import ./process { Folder }
 
 pub fn trace(family: Family) -> List<Finding> {
+  claim every finding in result { finding.lists_no_descriptor() }
+  claim every who: Int, number: Int { findings.times_listed(result, who, number) == 0 }
+
   trails = parent_trails.trace(
     family,
     member => suspicious_folder(member)?.file,

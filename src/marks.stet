@@ -2,7 +2,7 @@
 import glob
 import printf
 import ./family { Family }
-import ./findings { Carrier, Finding, Item, Role }
+import ./findings { Carrier, Finding, Item, Role, times_listed }
 import ./process { Folder }
 import ./signals { SignalSet, Treatment }
 
@@ -106,8 +106,15 @@ pub spec fn is_excused(marks: [Mark], family: Family, before: Finding, after: Fi
 
 fn excuse(marks: [Mark], family: Family, edit finding: Finding, edit used: Set<Size>) {
   claim is_excused(marks, family, old finding, finding)
+  claim every who: Int, number: Int {
+    finding.times_listing(who, number) == (old finding).times_listing(who, number)
+  }
 
   for at, edit carrier in finding.carriers {
+    invariant every who: Int, number: Int {
+      finding.times_listing(who, number) == (old finding).times_listing(who, number)
+    }
+
     invariant every done, was in (old finding).carriers[..at] {
       finding.carriers[done].role
         == if is_marked(marks, family, finding.item, was) { Role.intended } else { was.role }
@@ -159,10 +166,16 @@ pub fn apply(marks: [Mark], family: Family, take found: List<Finding>) -> Sorted
   }
 
   claim result.open.size + result.intended.size == (old found).size
+  claim every who: Int, number: Int {
+    times_listed(result.open, who, number) <= times_listed(old found, who, number)
+  }
 
   var used = Set<Size>()
   for at, edit finding in found {
     invariant every done in 0..at { is_excused(marks, family, (old found)[done], found[done]) }
+    invariant every who: Int, number: Int {
+      times_listed(found, who, number) == times_listed(old found, who, number)
+    }
 
     excuse(marks, family, edit finding, edit used)
   }
@@ -173,7 +186,7 @@ pub fn apply(marks: [Mark], family: Family, take found: List<Finding>) -> Sorted
   }
 
   Sorted {
-    open: found.filter(finding => finding.has_heir()),
+    open: findings.with_heirs(found),
     intended: found.filter(finding => not finding.has_heir()),
     unused,
   }

@@ -11,10 +11,18 @@ pub fn trace<K: Key + Copy>(
   setting_of: fn(Member) -> K?,
   weigh: fn(MemberId, Bool) -> Evidence?,
 ) -> List<List<Carrier>> {
+  claim every carriers in result {
+    every carrier in carriers { carrier.number is none }
+  }
+
   // Siblings with the same setting go on one trail, so that it's reported once.
   var trails = Map<(K, MemberId?), List<Carrier>>(), trail_of = Map<MemberId, (K, MemberId?)>()
   var sources = Set<MemberId>()
   for id, member in family.members {
+    invariant every _, carriers in trails {
+      every carrier in carriers { carrier.number is none }
+    }
+
     setting = setting_of(member) else continue
     matches_parent = member.parent is some(above) and setting_of(family.members[above]) == setting
     found = weigh(id, matches_parent)

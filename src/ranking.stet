@@ -1,7 +1,7 @@
 // Orders findings by the harm that they can do, and by how likely they are to be real accidents.
 import ./evidence { Confidence }
 import ./family { Family }
-import ./findings { Finding }
+import ./findings { Finding, times_listed }
 import ./process { Descriptor }
 import ./signals { SignalSet, Treatment }
 
@@ -92,6 +92,12 @@ pub data Ranked { finding: Finding, assessment: Assessment }
 
 // Returns the findings with the most pressing first.
 pub fn rank(family: Family, found: [Finding]) -> List<Ranked> {
+  claim is_permutation(result.map(entry => entry.finding), found)
+  claim every who: Int, number: Int {
+    result.sum(entry => entry.finding.times_listing(who, number))
+      == times_listed(found, who, number)
+  }
+
   found.map(finding => Ranked { finding, assessment: assess(family, finding) }).sorted_by(entry => {
     judged = entry.assessment
     (Int(judged.rank), Int(judged.harm), -Int(judged.confidence), -judged.heir_count)

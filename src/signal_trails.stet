@@ -1,12 +1,15 @@
 // Traces blocked and ignored signals up the family tree. Both survive fork and exec.
 import ./evidence { Clue, Evidence }
 import ./family { Family, Member, MemberId }
-import ./findings { Carrier, Finding }
+import ./findings { Carrier, Finding, times_listed }
 import ./parent_trails
 import ./signals { Signal, SignalSet, Treatment }
 
 // Returns one finding for each signal and trail.
 pub fn trace(family: Family) -> List<Finding> {
+  claim every finding in result { finding.lists_no_descriptor() }
+  claim every who: Int, number: Int { times_listed(result, who, number) == 0 }
+
   var found = List<Finding>()
   for treatment in Treatment.all {
     for signal in signals.list(~signals.reserved_by_libc) {
@@ -27,8 +30,18 @@ pub fn trace(family: Family) -> List<Finding> {
 
 // Merges the findings for signals that came down the same trail, as those of one mask do.
 pub fn merge(found: [Finding]) -> List<Finding> {
+  claim every who: Int, number: Int {
+    times_listed(result, who, number) <= times_listed(found, who, number)
+  }
+
   var merged = List<Finding>(), sets = Map<(Treatment, List<Carrier>), SignalSet>()
-  for finding in found {
+  for at, finding in found {
+    invariant every who: Int, number: Int {
+      times_listed(merged, who, number) + sets.keys()
+          .sum(key => key.1.count(carrier => carrier.member == who and carrier.number == number))
+        <= times_listed(found[..at], who, number)
+    }
+
     if finding.item is :signals(treatment, set) {
       sets.get_or_insert((treatment, finding.carriers), 0) |= set
     } else {
