@@ -5,6 +5,9 @@
   so it leaves the daemon running, and says which processes those are.
 - **Is a glance at a reused ID "leaving the family"?** The tool only finds out that an ID has been
   reused by reading the new owner's files in /proc. It throws away all that it read.
+- **Does an exit during the inspection spoil the all-clear?** A process that exits before its children
+  have been listed can leave them to be adopted outside the family, where `inspect` can't see them.
+  Busy daemons' children exit all the time, so that's at most a note, and the exit code can be 0.
 
 ## Rules that must always hold
 1. No process is blamed just because it has a file of the same name open.
@@ -20,6 +23,8 @@
 ## Other rules that a user would notice
 - The audit is of the family as it was when the inspection began. Later processes, zombies and the
   auditor itself are left out. A process that exits midway gets a note.
+- A process gets a warning if /proc hides it, or if the walk missed it because it was being adopted
+  within the family. So does one whose children couldn't be listed, even if it then exits.
 - Each process is read twice, at least 50 ms apart, and only what's there both times counts.
 - Descriptors 0, 1 and 2 are meant to be inherited, so they're only reported if they hold a lock.
 - POSIX record locks aren't inherited, so they don't count as locks. Locks from flock and open file

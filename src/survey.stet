@@ -44,7 +44,7 @@ fn pause(time: Duration) {
 // One reading of a process. Whatever is missing from it is explained in `problems`.
 data Look {
   status: Status,
-  children: List<Pid> = [],
+  children: List<Pid>? = none,
   signals: SignalState? = none,
   files: Files? = none,
   problems: List<Text> = [],
@@ -129,7 +129,7 @@ fn walk(root: Pid, orphans: [Pid], cutoff: Cutoff, edit gaps: List<Gap>) -> List
     match take look(pid, cutoff) {
       :seen(seen) => {
         position = visits.size
-        for child in seen.children { queue.push_back((child, position)) }
+        for child in seen.children else [] { queue.push_back((child, position)) }
         visits.push(Visit { look: seen, via })
       }
       :absent => {}
@@ -149,6 +149,7 @@ fn walk(root: Pid, orphans: [Pid], cutoff: Cutoff, edit gaps: List<Gap>) -> List
 pub fn survey(root: Pid, orphans: [Pid], cutoff: Cutoff) -> Survey {
   var gaps = List<Gap>(), family = Family.new()
   visits = walk(root, orphans, cutoff, edit gaps)
+  visited = Set.of(visits.map(visit => visit.look.status.pid))
   pause(pause_between_looks)
 
   // For each visit, this has its member or, if it was lost, the nearest member above it.
@@ -169,8 +170,21 @@ pub fn survey(root: Pid, orphans: [Pid], cutoff: Cutoff) -> Survey {
         for problem in Set.of(first.problems + latest.problems) {
           gaps.push(:unreadable(pid, problem))
         }
+
+        for child in latest.children else [] {
+          if not visited.has(child) and check_unvisited(child, first, cutoff) is some(gap) {
+            gaps.push_unique(gap)
+          }
+        }
       }
-      :absent | :exited(_) => gaps.push(:exited(first.status))
+      :absent | :exited(_) => {
+        gaps.push(:exited(first.status))
+
+        // It holds nothing now, but any children that it had may.
+        if first.children is none {
+          for problem in first.problems { gaps.push(:unreadable(pid, problem)) }
+        }
+      }
       :unreadable(why) => gaps.push(:unreadable(pid, why))
     }
 
@@ -178,6 +192,40 @@ pub fn survey(root: Pid, orphans: [Pid], cutoff: Cutoff) -> Survey {
   }
 
   Survey { family, gaps }
+}
+
+// Takes a child that the second look listed and the walk didn't visit, and the first look at its
+// parent. Returns none if the child has no place in the survey, because it's new or has ended.
+fn check_unvisited(child: Pid, parent: Look, cutoff: Cutoff) -> Gap? {
+  match Processes.status(child) {
+    // In the last tick before the cutoff, a fork may have begun but not yet be listed.
+    :found(status) if status.started < cutoff.time - 1 and not status.has_ended =>
+      :unreadable(child, "it was passed over, perhaps as it was being adopted (try again)")
+    :gone if parent.children is some(earlier) and earlier.has(child) =>
+      check_hidden(child, parent.status.pid, cutoff)
+    :found(_) | :gone => none
+    :unreadable(why) => :unreadable(child, why)
+    :timed_out | :canceled | :malformed => fail NoAnswer {}
+  }
+}
+
+// With the mount option hidepid, a process seems to be gone while its parent goes on listing it.
+fn check_hidden(child: Pid, parent: Pid, cutoff: Cutoff) -> Gap? {
+  match Processes.children(parent) {
+    :found(children) => if not children.has(child) { return none }
+    :unreadable(why) => {
+      if presence(parent, cutoff) is :absent { return none }
+      return :unreadable(parent, "its children couldn't be listed: {why}")
+    }
+    :timed_out | :canceled | :malformed => fail NoAnswer {}
+  }
+
+  match Processes.status(child) {
+    :found(_) => none  // The ID has just been reused.
+    :gone => :unreadable(child, "it's hidden in /proc")
+    :unreadable(why) => :unreadable(child, why)
+    :timed_out | :canceled | :malformed => fail NoAnswer {}
+  }
 }
 
 // Keeps what both looks found, since something that came and went isn't a leak.

@@ -2,7 +2,13 @@ import ./samples { file }
 
 // A fake process ignores one set of signals and holds one file, which both give away its serial
 // number. So a reading that mixes two processes can be recognized.
-data Fake { serial: u8, parent: Int, started: Ticks = 0, is_denied: Bool = false }
+data Fake {
+  serial: u8,
+  parent: Int,
+  started: Ticks = 0,
+  is_denied: Bool = false,
+  is_hidden: Bool = false,
+}
 
 type SmallPid = Int where 1 <= it <= 7
 type Change = exit | reused_by_stranger | reused_by_child(of: SmallPid)
@@ -11,7 +17,18 @@ data Event { at_call: u8, pid: SmallPid, change: Change }
 // Time stands still at the cutoff, so an ID is reused in the very tick that's hardest to tell.
 const cutoff = Cutoff { time: 100 }
 
-shared type FakeProcesses { running: Map<Pid, Fake>, events: List<Event> = [], calls: Int = 0 }
+// One question about one process is refused for a stretch of calls.
+type Question = status | children | signals | files
+data Denial { pid: SmallPid, question: Question, from_call: u8, calls: u8 }
+
+shared type FakeProcesses {
+  running: Map<Pid, Fake>,
+  events: List<Event> = [],
+  denials: List<Denial> = [],
+  denied: Set<Pid> = Set(),    // The processes about which a question has been refused.
+  is_subreaper: Bool = false,  // The root adopts the family's orphans.
+  calls: Int = 0,
+}
 
 // 2 is the root, with children 3 and 4 and grandchildren 5 and 6. 1 and 7 are outside the family.
 const parents = [(1, 0), (2, 1), (3, 2), (4, 2), (5, 3), (6, 3), (7, 1)]
@@ -26,8 +43,11 @@ fn machine() -> FakeProcesses {
 fn FakeProcesses.step(edit self, pid: Pid) -> Fake? {
   for event in @events.filter(event => event.at_call == @calls) {
     _ = @running.swap_remove(event.pid)
+    is_adopted = @is_subreaper and 3 <= event.pid <= 6 and @running.get(2)?.started == 0
     for other in @running.keys() {
-      if @running[other].parent == event.pid { @running[other].parent = 1 }
+      if @running[other].parent == event.pid {
+        @running[other].parent = if is_adopted { 2 } else { 1 }
+      }
     }
 
     parent = match event.change {
@@ -43,6 +63,17 @@ fn FakeProcesses.step(edit self, pid: Pid) -> Fake? {
   @running.get(pid)
 }
 
+fn FakeProcesses.denies(edit self, pid: Pid, question: Question) -> Bool {
+  is_denied = @denials.any(denial => {
+    denial.pid == pid
+      and denial.question == question
+      and 0 < @calls - Int(denial.from_call) <= Int(denial.calls)
+  })
+
+  if is_denied { @denied.add(pid) }
+  is_denied
+}
+
 FakeProcesses is Processes {
   fn now(edit self) -> Ticks {
     @calls += 1
@@ -51,22 +82,26 @@ FakeProcesses is Processes {
 
   fn status(edit self, pid: Pid) -> Processes.status {
     fake = @step(pid) else return :gone
+    if fake.is_hidden { return :gone }
+    if @denies(pid, :status) { return :unreadable("denied") }
     :found(Status { pid, name: "p{fake.serial}", parent: fake.parent, started: fake.started })
   }
 
   fn children(edit self, pid: Pid) -> Processes.children {
     if @step(pid) is none { return :unreadable("gone") }
+    if @denies(pid, :children) { return :unreadable("denied") }
     :found(@running.keys().filter(other => @running[other].parent == pid).sorted())
   }
 
   fn signals(edit self, pid: Pid) -> Processes.signals {
     fake = @step(pid) else return :unreadable("gone")
+    if @denies(pid, :signals) { return :unreadable("denied") }
     :found(SignalState { ignored: fake.serial })
   }
 
   fn files(edit self, pid: Pid) -> Processes.files {
     fake = @step(pid) else return :unreadable("gone")
-    if fake.is_denied { return :unreadable("denied") }
+    if fake.is_denied or @denies(pid, :files) { return :unreadable("denied") }
     :found(Files { descriptors: [file(3, fake.serial)] })
   }
 }
@@ -142,6 +177,91 @@ test "a process that can't be read is kept, and reported once" {
   expect outline(found) == "2<0 3<2 4<2 5<3 6<3"
   expect found.family.members[1].files is none
   expect found.gaps is [:unreadable(3, "its descriptors and folder couldn't be read: denied")]
+}
+
+fn expect_nothing_lost_silently(events: List<Event>, denials: List<Denial>, is_subreaper: Bool) {
+  Processes.events = events
+  Processes.denials = denials
+  Processes.is_subreaper = is_subreaper
+  found = survey(2, [], cutoff)
+  warned = Set.of(found.gaps.filter_map(gap => if gap is :unreadable(pid, _) { pid } else { none }))
+  for pid in Processes.denied.keys() {
+    if not events.any(event => event.pid == pid) { expect warned.has(pid) }
+  }
+
+  if not found.is_complete() { return }
+
+  // Whoever has been in the family throughout has been read in full.
+  running = Processes.running
+  for pid, fake in running {
+    var above: Int = pid
+    while above > 2 and running.get(above) is some(next) and next.started == 0 {
+      above = next.parent
+    }
+
+    if above == 2 and running.get(2)?.started == 0 {
+      member = found.family.members.first_where(member => member.status.pid == pid)
+      expect member?.files == Files { descriptors: [file(3, fake.serial)] }
+      expect member?.signals is not none
+    }
+  }
+}
+
+test "one refusal, at every possible moment, is recorded" {
+  denial = Denial {
+    pid: each(2..7),
+    question: each(Question.all),
+    from_call: u8(each(0..51)),
+    calls: 1,
+  }
+
+  expect_nothing_lost_silently([], [denial], is_subreaper: false)
+}
+
+test "a process that the daemon adopts, at every possible moment, is found or recorded" {
+  expect_nothing_lost_silently(
+    [Event { at_call: u8(each(0..51)), pid: 3, change: :exit }],
+    [],
+    is_subreaper: true,
+  )
+}
+
+test "refusals amid exits and reuses" (
+  events: List<Event>,
+  denials: List<Denial>,
+  is_subreaper: Bool,
+) {
+  expect_nothing_lost_silently(
+    events.first_items(3).map(event => Event { ..event, at_call: event.at_call % 51 }),
+    denials.first_items(3).map(denial => Denial { ..denial, from_call: denial.from_call % 51 }),
+    is_subreaper,
+  )
+}
+
+test "a refusal is recorded even while a missing child is being looked into" {
+  denials = [
+    Denial { pid: 2, question: :children, from_call: 13, calls: 5 },
+    Denial { pid: 3, question: :status, from_call: 0, calls: 6 },
+  ]
+
+  expect_nothing_lost_silently(
+    [Event { at_call: 13, pid: 3, change: :exit }],
+    denials,
+    is_subreaper: false,
+  )
+}
+
+test "children that couldn't be listed are still missing once their parent has exited" {
+  Processes.denials = [Denial { pid: 3, question: :children, from_call: 0, calls: 15 }]
+  Processes.events = [Event { at_call: 15, pid: 3, change: :exit }]
+  found = survey(2, [], cutoff)
+  expect outline(found) == "2<0 4<2"
+  expect found.gaps.has(:unreadable(3, "its children couldn't be listed: denied"))
+}
+
+test "a child that /proc hides isn't taken for one that has exited" {
+  Processes.running[4].is_hidden = true
+  expect survey(2, [], cutoff).gaps is [:unreadable(4, _)]
 }
 
 test "the cutoff is after all that has started, and has come" {
