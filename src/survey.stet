@@ -25,6 +25,10 @@ pub data Survey { family: Family, gaps: List<Gap> }
 // A process that has exited holds nothing, so it doesn't make a survey incomplete.
 pub fn Survey.is_complete(self) -> Bool { @gaps.all(gap => gap is :exited(_)) }
 
+pub spec fn has_warning(gaps: [Gap]) -> Bool {
+  any gap in gaps { gap is :unreadable(_, _) }
+}
+
 // It's long enough for a child that's between fork and exec to get past that.
 const pause_between_looks = 50ms
 
@@ -42,13 +46,15 @@ fn pause(time: Duration) {
 }
 
 // One reading of a process. Whatever is missing from it is explained in `problems`.
-data Look {
+type Look {
   status: Status,
   children: List<Pid>? = none,
   signals: SignalState? = none,
   files: Files? = none,
   problems: List<Text> = [],
 }
+  claim @problems.size > 0
+    or (@children is not none and @signals is not none and @files is not none)
 
 pub type Presence = present(Status) | absent | unreadable(Text)
 
@@ -58,6 +64,14 @@ pub fn presence(pid: Pid, cutoff: Cutoff) -> Presence {
     status.started < cutoff.time
       and not status.has_ended
       and Processes.status(pid: pid) returned :found(status)
+  }
+
+  // Only a process that's gone, has ended or is too new is taken to be absent.
+  claim if succeeds and result is :absent {
+    every Processes.status(_) returned answer {
+      answer is :gone
+        or (answer is :found(status) and (status.has_ended or status.started >= cutoff.time))
+    }
   }
 
   match Processes.status(pid) {
@@ -70,26 +84,40 @@ pub fn presence(pid: Pid, cutoff: Cutoff) -> Presence {
 
 // Reads whichever process has this ID, so the result can't be trusted until `look` has checked it.
 fn read_unchecked(pid: Pid, status: Status) -> Look {
-  var seen = Look { status }
+  // What wasn't read is missing, and never passed off as empty.
+  claim if succeeds and result.children is some(listed) {
+    Processes.children(pid: pid) returned :found(listed)
+  }
+
+  claim if succeeds and result.signals is some(state) {
+    Processes.signals(pid: pid) returned :found(state)
+  }
+
+  claim if succeeds and result.files is some(held) {
+    Processes.files(pid: pid) returned :found(held)
+  }
+
+  var problems = List<Text>(), children: List<Pid>? = none
+  var signals: SignalState? = none, files: Files? = none
   match Processes.children(pid) {
-    :found(children) => seen.children = children
-    :unreadable(why) => seen.problems.push("its children couldn't be listed: {why}")
+    :found(found) => children = found
+    :unreadable(why) => problems.push("its children couldn't be listed: {why}")
     :timed_out | :canceled | :malformed => fail NoAnswer {}
   }
 
   match Processes.signals(pid) {
-    :found(signals) => seen.signals = signals
-    :unreadable(why) => seen.problems.push("its signals couldn't be read: {why}")
+    :found(found) => signals = found
+    :unreadable(why) => problems.push("its signals couldn't be read: {why}")
     :timed_out | :canceled | :malformed => fail NoAnswer {}
   }
 
   match Processes.files(pid) {
-    :found(files) => seen.files = files
-    :unreadable(why) => seen.problems.push("its descriptors and folder couldn't be read: {why}")
+    :found(found) => files = found
+    :unreadable(why) => problems.push("its descriptors and folder couldn't be read: {why}")
     :timed_out | :canceled | :malformed => fail NoAnswer {}
   }
 
-  seen
+  Look { status, children, signals, files, problems }
 }
 
 type Sighting = seen(Look) | absent | exited(Status) | unreadable(Text)
@@ -98,6 +126,10 @@ fn look(pid: Pid, cutoff: Cutoff) -> Sighting {
   // A reading is only kept if, after it, the ID still belongs to a process from before the cutoff.
   claim after read_unchecked(read_pid, _) returned _ { presence(read_pid, cutoff) called }
   claim if succeeds and result is :seen(_) { last presence(pid, cutoff) returned :present(_) }
+  claim if succeeds and Processes.status returned :unreadable(_) { result is :unreadable(_) }
+  claim if succeeds and result is :seen(seen) {
+    any read_unchecked(_, _) returned reading { seen == Look { ..reading, status: seen.status } }
+  }
 
   before = match presence(pid, cutoff) {
     :present(status) => status
@@ -118,9 +150,25 @@ data Visit { look: Look, via: Size? }
 
 // Visits the root, the orphans and their descendants, each after its ancestors.
 fn walk(root: Pid, orphans: [Pid], cutoff: Cutoff, edit gaps: List<Gap>) -> List<Visit> {
+  claim if succeeds and Processes.status returned :unreadable(_) { has_warning(gaps) }
+  claim if succeeds {
+    every look(_, _) returned sighting {
+      if sighting is :seen(seen) {
+        any visit in result { visit.look == seen }
+      }
+    }
+  }
+
   var visits = List<Visit>(), reached = Set<Pid>(), queue = Deque<(Pid, Size?)>()
   queue.push_back((root, none))
   while queue.pop_front() is some((pid, via)) {
+    invariant if Processes.status returned :unreadable(_) { has_warning(gaps) }
+    invariant every look(_, _) returned sighting {
+      if sighting is :seen(seen) {
+        any visit in visits { visit.look == seen }
+      }
+    }
+
     // A process that's adopted during the walk can be listed under two parents.
     if reached.has(pid) { continue }
     reached.add(pid)
@@ -147,6 +195,21 @@ fn walk(root: Pid, orphans: [Pid], cutoff: Cutoff, edit gaps: List<Gap>) -> List
 
 // Inspects `root`, and `orphans`, which are known to descend from it, and all their descendants.
 pub fn survey(root: Pid, orphans: [Pid], cutoff: Cutoff) -> Survey {
+  // There's a warning if any process's status was refused, if a running process's children couldn't
+  // be listed, or if a member's signals or files are missing.
+  claim if succeeds and Processes.status returned :unreadable(_) { has_warning(result.gaps) }
+  claim if succeeds {
+    every look(_, _) returned sighting {
+      if sighting is :seen(seen) and seen.children is none { has_warning(result.gaps) }
+    }
+  }
+
+  claim if succeeds {
+    every member in result.family.members {
+      if member.signals is none or member.files is none { has_warning(result.gaps) }
+    }
+  }
+
   var gaps = List<Gap>(), family = Family.new()
   visits = walk(root, orphans, cutoff, edit gaps)
   visited = Set.of(visits.map(visit => visit.look.status.pid))
@@ -154,7 +217,17 @@ pub fn survey(root: Pid, orphans: [Pid], cutoff: Cutoff) -> Survey {
 
   // For each visit, this has its member or, if it was lost, the nearest member above it.
   var nearest = List<MemberId?>()
-  for visit in visits {
+  for at, visit in visits {
+    invariant if Processes.status returned :unreadable(_) { has_warning(gaps) }
+    invariant has_warning(gaps) or every look(_, _) returned sighting {
+      if sighting is :seen(seen) and seen.children is none {
+        any left in visits[at..] { left.look.children is none }
+      }
+    }
+
+    invariant has_warning(gaps)
+      or every member in family.members { member.signals is not none and member.files is not none }
+
     first = visit.look
     pid = first.status.pid
     parent = if visit.via is some(via) { nearest[via] } else { none }
@@ -167,23 +240,15 @@ pub fn survey(root: Pid, orphans: [Pid], cutoff: Cutoff) -> Survey {
         }
 
         member = family.add(Member { ..lasting_state(first, latest), parent, is_orphan })
-        for problem in Set.of(first.problems + latest.problems) {
-          gaps.push(:unreadable(pid, problem))
-        }
-
-        for child in latest.children else [] {
-          if not visited.has(child) and check_unvisited(child, first, cutoff) is some(gap) {
-            gaps.push_unique(gap)
-          }
-        }
+        warn(pid, first.problems + latest.problems, edit gaps)
+        unvisited = (latest.children else []).filter(child => not visited.has(child))
+        check_all_unvisited(unvisited, first, cutoff, edit gaps)
       }
       :absent | :exited(_) => {
         gaps.push(:exited(first.status))
 
         // It holds nothing now, but any children that it had may.
-        if first.children is none {
-          for problem in first.problems { gaps.push(:unreadable(pid, problem)) }
-        }
+        if first.children is none { warn(pid, first.problems, edit gaps) }
       }
       :unreadable(why) => gaps.push(:unreadable(pid, why))
     }
@@ -192,6 +257,26 @@ pub fn survey(root: Pid, orphans: [Pid], cutoff: Cutoff) -> Survey {
   }
 
   Survey { family, gaps }
+}
+
+fn warn(pid: Pid, problems: [Text], edit gaps: List<Gap>) {
+  claim if has_warning(old gaps) or problems.size > 0 { has_warning(gaps) }
+
+  for problem in Set.of(problems) { gaps.push(:unreadable(pid, problem)) }
+}
+
+fn check_all_unvisited(children: [Pid], parent: Look, cutoff: Cutoff, edit gaps: List<Gap>) {
+  claim if succeeds and (has_warning(old gaps) or Processes.status returned :unreadable(_)) {
+    has_warning(gaps)
+  }
+
+  for child in children {
+    invariant if has_warning(old gaps) or Processes.status returned :unreadable(_) {
+      has_warning(gaps)
+    }
+
+    if check_unvisited(child, parent, cutoff) is some(gap) { gaps.push_unique(gap) }
+  }
 }
 
 // Takes a child that the second look listed and the walk didn't visit, and the first look at its
@@ -238,6 +323,8 @@ fn lasting_state(first: Look, latest: Look) -> Member {
 }
 
 fn lasting_signals(first: SignalState?, latest: SignalState?) -> SignalState? {
+  claim (result is none) == (first is none or latest is none)
+
   a = try first
   b = try latest
   SignalState {
@@ -249,6 +336,8 @@ fn lasting_signals(first: SignalState?, latest: SignalState?) -> SignalState? {
 }
 
 fn lasting_files(first: Files?, latest: Files?) -> Files? {
+  claim (result is none) == (first is none or latest is none)
+
   a = try first
   b = try latest
   by_number = Map.of(b.descriptors, descriptor => (descriptor.number, descriptor))
