@@ -3,7 +3,7 @@ import exec
 import tasks
 import unix
 import ./process { Pid, Status }
-import ./survey { Cutoff, Gap, Processes, Survey }
+import ./survey { Cutoff, Gap, Processes, Survey, has_warning }
 
 pub data LaunchError { message: Text }
 
@@ -15,6 +15,13 @@ pub fn start_and_survey(
   output: Path?,
   settle: Duration,
 ) -> Survey {
+  claim if succeeds and Processes.status returned :unreadable(_) { has_warning(result.gaps) }
+  claim if succeeds {
+    every survey.survey(_, _, _) returned seen {
+      result.family == seen.family and (has_warning(result.gaps) or not has_warning(seen.gaps))
+    }
+  }
+
   if Exec.adopt_orphans() is :failed(reason) {
     fail LaunchError { message: "can't keep track of orphans: {reason}" }
   }
@@ -38,7 +45,7 @@ pub fn start_and_survey(
 
   cutoff = survey.wait_for_cutoff()
   var gaps = List<Gap>()
-  orphans = find_orphans(root, earlier, cutoff, edit gaps)
+  orphans = find_orphans(root, earlier, Set(), cutoff, edit gaps)
   var surveyed = survey.survey(root, orphans, cutoff)
 
   // A daemon that was still detaching itself may have slipped past the survey. Its children are
@@ -47,15 +54,8 @@ pub fn start_and_survey(
     _ = tasks.limit_waits(1s, () => Exec.wait_without_reaping(child))
   }
 
-  var repeated = List<Gap>()
-  for pid in find_orphans(root, earlier, survey.wait_for_cutoff(), edit repeated) {
-    if not surveyed.family.members.any(member => member.status.pid == pid)
-        and not orphans.has(pid) {
-      gaps.push(:unreadable(pid, "it was orphaned during the inspection (try a longer --settle)"))
-    }
-  }
-
   surveyed.gaps.append(gaps)
+  warn_of_late_orphans(root, earlier, orphans, edit surveyed)
   if surveyed.family.members.is_empty() and surveyed.is_complete() {
     fail LaunchError { message: "{program} {describe_end(child)}, and left nothing to inspect" }
   }
@@ -79,11 +79,44 @@ fn own_children() -> List<Pid> {
   }
 }
 
-// Returns the processes that the auditor has adopted from the daemon's family.
-fn find_orphans(root: Pid, earlier: [Pid], cutoff: Cutoff, edit gaps: List<Gap>) -> List<Pid> {
+// `orphans` are those that had been adopted when the survey began.
+fn warn_of_late_orphans(root: Pid, earlier: [Pid], orphans: [Pid], edit surveyed: Survey) {
+  claim if succeeds
+      and (has_warning((old surveyed).gaps) or Processes.status returned :unreadable(_)) {
+    has_warning(surveyed.gaps)
+  }
+
+  var known = Set.of(orphans)
+  for member in surveyed.family.members { known.add(member.status.pid) }
+  for gap in surveyed.gaps {
+    if gap is :unreadable(pid, _) { known.add(pid) }
+  }
+
+  late = find_orphans(root, earlier, known, survey.wait_for_cutoff(), edit surveyed.gaps)
+  surveyed.gaps.append(late.map(pid => {
+    Gap.unreadable(pid, "it was orphaned during the inspection (try a longer --settle)")
+  }))
+}
+
+// Returns the processes that the auditor has adopted from the daemon's family, apart from `known`.
+fn find_orphans(
+  root: Pid,
+  earlier: [Pid],
+  known: Set<Pid>,
+  cutoff: Cutoff,
+  edit gaps: List<Gap>,
+) -> List<Pid> {
+  claim if succeeds and (has_warning(old gaps) or Processes.status returned :unreadable(_)) {
+    has_warning(gaps)
+  }
+
   var orphans = List<Pid>()
   for pid in own_children() {
-    if pid == root or earlier.has(pid) { continue }
+    invariant if has_warning(old gaps) or Processes.status returned :unreadable(_) {
+      has_warning(gaps)
+    }
+
+    if pid == root or earlier.has(pid) or known.has(pid) { continue }
     match survey.presence(pid, cutoff) {
       :present(status) if is_from_daemon(status, root, had_children: not earlier.is_empty()) =>
         orphans.push(pid)

@@ -55,6 +55,13 @@ fn read_marks(options: Options) -> List<Mark> {
 }
 
 fn run(options: Options) -> u8 {
+  // The all-clear needs a survey, in which every member was read and no status was refused.
+  claim if succeeds and result == 0 {
+    survey.survey returned _
+      and not Processes.status returned :unreadable(_)
+      and every survey.survey(_, _, _) returned seen { not survey.has_warning(seen.gaps) }
+  }
+
   intended = read_marks(options)
   surveyed = match options.command {
     :inspect(pid) => inspect(pid)
