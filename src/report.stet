@@ -13,6 +13,13 @@ import ./signals
 import ./survey { Gap }
 
 pub fn write(audited: Audit, folds_siblings: Bool) -> Text {
+  // Names of files and processes are chosen by the programs under inspection.
+  lines_of(audited, folds_siblings).map(line => "{printf.replace_control_chars(line)}\n").join("")
+}
+
+fn lines_of(audited: Audit, folds_siblings: Bool) -> List<Text> {
+  claim every gap in audited.survey.gaps { result.has(describe_gap(gap)) }
+
   var lines = List<Text>()
   for position, entry in audited.findings {
     lines.push("{position + 1}. [{entry.assessment.rank.name}] {title(entry.finding.item)}")
@@ -20,12 +27,15 @@ pub fn write(audited: Audit, folds_siblings: Bool) -> Text {
     lines.push("")
   }
 
-  for gap in audited.survey.gaps { lines.push(describe_gap(gap)) }
+  for at, gap in audited.survey.gaps {
+    invariant every done in audited.survey.gaps[..at] { lines.has(describe_gap(done)) }
+
+    lines.push(describe_gap(gap))
+  }
+
   for mark in audited.unused_marks { lines.push("Note: the mark '{mark.text}' matched nothing.") }
   lines.push(summary(audited))
-
-  // Names of files and processes are chosen by the programs under inspection.
-  lines.map(line => "{printf.replace_control_chars(line)}\n").join("")
+  lines
 }
 
 fn title(item: Item) -> Text {
@@ -61,6 +71,14 @@ fn descriptor_title(held: Descriptor) -> Text {
 }
 
 fn explain(family: Family, entry: Ranked, folds_siblings: Bool) -> List<Text> {
+  claim if entry.finding.is_all_thin() { result.has("The evidence for that is thin.") }
+
+  // The line that says who passed it down is about ancestors of the heirs.
+  claim any blame.assign(_, _) returned blamed {
+    blame.is_ancestor_of_heirs(family, blamed.culprit, entry.finding)
+      and every line in describe_blame(family, blamed) { result.has(line) }
+  }
+
   blamed = blame.assign(family, entry.finding)
   var lines: List<Text> = [entry.assessment.harm.text]
   lines.append(describe_blame(family, blamed))

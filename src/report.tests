@@ -1,4 +1,5 @@
 import ./family { Member }
+import ./kernel { Kernel }
 import ./process { Lock, Status }
 import ./samples { family_of, file, member, object }
 import ./survey { Survey }
@@ -62,4 +63,79 @@ test "what's marked as intended is counted, and a stale mark is pointed out" {
       0 findings in 2 processes. 1 more marked as intended.
 
       """
+}
+
+// Returns the numbers that are alone or listed in parentheses, as in "worker x2 (101, 102)".
+fn pids_in(line: Str) -> List<Int> {
+  line.split('(')
+    .list()[1..]
+    .flat_map(part => part.cut(')').0.split(',').filter_map(word => word.trim().to_int()))
+}
+
+// Checks the text of one finding, with a line for each process, against what really happened.
+fn expect_finding_is_true(world: Kernel, finding: Finding, text: Str) {
+  family = world.family()
+  lines = text.lines()
+  verdict = lines[2].trim()
+  expect verdict.contains("The trail ends")
+  expect pids_in(text).all(pid => family.members.any(member => member.status.pid == pid))
+
+  // A long list of names is cut short, so then some heirs' ancestors may not be shown.
+  named = pids_in(verdict)
+  heirs = finding.heirs().map(heir => family.members[heir.member].status.pid)
+  expect named.all(pid => heirs.any(heir => world.descends(heir, pid)))
+  if named.is_empty() {
+    expect family.members[0].status.pid != 100  // The daemon is everyone's ancestor.
+  } else if not verdict.contains("...") {
+    expect heirs.all(heir => named.any(pid => heir == pid or world.descends(heir, pid)))
+  }
+
+  var is_all_thin = true
+  for heir in finding.heirs() {
+    level = heir.evidence?.confidence else panic("an heir has evidence")
+    is_all_thin = is_all_thin and level is :thin
+    holding = if heir.number is some(number) { "fd {number}" } else { "has it" }
+    pid = family.members[heir.member].status.pid
+    expect lines[3..].any(
+      line => pids_in(line) == [pid] and line.contains("{holding}, {level.name}: ")
+    )
+  }
+
+  is_called_thin = lines[3] == "   The evidence for that is thin."
+  if is_all_thin { expect is_called_thin and not lines[0].contains("[high]") }
+  expect verdict.starts_with("Possibly") == (is_called_thin and verdict.contains("down by"))
+}
+
+test "whatever a family does, its ancestors are named and thin evidence is called thin" (
+  steps: List<kernel.Step>,
+  mark_choice: u8,
+) {
+  world = kernel.run(steps)
+  choices = [
+    "",
+    "fd 3",
+    "fd 4 in odd",
+    "file * in even",
+    "blocked TERM in odd",
+    "ignored TERM in even",
+    "folder * in odd",
+  ]
+  intended = marks.parse_lines(choices[Int(mark_choice) % choices.size])
+  audited = audit.run(Survey { family: world.family(), gaps: [] }, intended)
+  texts = write(audited, folds_siblings: false).split_text("\n\n").list()
+  expect texts.size == audited.findings.size + 1
+  for position, entry in audited.findings {
+    expect_finding_is_true(world, entry.finding, texts[position])
+  }
+}
+
+test "every process that couldn't be read is in the report, however much else is" (
+  steps: List<kernel.Step>,
+  unread: List<u8>,
+) {
+  gaps = unread.map(pid => Gap.unreadable(Int(pid) + 1, "denied"))
+  audited = audit.run(Survey { family: kernel.run(steps).family(), gaps }, [])
+  text = write(audited, folds_siblings: true)
+  expect unread.all(pid => text.lines().has("Warning: process {Int(pid) + 1}: denied."))
+  expect text.ends_with("so there may be more.\n") == not unread.is_empty()
 }
