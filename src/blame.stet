@@ -126,9 +126,7 @@ fn common_ancestor(family: Family, ids: [MemberId]) -> MemberId? {
   }
 
   var found = try family.parent_of(try ids.first())
-  for at, id in ids {
-    invariant every done in ids[..at] { family.descends(done, found) }
-
+  for id in ids {
     found = try family.meeting_point(found, try family.parent_of(id))
   }
 

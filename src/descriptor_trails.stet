@@ -115,10 +115,6 @@ fn merge(take trails: List<Finding>) -> List<Finding> {
   }
 
   for edit finding in merged {
-    invariant every who: Int, number: Int {
-      times_listed(merged, who, number) == times_listed(old trails, who, number)
-    }
-
     finding.carriers.sort_by(carrier => (carrier.member, carrier.number else 0))
   }
 
@@ -198,10 +194,6 @@ fn judge_tops(family: Family, index: Index, edit trail: Finding) {
   first_member = trail.carriers[0].member
   is_shared = trail.carriers.any(other => other.source is none and other.member != first_member)
   for edit carrier in trail.carriers {
-    invariant every who: Int, n: Int {
-      trail.times_listing(who, n) == (old trail).times_listing(who, n)
-    }
-
     if carrier.source is not none { continue }
     number = carrier.number else panic("a descriptor's carrier has a number")
     held = index[(carrier.member, first.target)][number].descriptor

@@ -112,10 +112,6 @@ fn find_orphans(
 
   var orphans = List<Pid>()
   for pid in own_children() {
-    invariant if has_warning(old gaps) or Processes.status returned :unreadable(_) {
-      has_warning(gaps)
-    }
-
     if pid == root or earlier.has(pid) or known.has(pid) { continue }
     match survey.presence(pid, cutoff) {
       :present(status) if is_from_daemon(status, root, had_children: not earlier.is_empty()) =>

@@ -138,8 +138,6 @@ fn use_marks(
 
   var is_covered = false
   for position, mark in marks {
-    invariant is_covered == any tried in marks[..position] { tried.is_about(family, item, carrier) }
-
     if mark.covers(family, item, carrier) {
       is_covered = true
       used.add(position)

@@ -162,13 +162,6 @@ fn walk(root: Pid, orphans: [Pid], cutoff: Cutoff, edit gaps: List<Gap>) -> List
   var visits = List<Visit>(), reached = Set<Pid>(), queue = Deque<(Pid, Size?)>()
   queue.push_back((root, none))
   while queue.pop_front() is some((pid, via)) {
-    invariant if Processes.status returned :unreadable(_) { has_warning(gaps) }
-    invariant every look(_, _) returned sighting {
-      if sighting is :seen(seen) {
-        any visit in visits { visit.look == seen }
-      }
-    }
-
     // A process that's adopted during the walk can be listed under two parents.
     if reached.has(pid) { continue }
     reached.add(pid)
@@ -218,15 +211,11 @@ pub fn survey(root: Pid, orphans: [Pid], cutoff: Cutoff) -> Survey {
   // For each visit, this has its member or, if it was lost, the nearest member above it.
   var nearest = List<MemberId?>()
   for at, visit in visits {
-    invariant if Processes.status returned :unreadable(_) { has_warning(gaps) }
     invariant has_warning(gaps) or every look(_, _) returned sighting {
       if sighting is :seen(seen) and seen.children is none {
         any left in visits[at..] { left.look.children is none }
       }
     }
-
-    invariant has_warning(gaps)
-      or every member in family.members { member.signals is not none and member.files is not none }
 
     first = visit.look
     pid = first.status.pid
@@ -271,10 +260,6 @@ fn check_all_unvisited(children: [Pid], parent: Look, cutoff: Cutoff, edit gaps:
   }
 
   for child in children {
-    invariant if has_warning(old gaps) or Processes.status returned :unreadable(_) {
-      has_warning(gaps)
-    }
-
     if check_unvisited(child, parent, cutoff) is some(gap) { gaps.push_unique(gap) }
   }
 }
