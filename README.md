@@ -59,6 +59,8 @@ blocked signals, and an ignored SIGHUP, SIGINT, SIGQUIT or SIGCHLD rank **medium
 ## What it can't see
 - `inspect` can't find a process that was orphaned and adopted outside the family. `launch` can.
 - A descriptor that was sent over a socket looks just like one that was inherited.
+- Two epoll instances that watch the same sockets under the same numbers look alike, as do two that
+  only watch eventfds or timers, or nothing. They count as thin evidence.
 - Sockets and deleted files are shown by inode. For a deleted file, the report gives a `readlink`
   command that prints its old name.
 - It needs the right to trace the processes, and a kernel that has /proc/PID/task/TID/children.
@@ -66,21 +68,49 @@ blocked signals, and an ignored SIGHUP, SIGINT, SIGQUIT or SIGCHLD rank **medium
 It reads about 10,000 descriptors a second.
 
 ## What's proved, and what's tested
-Proved:
-- When two descriptors are compared, their names make no difference. They're never matched unless
-  their inodes are the same, and for a regular file, the number, a nonzero offset or a lock too.
-  Unlocked regular files at rest at different offsets are never matched. A child's exact copy of its
-  parent's descriptor always is, unless it's close-on-exec.
-- A reading of a process is only kept if, afterward, its ID still belongs to a live process that
-  started before the inspection's cutoff. That this keeps processes apart is tested, with an exit
-  or a reused ID at every step of a simulated inspection.
-- The search for a descriptor's source only returns an ancestor in the tree that was read.
-- A finding with only thin evidence never ranks high.
-- A finished audit's exit code is 0 just when it has no findings and recorded nothing as unreadable.
+The proofs begin with what has been read from /proc, and end with the report's lines and the exit
+code. Reading and parsing /proc, and printing, are only tested. "Ancestor" below means in the tree
+that was read. That this is the real tree, with nobody from outside the family, is only tested.
 
-The build checks that the program has no call to signal a process. The runtime lets it write no
-file but `--output`.
+**Comparing descriptors.** It's proved that their names make no difference. They're never matched
+unless their inodes are the same, and for a regular file, the number, a nonzero offset or a lock
+too. Unlocked regular files at rest at different offsets are never matched. Nor are unlocked epoll
+instances and the like, if one has a watch or setting in both readings that the other has in
+neither, and the inode that they all share is never given as a reason. A child's exact copy of its
+parent's descriptor is always matched, unless it's close-on-exec. That a match then becomes a
+finding is only tested, and so is all the tracing of signals and folders.
 
-The rest is only tested: parsing /proc, staying inside the family, recording what couldn't be read,
-tracing signals and folders, reporting a leak once, choosing who to name, marks, launching and the
-report. The scripts in test/ need Python 3, and run it on real families of up to 1,001 processes.
+**Reused IDs.** It's proved that a reading of a process is only kept if, afterward, its ID still
+belongs to a live process that started before the inspection's cutoff. That this keeps processes
+apart is tested, with an exit or a reused ID at every step of a simulated inspection.
+
+**Who's named.** It's proved, for descriptors, signals and folders, that a process which is named
+for a finding is an ancestor of one of its heirs, and that if anyone is named, each heir is such a
+process or descends from one. A descriptor's source is always an ancestor. That someone is named
+whenever the daemon is still there, that it's the highest, and the words of that line are only
+tested.
+
+**Once.** It's proved that an audit lists no descriptor in two findings, or twice in one, given that
+/proc lists each number once. That all the copies of an open file land in the same finding is only
+tested, against a model with dups, locks, execs and orphans.
+
+**Marks.** It's proved that applying marks excuses just the heirs that they cover, and changes
+nothing else in a finding, and that a finding is kept just if an heir is left. Reading a mark, and
+merging and ranking the findings afterward, are tested by comparing audits with and without marks.
+
+**Thin evidence.** It's proved that if the evidence against every heir is thin, the finding is
+assessed below high, and its explanation says "The evidence for that is thin." The word on each
+heir's own line, weighing a trail by its weakest step, and saying where it ends are only tested.
+
+**What couldn't be read.** It's proved that there's a warning if any process's status was refused,
+if a member's signals or files are missing, or if the children of a process that outlasted the
+reading couldn't be listed. Each warning in an audit has a line in the report. A finished audit's
+exit code is 0 just when it has no findings and no warnings, and a warning from the survey always
+gets that far. Noticing a process that's hidden, or is adopted or orphaned midway, is only tested,
+and a hidden one only in simulation.
+
+**Only observing.** The build checks that the program has no call to signal a process. The runtime
+lets it write no file but `--output`.
+
+Launching is only tested. The scripts in test/ need Python 3, and run the tool on real families of
+up to 1,001 processes.
