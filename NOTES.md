@@ -5,9 +5,10 @@
   so it leaves the daemon running, and says which processes those are.
 - **Is a glance at a reused ID "leaving the family"?** The tool only finds out that an ID has been
   reused by reading the new owner's files in /proc. It throws away all that it read.
-- **Does an exit during the inspection spoil the all-clear?** A process that exits before its children
-  have been listed can leave them to be adopted outside the family, where `inspect` can't see them.
-  Busy daemons' children exit all the time, so that's at most a note, and the exit code can be 0.
+- **Does an exit during the inspection spoil the all-clear?** A process that exits before its
+  children have been listed can leave them to be adopted outside the family, where `inspect` can't
+  see them. Busy daemons' children exit all the time, so that's at most a note, and the exit code
+  can be 0.
 
 ## Rules that must always hold
 1. No process is blamed just because it has a file of the same name open.
