@@ -246,3 +246,20 @@ test "through them too, what's plainly inherited is found, and the rest is at mo
     }
   }
 }
+
+const nonblocking = 0o4000
+
+// Returns the descriptor as it reads if it's nonblocking at one look, both or neither.
+fn switched(held: Descriptor, at_first: Bool, at_latest: Bool) -> Descriptor {
+  var seen = held
+  if at_first { seen.first.flags |= nonblocking }
+  if at_latest { seen.latest.flags |= nonblocking }
+  seen
+}
+
+test "a socket is found, and only once, while the daemon switches it to nonblocking and back" {
+  socket = object(3, 1, :socket, flags: 2)
+  later = member(0, [switched(socket, true, true)])
+  expect traced([member(none, [socket]), later]) == ["0 origin, 1<0 heir strong"]
+  expect traced([member(none, [socket]), member(0, [socket]), later, later]).size == 1
+}
