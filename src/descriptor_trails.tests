@@ -263,3 +263,30 @@ test "a socket is found, and only once, while the daemon switches it to nonblock
   expect traced([member(none, [socket]), later]) == ["0 origin, 1<0 heir strong"]
   expect traced([member(none, [socket]), member(0, [socket]), later, later]).size == 1
 }
+
+test "switching sockets or pipes between any two readings changes no finding" (
+  steps: List<kernel.Step>,
+  switches: [Bool; 16],
+  are_pipes: Bool,
+) {
+  var steady = Family.new(), busy = Family.new(), readings = 0
+  for original in kernel.run(steps).family().members {
+    var calm = original, switching = original
+    for at, held in original.files?.descriptors else [] {
+      if held.target.kind is not :socket { continue }
+      var end = held
+      if are_pipes { end.target.kind = :pipe }
+      if edit calm.files is some(files) { files.descriptors[at] = end }
+      if edit switching.files is some(files) {
+        files.descriptors[at] = switched(end, switches[readings % 16], switches[readings % 16 + 1])
+      }
+
+      readings += 2
+    }
+
+    _ = steady.add(calm)
+    _ = busy.add(switching)
+  }
+
+  expect outline(trace(busy)) == outline(trace(steady))
+}

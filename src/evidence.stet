@@ -78,6 +78,12 @@ pub fn weigh(source: Descriptor, held: Descriptor, heir: Heir) -> Evidence? {
   // What a child simply inherited is never missed.
   claim if held == source and heir.is_child and not held.closes_on_exec { result is not none }
 
+  // Nor is a copy of something that can't be opened twice, whatever state it was seen in.
+  claim if source.target == held.target
+      and held.target.kind is :socket | :eventfd(_) | :terminal_master(_) {
+    result is some(found) and found.confidence is :strong
+  }
+
   if source.target != held.target or have_different_flags(source, held) { return none }
   if conclusive_clue(source, held) is some(clue) {
     return Evidence { confidence: :strong, clues: [clue] }
