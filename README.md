@@ -41,7 +41,8 @@ End a mark with `in worker` to limit it to processes of that name, which Linux c
 Names and paths can use `*` and `?`.
 
 ## Evidence and rank
-Two descriptors are only related if they have the same inode, mount and flags. Then the evidence is:
+Two descriptors are only related if they have the same inode, mount and flags, apart from flags that
+may just have been switched on a socket, pipe, eventfd or terminal master. Then the evidence is:
 
 - **strong** for the same pipe end, socket, eventfd, terminal master or exclusive lock;
 - **likely** if two of these agree: the descriptor number, a telling offset, a shared lock's taker;

@@ -88,7 +88,7 @@ fn likeness(trail: Finding) -> Likeness {
   Likeness {
     target: held.target,
     path: held.path,
-    state: OpenState { ..held.latest, offset: 0 },
+    state: OpenState { ..held.latest, flags: evidence.telling_flags(held, held.latest), offset: 0 },
     resting_offset: if evidence.is_at_rest(held) { held.latest.offset } else { none },
     holder: if evidence.is_recognizable(held) { none } else { trail.carriers[0].member },
   }
@@ -177,7 +177,7 @@ fn fingerprint(held: Descriptor, has_execed: Bool) -> Fingerprint? {
   is_conclusive = (try weigh_twin(held, has_execed)).confidence is :strong
   Fingerprint {
     target: held.target,
-    flags: held.latest.flags,
+    flags: evidence.telling_flags(held, held.latest),
     lock: held.lock(),
     number_and_offset: if is_conclusive { none } else { (held.number, held.latest.offset) },
   }

@@ -1,5 +1,5 @@
 // Weighs whether one process's descriptor is a copy of another's, or was opened separately.
-import ./process { Descriptor }
+import ./process { Descriptor, OpenState }
 
 pub type Confidence = thin | likely | strong
 
@@ -143,6 +143,18 @@ pub fn is_recognizable(held: Descriptor) -> Bool {
     or have_same_locker(held, held)
 }
 
+const switchable_flags = 0o4000 | 0o20000  // O_NONBLOCK and O_ASYNC
+
+// Returns the flags that could tell this descriptor from another on the same target. A socket or
+// the like can't be opened twice, and a pipe has two ends, however they're switched.
+pub fn telling_flags(held: Descriptor, reading: OpenState) -> Int {
+  match held.target.kind {
+    :socket | :eventfd(_) | :terminal_master(_) => 0
+    :pipe => reading.flags & ~switchable_flags
+    else => reading.flags
+  }
+}
+
 // Returns a clue that two separate opens of the same target couldn't produce.
 fn conclusive_clue(a: Descriptor, b: Descriptor) -> Clue? {
   match a.target.kind {
@@ -157,10 +169,9 @@ fn conclusive_clue(a: Descriptor, b: Descriptor) -> Clue? {
 // Copies share their flags, lock and offset. But those can change between one reading and the next,
 // so two descriptors only differ if no reading of one agrees with the other.
 fn have_different_flags(a: Descriptor, b: Descriptor) -> Bool {
-  a.first.flags != b.first.flags
-    and a.first.flags != b.latest.flags
-    and a.latest.flags != b.first.flags
-    and a.latest.flags != b.latest.flags
+  (a_first, a_latest) = (telling_flags(a, a.first), telling_flags(a, a.latest))
+  (b_first, b_latest) = (telling_flags(b, b.first), telling_flags(b, b.latest))
+  a_first != b_first and a_first != b_latest and a_latest != b_first and a_latest != b_latest
 }
 
 fn have_different_locks(a: Descriptor, b: Descriptor) -> Bool {
