@@ -63,3 +63,16 @@ test "a signalfd excuses a blocked signal, unless it leaked too" {
   expect traced([daemon, own]).is_empty()
   expect traced([daemon, leaked]) == ["0 origin, 1<0 heir likely"]
 }
+
+test "a signalfd that a plain fork inherited isn't its own, and doesn't end a trail" {
+  reader = Descriptor { ..object(3, 1, :signalfd(term)), closes_on_exec: true }
+  daemon = Member { ..blocking(none, term), files: member(none, [reader]).files }
+  var fork = Member { ..daemon, parent: 0 }
+  fork.status.has_execed = false
+  expect traced([daemon, fork]) == ["0 origin, 1<0 heir thin"]
+  expect traced([daemon, fork, blocking(1, term)]) == ["0 origin, 1<0 heir thin, 2<1 heir likely"]
+
+  // It plainly isn't reading this one.
+  fork.signals = SignalState { blocked: term, blocked_somewhere: term, pending: term }
+  expect traced([daemon, fork]) == ["0 origin, 1<0 heir likely"]
+}
