@@ -73,6 +73,14 @@ fn weigh(
   signal: Signal,
   matches_parent: Bool,
 ) -> Evidence? {
+  // A child that shares a setting with its parent is reported if that's keeping a signal waiting.
+  claim if matches_parent
+      and family.members[id].signals is some(state)
+      and signals.has(if treatment is :blocked { state.blocked } else { state.ignored }, signal)
+      and signals.has(state.pending, signal) {
+    result is not none
+  }
+
   member = family.members[id]
   if not is_deaf_to(member, treatment, signal) { return none }
   if treatment is :blocked and has_own_signalfd(family, id, signal) { return none }

@@ -1,3 +1,4 @@
+import ./kernel
 import ./process { Descriptor, SignalState }
 import ./samples { blocking, family_of, ignoring, member, object, outline }
 
@@ -75,4 +76,40 @@ test "a signalfd that a plain fork inherited isn't its own, and doesn't end a tr
   // It plainly isn't reading this one.
   fork.signals = SignalState { blocked: term, blocked_somewhere: term, pending: term }
   expect traced([daemon, fork]) == ["0 origin, 1<0 heir likely"]
+}
+
+// Lists who is reported for which signal, leaving out those whose parent's files can't be seen.
+fn charges(family: Family) -> List<Text> {
+  trace(family)
+    .flat_map(finding => {
+      :signals(how, set) = finding.item else panic("only signals were traced")
+      finding.heirs().filter_map(heir => {
+        parent = try family.parent_of(heir.member)
+        if family.members[parent].files is none { none } else { "{heir.member} {how.name} {set}" }
+      })
+    })
+    .sorted()
+}
+
+test "leaking a signalfd along with the masks excuses nobody" (
+  steps: List<kernel.Step>,
+  closes_on_exec: Bool,
+) {
+  plain = kernel.run(steps).family()
+  reader = Descriptor { ..object(999, 4, :signalfd(~u64(0))), closes_on_exec }
+  var leaky = Family.new(), holders = Set<MemberId>()
+  for id, original in plain.members {
+    var heir = original
+    inherits = heir.parent is some(parent)
+      and holders.has(parent)
+      and not (closes_on_exec and heir.status.has_execed)
+    if id == 0 or inherits {
+      holders.add(id)
+      if edit heir.files is some(files) { files.descriptors.push(reader) }
+    }
+
+    _ = leaky.add(heir)
+  }
+
+  expect charges(leaky) == charges(plain)
 }
