@@ -39,8 +39,10 @@
   lead back to one process, or have a telling offset or a lock with a known taker.
 - The blame is as sure as the best trail from an heir to the process that's named, and a trail is as
   good as its weakest step. A process is only named for heirs that no mark covers.
-- A signal only counts as blocked if every thread blocks it, and the process has no signalfd of its
-  own for it. Signals 32 and 33 belong to the C library, and are never reported.
+- A signal only counts as blocked if every thread blocks it. A signalfd for it excuses that, unless
+  the signal stays pending or the parent has the same signalfd. A plain fork may be reading its
+  parent's, so that's thin evidence.
+- Signals 32 and 33 belong to the C library, and are never reported.
 - A descendant that blocks or ignores SIGTERM is reported, on thin evidence, even if its parent
   doesn't. No other signal is.
 - An ignored SIGPIPE or SIGXFSZ and a blocked SIGCHLD are always thin evidence.

@@ -32,6 +32,7 @@ pub table Clue        | text: Str {
   same_folder         | "same inode"
   only_some_threads   | "but only some of the parent's threads block it"
   commonly_set        | "but many programs set this for themselves"
+  may_read_signalfd   | "but it may be reading the signalfd that it inherited too"
   may_be_from_fork    | "the parent may have set it just while it forked"
 }
 

@@ -3,6 +3,7 @@ import ./evidence { Clue, Evidence }
 import ./family { Family, Member, MemberId }
 import ./findings { Carrier, Finding, times_listed }
 import ./parent_trails
+import ./process { Descriptor }
 import ./signals { Signal, SignalSet, Treatment }
 
 // Returns one finding for each signal and trail.
@@ -83,7 +84,8 @@ fn weigh(
 
   member = family.members[id]
   if not is_deaf_to(member, treatment, signal) { return none }
-  if treatment is :blocked and has_own_signalfd(family, id, signal) { return none }
+  readers = if treatment is :blocked { signalfds_for(member, signal) } else { List<Descriptor>() }
+  if readers.any(held => is_own(family, member, held)) { return none }
   if not matches_parent {
     // A parent often blocks signals just while it forks. That's a guess, so it's only made for the
     // signal that matters most.
@@ -97,6 +99,7 @@ fn weigh(
   if member.is_orphan { doubts.push(:indirect) }
   if not is_deaf_to(parent, treatment, signal) { doubts.push(:only_some_threads) }
   if is_commonly_set(treatment, signal) { doubts.push(:commonly_set) }
+  if not readers.is_empty() and not member.status.has_execed { doubts.push(:may_read_signalfd) }
   var clues: List<Clue> = [:same_setting]
   clues.extend(doubts)
   Evidence { confidence: if doubts.is_empty() { :likely } else { :thin }, clues }
@@ -110,19 +113,22 @@ fn is_commonly_set(treatment: Treatment, signal: Signal) -> Bool {
   }
 }
 
-// A process has to block a signal to read it from a signalfd. But a program that was handed one
-// along with the mask knows nothing about either.
-fn has_own_signalfd(family: Family, id: MemberId, signal: Signal) -> Bool {
-  member = family.members[id]
-  files = member.files else return false
-  files.descriptors.any(held => {
-    :signalfd(set) = held.target.kind else return false
-    if not signals.has(set, signal) { return false }
-    if held.closes_on_exec or not member.status.has_execed { return true }
-    parent = member.parent else return true
-    parents_files = family.members[parent].files else return true
-    not parents_files.descriptors.any(
-      other => other.number == held.number and other.target == held.target
-    )
-  })
+// A process has to block a signal to read it from a signalfd. Returns those that it may be reading
+// this one from, which it isn't if the signal stays waiting.
+fn signalfds_for(member: Member, signal: Signal) -> List<Descriptor> {
+  claim if member.signals is some(state) and signals.has(state.pending, signal) { result.size == 0 }
+
+  if signals.has(member.signals?.pending else 0, signal) { return [] }
+  files = member.files else return []
+  files.descriptors.filter(held => held.target.kind is :signalfd(set) and signals.has(set, signal))
+}
+
+// A process that was handed a signalfd along with the mask may know nothing about either.
+fn is_own(family: Family, member: Member, held: Descriptor) -> Bool {
+  if held.closes_on_exec and member.status.has_execed { return true }
+  parent = member.parent else return true
+  parents_files = family.members[parent].files else return true
+  not parents_files.descriptors.any(
+    other => other.number == held.number and other.target == held.target
+  )
 }
