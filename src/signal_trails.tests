@@ -113,3 +113,12 @@ test "leaking a signalfd along with the masks excuses nobody" (
 
   expect charges(leaky) == charges(plain)
 }
+
+test "forty workers that can't be stopped are one finding, though each is below its own wrapper" {
+  // While a process waits in sigwait, /proc doesn't show that it blocks those signals.
+  below = List.filled(40, member(0)) + List.filled_by(40, at => blocking(at + 1, term))
+  expect traced([member(none)] + below).size == 1
+
+  [finding] = trace(family_of([blocking(none, term)] + below)) else panic("there's one finding")
+  expect finding.heirs().map(heir => heir.source) == List.filled(40, some(MemberId(0)))
+}
