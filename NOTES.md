@@ -44,7 +44,9 @@
   parent's, so that's thin evidence.
 - Signals 32 and 33 belong to the C library, and are never reported.
 - A descendant that blocks or ignores SIGTERM is reported, on thin evidence, even if its parent
-  doesn't. No other signal is.
+  doesn't. Its trail goes on from the nearest ancestor that does. No other signal is.
+- Trails of one signal or folder share a finding if they begin in siblings, or in cousins whose
+  ancestors have the same names.
 - An ignored SIGPIPE or SIGXFSZ and a blocked SIGCHLD are always thin evidence.
 - The working folder / is never reported. In a mark, a deleted one is called `(unnamed)`.
 - A finding is hidden once marks cover all of its heirs. A mark that matches nothing gets a note.

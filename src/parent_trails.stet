@@ -1,5 +1,6 @@
 // Traces a setting that a child starts out with and may then change, such as its working folder.
-// Unlike an open file, a setting has no identity, so it's only traced from child to parent.
+// Unlike an open file, a setting has no identity, so it's traced to the nearest ancestor that has
+// it.
 import ./evidence { Evidence }
 import ./family { Family, Member, MemberId }
 import ./findings { Carrier }
@@ -15,8 +16,10 @@ pub fn trace<K: Key + Copy>(
     every carrier in carriers { carrier.number is none }
   }
 
-  // Siblings with the same setting go on one trail, so that it's reported once.
-  var trails = Map<(K, MemberId?), List<Carrier>>(), trail_of = Map<MemberId, (K, MemberId?)>()
+  // Siblings with the same setting go on one trail, so that it's reported once. So do cousins whose
+  // ancestors look alike, as when each worker has a wrapper.
+  lineage_of = lineages(family)
+  var trails = Map<(K, Lineage?), List<Carrier>>(), trail_of = Map<MemberId, (K, Lineage?)>()
   var sources = Set<MemberId>()
   for id, member in family.members {
     invariant every _, carriers in trails {
@@ -26,13 +29,15 @@ pub fn trace<K: Key + Copy>(
     setting = setting_of(member) else continue
     matches_parent = member.parent is some(above) and setting_of(family.members[above]) == setting
     found = weigh(id, matches_parent)
-    var carrier = Carrier { member: id, evidence: found }, trail = (setting, member.parent)
+    var carrier = Carrier { member: id, evidence: found }
+    var trail = (setting, member.parent.map(above => lineage_of[above]))
     if found is not none {
       carrier.role = :heir
-      if matches_parent and member.parent is some(parent) {
-        carrier.source = parent
-        sources.add(parent)
-        trail = trail_of[parent]
+      carrier.source =
+        family.ancestors(id).first_where(above => setting_of(family.members[above]) == setting)
+      if carrier.source is some(source) {
+        sources.add(source)
+        trail = trail_of[source]
       }
     }
 
@@ -46,4 +51,17 @@ pub fn trace<K: Key + Copy>(
       carriers => carriers.filter(carrier => carrier.role is :heir or sources.has(carrier.member))
     )
     .filter(carriers => not carriers.is_empty())
+}
+
+// Two processes have the same lineage if they, their parents and so on up have the same names.
+type Lineage = Size
+
+fn lineages(family: Family) -> List<Lineage> {
+  var known = Map<(Lineage?, Text), Lineage>(), lineage_of = List<Lineage>()
+  for member in family.members {
+    above = member.parent.map(parent => lineage_of[parent])
+    lineage_of.push(known.get_or_insert((above, member.status.name), known.size))
+  }
+
+  lineage_of
 }
