@@ -4,7 +4,7 @@ import ./marks
 import ./samples { blocking, family_of, file, ignoring, member, object }
 import ./signal_trails
 import ./signals
-import ./process { Descriptor }
+import ./process { Descriptor, Lock }
 
 const socket = object(4, 1, :socket)
 
@@ -85,4 +85,11 @@ test "a trail is only as good as its weakest step" {
   between = member(0, if each(true, false) { [output] } else { [output, moved] })
   below = [member(1, [moved]), member(2, [moved])]
   expect blame([member(none, [output]), between] + below).confidence == :thin
+}
+
+test "the ancestor that took a lock and then closed it is named, not the one in between" {
+  locked = file(3, 1, lock: Lock { is_exclusive: true, taker: 100 })
+  between = member(0, if each(true, false) { [locked] } else { [] })
+  expect blame([member(none), between, member(1, [locked])])
+    == Blame { culprit: :former_carrier(0), confidence: :thin }
 }
