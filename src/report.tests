@@ -139,3 +139,25 @@ test "every process that couldn't be read is in the report, however much else is
   expect unread.all(pid => text.lines().has("Warning: process {Int(pid) + 1}: denied."))
   expect text.ends_with("so there may be more.\n") == not unread.is_empty()
 }
+
+test "whoever took a lock and is still above all who hold it is named" (
+  steps: List<kernel.Step>,
+  locking: kernel.Locking,
+) {
+  // The daemon locks its log, which reaches a grandchild, and then lets go of it.
+  start = [
+    kernel.Step { who: 0, action: :lock(0, locking) },
+    kernel.Step { who: 2, action: :fork },
+    kernel.Step { who: 0, action: :close(0) },
+  ]
+
+  family = kernel.run(start + steps).family()
+  for entry in audit.run(Survey { family, gaps: [] }, []).findings {
+    :descriptor(held) = entry.finding.item else continue
+    pid = held.lock()?.taker else continue
+    taker = family.members.find_where(other => other.status.pid == pid) else continue
+    if entry.finding.carriers.all(carrier => family.ancestors(carrier.member).has(taker)) {
+      expect pids_in(explain(family, entry, folds_siblings: false)[1]) == [pid]
+    }
+  }
+}
