@@ -33,8 +33,8 @@
 - An offset isn't telling if it's 0, if it's moving, or if it's a reader's at the end of the file.
 - Epoll and inotify instances, timerfds and pidfds can all have one inode. One is cleared if what it
   watches or is set to differs. If nothing differs, its number makes thin evidence, as for a file.
-- A descriptor that no ancestor has now is still reported if relatives share it, or if its lock was
-  taken under an ancestor's ID.
+- A descriptor that no ancestor has now is still reported if relatives can be seen to share it, or if
+  its lock was taken under the ID of an ancestor that's still running. That ancestor is then named.
 - Descriptors that agree in all but their numbers are taken for dups, and share a finding, if they
   lead back to one process, or have a telling offset or a lock with a known taker.
 - The blame is as sure as the best trail from an heir to the process that's named, and a trail is as

@@ -13,7 +13,8 @@ pub table TrailEnd  | text: Str {
 pub type Culprit =
   // The highest processes that have the item. There are several if siblings each passed it down.
   | carriers(List<MemberId>, TrailEnd)
-  // Nobody above the heirs has the item now. This is the nearest ancestor of them all.
+  // Nobody above the heirs has the item now. This is the ancestor that took its lock, or else the
+  // nearest ancestor of them all.
   | former_carrier(MemberId)
   | unknown
 
@@ -25,7 +26,12 @@ pub fn assign(family: Family, finding: Finding) -> Blame {
   claim is_ancestor_of_heirs(family, result.culprit, finding)
   claim if finding.is_all_thin() { result.confidence is :thin }
 
-  culprit = find_culprit(family, finding)
+  culprit = if lock_taker_above(family, finding) is some(id) {
+    Culprit.former_carrier(id)
+  } else {
+    find_culprit(family, finding)
+  }
+
   named = if culprit is :carriers(ids, _) { Set.of(ids) } else { Set<MemberId>() }
   Blame { culprit, confidence: best_trail(finding, named) }
 }
@@ -71,6 +77,22 @@ pub spec fn is_ancestor_of_heirs(family: Family, culprit: Culprit, finding: Find
     }
     :unknown => true
   }
+}
+
+// Returns the process that took the finding's lock, if it's above all those that hold it now.
+fn lock_taker_above(family: Family, finding: Finding) -> MemberId? {
+  claim if result is some(taker) {
+    every carrier in finding.carriers { family.descends(carrier.member, taker) }
+  }
+
+  :descriptor(held) = finding.item else return none
+  pid = try held.lock()?.taker
+  taker = try family.members.find_where(member => member.status.pid == pid)
+  for carrier in finding.carriers {
+    if not family.ancestors(carrier.member).has(taker) { return none }
+  }
+
+  taker
 }
 
 // This goes by the family tree, so it's right however the carriers came to be in one finding.
