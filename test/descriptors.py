@@ -55,6 +55,30 @@ def test_the_same_name_earns_no_blame():
         audit("inspect", pid, status=0)
 
 
+def test_opening_a_file_in_the_usual_way_earns_no_blame():
+    with daemon("""
+        with open(f"{HERE}/usual", "w") as usual:
+            usual.write("hello")
+        def open_all():
+            log = open(f"{HERE}/usual", "ab", buffering=0)
+            for path, flags in [(f"{HERE}/usual", os.O_RDWR), ("/proc/version", os.O_RDONLY),
+                                ("/sys/devices/system/cpu/online", os.O_RDONLY)]:
+                if os.path.exists(path):
+                    os.read(os.open(path, flags), 9999)
+            listing = os.scandir(HERE)
+            next(listing)
+            return log, listing
+        if os.fork() == 0:
+            padding = [os.eventfd(0) for _ in range(10)]  # So that the numbers differ.
+            own = open_all()
+            os.kill(os.getpid(), signal.SIGSTOP)
+        os.wait3(os.WUNTRACED)
+        own = open_all()
+        ready()
+    """) as (pid, _):
+        assert audit("inspect", pid, status=0) == "0 findings in 2 processes.\n"
+
+
 def test_forks_that_make_their_own_kernel_objects():
     # Every epoll instance, inotify instance and timerfd has the same inode.
     with daemon("""
