@@ -55,6 +55,16 @@ pub fn weigh(source: Descriptor, held: Descriptor, heir: Heir) -> Evidence? {
       or (source.latest.lock == held.latest.lock and held.latest.lock is not none)
   }
 
+  // Nor is an offset that comes with opening it to append, or with reading it all.
+  claim if result is some(found)
+      and held.target.kind is :file | :folder
+      and held.latest.lock is none
+      and held.first == held.latest
+      and ((held.latest.flags & 0o2000) != 0
+        or (held.latest.flags % 4 != 1 and held.latest.offset >= held.file_size)) {
+    source.number == held.number and found.confidence is :thin
+  }
+
   // Two unlocked files that stay at different offsets can only have been opened separately.
   claim if held.target.kind is :file
       and held.latest.lock is none
