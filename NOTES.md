@@ -30,7 +30,9 @@
 - Descriptors 0, 1 and 2 are meant to be inherited, so they're only reported if they hold a lock.
 - POSIX record locks aren't inherited, so they don't count as locks. Locks from flock and open file
   description locks do.
-- An offset isn't telling if it's 0, if it's moving, or if it's a reader's at the end of the file.
+- An offset isn't telling if it's 0, if it's moving, or if it's a reader's at the end of the file,
+  or anywhere in a folder or in a file of /proc or /sys. Nor is an appender's, or that of a
+  read-write descriptor at the end, but those make up for the parent not being seen with it.
 - Epoll and inotify instances, timerfds and pidfds can all have one inode. One is cleared if what it
   watches or is set to differs. If nothing differs, its number makes thin evidence, as for a file.
 - A descriptor that no ancestor has now is still reported if relatives can be seen to share it, or if

@@ -24,6 +24,7 @@ pub table Clue        | text: Str {
   same_offset         | "same offset"
   same_shared_lock    | "a shared lock with the same taker"
   no_offset           | "no telling offset"
+  ordinary_offset     | "an offset that separate opens often share"
   moving_offset       | "the offset kept moving"
   close_on_exec       | "but it's close-on-exec, so it may have been opened anew"
   indirect            | "but the parent wasn't seen with it"
@@ -105,7 +106,8 @@ pub fn weigh(source: Descriptor, held: Descriptor, heir: Heir) -> Evidence? {
   // Each of these could be a coincidence, as when two programs both get descriptor 3.
   var support = List<Clue>()
   if source.number == held.number { support.push(:same_number) }
-  if have_same_offset(source, held) { support.push(:same_offset) }
+  offsets = compare_offsets(source, held)
+  if offsets is :telling { support.push(:same_offset) }
   if have_same_locker(source, held) { support.push(:same_shared_lock) }
 
   // An exec would have closed a close-on-exec descriptor. That isn't the end of the matter, since
@@ -114,13 +116,21 @@ pub fn weigh(source: Descriptor, held: Descriptor, heir: Heir) -> Evidence? {
   if heir.has_execed and held.closes_on_exec { doubts.push(:close_on_exec) }
   if not heir.is_child { doubts.push(:indirect) }
 
-  // Only one process took a lock, so no doubt explains how two come to hold it.
-  if support.size <= doubts.size and not support.has(:same_shared_lock) { return none }
+  // An ordinary offset only makes up for distance, so that a log which the daemon has closed is
+  // still found. Only one process took a lock, so no doubt explains how two come to hold it.
+  allowance = if offsets is :ordinary and not heir.is_child and not support.is_empty() {
+    1
+  } else {
+    0
+  }
+
+  if support.size + allowance <= doubts.size and not support.has(:same_shared_lock) { return none }
   if have_different_details(source, held) { return none }
   shares_inode = held.target.kind is :anonymous(_) | :signalfd(_)
   var clues: List<Clue> = [if shares_inode { :same_kind } else { :same_inode }]
   clues.extend(support)
-  if not support.has(:same_offset) {
+  if offsets is :ordinary { clues.push(:ordinary_offset) }
+  if offsets is :meaningless {
     clues.push(if is_at_rest(source) and is_at_rest(held) { :no_offset } else { :moving_offset })
   }
 
@@ -150,7 +160,7 @@ pub proof fn names_carry_no_weight(
 // Returns true if a copy of this descriptor would stand out, whatever its number.
 pub fn is_recognizable(held: Descriptor) -> Bool {
   conclusive_clue(held, held) is not none
-    or have_same_offset(held, held)
+    or compare_offsets(held, held) is :telling
     or have_same_locker(held, held)
 }
 
@@ -217,11 +227,22 @@ fn passes(descriptor: Descriptor, offset: Int) -> Bool {
   min(from, to) <= offset <= max(from, to)
 }
 
-// Every open starts at 0 and most readers stop at the end, so agreeing on those says nothing.
-fn have_same_offset(a: Descriptor, b: Descriptor) -> Bool {
+// How much it says if two descriptors are at the same offset.
+type OffsetMatch = meaningless | ordinary | telling
+
+// Every open starts at 0 and most readers stop at the end, so agreeing on those says nothing. A
+// writer may have got to the end by itself, and an appender starts wherever the end then was.
+fn compare_offsets(a: Descriptor, b: Descriptor) -> OffsetMatch {
   offset = b.first.offset
-  is_ordinary = offset == 0 or (offset == b.file_size and not b.is_writable())
-  is_at_rest(a) and is_at_rest(b) and a.first.offset == offset and not is_ordinary
+  if not is_at_rest(a) or not is_at_rest(b) or a.first.offset != offset or offset == 0 {
+    return :meaningless
+  }
+
+  if b.is_readable() and offset >= b.file_size {
+    return if b.is_writable() { :ordinary } else { :meaningless }
+  }
+
+  if b.is_appending() { :ordinary } else { :telling }
 }
 
 fn have_same_locker(a: Descriptor, b: Descriptor) -> Bool {

@@ -108,3 +108,16 @@ test "two shells that have each read the same script aren't related by that" {
   log = Descriptor { ..file(3, 1, offset: 70), file_size: 70 }
   expect verdict(log, log) == :likely
 }
+
+test "a log that's open for appending is thin evidence, even once the daemon has closed it" {
+  log = file(3, 1, offset: 70, flags: 0o2001)
+  expect weigh(log, log, child)
+    == Evidence { confidence: :thin, clues: [:same_inode, :same_number, :ordinary_offset] }
+  expect verdict(log, log, Heir { ..child, is_child: false }) == :thin
+  expect verdict(log, Descriptor { ..log, closes_on_exec: true }) is none
+  expect verdict(
+    log,
+    Descriptor { ..log, number: 4 },
+    Heir { ..child, is_child: each(true, false) },
+  ) is none
+}

@@ -60,14 +60,16 @@ pub data Descriptor {
   target: Target,
   path: Text? = none,
   is_deleted: Bool = false,
-  file_size: Int = 0,
+  file_size: Int = 0,  // It's 0 if the size doesn't say where a reader would stop.
   closes_on_exec: Bool = false,
   // Processes can't all be read at one instant. Reading each twice shows what was changing.
   first: OpenState,
   latest: OpenState,
 }
 
+pub fn Descriptor.is_readable(self) -> Bool { @latest.flags % 4 != 1 }
 pub fn Descriptor.is_writable(self) -> Bool { @latest.flags % 4 != 0 }
+pub fn Descriptor.is_appending(self) -> Bool { (@latest.flags & 0o2000) != 0 }
 
 // Returns the lock, if it was held throughout the inspection.
 pub fn Descriptor.lock(self) -> Lock? {

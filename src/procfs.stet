@@ -148,7 +148,7 @@ fn read_descriptor(thread: Path, number: Int) -> Descriptor? {
     target: Target { file: found.id(), mount: info.mount, kind: info.kind else found.kind() },
     path: found.path,
     is_deleted: found.metadata.links == 0,
-    file_size: found.metadata.size,
+    file_size: found.readable_size(),
     closes_on_exec: info.closes_on_exec,
     first: info.state,
     latest: info.state,
@@ -181,6 +181,12 @@ fn metadata_behind(link: Path) -> unix.Metadata? {
 }
 
 fn LinkTarget.id(self) -> FileId { FileId { device: @metadata.device, inode: @metadata.inode } }
+
+// A folder's offsets aren't sizes, and the files in /proc and /sys have made-up sizes and no
+// blocks.
+fn LinkTarget.readable_size(self) -> Int {
+  if @metadata.kind is :file and @metadata.blocks > 0 { @metadata.size } else { 0 }
+}
 
 fn LinkTarget.kind(self) -> Kind {
   is_on_disk = @path is not none or @metadata.links == 0

@@ -18,6 +18,7 @@ pub fn file(
     number,
     target: Target { file: FileId { device: 1, inode }, mount: 1, kind: :file },
     path: "/files/{inode}",
+    file_size: 1_000_000,
     first: state,
     latest: state,
   }

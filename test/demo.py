@@ -25,5 +25,5 @@ expect(finding("lock on"), "1. [high]", "Passed down by leaky-daemon", "worker x
 expect(finding("Blocked SIGTERM"), "2. [high]", "passed down by supervisor", "worker x40")
 expect(finding("pipe"), "no ancestor was seen with it", "helper x2")
 expect(finding("Working folder"), "passed down by leaky-daemon")
-expect(finding("daemon.log"), "Probably passed down by leaky-daemon")
+expect(finding("daemon.log"), "Possibly passed down by leaky-daemon")
 assert "innocent" not in finding("daemon.log"), output

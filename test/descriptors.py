@@ -124,7 +124,7 @@ def test_each_kind_of_descriptor():
         others = [listener.fileno(), *os.pipe(), os.eventfd(0), *os.openpty()]
         for fd in others:
             os.set_inheritable(fd, True)
-        os.write(leaky("rotated"), b"hello")
+        os.write(leaky("rotated", os.O_WRONLY), b"hello")
         os.unlink(f"{HERE}/rotated")
         os.mkfifo(f"{HERE}/fifo")
         leaky("fifo")
