@@ -79,6 +79,19 @@ def test_opening_a_file_in_the_usual_way_earns_no_blame():
         assert audit("inspect", pid, status=0) == "0 findings in 2 processes.\n"
 
 
+def test_a_worker_that_opens_dev_stdout_for_itself():
+    with daemon("""
+        if os.fork() == 0:
+            padding = os.eventfd(0)  # So that the numbers differ.
+            log = open("/dev/stdout", "w")
+            os.kill(os.getpid(), signal.SIGSTOP)
+        os.wait3(os.WUNTRACED)
+        log = open("/dev/stdout", "w")
+        ready()
+    """) as (pid, _):
+        audit("inspect", pid, status=0)
+
+
 def test_forks_that_make_their_own_kernel_objects():
     # Every epoll instance, inotify instance and timerfd has the same inode.
     with daemon("""
