@@ -290,3 +290,26 @@ test "switching sockets or pipes between any two readings changes no finding" (
 
   expect outline(trace(busy)) == outline(trace(steady))
 }
+
+test "whoever opens a standard stream by name, under any number, adds no finding" (
+  steps: List<kernel.Step>,
+  numbers: [u8?; 8],
+) {
+  plain = kernel.run(steps).family()
+  stream = each(object(0, 5, :pipe, flags: 0), object(1, 5, :pipe), object(2, 5, :pipe))
+  var reopening = Family.new()
+  for id, original in plain.members {
+    var opener = original
+    if edit opener.files is some(files) {
+      files.descriptors.push(stream)
+      if numbers[id % 8] is some(number) {
+        flags = stream.latest.flags | 0o100000
+        files.descriptors.push(object(1000 + Int(number) % 3, 5, :pipe, flags))
+      }
+    }
+
+    _ = reopening.add(opener)
+  }
+
+  expect outline(trace(reopening)) == outline(trace(plain))
+}
