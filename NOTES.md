@@ -28,6 +28,7 @@
   within the family. So does one whose children couldn't be listed, even if it then exits.
 - Each process is read twice, at least 50 ms apart, and only what's there both times counts.
 - Descriptors 0, 1 and 2 are meant to be inherited, so they're only reported if they hold a lock.
+  One of them that's a pipe, and was opened again by a name such as /dev/stdout, counts as the same.
 - POSIX record locks aren't inherited, so they don't count as locks. Locks from flock and open file
   description locks do.
 - An offset isn't telling if it's 0, if it's moving, or if it's a reader's at the end of the file,

@@ -1,7 +1,7 @@
 // Traces each descriptor up the family tree, and gathers the copies of one open file in one
 // finding.
 import ./evidence { Evidence, Heir }
-import ./family { Family, MemberId }
+import ./family { Family, Member, MemberId }
 import ./findings { Carrier, Finding, Role, times_listed }
 import ./process { Descriptor, Lock, OpenState, Target }
 
@@ -46,7 +46,7 @@ pub fn trace(family: Family) -> List<Finding> {
       var carrier = Carrier { member: id, number: held.number }, trail = trails.size
       if find_source(family, index, id, ancestors, held) is some(link) {
         carrier = Carrier { ..carrier, source: link.source, evidence: link.evidence }
-        carrier.role = role_of_copy(held)
+        carrier.role = role_of_copy(member, held)
         trail = link.trail
       } else if fingerprint(held, member.status.has_execed) is some(key) {
         trail = by_fingerprint.get_or_insert(key, trails.size)
@@ -122,8 +122,24 @@ fn merge(take trails: List<Finding>) -> List<Finding> {
 }
 
 // A lock is worth knowing about even on a standard stream.
-fn role_of_copy(held: Descriptor) -> Role {
-  if held.number <= 2 and held.lock() is none { :standard_stream } else { :heir }
+fn role_of_copy(holder: Member, held: Descriptor) -> Role {
+  is_stream = held.number <= 2 or is_reopened_stream(holder, held)
+  if is_stream and held.lock() is none { :standard_stream } else { :heir }
+}
+
+// O_LARGEFILE, on x86-64 and on ARM64. An end of a pipe only has it if it was opened by a name.
+const opened_by_name = 0o100000 | 0o400000
+
+// Opening /dev/stdout gives a process another end of the pipe, which looks just like a copy of any
+// that its relatives opened in that way.
+fn is_reopened_stream(holder: Member, held: Descriptor) -> Bool {
+  if held.target.kind is not :pipe or (held.latest.flags & opened_by_name) == 0 { return false }
+  files = holder.files else return false
+  files.descriptors.any(stream => {
+    stream.number <= 2
+      and stream.target == held.target
+      and stream.is_writable() == held.is_writable()
+  })
 }
 
 // Finds the nearest ancestor that seems to have the same open file.
@@ -203,7 +219,9 @@ fn judge_tops(family: Family, index: Index, edit trail: Finding) {
       weigh_lock_taker(family, carrier.member, held)
     }
 
-    if carrier.evidence is not none { carrier.role = role_of_copy(held) }
+    if carrier.evidence is not none {
+      carrier.role = role_of_copy(family.members[carrier.member], held)
+    }
   }
 }
 

@@ -313,3 +313,9 @@ test "whoever opens a standard stream by name, under any number, adds no finding
 
   expect outline(trace(reopening)) == outline(trace(plain))
 }
+
+test "a pipe that was opened by name is still a leak where it isn't a standard stream" {
+  log = object(3, 5, :pipe, flags: 0o100001)
+  expect traced([member(none, [object(1, 5, :pipe), log]), member(0, [object(1, 6, :pipe), log])])
+    == ["0 origin, 1<0 heir strong"]
+}

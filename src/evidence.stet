@@ -176,7 +176,8 @@ pub fn telling_flags(held: Descriptor, reading: OpenState) -> Int {
   }
 }
 
-// Returns a clue that two separate opens of the same target couldn't produce.
+// Returns a clue that two separate opens of the same target couldn't produce. A pipe can be opened
+// again, but only through a descriptor that's already open on it.
 fn conclusive_clue(a: Descriptor, b: Descriptor) -> Clue? {
   match a.target.kind {
     :pipe | :socket | :eventfd(_) | :terminal_master(_) => :same_object

@@ -18,7 +18,7 @@ pub type Role =
   | origin           // Nothing suggests that it inherited the item.
   | heir             // It seems to have inherited the item by accident.
   | intended         // It would be an heir, but the author has marked the item as intended.
-  | standard_stream  // It has the item as descriptor 0, 1 or 2, which are meant to be passed on.
+  | standard_stream  // It has the item as a standard stream, and those are meant to be passed on.
 
 pub data Carrier {
   member: MemberId,
