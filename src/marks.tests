@@ -166,3 +166,13 @@ test "an audit with marks is the one without, less just what they cover" (
     plain.findings.filter(entry => charges([entry.finding]).all(charge => expected.has(charge)))
   expect marked.findings.filter(entry => untouched.has(entry)) == untouched
 }
+
+// Returns true if the marks that are suggested for one family's file also hide the other's.
+fn suggestion_hides(suggested_for: Family, other: Family) -> Bool {
+  marks = suggest(suggested_for, traced(suggested_for)[0]).map(mark => parse(mark))
+  not apply(marks, other, traced(other)).intended.is_empty()
+}
+
+test "the mark that's suggested for a name with a space doesn't hide a similar name" {
+  expect not suggestion_hides(leaky("/my log"), leaky("/my.log"))
+}
