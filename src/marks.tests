@@ -176,3 +176,21 @@ fn suggestion_hides(suggested_for: Family, other: Family) -> Bool {
 test "the mark that's suggested for a name with a space doesn't hide a similar name" {
   expect not suggestion_hides(leaky("/my log"), leaky("/my.log"))
 }
+
+test "a suggested mark hides a printable name, and none that differs from it" (
+  picks: List<u8>,
+  changed: u8,
+  is_program: Bool,
+) {
+  pieces = [" ", "in", " in ", "*", "?", "\\", ".", "é", "\u{a0}"]
+  parts = picks.first_items(6).map(pick => "{pieces[Int(pick) % pieces.size]}") + ["in"]
+  var others = copy parts
+  others[Int(changed) % parts.size] = "_"
+  (name, other) = ("x{parts.join("")}", "x{others.join("")}")
+  family = if is_program { leaky(name: name) } else { leaky("/{name}") }
+  expect suggestion_hides(family, family)
+  expect not suggestion_hides(
+    family,
+    if is_program { leaky(name: other) } else { leaky("/{other}") },
+  )
+}
