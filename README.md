@@ -38,7 +38,8 @@ one on each line, where a line that begins with `#` is a comment.
 | `folder /srv/app` | that working folder |
 
 End a mark with `in worker` to limit it to processes of that name, which Linux cuts to 15 bytes.
-Names and paths can use `*` and `?`.
+Names and paths can use `*` and `?`. A backslash makes the next character an ordinary one, as in
+`file /srv/work \in progress`.
 
 ## Evidence and rank
 Two descriptors are only related if they have the same inode, mount and flags, apart from flags that

@@ -209,14 +209,17 @@ pub fn suggest(family: Family, finding: Finding) -> List<Text> {
   })).keys()
 }
 
-// Characters that can't be printed, or that would split the mark, become wildcards.
+// Characters that can't be printed become wildcards, and so does a space that would be trimmed.
 fn pattern_for(name: Str) -> Text {
+  chars = name.char_list()
   var pattern = ""
-  for char in name.chars {
+  for at, char in chars {
     if char is '*' | '?' | '\\' { pattern.push('\\') }
-    is_plain = not char.is_space() and printf.replace_control_chars("{char}") == "{char}"
+    is_trimmed = char == ' ' and (at == 0 or at == chars.size - 1)
+    is_plain = not is_trimmed and printf.replace_control_chars("{char}") == "{char}"
     pattern.push_char(if is_plain { char } else { '?' })
   }
 
-  pattern
+  // Otherwise the rest could be taken for a program's name.
+  pattern.replace(" in", " \\in")
 }
