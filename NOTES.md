@@ -8,7 +8,23 @@
 - **Does an exit during the inspection spoil the all-clear?** A process that exits before its
   children have been listed can leave them to be adopted outside the family, where `inspect` can't
   see them. Busy daemons' children exit all the time, so that's at most a note, and the exit code
-  can be 0.
+  can be 0, even if those that were lost hold a lock. The alternative is an exit code of 3 for most
+  busy daemons.
+- **May the tool ask the kernel whether two descriptors are copies?** It only reads /proc, as the
+  spec says, so it misjudges the look-alikes in README.md's "What it can't see". A lock that's taken
+  and released many times a second can break rules 1 and 5. The kcmp system call would settle those,
+  but needs C code, which the build can't check for only observing.
+- **Is a lock that only one process holds a leak, if its taker has exited or is unknown?** It isn't
+  reported, since a daemon that locks and then detaches looks the same. So a launched daemon that
+  crashes, and leaves one worker with its lock, gets the all-clear.
+- **Should any blocked signal be reported when the parent doesn't seem to block it?** Only SIGTERM
+  is. A daemon with one thread that waits in sigwait doesn't seem to block what it waits for, so a
+  SIGHUP that it leaked is missed. The alternative reports workers that block signals on purpose.
+- **Should a mark be able to name one socket or pipe?** Those have no name that lasts from run to
+  run, so the report suggests `fd 3 in worker`. That hides whatever any worker has there, even a
+  lock.
+- **Is a socket on descriptor 0, 1 or 2 a leak?** It isn't reported, since inetd and systemd pass
+  them on purpose. But a daemon that closes its input can get a listening socket there by accident.
 
 ## Rules that must always hold
 1. No process is blamed just because it has a file of the same name open.
@@ -23,7 +39,7 @@
 
 ## Other rules that a user would notice
 - The audit is of the family as it was when the inspection began. Later processes, zombies and the
-  auditor itself are left out. A process that exits midway gets a note.
+  auditor itself are left out. A process that exits after it was first seen gets a note.
 - A process gets a warning if /proc hides it, or if the walk missed it because it was being adopted
   within the family. So does one whose children couldn't be listed, even if it then exits.
 - Each process is read twice, at least 50 ms apart, and only what's there both times counts.
@@ -36,8 +52,8 @@
   read-write descriptor at the end, but those make up for the parent not being seen with it.
 - Epoll and inotify instances, timerfds and pidfds can all have one inode. One is cleared if what it
   watches or is set to differs. If nothing differs, its number makes thin evidence, as for a file.
-- A descriptor that no ancestor has now is still reported if relatives can be seen to share it, or if
-  its lock was taken under the ID of an ancestor that's still running. That ancestor is then named.
+- A descriptor that no ancestor has now is still reported if relatives can be seen to share it, or
+  if its lock was taken under the ID of an ancestor that's still running. That ancestor is named.
 - Descriptors that agree in all but their numbers are taken for dups, and share a finding, if they
   lead back to one process, or have a telling offset or a lock with a known taker.
 - The blame is as sure as the best trail from an heir to the process that's named, and a trail is as

@@ -60,9 +60,16 @@ blocked signals, and an ignored SIGHUP, SIGINT, SIGQUIT or SIGCHLD rank **medium
 
 ## What it can't see
 - `inspect` can't find a process that was orphaned and adopted outside the family. `launch` can.
+  But it can't tell whose child an orphan was. If the launched process has exited too, orphans'
+  signals and folders aren't compared with each other, and nobody is named for what they share.
 - A descriptor that was sent over a socket looks just like one that was inherited.
 - Two epoll instances that watch the same sockets under the same numbers look alike, as do two that
   only watch eventfds or timers, or nothing. They count as thin evidence.
+- Separate opens of a file look alike if they have the same number or offset, as when workers each
+  open one log as descriptor 3. Most count as thin evidence.
+- A log that the daemon has closed is missed while its workers keep writing to it.
+- Processes are read in turn, so a lock that's taken and released many times a second can be missed,
+  reported twice, or seem to be shared by processes that take turns with it.
 - Sockets and deleted files are shown by inode. For a deleted file, the report gives a `readlink`
   command that prints its old name.
 - It needs the right to trace the processes, and a kernel that has /proc/PID/task/TID/children.
@@ -76,11 +83,17 @@ that was read. That this is the real tree, with nobody from outside the family, 
 
 **Comparing descriptors.** It's proved that their names make no difference. They're never matched
 unless their inodes are the same, and for a regular file, the number, a nonzero offset or a lock
-too. Unlocked regular files at rest at different offsets are never matched. Nor are unlocked epoll
-instances and the like, if one has a watch or setting in both readings that the other has in
-neither, and the inode that they all share is never given as a reason. A child's exact copy of its
-parent's descriptor is always matched, unless it's close-on-exec. That a match then becomes a
-finding is only tested, and so is all the tracing of signals and folders.
+too. An unlocked file that's idle, and is open for appending or has been read to its end, is only
+matched by its number, on thin evidence. Unlocked regular files at rest at different offsets are
+never matched. Nor are unlocked epoll instances and the like, if one has a watch or setting in both
+readings that the other has in neither, and the inode that they all share is never given as a
+reason. A child's exact copy of its parent's descriptor is always matched, unless it's
+close-on-exec, and so is any copy of a socket, an eventfd or a terminal master. That a match then
+becomes a finding is only tested.
+
+**Signals and folders.** It's proved that once a child has been found to block or ignore a signal as
+its parent does, no signalfd or other doubt clears it while that signal is waiting to get in. The
+rest of their tracing is only tested, including that each reaches the report, and only once.
 
 **Reused IDs.** It's proved that a reading of a process is only kept if, afterward, its ID still
 belongs to a live process that started before the inspection's cutoff. That this keeps processes
@@ -89,8 +102,8 @@ apart is tested, with an exit or a reused ID at every step of a simulated inspec
 **Who's named.** It's proved, for descriptors, signals and folders, that a process which is named
 for a finding is an ancestor of one of its heirs, and that if anyone is named, each heir is such a
 process or descends from one. A descriptor's source is always an ancestor. That someone is named
-whenever the daemon is still there, that it's the highest, and the words of that line are only
-tested.
+whenever the inspected or launched process is still there, that it's the highest, and the words of
+that line are only tested.
 
 **Once.** It's proved that an audit lists no descriptor in two findings, or twice in one, given that
 /proc lists each number once. That all the copies of an open file land in the same finding is only
