@@ -1,6 +1,7 @@
 """Starts real process families for the scripts in this folder, and audits them."""
 import contextlib
 import os
+import re
 import signal
 import subprocess
 import sys
@@ -46,11 +47,26 @@ def daemon(code):
         process.wait()
 
 
-def audit(*arguments, status):
+def audit(*arguments, status, **options):
     """Runs the auditor, checks its exit code and returns all that it printed."""
-    run = subprocess.run([PROGRAM, *map(str, arguments)], capture_output=True, text=True, timeout=100)
+    run = subprocess.run([PROGRAM, *map(str, arguments)], capture_output=True, text=True, timeout=100,
+                         **options)
     output = run.stdout + run.stderr
     assert run.returncode == status, f"exit code {run.returncode}\n{output}"
+    return output
+
+
+def default_signals():
+    for number in signal.valid_signals() - {signal.SIGKILL, signal.SIGSTOP}:
+        signal.signal(number, signal.SIG_DFL)
+
+
+def launch(*arguments, status):
+    """Like audit(), but for a daemon that the auditor launches. Kills what that leaves running."""
+    output = audit("launch", *arguments, status=status, preexec_fn=default_signals)
+    for pid in re.findall(r"^Left running: .* \((\d+)\)", output, re.M):
+        with contextlib.suppress(ProcessLookupError):
+            os.killpg(os.getpgid(int(pid)), signal.SIGKILL)
     return output
 
 

@@ -2,12 +2,11 @@
 """Has the auditor launch daemons. Each runs until the file "alive" is removed, or for a minute."""
 import os
 import re
-import signal
 import subprocess
 import sys
 import time
 
-from harness import PRELUDE, PROGRAM, audit, expect, run_tests
+from harness import PRELUDE, PROGRAM, audit, default_signals, expect, launch, run_tests
 
 LINGER = """
 def linger():
@@ -51,11 +50,6 @@ def test_the_auditor_leaks_nothing_into_the_daemon():
     assert run.returncode == 0
 
 
-def default_signals():
-    for number in signal.valid_signals() - {signal.SIGKILL, signal.SIGSTOP}:
-        signal.signal(number, signal.SIG_DFL)
-
-
 def test_children_of_the_shell_that_ran_the_auditor_are_outsiders():
     script = f'{IDLE} & (sleep 1; {IDLE} &) & exec "$0" launch --settle 3s -- sh -c "exec {IDLE}"'
     run = subprocess.run(["sh", "-c", script, PROGRAM], stdout=subprocess.PIPE, text=True)
@@ -74,6 +68,24 @@ def test_a_daemon_that_detaches_during_the_inspection_is_never_lost():
 def test_a_daemon_that_fails():
     expect(audit("launch", "--", "sh", "-c", "exit 7", status=2), "sh exited with 7")
     expect(audit("launch", "./missing", status=2), "can't start ./missing")
+
+
+def test_a_daemon_that_is_killed_and_leaves_one_worker_with_its_lock():
+    output = launch("sh", "-c", "exec 9>killed.lock; flock 9; cd /; sleep 30 & kill -KILL $$", status=1)
+    expect(output, "1. [medium] Exclusive lock on file /", "killed.lock", "The evidence for that is thin.",
+           "whatever passed it down has exited", "1 finding in 1 process.")
+    assert re.search(r"^Warning: .* was killed by signal 9\.$", output, re.M), output
+
+
+def test_a_daemon_that_fails_and_leaves_a_worker():
+    output = launch("sh", "-c", "cd /; sleep 30 & exit 7", status=3)
+    expect(output, "0 findings in 1 process.")
+    assert re.search(r"^Warning: .* exited with 7\.$", output, re.M), output
+
+
+def test_a_daemon_that_locks_and_then_detaches():
+    output = launch("sh", "-c", "exec 9>detached.lock; flock 9; cd /; sleep 30 & exit 0", status=0)
+    assert output.startswith("0 findings in 1 process.\n"), output
 
 
 open("alive", "w").close()
