@@ -22,6 +22,11 @@ pub fn start_and_survey(
     }
   }
 
+  // There's a warning unless the launched process is still running, or has exited with 0.
+  claim if succeeds and not has_warning(result.gaps) {
+    last Exec.has_ended returned false or Exec.wait returned :exited(0)
+  }
+
   if Exec.adopt_orphans() is :failed(reason) {
     fail LaunchError { message: "can't keep track of orphans: {reason}" }
   }

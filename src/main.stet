@@ -62,6 +62,11 @@ fn run(options: Options) -> u8 {
       and every survey.survey(_, _, _) returned seen { not survey.has_warning(seen.gaps) }
   }
 
+  // Nor is it given after a launch that warned, as it does of a daemon that failed.
+  claim if succeeds and result == 0 {
+    every launch.start_and_survey(_, _, _, _) returned seen { not survey.has_warning(seen.gaps) }
+  }
+
   intended = read_marks(options)
   surveyed = match options.command {
     :inspect(pid) => inspect(pid)
