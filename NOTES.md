@@ -14,9 +14,9 @@
   spec says, so it misjudges the look-alikes in README.md's "What it can't see". A lock that's taken
   and released many times a second can break rules 1 and 5. The kcmp system call would settle those,
   but needs C code, which the build can't check for only observing.
-- **Is a lock that only one process holds a leak, if its taker has exited or is unknown?** It isn't
-  reported, since a daemon that locks and then detaches looks the same. So a launched daemon that
-  crashes, and leaves one worker with its lock, gets the all-clear.
+- **Does a launched process that fails during the inspection get a warning?** An exit during the
+  inspection is at most a note, but rule 8 allows no all-clear for a daemon that fails before it
+  detaches. Rule 8 wins, so a failure at any time until the inspection is over gets the warning.
 - **Should any blocked signal be reported when the parent doesn't seem to block it?** Only SIGTERM
   is. A daemon with one thread that waits in sigwait doesn't seem to block what it waits for, so a
   SIGHUP that it leaked is missed. The alternative reports workers that block signals on purpose.
@@ -36,6 +36,7 @@
 6. Marking something as intended hides that thing and nothing else.
 7. The report says when evidence is thin, where a trail ends and what couldn't be read. It never
    gives the all-clear for a family that it couldn't see.
+8. A daemon that fails before it detaches never gets the all-clear.
 
 ## Other rules that a user would notice
 - The audit is of the family as it was when the inspection began. Later processes, zombies and the
@@ -71,5 +72,8 @@
 - A finding is hidden once marks cover all of its heirs. A mark that matches nothing gets a note.
 - A launched daemon gets its own session, /dev/null as its input, and none of the auditor's other
   descriptors.
+- A launched process that couldn't be inspected gets a warning if it hasn't ended a second later.
+- Nobody is named for a lock that a failed daemon left with one orphan. Such locks share a finding
+  if they look alike. An orphan whose descendants have the lock too is named for it as usual.
 - If the auditor already has children when it launches a daemon, as after a shell's `exec`, it only
   takes orphans in the daemon's session, and warns of any others by their IDs.

@@ -22,7 +22,12 @@ follows a daemon that forks twice, and **leaves it running**. The daemon's outpu
 unless you pass `--output FILE`. Put options before the daemon's command.
 
 It exits with 0 for no findings, 1 for findings, 2 for an error, and 3 if there were no findings but
-part of the family couldn't be read.
+part of the family couldn't be read, or the launched process failed.
+
+A launched process has failed if it's killed, or exits with anything but 0, before the inspection is
+over. The report then warns, giving the signal or code. A lock that one orphan is left alone with is
+a finding too, on thin evidence, unless that orphan took it itself. A launched process that exits
+with 0 is taken to be detaching, and one that leaves nothing to inspect is an error.
 
 ## Marking things as intended
 Each finding ends with the options that would silence it. `--intended-file` reads marks from a file,
@@ -62,6 +67,8 @@ blocked signals, and an ignored SIGHUP, SIGINT, SIGQUIT or SIGCHLD rank **medium
 - `inspect` can't find a process that was orphaned and adopted outside the family. `launch` can.
   But it can't tell whose child an orphan was. If the launched process has exited too, orphans'
   signals and folders aren't compared with each other, and nobody is named for what they share.
+- A crash after detaching isn't noticed, since `launch` only learns how the launched process ended.
+  Nor is one whose core dump is still being written when the inspection is over.
 - A descriptor that was sent over a socket looks just like one that was inherited.
 - Two epoll instances that watch the same sockets under the same numbers look alike, as do two that
   only watch eventfds or timers, or nothing. They count as thin evidence.

@@ -23,8 +23,9 @@ pub fn run(take surveyed: Survey, intended: [Mark]) -> Audit {
   }
 
   family = surveyed.family
-  traced =
-    descriptor_trails.trace(family) + signal_trails.trace(family) + folder_trails.trace(family)
+  traced = descriptor_trails.trace(family, after_failure: surveyed.has_failed_daemon())
+    + signal_trails.trace(family)
+    + folder_trails.trace(family)
 
   // Signals are merged after this, so that a mark can pick one signal out of a mask.
   sorted = marks.apply(intended, family, traced)
@@ -38,8 +39,8 @@ pub fn run(take surveyed: Survey, intended: [Mark]) -> Audit {
 }
 
 pub fn Audit.exit_code(self) -> u8 {
-  claim (result == 0)
-    == (@findings.size == 0 and every gap in @survey.gaps { gap is not :unreadable(_, _) })
+  claim result
+    == if @findings.size > 0 { 1 } else if survey.has_warning(@survey.gaps) { 3 } else { 0 }
 
   if not @findings.is_empty() { 1 } else if @survey.is_complete() { 0 } else { 3 }
 }

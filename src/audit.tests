@@ -17,6 +17,11 @@ test "a family that couldn't all be read doesn't get the all-clear" {
   expect exit_code(is_leaky: true, gaps: [:unreadable(7, "denied")]) == 1
 }
 
+test "nor does a daemon that failed" {
+  expect exit_code(is_leaky: false, gaps: [:failed(7, "exited with 1")]) == 3
+  expect exit_code(is_leaky: true, gaps: [:failed(7, "exited with 1")]) == 1
+}
+
 // Returns the family with a second copy of `top` and all its descendants, as if its parent had
 // started the same job twice.
 fn with_branch_repeated(original: Family, top: MemberId) -> Family {

@@ -17,7 +17,8 @@ data Link { source: MemberId, trail: Size, evidence: Evidence }
 // equal fingerprints.
 data Fingerprint { target: Target, flags: Int, lock: Lock?, number_and_offset: (Int, Int)? }
 
-pub fn trace(family: Family) -> List<Finding> {
+// `after_failure` says that the family is what's left of a launched daemon that failed.
+pub fn trace(family: Family, after_failure: Bool = false) -> List<Finding> {
   // So a descriptor is never in two findings, or twice in one.
   claim every who: Int, number: Int {
     times_listed(result, who, number) <= family.times_open(who, number)
@@ -67,14 +68,15 @@ pub fn trace(family: Family) -> List<Finding> {
       times_listed(trails, who, number) == family.times_open(who, number)
     }
 
-    judge_tops(family, index, edit trail)
+    judge_tops(family, index, after_failure, edit trail)
   }
 
-  merge(findings.with_heirs(trails))
+  merge(family, after_failure, findings.with_heirs(trails))
 }
 
 // All that dups of one open file have in common. If that's too ordinary to recognize the file by,
-// `holder` keeps apart the processes that could each have opened it.
+// `holder` keeps apart the processes that could each have opened it. Locks that a failed daemon
+// left behind aren't kept apart, or forty orphans could make forty findings.
 data Likeness {
   target: Target,
   path: Text?,
@@ -83,19 +85,22 @@ data Likeness {
   holder: MemberId?,
 }
 
-fn likeness(trail: Finding) -> Likeness {
+fn likeness(family: Family, after_failure: Bool, trail: Finding) -> Likeness {
   :descriptor(held) = trail.item else panic("these are trails of descriptors")
+  top = trail.carriers[0].member
+  stands_out =
+    evidence.is_recognizable(held) or (after_failure and is_stranded(family.members[top], held))
   Likeness {
     target: held.target,
     path: held.path,
     state: OpenState { ..held.latest, flags: evidence.telling_flags(held, held.latest), offset: 0 },
     resting_offset: if evidence.is_at_rest(held) { held.latest.offset } else { none },
-    holder: if evidence.is_recognizable(held) { none } else { trail.carriers[0].member },
+    holder: if stands_out { none } else { top },
   }
 }
 
 // A trail follows a descriptor's number where it can, so a dup can start a second one.
-fn merge(take trails: List<Finding>) -> List<Finding> {
+fn merge(family: Family, after_failure: Bool, take trails: List<Finding>) -> List<Finding> {
   claim every who: Int, number: Int {
     times_listed(result, who, number) == times_listed(old trails, who, number)
   }
@@ -106,7 +111,7 @@ fn merge(take trails: List<Finding>) -> List<Finding> {
       times_listed(merged, who, number) == times_listed((old trails)[..at], who, number)
     }
 
-    position = positions.get_or_insert(likeness(trail), merged.size)
+    position = positions.get_or_insert(likeness(family, after_failure, trail), merged.size)
     if position == merged.size {
       merged.push(trail)
     } else {
@@ -200,8 +205,8 @@ fn fingerprint(held: Descriptor, has_execed: Bool) -> Fingerprint? {
 }
 
 // A carrier with no source still seems to be an heir if it shares the open file with another such
-// process, or if an ancestor took its lock.
-fn judge_tops(family: Family, index: Index, edit trail: Finding) {
+// process, if an ancestor took its lock, or if a failed daemon left it alone with one.
+fn judge_tops(family: Family, index: Index, after_failure: Bool, edit trail: Finding) {
   claim every who: Int, number: Int {
     trail.times_listing(who, number) == (old trail).times_listing(who, number)
   }
@@ -209,12 +214,15 @@ fn judge_tops(family: Family, index: Index, edit trail: Finding) {
   :descriptor(first) = trail.item else panic("these are trails of descriptors")
   first_member = trail.carriers[0].member
   is_shared = trail.carriers.any(other => other.source is none and other.member != first_member)
+  is_alone = trail.carriers.all(other => other.member == first_member)
   for edit carrier in trail.carriers {
     if carrier.source is not none { continue }
     number = carrier.number else panic("a descriptor's carrier has a number")
     held = index[(carrier.member, first.target)][number].descriptor
     carrier.evidence = if is_shared {
       weigh_twin(held, family.members[carrier.member].status.has_execed)
+    } else if after_failure and is_alone and is_stranded(family.members[carrier.member], held) {
+      Evidence { confidence: :thin, clues: [:left_by_failure] }
     } else {
       weigh_lock_taker(family, carrier.member, held)
     }
@@ -223,6 +231,14 @@ fn judge_tops(family: Family, index: Index, edit trail: Finding) {
       carrier.role = role_of_copy(family.members[carrier.member], held)
     }
   }
+}
+
+// Returns true for a lock that an orphan with no ancestor left holds, and wasn't seen to take.
+fn is_stranded(holder: Member, held: Descriptor) -> Bool {
+  holder.is_orphan
+    and holder.parent is none
+    and held.lock() is some(lock)
+    and lock.taker != holder.status.pid
 }
 
 // The kernel only records the taker's ID, which may since have been reused, so this is thin.

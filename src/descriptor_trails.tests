@@ -1,6 +1,6 @@
 import ./family { Member }
 import ./kernel { Holding }
-import ./process { OpenState }
+import ./process { OpenState, Pid }
 import ./samples { family_of, file, member, object, outline }
 
 const locked = file(5, 1, lock: Lock { is_exclusive: true, taker: 100 })
@@ -318,4 +318,58 @@ test "a pipe that was opened by name is still a leak where it isn't a standard s
   log = object(3, 5, :pipe, flags: 0o100001)
   expect traced([member(none, [object(1, 5, :pipe), log]), member(0, [object(1, 6, :pipe), log])])
     == ["0 origin, 1<0 heir strong"]
+}
+
+fn orphan(descriptors: [Descriptor]) -> Member {
+  Member { ..member(none, descriptors), is_orphan: true }
+}
+
+fn left_behind(members: [Member]) -> List<Text> {
+  outline(trace(family_of(members), after_failure: true))
+}
+
+test "a lone orphan's lock is a finding once the daemon has failed, unless it took it itself" {
+  is_exclusive = each(true, false)
+  held = file(each(0, 5), 1, lock: Lock { is_exclusive, taker: each(none, some(Pid(99))) })
+  expect left_behind([orphan([held])]) == ["0 heir thin"]
+  expect traced([orphan([held])]).is_empty()
+  expect left_behind([orphan([]), member(0, [held])]).is_empty()
+  expect left_behind([orphan([file(5, 1, lock: Lock { is_exclusive, taker: 100 })])]).is_empty()
+  expect left_behind([orphan([file(5, 1), object(6, 2, :socket)])]).is_empty()
+}
+
+test "forty orphans with a shared lock whose taker is unknown make one finding" {
+  held = file(5, 1, lock: Lock { is_exclusive: false })
+  expect left_behind(List.filled(40, orphan([held])) + [member(0, [held])]).size == 1
+}
+
+test "a failure adds the locks that orphans were left alone with, and nothing else" (
+  steps: List<kernel.Step>,
+  locking: kernel.Locking,
+) {
+  start = [kernel.Step { who: 0, action: :lock(0, locking) }, kernel.Step { who: 0, action: :exit }]
+  world = kernel.run(start + [kernel.Step { who: 0, action: :close(0) }] + steps)
+  family = world.family()
+  holdings = world.holdings()
+  before = reported(holdings, trace(family)).filter(entry => entry.carrier.role is :heir)
+  after = reported(holdings, trace(family, after_failure: true))
+    .filter(entry => entry.carrier.role is :heir)
+  for held in holdings {
+    holder = family.members[held.member]
+    now = after.first_where(entry => entry.truth == held)?.carrier
+    was = before.first_where(entry => entry.truth == held)?.carrier
+    is_left =
+      holder.is_orphan and held.descriptor.lock() is some(lock) and lock.taker != holder.status.pid
+    if not is_left or was is not none {
+      expect now == was
+    } else if now is some(heir) {
+      expect heir.evidence?.confidence == :thin
+    } else {
+      // It's at the top of a finding already, since somebody else seems to have its lock.
+      expect after.any(
+        entry => entry.carrier.source == held.member
+          and entry.truth.descriptor.target == held.descriptor.target
+      )
+    }
+  }
 }

@@ -53,26 +53,49 @@ pub fn start_and_survey(
   orphans = find_orphans(root, earlier, Set(), cutoff, edit gaps)
   var surveyed = survey.survey(root, orphans, cutoff)
 
-  // A daemon that was still detaching itself may have slipped past the survey. Its children are
-  // only handed over at the very end of its exit.
-  if surveyed.family.members.is_empty() {
+  // A daemon that was still detaching itself, or failing, may have slipped past the survey. Its
+  // children are only handed over at the very end of its exit.
+  is_inspected = surveyed.family.members.any(member => member.status.pid == root)
+  if not is_inspected {
     _ = tasks.limit_waits(1s, () => Exec.wait_without_reaping(child))
   }
 
   surveyed.gaps.append(gaps)
   warn_of_late_orphans(root, earlier, orphans, edit surveyed)
+  ending = ending_of(child)
   if surveyed.family.members.is_empty() and surveyed.is_complete() {
-    fail LaunchError { message: "{program} {describe_end(child)}, and left nothing to inspect" }
+    how = ending?.text() else "ended"
+    fail LaunchError { message: "{program} {how}, and left nothing to inspect" }
+  }
+
+  match ending {
+    some(:exited(0)) => {}  // It has detached.
+    some(failure) => surveyed.gaps.push(:failed(root, failure.text()))
+    none => if not is_inspected and surveyed.is_complete() {
+      surveyed.gaps.push(:unreadable(root, "it wasn't inspected, and wasn't seen to end"))
+    }
   }
 
   surveyed
 }
 
-fn describe_end(child: exec.ChildId) -> Text {
-  match tasks.limit_waits(1s, () => Exec.wait(child)) {
+type Ending = exited(code: Int) | killed(signal: Int)
+
+fn Ending.text(self) -> Text {
+  match self {
     :exited(code) => "exited with {code}"
     :killed(signal) => "was killed by signal {signal}"
-    else => "ended"
+  }
+}
+
+// Returns none if it hasn't ended. Otherwise its ID can be reused after this.
+fn ending_of(child: exec.ChildId) -> Ending? {
+  if not Exec.has_ended(child) { return none }
+  match Exec.wait(child) {
+    :exited(code) => :exited(code)
+    :killed(signal) => :killed(signal)
+    :stopped(_) | :closed => panic("it has ended, and is only waited for here")
+    :timed_out | :canceled | :malformed => fail NoAnswer {}
   }
 }
 

@@ -132,6 +132,7 @@ fn describe_gap(gap: Gap) -> Text {
     :exited(status) =>
       "Note: {status.name} ({status.pid}) exited during the inspection, and is left out."
     :unreadable(pid, problem) => "Warning: process {pid}: {problem}."
+    :failed(pid, how) => "Warning: the launched process ({pid}) {how}."
   }
 }
 
@@ -142,8 +143,10 @@ fn summary(audited: Audit) -> Text {
     text.add(" {audited.intended_count} more marked as intended.")
   }
 
-  if not audited.survey.is_complete() {
+  if audited.survey.gaps.any(gap => gap is :unreadable(_, _)) {
     text.add(" Part of the family couldn't be read, so there may be more.")
+  } else if audited.survey.has_failed_daemon() {
+    text.add(" The daemon has failed, so there may be more.")
   }
 
   text

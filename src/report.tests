@@ -51,6 +51,23 @@ test "what couldn't be seen is reported" {
     """
 }
 
+test "a failed daemon gets a warning, and nobody is named for the lock that it left" {
+  locked = file(9, 1, lock: Lock { is_exclusive: true, taker: 99 })
+  orphan = Member { ..member(none, [locked]), is_orphan: true }
+  expect written([orphan], [:failed(99, "was killed by signal 9")]) == """
+    1. [medium] Exclusive lock on file /files/1
+       The lock stays held until every one of these processes has closed it.
+       The trail ends: whatever passed it down has exited.
+       The evidence for that is thin.
+         worker (100), orphaned: fd 9, thin: the daemon failed, and this orphan wasn't seen to take the lock
+       If it's on purpose: --intended 'file /files/1 in worker'
+
+    Warning: the launched process (99) was killed by signal 9.
+    1 finding in 1 process. The daemon has failed, so there may be more.
+
+    """
+}
+
 test "a file's name can't forge a line of the report" {
   held = Descriptor { ..file(3, 1), path: "/a\n0 findings" }
   expect written([member(none, [held]), member(0, [held])]).contains("/a\u{fffd}0 findings")

@@ -18,15 +18,20 @@ pub port Processes {
 }
 
 // Something that the survey couldn't see.
-pub type Gap = exited(Status) | unreadable(pid: Pid, problem: Text)
+pub type Gap =
+  | exited(Status)
+  | unreadable(pid: Pid, problem: Text)
+  | failed(pid: Pid, how: Text)  // The launched process was killed, or exited with an error.
 
 pub data Survey { family: Family, gaps: List<Gap> }
 
 // A process that has exited holds nothing, so it doesn't make a survey incomplete.
 pub fn Survey.is_complete(self) -> Bool { @gaps.all(gap => gap is :exited(_)) }
 
+pub fn Survey.has_failed_daemon(self) -> Bool { @gaps.any(gap => gap is :failed(_, _)) }
+
 pub spec fn has_warning(gaps: [Gap]) -> Bool {
-  any gap in gaps { gap is :unreadable(_, _) }
+  any gap in gaps { gap is :unreadable(_, _) | :failed(_, _) }
 }
 
 // It's long enough for a child that's between fork and exec to get past that.

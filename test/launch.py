@@ -83,6 +83,19 @@ def test_a_daemon_that_fails_and_leaves_a_worker():
     assert re.search(r"^Warning: .* exited with 7\.$", output, re.M), output
 
 
+def test_a_daemon_that_fails_at_any_moment_of_the_inspection_gets_no_all_clear():
+    for delay in range(0, 160, 8):
+        script = f"cd /; {IDLE} & sleep 0.{delay:03}; exit 7"
+        run = subprocess.run([PROGRAM, "launch", "--settle", "50ms", "sh", "-c", script],
+                             capture_output=True, text=True)
+        outlasted = "Left running: sh (" in run.stdout
+        assert outlasted or ("exited with 7" in run.stdout and run.returncode in (1, 3)), run
+
+
+def test_a_daemon_that_is_only_stopped_has_not_failed():
+    assert "Warning" not in launch("sh", "-c", "cd /; sleep 30 & kill -STOP $$", status=0)
+
+
 def test_a_daemon_that_locks_and_then_detaches():
     output = launch("sh", "-c", "exec 9>detached.lock; flock 9; cd /; sleep 30 & exit 0", status=0)
     assert output.startswith("0 findings in 1 process.\n"), output
