@@ -1,0 +1,39 @@
+#!/usr/bin/env python3
+"""Marks real leaks as intended, and checks what's still reported."""
+from harness import audit, daemon, expect, launch, run_tests
+
+NAMELESS_LOCK = "exec 9>d.lock; flock 9; rm d.lock; cd /; sleep 30 & wait"
+
+
+def test_the_mark_for_a_socket_leaves_another_workers_lock_reported():
+    with daemon("""
+        listener = socket.create_server(("127.0.0.1", 0))
+        listener.set_inheritable(True)
+        spawn(), spawn()
+        listener.close()
+        fcntl.flock(leaky("beside.lock"), fcntl.LOCK_EX)
+        spawn()
+        ready()
+    """) as (pid, _):
+        expect(audit("inspect", pid, status=1), "Open socket", "--intended 'fd 3 in cat'")
+        expect(audit("inspect", pid, "--intended", "fd 3 in cat", status=1), "1. [high] Exclusive lock",
+               "1 finding in 4 processes. 1 more marked as intended.")
+
+
+def test_an_fd_mark_does_not_hide_a_lock():
+    expect(launch("--intended", "fd 9 in sleep", "sh", "-c", NAMELESS_LOCK, status=1),
+           "1. [high] Exclusive lock", "--intended 'lock 9 in sleep'", "1 finding in 2 processes.\n",
+           "Note: the mark 'fd 9 in sleep' matched nothing.")
+
+
+def test_a_lock_mark_does():
+    expect(launch("--intended", "lock 9 in sleep", "sh", "-c", NAMELESS_LOCK, status=0),
+           "0 findings in 2 processes. 1 more marked as intended.")
+
+
+def test_a_lock_mark_hides_nothing_else():
+    expect(launch("--intended", "lock 9", "sh", "-c", "exec 9>plain; cd /; sleep 30 & wait", status=1),
+           "1. [low] Open file", "1 finding in 2 processes.\n", "Note: the mark 'lock 9' matched nothing.")
+
+
+run_tests(globals())
