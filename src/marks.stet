@@ -104,6 +104,20 @@ pub spec fn is_excused(marks: [Mark], family: Family, before: Finding, after: Fi
     }
 }
 
+// So a lock's heirs stay reported unless a mark names a file.
+pub proof fn a_lock_is_only_hidden_on_purpose(
+  mark: Mark,
+  family: Family,
+  finding: Finding,
+  heir: Carrier,
+) {
+  claim if finding.item is :descriptor(held)
+      and held.lock() is not none
+      and is_marked([mark], family, finding.item, heir) {
+    mark.subject is :file(_)
+  }
+}
+
 fn excuse(marks: [Mark], family: Family, edit finding: Finding, edit used: Set<Size>) {
   claim is_excused(marks, family, old finding, finding)
   claim every who: Int, number: Int {

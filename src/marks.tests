@@ -194,3 +194,20 @@ test "a suggested mark hides a printable name, and none that differs from it" (
     if is_program { leaky(name: other) } else { leaky("/{other}") },
   )
 }
+
+test "the marks that are suggested for all that has no lock and no path hide no lock" (
+  steps: List<kernel.Step>,
+  locking: kernel.Locking,
+) {
+  family = kernel.run([kernel.Step { who: 0, action: :lock(0, locking) }] + steps).family()
+  (locks, others) =
+    (traced(family).filter(is_lock), traced(family).filter(found => not is_lock(found)))
+  given = others
+    .flat_map(finding => suggest(family, finding))
+    .filter(line => not line.starts_with("file"))
+  expect apply(given.map(line => parse(line)), family, traced(family)).open.filter(is_lock) == locks
+}
+
+fn is_lock(finding: Finding) -> Bool {
+  finding.item is :descriptor(held) and held.lock() is not none
+}
