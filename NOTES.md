@@ -20,9 +20,6 @@
 - **Should any blocked signal be reported when the parent doesn't seem to block it?** Only SIGTERM
   is. A daemon with one thread that waits in sigwait doesn't seem to block what it waits for, so a
   SIGHUP that it leaked is missed. The alternative reports workers that block signals on purpose.
-- **Should a mark be able to name one socket or pipe?** Those have no name that lasts from run to
-  run, so the report suggests `fd 3 in worker`. That hides whatever any worker has there, even a
-  lock.
 - **Is a socket on descriptor 0, 1 or 2 a leak?** It isn't reported, since inetd and systemd pass
   them on purpose. But a daemon that closes its input can get a listening socket there by accident.
 
@@ -37,6 +34,7 @@
 7. The report says when evidence is thin, where a trail ends and what couldn't be read. It never
    gives the all-clear for a family that it couldn't see.
 8. A daemon that fails before it detaches never gets the all-clear.
+9. Only a `file` or `lock` mark can hide a lock.
 
 ## Other rules that a user would notice
 - The audit is of the family as it was when the inspection began. Later processes, zombies and the
@@ -69,6 +67,8 @@
   ancestors have the same names.
 - An ignored SIGPIPE or SIGXFSZ and a blocked SIGCHLD are always thin evidence.
 - The working folder / is never reported. In a mark, a deleted one is called `(unnamed)`.
+- A finding is about a lock if any descriptor in it holds one. If there's no path, the report
+  suggests `lock N` for such a finding, and `fd N` for any other. No mark names one socket or pipe.
 - A finding is hidden once marks cover all of its heirs. A mark that matches nothing gets a note.
 - A launched daemon gets its own session, /dev/null as its input, and none of the auditor's other
   descriptors.

@@ -38,7 +38,8 @@ one on each line, where a line that begins with `#` is a comment.
 | Mark | Covers |
 |-|-|
 | `file /var/log/*` | descriptors open on such a path, locked or not |
-| `fd 3` | that descriptor number in the child, as for a listening socket |
+| `fd 3` | that descriptor number in the child, as for a listening socket, but never a lock |
+| `lock 9` | that descriptor number in the child, only in a finding about a lock |
 | `blocked TERM,USR1`, `ignored PIPE` | those signals |
 | `folder /srv/app` | that working folder |
 

@@ -44,7 +44,8 @@ pub fn trace(family: Family, after_failure: Bool = false) -> List<Finding> {
           }
       }
 
-      var carrier = Carrier { member: id, number: held.number }, trail = trails.size
+      var carrier = Carrier { member: id, number: held.number, has_lock: held.lock() is not none }
+      var trail = trails.size
       if find_source(family, index, id, ancestors, held) is some(link) {
         carrier = Carrier { ..carrier, source: link.source, evidence: link.evidence }
         carrier.role = role_of_copy(member, held)

@@ -26,12 +26,18 @@ pub data Carrier {
   source: MemberId? = none,  // The nearest ancestor that has the item. Without one, the trail ends.
   evidence: Evidence? = none,
   role: Role = :origin,
+  has_lock: Bool = false,  // Its own descriptor holds a lock, whatever the top of the trail does.
 }
 
 // The carriers are in the family's order, so the first is at the top of a trail.
 pub data Finding { item: Item, carriers: List<Carrier> }
 
 pub fn Finding.has_heir(self) -> Bool { @carriers.any(carrier => carrier.role is :heir) }
+
+pub fn Finding.is_about_lock(self) -> Bool {
+  (@item is :descriptor(held) and held.lock() is not none)
+    or @carriers.any(carrier => carrier.has_lock)
+}
 
 pub fn Finding.heirs(self) -> List<Carrier> { @carriers.filter(carrier => carrier.role is :heir) }
 

@@ -9,6 +9,7 @@ import ./signals { SignalSet, Treatment }
 pub type Subject =
   | file(pattern: Text)
   | descriptor(number: Int)
+  | lock(number: Int)
   | folder(pattern: Text)
   | signals(Treatment, SignalSet)
 
@@ -25,8 +26,10 @@ pub fn parse(line: Str) -> Mark {
   subject: Subject = match kind {
     "file" if not value.is_empty() => :file(value)
     "folder" if not value.is_empty() => :folder(value)
-    "fd" => :descriptor(value.parse_digits(10)
-      else fail InvalidMark { text, problem: "expected a number" })
+    "fd" | "lock" => {
+      number = value.parse_digits(10) else fail InvalidMark { text, problem: "expected a number" }
+      if kind == "fd" { :descriptor(number) } else { :lock(number) }
+    }
     "blocked" | "ignored" => {
       set = signals.parse_set(value)
         else fail InvalidMark { text, problem: "expected signals, such as HUP,TERM" }
@@ -34,7 +37,7 @@ pub fn parse(line: Str) -> Mark {
     }
     else => fail InvalidMark {
       text,
-      problem: "expected file, fd, folder, blocked or ignored, and then a value",
+      problem: "expected file, fd, lock, folder, blocked or ignored, and then a value",
     }
   }
 
@@ -49,11 +52,18 @@ pub fn parse_lines(text: Str) -> List<Mark> {
 }
 
 // Says what a mark means. It never reaches another program, another kind of thing, or a finding
-// with a signal that it doesn't list.
-pub spec fn Mark.is_about(self, family: Family, item: Item, carrier: Carrier) -> Bool {
+// with a signal that it doesn't list. `is_lock` says that the finding is about a lock.
+pub spec fn Mark.is_about(
+  self,
+  family: Family,
+  item: Item,
+  is_lock: Bool,
+  carrier: Carrier,
+) -> Bool {
   holder = family.members.get(carrier.member) else return false
   glob.matches_wildcard(@program, holder.status.name) and match (@subject, item) {
-    (:descriptor(number), _) => carrier.number == number
+    (:descriptor(number), _) => carrier.number == number and not is_lock
+    (:lock(number), _) => carrier.number == number and is_lock
     (:file(pattern), :descriptor(held)) =>
       held.path is some(path) and glob.matches_wildcard(pattern, path)
     (:folder(pattern), :folder(folder)) =>
@@ -64,8 +74,8 @@ pub spec fn Mark.is_about(self, family: Family, item: Item, carrier: Carrier) ->
   }
 }
 
-fn Mark.covers(self, family: Family, item: Item, carrier: Carrier) -> Bool {
-  claim result == @is_about(family, item, carrier)
+fn Mark.covers(self, family: Family, item: Item, is_lock: Bool, carrier: Carrier) -> Bool {
+  claim result == @is_about(family, item, is_lock, carrier)
 
   if not glob.matches_wildcard(@program, family.members[carrier.member].status.name) {
     return false
@@ -74,7 +84,8 @@ fn Mark.covers(self, family: Family, item: Item, carrier: Carrier) -> Bool {
   match @subject {
     :file(pattern) =>
       item is :descriptor(held) and held.path is some(path) and glob.matches_wildcard(pattern, path)
-    :descriptor(number) => carrier.number == number
+    :descriptor(number) => not is_lock and carrier.number == number
+    :lock(number) => is_lock and carrier.number == number
     :folder(pattern) => item is :folder(folder) and glob.matches_wildcard(pattern, name_of(folder))
     :signals(treatment, set) =>
       item is :signals(how, found) and how == treatment and (found & ~set) == 0
@@ -85,8 +96,10 @@ fn name_of(folder: Folder) -> Text { folder.path else "(unnamed)" }
 
 pub data Sorted { open: List<Finding>, intended: List<Finding>, unused: List<Mark> }
 
-pub spec fn is_marked(marks: [Mark], family: Family, item: Item, carrier: Carrier) -> Bool {
-  carrier.role is :heir and any mark in marks { mark.is_about(family, item, carrier) }
+pub spec fn is_marked(marks: [Mark], family: Family, finding: Finding, carrier: Carrier) -> Bool {
+  carrier.role is :heir and any mark in marks {
+    mark.is_about(family, finding.item, finding.is_about_lock(), carrier)
+  }
 }
 
 // Says that `after` is `before` with its marked heirs excused, and nothing else changed.
@@ -94,27 +107,23 @@ pub spec fn is_excused(marks: [Mark], family: Family, before: Finding, after: Fi
   after.item == before.item
     and after.carriers.size == before.carriers.size
     and every at, carrier in before.carriers {
-      role = if is_marked(marks, family, before.item, carrier) {
-        Role.intended
-      } else {
-        carrier.role
-      }
+      role = if is_marked(marks, family, before, carrier) { Role.intended } else { carrier.role }
 
       after.carriers[at] == Carrier { ..carrier, role }
     }
 }
 
-// So a lock's heirs stay reported unless a mark names a file.
+// So a lock's heirs stay reported unless a mark names a file or a lock.
 pub proof fn a_lock_is_only_hidden_on_purpose(
   mark: Mark,
   family: Family,
   finding: Finding,
   heir: Carrier,
 ) {
-  claim if finding.item is :descriptor(held)
-      and held.lock() is not none
-      and is_marked([mark], family, finding.item, heir) {
-    mark.subject is :file(_)
+  claim if is_marked([mark], family, finding, heir)
+      and finding.item is :descriptor(held)
+      and (held.lock() is not none or any carrier in finding.carriers { carrier.has_lock }) {
+    mark.subject is :file(_) | :lock(_)
   }
 }
 
@@ -124,6 +133,7 @@ fn excuse(marks: [Mark], family: Family, edit finding: Finding, edit used: Set<S
     finding.times_listing(who, number) == (old finding).times_listing(who, number)
   }
 
+  is_lock = finding.is_about_lock()
   for at, edit carrier in finding.carriers {
     invariant every who: Int, number: Int {
       finding.times_listing(who, number) == (old finding).times_listing(who, number)
@@ -131,10 +141,11 @@ fn excuse(marks: [Mark], family: Family, edit finding: Finding, edit used: Set<S
 
     invariant every done, was in (old finding).carriers[..at] {
       finding.carriers[done].role
-        == if is_marked(marks, family, finding.item, was) { Role.intended } else { was.role }
+        == if is_marked(marks, family, old finding, was) { Role.intended } else { was.role }
     }
 
-    if carrier.role is :heir and use_marks(marks, family, finding.item, carrier, edit used) {
+    if carrier.role is :heir
+        and use_marks(marks, family, finding.item, is_lock, carrier, edit used) {
       carrier.role = :intended
     }
   }
@@ -145,14 +156,15 @@ fn use_marks(
   marks: [Mark],
   family: Family,
   item: Item,
+  is_lock: Bool,
   carrier: Carrier,
   edit used: Set<Size>,
 ) -> Bool {
-  claim result == any mark in marks { mark.is_about(family, item, carrier) }
+  claim result == any mark in marks { mark.is_about(family, item, is_lock, carrier) }
 
   var is_covered = false
   for position, mark in marks {
-    if mark.covers(family, item, carrier) {
+    if mark.covers(family, item, is_lock, carrier) {
       is_covered = true
       used.add(position)
     }
@@ -166,7 +178,7 @@ pub fn apply(marks: [Mark], family: Family, take found: List<Finding>) -> Sorted
   // An heir that no mark covers stays reported, along with the rest of its finding.
   claim every before in old found {
     every heir in before.carriers {
-      if heir.role is :heir and not is_marked(marks, family, before.item, heir) {
+      if heir.role is :heir and not is_marked(marks, family, before, heir) {
         any after in result.open { is_excused(marks, family, before, after) }
       }
     }
@@ -206,12 +218,13 @@ pub fn apply(marks: [Mark], family: Family, take found: List<Finding>) -> Sorted
 
 // Returns marks that would excuse the heirs of this finding.
 pub fn suggest(family: Family, finding: Finding) -> List<Text> {
+  by_number = if finding.is_about_lock() { "lock" } else { "fd" }
   Set.of(finding.heirs().map(heir => {
     subject = match finding.item {
       :descriptor(held) => if held.path is some(path) {
         "file {pattern_for(path)}"
       } else {
-        "fd {heir.number else panic("a descriptor's carrier has a number")}"
+        "{by_number} {heir.number else panic("a descriptor's carrier has a number")}"
       }
       :folder(folder) => "folder {pattern_for(name_of(folder))}"
       :signals(treatment, set) =>

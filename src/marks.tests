@@ -3,7 +3,7 @@ import ./descriptor_trails
 import ./family { Member }
 import ./folder_trails
 import ./kernel
-import ./process { Descriptor, SignalState }
+import ./process { Descriptor, Lock, SignalState }
 import ./samples { family_of, file, member, object, outline, working_in }
 import ./signal_trails
 import ./survey { Survey }
@@ -66,6 +66,7 @@ test "mistakes are refused" {
     "blocked",
     "ignored TERN",
     "blocked 65",
+    "lock",
     "lock /a",
   )
   expect parse(line) fails InvalidMark { .. }
@@ -90,6 +91,7 @@ type Meant =
   | log
   | any_file
   | fd(u8)
+  | lock(u8)
   | home
   | blocked(kernel.KnownSignal)
   | ignored(kernel.KnownSignal)
@@ -101,6 +103,7 @@ fn DrawnMark.line(self) -> Text {
     :log => "file /files/1"
     :any_file => "file /files/*"
     :fd(number) => "fd {3 + number % 4}"
+    :lock(number) => "lock {3 + number % 4}"
     :home => "folder /home"
     :blocked(signal) => "blocked {signal.name}"
     :ignored(signal) => "ignored {signal.name}"
@@ -117,7 +120,8 @@ fn DrawnMark.excuses(self, family: Family, charge: Charge) -> Bool {
   match @meant {
     :log => charge.item is :descriptor(held) and held.target.file.inode == 1
     :any_file => charge.item is :descriptor(held) and held.target.kind is :file
-    :fd(number) => charge.heir.number == 3 + number % 4
+    :fd(number) => charge.heir.number == 3 + number % 4 and not is_lock(charge.item)
+    :lock(number) => charge.heir.number == 3 + number % 4 and is_lock(charge.item)
     :home => charge.item is :folder(folder) and folder.path == "/home"
     :blocked(signal) => charge.item == :signals(:blocked, signal.bit)
     :ignored(signal) => charge.item == :signals(:ignored, signal.bit)
@@ -200,14 +204,23 @@ test "the marks that are suggested for all that has no lock and no path hide no 
   locking: kernel.Locking,
 ) {
   family = kernel.run([kernel.Step { who: 0, action: :lock(0, locking) }] + steps).family()
-  (locks, others) =
-    (traced(family).filter(is_lock), traced(family).filter(found => not is_lock(found)))
-  given = others
+  all = traced(family)
+  given = all
+    .filter(found => not is_lock(found.item))
     .flat_map(finding => suggest(family, finding))
     .filter(line => not line.starts_with("file"))
-  expect apply(given.map(line => parse(line)), family, traced(family)).open.filter(is_lock) == locks
+  left = apply(given.map(line => parse(line)), family, all).open
+  expect left.filter(found => is_lock(found.item)) == all.filter(found => is_lock(found.item))
 }
 
-fn is_lock(finding: Finding) -> Bool {
-  finding.item is :descriptor(held) and held.lock() is not none
+fn is_lock(item: Item) -> Bool { item is :descriptor(held) and held.lock() is not none }
+
+test "a worker's lock takes a lock mark, even if the daemon was only seen with it once" {
+  held = Descriptor { ..file(3, 1, lock: Lock { is_exclusive: false, taker: 100 }), path: none }
+  above = each(held, Descriptor { ..held, first: file(3, 1).first })
+  family = family_of([member(none, [above]), member(0, [held])])
+  all = traced(family)
+  expect suggest(family, all[0]) == ["lock 3 in worker"]
+  expect apply(parse_lines("fd 3\nlock 4\nlock 3 in other"), family, all).open == all
+  expect apply(parse_lines("lock 3 in worker"), family, all).open.is_empty()
 }
