@@ -2,8 +2,9 @@
 """Passes real signal settings and working folders down, and checks who is blamed."""
 import os
 import signal
+import sys
 
-from harness import audit, daemon, expect, run_tests
+from harness import audit, daemon, expect, launch, run_tests
 
 
 def test_a_worker_that_ignores_a_request_to_stop():
@@ -16,6 +17,21 @@ def test_a_worker_that_ignores_a_request_to_stop():
                "2. [medium] Ignored SIGHUP", "Probably passed down by", "2 findings")
         os.kill(int(worker), signal.SIGTERM)
         expect(audit("inspect", pid, status=1), "has been asked to stop")
+
+
+def test_a_worker_that_is_deaf_to_a_reload_while_the_daemon_is_in_sigwait():
+    output = launch("--output", "worker", "--settle", "3s", sys.executable, "-c", """
+import os, signal, subprocess
+os.chdir("/")
+signal.pthread_sigmask(signal.SIG_SETMASK, [signal.SIGHUP])
+workers = [subprocess.Popen(["sleep", "30"]) for _ in range(3)]
+workers[0].send_signal(signal.SIGHUP)
+print(workers[0].pid, flush=True)
+signal.sigtimedwait([signal.SIGHUP], 30)
+""", status=1)
+    expect(output, "1. [low] Blocked SIGHUP\n", "The evidence for that is thin.", "1 finding in 4 processes.",
+           f"└─ sleep ({int(open('worker').read())}): has it, thin")
+    assert output.count("has it") == 1, output
 
 
 def test_marks_from_options_and_from_a_file():
