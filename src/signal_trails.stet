@@ -82,6 +82,17 @@ fn weigh(
     result is not none
   }
 
+  // So is any descendant that's keeping SIGHUP, SIGINT, SIGQUIT, SIGUSR1, SIGUSR2 or SIGTERM
+  // waiting, whatever its parent seems to block.
+  claim if treatment is :blocked
+      and signal is 1 | 2 | 3 | 10 | 12 | 15
+      and (family.members[id].parent is not none or family.members[id].is_orphan)
+      and family.members[id].signals is some(state)
+      and signals.has(state.blocked, signal)
+      and signals.has(state.pending, signal) {
+    result is some(found) and (matches_parent or found.confidence is :thin)
+  }
+
   member = family.members[id]
   if not is_deaf_to(member, treatment, signal) { return none }
   readers = if treatment is :blocked { signalfds_for(member, signal) } else { List<Descriptor>() }
