@@ -17,9 +17,6 @@
 - **Does a launched process that fails during the inspection get a warning?** An exit during the
   inspection is at most a note, but rule 8 allows no all-clear for a daemon that fails before it
   detaches. Rule 8 wins, so a failure at any time until the inspection is over gets the warning.
-- **Should any blocked signal be reported when the parent doesn't seem to block it?** Only SIGTERM
-  is. A daemon with one thread that waits in sigwait doesn't seem to block what it waits for, so a
-  SIGHUP that it leaked is missed. The alternative reports workers that block signals on purpose.
 - **Is a socket on descriptor 0, 1 or 2 a leak?** It isn't reported, since inetd and systemd pass
   them on purpose. But a daemon that closes its input can get a listening socket there by accident.
 
@@ -62,7 +59,10 @@
   parent's, so that's thin evidence.
 - Signals 32 and 33 belong to the C library, and are never reported.
 - A descendant that blocks or ignores SIGTERM is reported, on thin evidence, even if its parent
-  doesn't. Its trail goes on from the nearest ancestor that does. No other signal is.
+  doesn't. So is one that blocks SIGHUP, SIGINT, SIGQUIT, SIGUSR1 or SIGUSR2, and has that signal
+  waiting at both readings. Its trail goes on from the nearest ancestor that has the setting.
+- A SIGHUP, SIGINT or SIGQUIT that's waiting ranks as SIGTERM does, but only where the parent is
+  seen to have the setting too. Otherwise it ranks as its own signal.
 - Trails of one signal or folder share a finding if they begin in siblings, or in cousins whose
   ancestors have the same names.
 - An ignored SIGPIPE or SIGXFSZ and a blocked SIGCHLD are always thin evidence.

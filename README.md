@@ -70,6 +70,9 @@ blocked signals, and an ignored SIGHUP, SIGINT, SIGQUIT or SIGCHLD rank **medium
   signals and folders aren't compared with each other, and nobody is named for what they share.
 - A crash after detaching isn't noticed, since `launch` only learns how the launched process ended.
   Nor is one whose core dump is still being written when the inspection is over.
+- A daemon that waits in sigwait doesn't seem to block what it waits for. If it leaks a blocked
+  SIGHUP, SIGINT, SIGQUIT, SIGUSR1 or SIGUSR2, that's missed until the signal is sent to the worker.
+  Of the other signals that it waits for, only SIGTERM is found.
 - A descriptor that was sent over a socket looks just like one that was inherited.
 - Two epoll instances that watch the same sockets under the same numbers look alike, as do two that
   only watch eventfds or timers, or nothing. They count as thin evidence.
@@ -100,8 +103,10 @@ close-on-exec, and so is any copy of a socket, an eventfd or a terminal master. 
 becomes a finding is only tested.
 
 **Signals and folders.** It's proved that once a child has been found to block or ignore a signal as
-its parent does, no signalfd or other doubt clears it while that signal is waiting to get in. The
-rest of their tracing is only tested, including that each reaches the report, and only once.
+its parent does, no signalfd or other doubt clears it while that signal is waiting to get in. A
+descendant that blocks SIGTERM or one of the five signals above, and has it waiting, is proved to be
+weighed as an heir whatever its parent blocks. The rest of their tracing is only tested, including
+that each reaches the report, and only once.
 
 **Reused IDs.** It's proved that a reading of a process is only kept if, afterward, its ID still
 belongs to a live process that started before the inspection's cutoff. That this keeps processes

@@ -36,6 +36,7 @@ pub table Clue        | text: Str {
   commonly_set        | "but many programs set this for themselves"
   may_read_signalfd   | "but it may be reading the signalfd that it inherited too"
   may_be_from_fork    | "the parent may have set it just while it forked"
+  kept_waiting        | "the signal stays waiting, and a parent in sigwait doesn't show what it blocks"
 }
 
 pub data Evidence { confidence: Confidence, clues: List<Clue> }

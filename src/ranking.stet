@@ -63,6 +63,8 @@ fn harm_of(family: Family, finding: Finding) -> Harm {
     :signals(treatment, set) => {
       var pending: SignalSet = 0
       for heir in finding.heirs() {
+        // If the wait is all the evidence that there is, it doesn't raise the rank as well.
+        if heir.evidence is some(found) and found.clues.has(:kept_waiting) { continue }
         if family.members[heir.member].signals is some(state) { pending |= state.pending }
       }
 

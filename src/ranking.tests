@@ -1,7 +1,8 @@
 import ./descriptor_trails
 import ./family { Member }
-import ./process { Lock }
-import ./samples { family_of, file, member, object }
+import ./process { Lock, SignalState }
+import ./samples { blocking, family_of, file, member, object }
+import ./signal_trails
 
 const locked = file(9, 1, lock: Lock { is_exclusive: true })
 
@@ -54,4 +55,17 @@ test "signals that ask a process to stop matter most" {
     == :signal_lost
   expect harm_of_signals(:ignored, signals.only(signals.chld), 0) == :children_lost
   expect harm_of_signals(:ignored, signals.only(signals.pipe), 0) == :signal_ignored
+}
+
+test "a signal that's only found by its waiting ranks as its own signal" {
+  set = signals.only(each(signals.list(signals.controls)))
+  state = SignalState { blocked: set, blocked_somewhere: set, pending: set }
+  worker = Member { ..member(0), signals: state }
+  alone = family_of([member(none), worker])
+  expect assess(alone, signal_trails.trace(alone)[0]).rank == :low
+
+  both = family_of([blocking(none, set), worker])
+  is_stop_request = (set & signals.stop_requests) != 0
+  expect assess(both, signal_trails.trace(both)[0]).rank
+    == if is_stop_request { Rank.high } else { Rank.medium }
 }

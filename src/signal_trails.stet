@@ -97,13 +97,7 @@ fn weigh(
   if not is_deaf_to(member, treatment, signal) { return none }
   readers = if treatment is :blocked { signalfds_for(member, signal) } else { List<Descriptor>() }
   if readers.any(held => is_own(family, member, held)) { return none }
-  if not matches_parent {
-    // A parent often blocks signals just while it forks. That's a guess, so it's only made for the
-    // signal that matters most.
-    is_descendant = member.parent is not none or member.is_orphan
-    if signal != signals.term or not is_descendant { return none }
-    return Evidence { confidence: :thin, clues: [:may_be_from_fork] }
-  }
+  if not matches_parent { return weigh_alone(member, treatment, signal) }
 
   parent = family.members[member.parent else panic("it matches its parent")]
   var doubts = List<Clue>()
@@ -114,6 +108,23 @@ fn weigh(
   var clues: List<Clue> = [:same_setting]
   clues.extend(doubts)
   Evidence { confidence: if doubts.is_empty() { :likely } else { :thin }, clues }
+}
+
+// A parent often blocks signals just while it forks, or waits for them in sigwait. That's a guess,
+// so it's only made for the signal that matters most, and for one that was sent and can't get in.
+fn weigh_alone(member: Member, treatment: Treatment, signal: Signal) -> Evidence? {
+  if member.parent is none and not member.is_orphan { return none }
+  if signal == signals.term {
+    return Evidence { confidence: :thin, clues: [:may_be_from_fork] }
+  }
+
+  is_kept_waiting = treatment is :blocked and is_waiting(member, signal)
+  if not is_kept_waiting or not signals.has(signals.controls, signal) { return none }
+  Evidence { confidence: :thin, clues: [:kept_waiting] }
+}
+
+fn is_waiting(member: Member, signal: Signal) -> Bool {
+  signals.has(member.signals?.pending else 0, signal)
 }
 
 // Many runtimes ignore SIGPIPE and SIGXFSZ as they start, and shells block SIGCHLD as they wait.
@@ -129,7 +140,7 @@ fn is_commonly_set(treatment: Treatment, signal: Signal) -> Bool {
 fn signalfds_for(member: Member, signal: Signal) -> List<Descriptor> {
   claim if member.signals is some(state) and signals.has(state.pending, signal) { result.size == 0 }
 
-  if signals.has(member.signals?.pending else 0, signal) { return [] }
+  if is_waiting(member, signal) { return [] }
   files = member.files else return []
   files.descriptors.filter(held => held.target.kind is :signalfd(set) and signals.has(set, signal))
 }

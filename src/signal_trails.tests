@@ -122,3 +122,26 @@ test "forty workers that can't be stopped are one finding, though each is below 
   [finding] = trace(family_of([blocking(none, term)] + below)) else panic("there's one finding")
   expect finding.heirs().map(heir => heir.source) == List.filled(40, some(MemberId(0)))
 }
+
+test "a signal that's kept waiting is reported without the parent, if it's one that people send" {
+  signal: Signal = each(1..=64)
+  set = signals.only(signal)
+  waiting = SignalState { blocked: set, blocked_somewhere: set, pending: set }
+  deaf = Member { ..member(0), signals: waiting }
+  is_sent =
+    ["SIGHUP", "SIGINT", "SIGQUIT", "SIGUSR1", "SIGUSR2", "SIGTERM"].has(signals.name(signal))
+  expected: List<Text> = if is_sent { ["1 heir thin, 2 heir thin"] } else { [] }
+  expect traced([member(none), deaf, deaf]) == expected
+  expect traced([Member { ..deaf, parent: none }]).is_empty()
+
+  // It has to be both waiting and blocked in every thread.
+  state = each(
+    SignalState { ..waiting, pending: ~set },
+    SignalState { ..waiting, blocked: 0 },
+    SignalState { ignored: set, pending: set },
+  )
+
+  if signal != signals.term {
+    expect traced([member(none), Member { ..deaf, signals: state }]).is_empty()
+  }
+}

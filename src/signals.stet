@@ -12,12 +12,17 @@ pub type Treatment = blocked | ignored
 pub const hup: Signal = 1
 pub const int: Signal = 2
 pub const quit: Signal = 3
+pub const usr1: Signal = 10
+pub const usr2: Signal = 12
 pub const pipe: Signal = 13
 pub const term: Signal = 15
 pub const chld: Signal = 17
 pub const xfsz: Signal = 25
 
 pub const stop_requests: SignalSet = only(hup) | only(int) | only(quit) | only(term)
+
+// Apart from SIGTERM, these are the signals that people send to control a daemon.
+pub const controls: SignalSet = only(hup) | only(int) | only(quit) | only(usr1) | only(usr2)
 
 // The C library manages these for its threads, and programs have no say in them.
 pub const reserved_by_libc: SignalSet = only(32) | only(33)
