@@ -1,5 +1,6 @@
 import ./family { Member }
 import ./kernel { Holding }
+import ./proc_text
 import ./process { OpenState, Pid }
 import ./samples { family_of, file, member, object, outline }
 
@@ -372,4 +373,51 @@ test "a failure adds the locks that orphans were left alone with, and nothing el
       )
     }
   }
+}
+
+// Returns what fdinfo shows of a file that has this flock, and perhaps a lock on a range too.
+fn reading(state: OpenState, flock: Lock, range_is_exclusive: Bool?) -> OpenState {
+  access = if flock.is_exclusive { "WRITE" } else { "READ" }
+  var text = "pos:\t{state.offset}\nflags:\t0{state.flags}\nmnt_id:\t1\n"
+    + "lock:\t1: FLOCK ADVISORY {access} {flock.taker else 0} fe:00:9 0 EOF\n"
+  if range_is_exclusive is some(is_exclusive) {
+    text.add(
+      "lock:\t2: OFDLCK ADVISORY {if is_exclusive { "WRITE" } else { "READ" }} -1 fe:00:9 5 9\n"
+    )
+  }
+
+  proc_text.parse_fdinfo(text)?.state else panic("it's valid")
+}
+
+// Lists the heirs in findings that are titled as locks, as their members and numbers.
+fn heirs_of_locks(family: Family) -> Set<(MemberId, Int?)> {
+  Set.of(
+    trace(family)
+      .filter(finding => finding.item is :descriptor(held) and held.lock() is not none)
+      .flat_map(finding => finding.heirs().map(heir => (heir.member, heir.number)))
+  )
+}
+
+test "a lock that's held throughout is still reported, whatever other locks come and go" (
+  steps: List<kernel.Step>,
+  locking: kernel.Locking,
+  ranges: [Bool?; 16],
+) {
+  steady = kernel.run([kernel.Step { who: 0, action: :lock(0, locking) }] + steps).family()
+  var busy = Family.new(), readings = 0
+  for original in steady.members {
+    var seen = original
+    if edit seen.files is some(files) {
+      for edit held in files.descriptors {
+        flock = held.lock() else continue
+        held.first = reading(held.first, flock, ranges[readings % 16])
+        held.latest = reading(held.latest, flock, ranges[readings % 16 + 1])
+        readings += 2
+      }
+    }
+
+    _ = busy.add(seen)
+  }
+
+  expect heirs_of_locks(busy).has_all(heirs_of_locks(steady))
 }
