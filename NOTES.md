@@ -32,6 +32,8 @@
    gives the all-clear for a family that it couldn't see.
 8. A daemon that fails before it detaches never gets the all-clear.
 9. Only a `file` or `lock` mark can hide a lock.
+10. A leaked lock that's held throughout the inspection is still reported, whatever other locks come
+    and go.
 
 ## Other rules that a user would notice
 - The audit is of the family as it was when the inspection began. Later processes, zombies and the
@@ -42,7 +44,8 @@
 - Descriptors 0, 1 and 2 are meant to be inherited, so they're only reported if they hold a lock.
   One of them that's a pipe, and was opened again by a name such as /dev/stdout, counts as the same.
 - POSIX record locks aren't inherited, so they don't count as locks. Locks from flock and open file
-  description locks do.
+  description locks do. A descriptor can hold several, and its locks only clear it if none of them
+  matches, or if its flock is a different one.
 - An offset isn't telling if it's 0, if it's moving, or if it's a reader's at the end of the file,
   or anywhere in a folder or in a file of /proc or /sys. Nor is an appender's, or that of a
   read-write descriptor at the end, but those make up for the parent not being seen with it.

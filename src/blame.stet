@@ -86,7 +86,7 @@ fn lock_taker_above(family: Family, finding: Finding) -> MemberId? {
   }
 
   :descriptor(held) = finding.item else return none
-  pid = try held.lock()?.taker
+  pid = try held.flock()?.taker
   taker = try family.members.find_where(member => member.status.pid == pid)
   for carrier in finding.carriers {
     if not family.ancestors(carrier.member).has(taker) { return none }

@@ -14,7 +14,7 @@ type Index = Map<(MemberId, Target), Map<Int, Traced>>
 data Link { source: MemberId, trail: Size, evidence: Evidence }
 
 // Relatives can have copies of a descriptor that their ancestor has since closed. Such copies have
-// equal fingerprints.
+// a fingerprint in common.
 data Fingerprint { target: Target, flags: Int, lock: Lock?, number_and_offset: (Int, Int)? }
 
 // `after_failure` says that the family is what's left of a launched daemon that failed.
@@ -50,8 +50,10 @@ pub fn trace(family: Family, after_failure: Bool = false) -> List<Finding> {
         carrier = Carrier { ..carrier, source: link.source, evidence: link.evidence }
         carrier.role = role_of_copy(member, held)
         trail = link.trail
-      } else if fingerprint(held, member.status.has_execed) is some(key) {
-        trail = by_fingerprint.get_or_insert(key, trails.size)
+      } else {
+        keys = fingerprints(held, member.status.has_execed)
+        trail = keys.filter_map(key => by_fingerprint.get(key)).first() else trails.size
+        for key in keys { _ = by_fingerprint.get_or_insert(key, trail) }
       }
 
       if trail == trails.size {
@@ -94,7 +96,11 @@ fn likeness(family: Family, after_failure: Bool, trail: Finding) -> Likeness {
   Likeness {
     target: held.target,
     path: held.path,
-    state: OpenState { ..held.latest, flags: evidence.telling_flags(held, held.latest), offset: 0 },
+    state: OpenState {
+      flags: evidence.telling_flags(held, held.latest),
+      locks: held.lasting_locks(),
+      details: held.latest.details,
+    },
     resting_offset: if evidence.is_at_rest(held) { held.latest.offset } else { none },
     holder: if stands_out { none } else { top },
   }
@@ -189,14 +195,22 @@ fn find_match(candidates: Map<Int, Traced>, held: Descriptor, heir: Heir) -> (Si
   none
 }
 
-// Returns what it would show if a distant relative had a descriptor just like this one.
-fn weigh_twin(held: Descriptor, has_execed: Bool) -> Evidence? {
-  evidence.weigh(held, held, Heir { has_execed, is_child: false })
+// Each lock makes its own, so that one which comes and goes doesn't disguise another.
+fn fingerprints(held: Descriptor, has_execed: Bool) -> List<Fingerprint> {
+  var view = held
+  locks = held.lasting_locks()
+  choices: List<List<Lock>> = if locks.is_empty() { [[]] } else { locks.map(lock => [lock]) }
+  choices.filter_map(chosen => {
+    view.first.locks = chosen
+    view.latest.locks = chosen
+    fingerprint(view, has_execed)
+  })
 }
 
-// Returns none for a descriptor that's too ordinary to be recognized.
+// Returns none for a descriptor that's too ordinary for a distant relative's copy to be recognized.
 fn fingerprint(held: Descriptor, has_execed: Bool) -> Fingerprint? {
-  is_conclusive = (try weigh_twin(held, has_execed)).confidence is :strong
+  twin = try evidence.weigh(held, held, Heir { has_execed, is_child: false })
+  is_conclusive = twin.confidence is :strong
   Fingerprint {
     target: held.target,
     flags: evidence.telling_flags(held, held.latest),
@@ -214,37 +228,59 @@ fn judge_tops(family: Family, index: Index, after_failure: Bool, edit trail: Fin
 
   :descriptor(first) = trail.item else panic("these are trails of descriptors")
   first_member = trail.carriers[0].member
-  is_shared = trail.carriers.any(other => other.source is none and other.member != first_member)
   is_alone = trail.carriers.all(other => other.member == first_member)
+  tops = trail.carriers.filter(carrier => carrier.source is none)
   for edit carrier in trail.carriers {
     if carrier.source is not none { continue }
-    number = carrier.number else panic("a descriptor's carrier has a number")
-    held = index[(carrier.member, first.target)][number].descriptor
-    carrier.evidence = if is_shared {
-      weigh_twin(held, family.members[carrier.member].status.has_execed)
-    } else if after_failure and is_alone and is_stranded(family.members[carrier.member], held) {
+    holder = family.members[carrier.member]
+    held = descriptor_of(index, first.target, carrier)
+    carrier.evidence = if weigh_other_tops(index, tops, carrier.member, holder, held)
+        is some(found) {
+      found
+    } else if after_failure and is_alone and is_stranded(holder, held) {
       Evidence { confidence: :thin, clues: [:left_by_failure] }
     } else {
       weigh_lock_taker(family, carrier.member, held)
     }
 
-    if carrier.evidence is not none {
-      carrier.role = role_of_copy(family.members[carrier.member], held)
+    if carrier.evidence is not none { carrier.role = role_of_copy(holder, held) }
+  }
+}
+
+fn weigh_other_tops(
+  index: Index,
+  tops: [Carrier],
+  id: MemberId,
+  holder: Member,
+  held: Descriptor,
+) -> Evidence? {
+  relative = Heir { has_execed: holder.status.has_execed, is_child: false }
+  for other in tops {
+    if other.member == id { continue }
+    if evidence.weigh(descriptor_of(index, held.target, other), held, relative) is some(found) {
+      return found
     }
   }
+
+  none
+}
+
+fn descriptor_of(index: Index, target: Target, carrier: Carrier) -> Descriptor {
+  number = carrier.number else panic("a descriptor's carrier has a number")
+  index[(carrier.member, target)][number].descriptor
 }
 
 // Returns true for a lock that an orphan with no ancestor left holds, and wasn't seen to take.
 fn is_stranded(holder: Member, held: Descriptor) -> Bool {
   holder.is_orphan
     and holder.parent is none
-    and held.lock() is some(lock)
-    and lock.taker != holder.status.pid
+    and held.lock() is not none
+    and held.flock()?.taker != holder.status.pid
 }
 
 // The kernel only records the taker's ID, which may since have been reused, so this is thin.
 fn weigh_lock_taker(family: Family, id: MemberId, held: Descriptor) -> Evidence? {
-  taker = try held.lock()?.taker
+  taker = try held.flock()?.taker
   if not family.ancestors(id).any(above => family.members[above].status.pid == taker) {
     return none
   }

@@ -166,7 +166,7 @@ test "findings match what really was inherited" (steps: List<Step>) {
 
 // Says whether a copy of this would give itself away, whatever its number.
 fn stands_out(held: Descriptor) -> Bool {
-  held.target.kind is :socket or held.latest.offset != 0 or held.latest.lock?.taker is not none
+  held.target.kind is :socket or held.latest.offset != 0 or held.lock()?.taker is not none
 }
 
 // A carrier, with the position of its finding and what it really holds.
@@ -224,7 +224,7 @@ test "through them too, what's plainly inherited is found, and the rest is at mo
       )
     is_above = copies.any(other => family.ancestors(held.member).has(other.member))
     is_unmistakable =
-      held.descriptor.target.kind is :socket or held.descriptor.latest.lock?.taker is not none
+      held.descriptor.target.kind is :socket or held.descriptor.lock()?.taker is not none
     if (is_in_parent and not held.descriptor.closes_on_exec) or (is_above and is_unmistakable) {
       expect heirs.any(heir => heir.truth == held)
     }
@@ -235,11 +235,10 @@ test "through them too, what's plainly inherited is found, and the rest is at mo
     confidence = heir.carrier.evidence?.confidence else panic("an heir has evidence")
 
     // Two opens only look alike if they're both unused, or if one process locked them both.
-    is_unique = held.target.kind is not :file
-      or held.latest.offset != 0
-      or held.latest.lock?.is_exclusive == true
+    is_unique =
+      held.target.kind is not :file or held.latest.offset != 0 or held.lock()?.is_exclusive == true
     if not is_unique {
-      expect confidence is :thin or (confidence is :likely and held.latest.lock?.taker is not none)
+      expect confidence is :thin or (confidence is :likely and held.lock()?.taker is not none)
     } else if heir.carrier.source is some(source) {
       expect holdings.any(
         other => other.member == source and other.open_file == heir.truth.open_file
@@ -375,27 +374,30 @@ test "a failure adds the locks that orphans were left alone with, and nothing el
   }
 }
 
-// Returns what fdinfo shows of a file that has this flock, and perhaps a lock on a range too.
-fn reading(state: OpenState, flock: Lock, range_is_exclusive: Bool?) -> OpenState {
+// Returns what fdinfo shows of a file that has a flock, and perhaps a lock on a range too. Each
+// open file has its own exclusive range, since two that took turns with one, and were never seen
+// to, would look just like copies.
+fn reading(held: Holding, flock: Lock, range_is_exclusive: Bool?) -> OpenState {
+  state = held.descriptor.latest
   access = if flock.is_exclusive { "WRITE" } else { "READ" }
   var text = "pos:\t{state.offset}\nflags:\t0{state.flags}\nmnt_id:\t1\n"
     + "lock:\t1: FLOCK ADVISORY {access} {flock.taker else 0} fe:00:9 0 EOF\n"
-  if range_is_exclusive is some(is_exclusive) {
-    text.add(
-      "lock:\t2: OFDLCK ADVISORY {if is_exclusive { "WRITE" } else { "READ" }} -1 fe:00:9 5 9\n"
-    )
+  own = 10 + held.open_file
+  match range_is_exclusive {
+    some(true) => text.add("lock:\t2: OFDLCK ADVISORY WRITE -1 fe:00:9 {own} {own}\n")
+    some(false) => text.add("lock:\t2: OFDLCK ADVISORY READ -1 fe:00:9 5 9\n")
+    none => {}
   }
 
   proc_text.parse_fdinfo(text)?.state else panic("it's valid")
 }
 
-// Lists the heirs in findings that are titled as locks, as their members and numbers.
-fn heirs_of_locks(family: Family) -> Set<(MemberId, Int?)> {
-  Set.of(
-    trace(family)
-      .filter(finding => finding.item is :descriptor(held) and held.lock() is not none)
-      .flat_map(finding => finding.heirs().map(heir => (heir.member, heir.number)))
-  )
+// Lists the heirs in findings that are titled as locks.
+fn heirs_of_locks(world: kernel.Kernel, seen: Family) -> List<Holding> {
+  locks = trace(seen).filter(found => found.item is :descriptor(held) and held.lock() is not none)
+  reported(world.holdings(), locks)
+    .filter(entry => entry.carrier.role is :heir)
+    .map(entry => entry.truth)
 }
 
 test "a lock that's held throughout is still reported, whatever other locks come and go" (
@@ -403,21 +405,36 @@ test "a lock that's held throughout is still reported, whatever other locks come
   locking: kernel.Locking,
   ranges: [Bool?; 16],
 ) {
-  steady = kernel.run([kernel.Step { who: 0, action: :lock(0, locking) }] + steps).family()
-  var busy = Family.new(), readings = 0
-  for original in steady.members {
-    var seen = original
-    if edit seen.files is some(files) {
-      for edit held in files.descriptors {
-        flock = held.lock() else continue
-        held.first = reading(held.first, flock, ranges[readings % 16])
-        held.latest = reading(held.latest, flock, ranges[readings % 16 + 1])
-        readings += 2
-      }
+  world = kernel.run([kernel.Step { who: 0, action: :lock(0, locking) }] + steps)
+  var readings = 0
+  busy = world.family_as_read(held => {
+    flock = held.descriptor.lock() else return held.descriptor
+    at = readings % 16
+    readings += 2
+    Descriptor {
+      ..held.descriptor,
+      first: reading(held, flock, ranges[at]),
+      latest: reading(held, flock, ranges[at + 1]),
     }
+  })
 
-    _ = busy.add(seen)
+  still = heirs_of_locks(world, busy)
+  for heir in heirs_of_locks(world, world.family()) {
+    // A shared lock with no taker identifies nothing, so which of its copies are found can vary.
+    is_anonymous = heir.descriptor.lock() == Lock { is_exclusive: false }
+    expect still.has(heir)
+      or (is_anonymous and still.any(other => other.open_file == heir.open_file))
   }
+}
 
-  expect heirs_of_locks(busy).has_all(heirs_of_locks(steady))
+test "relatives that seem to share a passing lock don't disguise those that share a lasting one" {
+  steady = Lock { is_exclusive: false }
+  plain = OpenState { flags: 1, offset: 9, locks: [steady] }
+  both = OpenState { ..plain, locks: [steady, Lock { is_exclusive: true, scope: :range(5, 9) }] }
+  workers = [(3, plain), (3, both), (5, both), (5, plain)].map(((number, state)) => {
+    member(0, [Descriptor { ..file(number, 1), first: state, latest: state }])
+  })
+
+  [finding] = trace(family_of([member(none)] + workers)) else panic("there's one finding")
+  expect finding.heirs().size == 4
 }

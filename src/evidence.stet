@@ -55,13 +55,13 @@ pub fn weigh(source: Descriptor, held: Descriptor, heir: Heir) -> Evidence? {
   claim if result is not none and held.target.kind is :file {
     source.number == held.number
       or (source.latest.offset == held.latest.offset and held.latest.offset != 0)
-      or (source.latest.lock == held.latest.lock and held.latest.lock is not none)
+      or any lock in held.latest.locks { source.latest.locks.has(lock) }
   }
 
   // Nor is an offset that comes with opening it to append, or with reading it all.
   claim if result is some(found)
       and held.target.kind is :file | :folder
-      and held.latest.lock is none
+      and held.latest.locks.is_empty()
       and held.first == held.latest
       and ((held.latest.flags & 0o2000) != 0
         or (held.latest.flags % 4 != 1 and held.latest.offset >= held.file_size)) {
@@ -70,7 +70,7 @@ pub fn weigh(source: Descriptor, held: Descriptor, heir: Heir) -> Evidence? {
 
   // Two unlocked files that stay at different offsets can only have been opened separately.
   claim if held.target.kind is :file
-      and held.latest.lock is none
+      and held.latest.locks.is_empty()
       and source.first == source.latest
       and held.first == held.latest
       and source.latest.offset != held.latest.offset {
@@ -78,7 +78,7 @@ pub fn weigh(source: Descriptor, held: Descriptor, heir: Heir) -> Evidence? {
   }
 
   // Nor can one object watch something all along, and never be seen to in another process.
-  claim if held.latest.lock is none
+  claim if held.latest.locks.is_empty()
       and held.target.kind is :anonymous(_)
       and (only_first_has_a_detail(source, held) or only_first_has_a_detail(held, source)) {
     result is none
@@ -184,8 +184,8 @@ fn conclusive_clue(a: Descriptor, b: Descriptor) -> Clue? {
   match a.target.kind {
     :pipe | :socket | :eventfd(_) | :terminal_master(_) => :same_object
     :file | :folder | :device | :named_pipe | :signalfd(_) | :anonymous(_) | :other(_) => {
-      lock = try a.lock()
-      if lock.is_exclusive and b.lock() == lock { :same_exclusive_lock } else { none }
+      both_hold = a.latest.locks.any(lock => lock.is_exclusive and b.holds(lock) and a.holds(lock))
+      if both_hold { :same_exclusive_lock } else { none }
     }
   }
 }
@@ -199,7 +199,16 @@ fn have_different_flags(a: Descriptor, b: Descriptor) -> Bool {
 }
 
 fn have_different_locks(a: Descriptor, b: Descriptor) -> Bool {
-  a.first.lock == a.latest.lock and b.first.lock == b.latest.lock and a.first.lock != b.first.lock
+  (a.flock() is some(ours) and b.flock() is some(theirs) and ours != theirs)
+    or lacks_lasting_locks(a, of: b)
+    or lacks_lasting_locks(b, of: a)
+}
+
+// Having one in common is enough, since the others may have come and gone unnoticed.
+fn lacks_lasting_locks(descriptor: Descriptor, of: Descriptor) -> Bool {
+  of.lock() is not none and not of.latest.locks.any(lock => {
+    (descriptor.first.locks.has(lock) or descriptor.latest.locks.has(lock)) and of.holds(lock)
+  })
 }
 
 fn have_different_offsets(a: Descriptor, b: Descriptor) -> Bool {
@@ -249,5 +258,5 @@ fn compare_offsets(a: Descriptor, b: Descriptor) -> OffsetMatch {
 }
 
 fn have_same_locker(a: Descriptor, b: Descriptor) -> Bool {
-  a.lock() is some(lock) and lock.taker is not none and b.lock() == lock
+  a.flock() is some(lock) and lock.taker is not none and b.flock() == lock
 }

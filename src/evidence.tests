@@ -121,3 +121,13 @@ test "a log that's open for appending is thin evidence, even once the daemon has
     Heir { ..child, is_child: each(true, false) },
   ) is none
 }
+
+test "a range that both have locked doesn't make up for different flocks" {
+  range = Lock { is_exclusive: false, scope: :range(5, 9) }
+  [ours, theirs] = [10, 11].map(taker => {
+    state = OpenState { locks: [Lock { is_exclusive: false, taker }, range] }
+    Descriptor { ..file(3, 1), first: state, latest: state }
+  }) else panic("there are two")
+
+  expect verdict(ours, theirs) is none
+}

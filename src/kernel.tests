@@ -134,24 +134,26 @@ fn Kernel.lock(edit self, who: Size, id: Size, how: Locking) {
   is_exclusive = how is :exclusive_flock
   for slot in @tasks.flat_map(task => task.slots) {
     other = @open_files[slot.open_file]
-    held = other.state.lock else continue
+    held = other.state.locks.first() else continue
     if slot.open_file != id and other.opening == opening and (is_exclusive or held.is_exclusive) {
       return
     }
   }
 
-  @open_files[id].state.lock = Lock {
-    is_exclusive,
-    taker: if how is :shared_with_no_taker { none } else { 100 + who },
-  }
+  @open_files[id].state.locks = [
+    Lock { is_exclusive, taker: if how is :shared_with_no_taker { none } else { 100 + who } },
+  ]
 }
 
 // Returns what a survey would see. As after `launch`, an orphan goes below the daemon, or at the
 // top if that has exited too.
-pub fn Kernel.family(self) -> Family {
+pub fn Kernel.family(self) -> Family { @family_as_read(held => held.descriptor) }
+
+// The same, if each descriptor's two readings are what `as_read` makes of it.
+pub fn Kernel.family_as_read(self, as_read: fn(Holding) -> Descriptor) -> Family {
   running = @running()
   var family = Family.new()
-  for at in running {
+  for member, at in running {
     task = @tasks[at]
     parent = running.find_where(other => other == task.forked_by)
     is_orphan = at != 0 and parent is none
@@ -160,7 +162,10 @@ pub fn Kernel.family(self) -> Family {
       path: if task.place is :root { "/" } else { "/{task.place.name}" },
     }
 
-    descriptors = task.slots.sorted_by(slot => slot.number).map(slot => @descriptor(slot))
+    descriptors = task.slots.sorted_by(slot => slot.number).map(slot => {
+      as_read(Holding { member, descriptor: @descriptor(slot), open_file: slot.open_file })
+    })
+
     _ = family.add(Member {
       status: Status {
         pid: 100 + at,

@@ -1,6 +1,6 @@
 // Parsers for the text files in /proc. Each returns none if its file isn't in the known format.
 import codec
-import ./process { Kind, Lock, OpenState, Pid, SignalState, Status }
+import ./process { Kind, Lock, OpenState, Pid, Scope, SignalState, Status }
 import ./signals { SignalSet }
 
 const exiting_flag = 0x4               // PF_EXITING
@@ -76,12 +76,11 @@ pub data DescriptorInfo { state: OpenState, mount: Int, closes_on_exec: Bool, ki
 // Parses /proc/PID/fdinfo/N.
 pub fn parse_fdinfo(text: Str) -> DescriptorInfo? {
   flags = try (try value_of(text, "flags")).parse_digits(8)
-  locks = text.split('\n').filter_map(line => parse_lock(line))
   DescriptorInfo {
     state: OpenState {
       flags: flags & ~close_on_exec_flag,
       offset: try number_of(text, "pos"),
-      lock: locks.first_where(lock => lock.is_exclusive) else locks.first(),
+      locks: text.split('\n').filter_map(line => parse_lock(line)),
       details: text.split('\n').filter_map(line => parse_detail(line)),
     },
     mount: try number_of(text, "mnt_id"),
@@ -93,12 +92,15 @@ pub fn parse_fdinfo(text: Str) -> DescriptorInfo? {
 // Returns none for any line but that of a lock which is inherited.
 fn parse_lock(line: Str) -> Lock? {
   words = (try line.strip_prefix("lock:")).words().list()
-  [_, "FLOCK" | "OFDLCK", _, access, taker, _, start, end] = words else return none
-  Lock {
-    is_exclusive: access == "WRITE",
-    range: "{start} {end}",
-    taker: Pid.of(try taker.to_int()),
+  [_, kind, _, access, taker, _, start, end] = words else return none
+  scope: Scope = match kind {
+    "FLOCK" => :flock
+    "OFDLCK" =>
+      :range(try start.to_int(), if end == "EOF" { Int.max_value() } else { try end.to_int() })
+    else => return none
   }
+
+  Lock { is_exclusive: access == "WRITE", scope, taker: Pid.of(try taker.to_int()) }
 }
 
 // Leaves out what flips back and forth in ordinary use, such as the events that are waited for.

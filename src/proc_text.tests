@@ -46,11 +46,13 @@ test "close-on-exec is kept apart from the flags that copies share" {
 }
 
 test "only locks that are inherited count" {
-  expect fdinfo("lock:\t1: FLOCK  ADVISORY  WRITE 2590 fe:00:9 0 EOF\n").state.lock
-    == Lock { is_exclusive: true, taker: 2590 }
-  expect fdinfo("lock:\t1: OFDLCK ADVISORY  READ -1 fe:00:9 5 9\n").state.lock
-    == Lock { is_exclusive: false, range: "5 9" }
-  expect fdinfo("lock:\t1: POSIX  ADVISORY  WRITE 2590 fe:00:9 0 EOF\n").state.lock is none
+  expect fdinfo("lock:\t1: FLOCK  ADVISORY  WRITE 2590 fe:00:9 0 EOF\n").state.locks
+    == [Lock { is_exclusive: true, taker: 2590 }]
+  expect fdinfo("lock:\t1: OFDLCK ADVISORY  READ -1 fe:00:9 5 9\n").state.locks
+    == [Lock { is_exclusive: false, scope: :range(5, 9) }]
+  expect fdinfo("lock:\t1: OFDLCK ADVISORY  WRITE -1 fe:00:9 0 EOF\n").state.locks
+    == [Lock { is_exclusive: true, scope: :range(0, Int.max_value()) }]
+  expect fdinfo("lock:\t1: POSIX  ADVISORY  WRITE 2590 fe:00:9 0 EOF\n").state.locks.is_empty()
 }
 
 test "objects that share an inode are told apart" {

@@ -45,13 +45,16 @@ pub data Target { file: FileId, mount: Int, kind: Kind }
 
 // A flock or an open file description lock. These belong to the open file, so they're inherited
 // with it. POSIX record locks belong to a process, and are left out.
-pub data Lock { is_exclusive: Bool, range: Text = "0 EOF", taker: Pid? = none }
+pub data Lock { is_exclusive: Bool, scope: Scope = :flock, taker: Pid? = none }
+
+// A flock is on the whole file, and only it has a taker. A range includes its last byte.
+pub type Scope = flock | range(first: Int, last: Int)
 
 // What all copies of a descriptor have in common, and separate opens of a file needn't.
 pub data OpenState {
   flags: Int = 0,
   offset: Int = 0,
-  lock: Lock? = none,
+  locks: List<Lock> = [],    // It can have one flock, and locks on any number of ranges.
   details: List<Text> = [],  // Each thing that an anonymous object watches, or is set to.
 }
 
@@ -71,9 +74,25 @@ pub fn Descriptor.is_readable(self) -> Bool { @latest.flags % 4 != 1 }
 pub fn Descriptor.is_writable(self) -> Bool { @latest.flags % 4 != 0 }
 pub fn Descriptor.is_appending(self) -> Bool { (@latest.flags & 0o2000) != 0 }
 
-// Returns the lock, if it was held throughout the inspection.
+// Returns true if the lock was held throughout the inspection.
+pub fn Descriptor.holds(self, lock: Lock) -> Bool {
+  @latest.locks.has(lock) and @first.locks.has(lock)
+}
+
+pub fn Descriptor.lasting_locks(self) -> List<Lock> {
+  earlier = Set.of(@first.locks)
+  @latest.locks.filter(lock => earlier.has(lock))
+}
+
+// Returns the strongest of the locks that were held throughout.
 pub fn Descriptor.lock(self) -> Lock? {
-  if @first.lock == @latest.lock { @latest.lock } else { none }
+  @latest.locks.first_where(lock => lock.is_exclusive and @first.locks.has(lock))
+    else @latest.locks.first_where(lock => @first.locks.has(lock))
+}
+
+// Returns the flock, if one was held throughout.
+pub fn Descriptor.flock(self) -> Lock? {
+  @latest.locks.first_where(lock => lock.scope is :flock and @first.locks.has(lock))
 }
 
 pub data Folder { file: FileId, path: Text? = none, is_deleted: Bool = false }

@@ -13,7 +13,7 @@ pub fn file(
   flags: Int = 1,
   lock: Lock? = none,
 ) -> Descriptor {
-  state = OpenState { flags, offset, lock }
+  state = OpenState { flags, offset, locks: if lock is some(held) { [held] } else { [] } }
   Descriptor {
     number,
     target: Target { file: FileId { device: 1, inode }, mount: 1, kind: :file },
