@@ -31,4 +31,17 @@ def test_a_leaked_lock_is_reported_while_its_descriptor_locks_a_range_on_and_off
             expect(output, "1 finding in 2 processes.")
 
 
+def test_a_busy_lock_in_forty_workers_appears_once():
+    with daemon(LOCKING + """
+        fd = leaky("busy.lock")
+        workers = [spawn() for _ in range(40)]
+        keep_doing(lambda: fcntl.flock(fd, fcntl.LOCK_EX), lambda: fcntl.flock(fd, fcntl.LOCK_UN))
+    """) as (pid, _):
+        outputs = [audit("inspect", pid, status=1) for _ in range(30)]
+        for output in outputs:
+            expect(output, "cat x40 (", f"({pid}). The trail ends there", "1 finding in 41 processes.")
+        # On a busy machine, the daemon can be kept waiting for a whole inspection.
+        assert any("[low] Open file" in output and "The lock kept changing" in output for output in outputs)
+
+
 run_tests(globals())
