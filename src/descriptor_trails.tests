@@ -438,3 +438,48 @@ test "relatives that seem to share a passing lock don't disguise those that shar
   [finding] = trace(family_of([member(none)] + workers)) else panic("there's one finding")
   expect finding.heirs().size == 4
 }
+
+// Returns the descriptor as it reads if it has these flocks at its two readings.
+fn with_flocks(held: Descriptor, first: Lock?, latest: Lock?) -> Descriptor {
+  var seen = held
+  seen.first.locks = [first].filter_map(lock => lock)
+  seen.latest.locks = [latest].filter_map(lock => lock)
+  seen
+}
+
+test "once an exclusive lock is seen to come or go, its file's flocks change no finding" (
+  steps: List<kernel.Step>,
+  picks: [u8; 16],
+  witness: u8,
+  comes: Bool,
+) {
+  world = kernel.run(steps)
+  logs = world.holdings().filter(held => held.descriptor.target.file.inode == 1)
+  if logs.is_empty() { return }
+  exclusive = Lock { is_exclusive: true, taker: 100 }
+  choices: List<Lock?> = [
+    none,
+    exclusive,
+    Lock { ..exclusive, taker: 101 },
+    Lock { ..exclusive, is_exclusive: false },
+  ]
+  drawn = picks.map(pick => choices[Int(pick) % choices.size])
+  busy = world.family_as_read(held => {
+    at = logs.find(held) else return held.descriptor
+    (a, b) = (drawn[at * 2 % 16], drawn[at * 2 % 16 + 1])
+    if at != Int(witness) % logs.size { return with_flocks(held.descriptor, a, b) }
+    other = if a == exclusive { none } else { a }
+    if comes {
+      with_flocks(held.descriptor, other, exclusive)
+    } else {
+      with_flocks(held.descriptor, exclusive, other)
+    }
+  })
+
+  unlocked = world.family_as_read(held => {
+    if logs.has(held) { with_flocks(held.descriptor, none, none) } else { held.descriptor }
+  })
+
+  expect outline(trace(busy)) == outline(trace(unlocked))
+  expect heirs_of_locks(world, busy) == heirs_of_locks(world, unlocked)
+}
