@@ -10,10 +10,12 @@
   see them. Busy daemons' children exit all the time, so that's at most a note, and the exit code
   can be 0, even if those that were lost hold a lock. The alternative is an exit code of 3 for most
   busy daemons.
-- **May the tool ask the kernel whether two descriptors are copies?** It only reads /proc, as the
-  spec says, so it misjudges the look-alikes in README.md's "What it can't see". A lock that's taken
-  and released many times a second can break rules 1 and 5. The kcmp system call would settle those,
-  but needs C code, which the build can't check for only observing.
+- **Is a finding whose lock kept changing "about a lock", for marks?** Such a lock doesn't count as
+  evidence or for rank. But rule 9 is the safer reading, so `lock N` hides the finding, and `fd N`
+  doesn't.
+- **Does a lock "go" when one process closes its copy?** Not for the other copies, or rule 10 would
+  break. An exclusive lock on a descriptor that only one reading found still stops any different,
+  conflicting lock from counting.
 - **Does a launched process that fails during the inspection get a warning?** An exit during the
   inspection is at most a note, but rule 8 allows no all-clear for a daemon that fails before it
   detaches. Rule 8 wins, so a failure at any time until the inspection is over gets the warning.
@@ -46,6 +48,10 @@
 - POSIX record locks aren't inherited, so they don't count as locks. Locks from flock and open file
   description locks do. A descriptor can hold several, and its locks only clear it if none of them
   matches, or if its flock is a different one.
+- If an exclusive lock comes or goes between any process's two readings, neither it nor any lock
+  that would conflict with it counts in that audit. On one file, a flock conflicts with a flock, and
+  a range with a range that overlaps it. Descriptors are weighed without those locks, and their
+  findings say that the lock kept changing.
 - An offset isn't telling if it's 0, if it's moving, or if it's a reader's at the end of the file,
   or anywhere in a folder or in a file of /proc or /sys. Nor is an appender's, or that of a
   read-write descriptor at the end, but those make up for the parent not being seen with it.
@@ -70,8 +76,9 @@
   ancestors have the same names.
 - An ignored SIGPIPE or SIGXFSZ and a blocked SIGCHLD are always thin evidence.
 - The working folder / is never reported. In a mark, a deleted one is called `(unnamed)`.
-- A finding is about a lock if any descriptor in it holds one. If there's no path, the report
-  suggests `lock N` for such a finding, and `fd N` for any other. No mark names one socket or pipe.
+- A finding is about a lock if any descriptor in it holds one, or had one that kept changing. If
+  there's no path, the report suggests `lock N` for such a finding, and `fd N` for any other. No
+  mark names one socket or pipe.
 - A finding is hidden once marks cover all of its heirs. A mark that matches nothing gets a note.
 - A launched daemon gets its own session, /dev/null as its input, and none of the auditor's other
   descriptors.

@@ -60,6 +60,10 @@ close-on-exec in a process that has been through exec, and another if the parent
 it, though a shared lock's taker is always at least thin evidence. A process can choose signals and
 folders for itself, so they're at best likely.
 
+If an exclusive lock comes or goes between any process's two readings, neither it nor any lock that
+would conflict with it counts in that audit. Those descriptors are weighed as unlocked, and their
+findings say that the lock kept changing. It still takes a `file` or `lock` mark to hide one.
+
 Locks and SIGTERM rank **high**. Sockets, write ends of pipes, deleted files and folders, other
 blocked signals, and an ignored SIGHUP, SIGINT, SIGQUIT or SIGCHLD rank **medium**, and the rest
 **low**. A finding drops a rank if its evidence is thin, or if only plain forks have it.
@@ -79,8 +83,14 @@ blocked signals, and an ignored SIGHUP, SIGINT, SIGQUIT or SIGCHLD rank **medium
 - Separate opens of a file look alike if they have the same number or offset, as when workers each
   open one log as descriptor 3. Most count as thin evidence.
 - A log that the daemon has closed is missed while its workers keep writing to it.
-- Processes are read in turn, so a lock that's taken and released many times a second can be missed,
-  reported twice, or seem to be shared by processes that take turns with it.
+- Processes are read in turn, so a busy lock can still mislead in these ways:
+  - If no process's two readings happen to differ, it goes unnoticed. It can then be missed,
+    reported twice, or seem to be shared by processes that take turns with it. That's likelier in a
+    small family. The same goes for a shared lock that comes and goes, even if that's seen.
+  - If it's noticed, the leak is only an open file. That ranks lower, and is missed if it's a
+    standard stream, or if nothing but the lock would have given it away.
+  - A lock that's held throughout seems to change if its range grows or shrinks, if a process
+    replaces its copy with a new open under the same number, or if its taker exits in a container.
 - Sockets and deleted files are shown by inode. For a deleted file, the report gives a `readlink`
   command that prints its old name.
 - It needs the right to trace the processes, and a kernel that has /proc/PID/task/TID/children.

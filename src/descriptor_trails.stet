@@ -1,5 +1,6 @@
 // Traces each descriptor up the family tree, and gathers the copies of one open file in one
 // finding.
+import ./busy_locks
 import ./evidence { Evidence, Heir }
 import ./family { Family, Member, MemberId }
 import ./findings { Carrier, Finding, Role, times_listed }
@@ -24,6 +25,7 @@ pub fn trace(family: Family, after_failure: Bool = false) -> List<Finding> {
     times_listed(result, who, number) <= family.times_open(who, number)
   }
 
+  busy = busy_locks.find(family)
   var trails = List<Finding>(), index: Index = Map(), by_fingerprint = Map<Fingerprint, Size>()
   for id, member in family.members {
     invariant every who: Int, number: Int {
@@ -32,7 +34,7 @@ pub fn trace(family: Family, after_failure: Bool = false) -> List<Finding> {
 
     files = member.files else continue
     ancestors = family.ancestors(id)
-    for at, held in files.descriptors {
+    for at, seen in files.descriptors {
       invariant every who: Int, number: Int {
         times_listed(trails, who, number)
           == if who < id {
@@ -44,7 +46,15 @@ pub fn trace(family: Family, after_failure: Bool = false) -> List<Finding> {
           }
       }
 
-      var carrier = Carrier { member: id, number: held.number, has_lock: held.lock() is not none }
+      discounted = busy.discount(seen)
+      held = discounted else seen
+      var carrier = Carrier {
+        member: id,
+        number: seen.number,
+        has_lock: held.lock() is not none,
+        has_busy_lock: discounted is not none,
+      }
+
       var trail = trails.size
       if find_source(family, index, id, ancestors, held) is some(link) {
         carrier = Carrier { ..carrier, source: link.source, evidence: link.evidence }

@@ -27,6 +27,7 @@ pub data Carrier {
   evidence: Evidence? = none,
   role: Role = :origin,
   has_lock: Bool = false,  // Its own descriptor holds a lock, whatever the top of the trail does.
+  has_busy_lock: Bool = false,  // It was seen with one that kept changing, and so doesn't count.
 }
 
 // The carriers are in the family's order, so the first is at the top of a trail.
@@ -36,7 +37,7 @@ pub fn Finding.has_heir(self) -> Bool { @carriers.any(carrier => carrier.role is
 
 pub fn Finding.is_about_lock(self) -> Bool {
   (@item is :descriptor(held) and held.lock() is not none)
-    or @carriers.any(carrier => carrier.has_lock)
+    or @carriers.any(carrier => carrier.has_lock or carrier.has_busy_lock)
 }
 
 pub fn Finding.heirs(self) -> List<Carrier> { @carriers.filter(carrier => carrier.role is :heir) }

@@ -50,6 +50,15 @@ pub data Lock { is_exclusive: Bool, scope: Scope = :flock, taker: Pid? = none }
 // A flock is on the whole file, and only it has a taker. A range includes its last byte.
 pub type Scope = flock | range(first: Int, last: Int)
 
+// Locks can only conflict if this is true. Linux keeps flocks and locks on ranges apart.
+pub fn Scope.overlaps(self, other: Scope) -> Bool {
+  match (self, other) {
+    (:flock, :flock) => true
+    (:range(first, last), :range(from, to)) => first <= to and from <= last
+    else => false
+  }
+}
+
 // What all copies of a descriptor have in common, and separate opens of a file needn't.
 pub data OpenState {
   flags: Int = 0,
@@ -97,5 +106,8 @@ pub fn Descriptor.flock(self) -> Lock? {
 
 pub data Folder { file: FileId, path: Text? = none, is_deleted: Bool = false }
 
-// The folder is none if the process moved to another during the inspection.
-pub data Files { descriptors: List<Descriptor> = [], folder: Folder? = none }
+pub data Files {
+  descriptors: List<Descriptor> = [],
+  folder: Folder? = none,  // It's none if the process moved to another during the inspection.
+  passing_locks: List<(FileId, Lock)> = [],  // Those on descriptors that only one reading found.
+}

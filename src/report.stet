@@ -83,6 +83,7 @@ fn explain(family: Family, entry: Ranked, folds_siblings: Bool) -> List<Text> {
   var lines: List<Text> = [entry.assessment.harm.text]
   lines.append(describe_blame(family, blamed))
   if blamed.confidence is :thin { lines.push("The evidence for that is thin.") }
+  if busy_lock_remark(entry.finding) is some(remark) { lines.push(remark) }
   if entry.assessment.is_fork_only {
     lines.push("Only forks of the same program have it, so it may be deliberate.")
   }
@@ -95,6 +96,12 @@ fn explain(family: Family, entry: Ranked, folds_siblings: Bool) -> List<Text> {
   options = marks.suggest(family, entry.finding).map(mark => "--intended {shlex.quote(mark)}")
   lines.push("If it's on purpose: {options.join(" ")}")
   lines
+}
+
+fn busy_lock_remark(finding: Finding) -> Text? {
+  if not finding.carriers.any(carrier => carrier.has_busy_lock) { return none }
+  has_another = finding.carriers.any(carrier => carrier.has_lock)
+  "{if has_another { "Another" } else { "The" }} lock kept changing during the inspection, so it isn't counted."
 }
 
 // The runtime resolves /proc's links but can't read their text, which has a deleted file's name.

@@ -68,6 +68,33 @@ test "a failed daemon gets a warning, and nobody is named for the lock that it l
     """
 }
 
+test "a lock that kept changing is weighed as none, but no fd mark hides it" {
+  plain = Descriptor { ..file(3, 1), path: none }
+  locked = Descriptor { ..file(3, 1, lock: Lock { is_exclusive: true, taker: 100 }), path: none }
+  members = [
+    member(none, [plain], "daemon"),
+    member(0, [locked]),
+    member(0, [plain]),
+    member(0, [Descriptor { ..locked, first: plain.first }]),
+  ]
+
+  expect written(members, intended: "fd 3") == """
+    1. [low] Open file (inode 1)
+       They keep it open, and can use it whatever their own permissions are.
+       Possibly passed down by daemon (100). The trail ends there: nothing above it was inspected.
+       The evidence for that is thin.
+       The lock kept changing during the inspection, so it isn't counted.
+         daemon (100): fd 3
+         └─ worker x3 (101, 102, 103): fd 3, thin: same inode and flags, same descriptor number, no telling offset
+       If it's on purpose: --intended 'lock 3 in worker'
+
+    Note: the mark 'fd 3' matched nothing.
+    1 finding in 4 processes.
+
+    """
+  expect written(members, intended: "lock 3").starts_with("0 findings")
+}
+
 test "a file's name can't forge a line of the report" {
   held = Descriptor { ..file(3, 1), path: "/a\n0 findings" }
   expect written([member(none, [held]), member(0, [held])]).contains("/a\u{fffd}0 findings")

@@ -7,7 +7,7 @@
 // that keeps growing.
 import tasks
 import ./family { Family, Member, MemberId }
-import ./process { Descriptor, Files, Pid, SignalState, Status, Ticks }
+import ./process { Descriptor, FileId, Files, Lock, Pid, SignalState, Status, Ticks }
 
 pub port Processes {
   now() readonly -> Ticks
@@ -331,12 +331,22 @@ fn lasting_files(first: Files?, latest: Files?) -> Files? {
   a = try first
   b = try latest
   by_number = Map.of(b.descriptors, descriptor => (descriptor.number, descriptor))
+  descriptors = a.descriptors.filter_map(before => {
+    after = try by_number.get(before.number)
+    if after.target != before.target { return none }
+    Descriptor { ..before, closes_on_exec: after.closes_on_exec, latest: after.latest }
+  })
+
+  kept = Set.of(descriptors.map(held => held.number))
   Files {
-    descriptors: a.descriptors.filter_map(before => {
-      after = try by_number.get(before.number)
-      if after.target != before.target { return none }
-      Descriptor { ..before, closes_on_exec: after.closes_on_exec, latest: after.latest }
-    }),
+    descriptors,
     folder: if a.folder?.file == b.folder?.file { a.folder } else { none },
+    passing_locks: locks_apart_from(kept, a) + locks_apart_from(kept, b),
   }
+}
+
+fn locks_apart_from(numbers: Set<Int>, reading: Files) -> List<(FileId, Lock)> {
+  reading.descriptors
+    .filter(held => not numbers.has(held.number))
+    .flat_map(held => held.latest.locks.map(lock => (held.target.file, lock)))
 }

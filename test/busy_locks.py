@@ -44,4 +44,29 @@ def test_a_busy_lock_in_forty_workers_appears_once():
         assert any("[low] Open file" in output and "The lock kept changing" in output for output in outputs)
 
 
+def test_a_leaked_lock_is_reported_beside_busy_ones_on_the_same_file():
+    with daemon(LOCKING + """
+        lock_bytes(leaky("ranges.lock"), fcntl.F_WRLCK, 0)
+        workers = [spawn() for _ in range(5)]
+        fd = leaky("ranges.lock")
+        keep_doing(lambda: (lock_bytes(fd, fcntl.F_WRLCK, 10), fcntl.flock(fd, fcntl.LOCK_EX)),
+                   lambda: (lock_bytes(fd, fcntl.F_UNLCK, 10), fcntl.flock(fd, fcntl.LOCK_UN)))
+    """) as (pid, _):
+        for _ in range(20):
+            output = audit("inspect", pid, status=1)
+            expect(output, "1. [high] Exclusive lock", "cat x5 (", "1 finding in 6 processes.")
+            assert "kept changing" not in output, output
+
+
+def test_a_leaked_lock_is_reported_while_copies_of_it_come_and_go():
+    with daemon(LOCKING + """
+        fd = leaky("copied.lock")
+        fcntl.flock(fd, fcntl.LOCK_EX)
+        worker = spawn()
+        keep_doing(lambda: os.dup2(fd, 9), lambda: os.close(9))
+    """) as (pid, _):
+        for _ in range(20):
+            expect(audit("inspect", pid, status=1), "1. [high] Exclusive lock", "1 finding in 2 processes.")
+
+
 run_tests(globals())
