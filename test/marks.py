@@ -36,4 +36,15 @@ def test_a_lock_mark_hides_nothing_else():
            "1. [low] Open file", "1 finding in 2 processes.\n", "Note: the mark 'lock 9' matched nothing.")
 
 
+def test_every_file_of_marks_counts():
+    for name in "ab":
+        with open(f"{name}.marks", "w") as marks:
+            marks.write(f"file */{name}.lock\n")
+    command = ["sh", "-c", "exec 8>a.lock 9>b.lock; flock 8; flock 9; cd /; sleep 30 & wait"]
+    expect(launch("--intended-file", "a.marks", "--intended-file", "b.marks", *command, status=0),
+           "0 findings in 2 processes. 2 more marked as intended.")
+    expect(launch("--intended-file", "missing", "--intended-file", "b.marks", *command, status=2),
+           "missing: no such file")
+
+
 run_tests(globals())
