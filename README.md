@@ -31,7 +31,8 @@ with 0 is taken to be detaching, and one that leaves nothing to inspect is an er
 
 ## Marking things as intended
 Each finding ends with the options that would silence it. `--intended-file` reads marks from a file,
-one on each line, where a line that begins with `#` is a comment.
+one on each line, where a line that begins with `#` is a comment. Give it as often as you like. It's
+an error if any of the files can't be read.
 
     out/inherit-audit launch --intended 'file */daemon.log' --intended 'ignored INT,QUIT' demo/leaky-daemon
 

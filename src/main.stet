@@ -12,9 +12,9 @@ import ./survey { Processes, Survey }
 // Finds descriptors, blocked or ignored signals and working folders that a daemon's children
 // probably inherited by accident.
 data Options {
-  intended: List<Text>,      // don't report this, as in 'file /var/log/* in worker'
-  intended_file: cli.File?,  // read such marks from a file, one on each line
-  expand: Bool,              // give each process its own line, even if it's just like its siblings
+  intended: List<Text>,  // don't report this, as in 'file /var/log/* in worker'
+  intended_file: List<cli.File>,  // read such marks from a file, one on each line
+  expand: Bool,  // give each process its own line, even if it's just like its siblings
   command: Command,
 }
 
@@ -49,9 +49,8 @@ fn inspect(pid: Pid) -> Survey {
 }
 
 fn read_marks(options: Options) -> List<Mark> {
-  given = options.intended.map(line => marks.parse(line))
-  file = options.intended_file else return given
-  given + marks.parse_lines(io.read_text(file.path()))
+  options.intended.map(line => marks.parse(line))
+    + options.intended_file.flat_map(file => marks.parse_lines(io.read_text(file.path())))
 }
 
 fn run(options: Options) -> u8 {
