@@ -1,15 +1,6 @@
 # Notes
 
 ## Open questions
-- **What happens to a daemon that the tool launched?** The spec says that the tool only observes,
-  so it leaves the daemon running, and says which processes those are.
-- **Is a glance at a reused ID "leaving the family"?** The tool only finds out that an ID has been
-  reused by reading the new owner's files in /proc. It throws away all that it read.
-- **Does an exit during the inspection spoil the all-clear?** A process that exits before its
-  children have been listed can leave them to be adopted outside the family, where `inspect` can't
-  see them. Busy daemons' children exit all the time, so that's at most a note, and the exit code
-  can be 0, even if those that were lost hold a lock. The alternative is an exit code of 3 for most
-  busy daemons.
 - **Is a finding whose lock kept changing "about a lock", for marks?** Such a lock doesn't count as
   evidence or for rank. But rule 9 is the safer reading, so `lock N` hides the finding, and `fd N`
   doesn't.
@@ -19,14 +10,14 @@
 - **Does a launched process that fails during the inspection get a warning?** An exit during the
   inspection is at most a note, but rule 8 allows no all-clear for a daemon that fails before it
   detaches. Rule 8 wins, so a failure at any time until the inspection is over gets the warning.
-- **Is a socket on descriptor 0, 1 or 2 a leak?** It isn't reported, since inetd and systemd pass
-  them on purpose. But a daemon that closes its input can get a listening socket there by accident.
 
 ## Rules that must always hold
 1. No process is blamed just because it has a file of the same name open.
 2. A process that exits, or whose ID is reused, is never mixed up with another.
-3. The tool only observes. It signals no process and changes none of their files.
-4. Nobody outside the family that I gave it is blamed or shown in a chain.
+3. The tool only observes. It signals no process and changes none of their files. It keeps to /proc,
+   with no kcmp.
+4. Nobody outside the family that I gave it is blamed or shown in a chain. A glance at a reused ID,
+   which is then discarded, isn't leaving the family.
 5. A leak appears once, however many workers carry it, and the process that's named for it is
    their ancestor.
 6. Marking something as intended hides that thing and nothing else.
@@ -39,7 +30,8 @@
 
 ## Other rules that a user would notice
 - The audit is of the family as it was when the inspection began. Later processes, zombies and the
-  auditor itself are left out. A process that exits after it was first seen gets a note.
+  auditor itself are left out. A process that exits after it was first seen gets a note, and no
+  warning, unless it's the launched process and has failed.
 - A process gets a warning if /proc hides it, or if the walk missed it because it was being adopted
   within the family. So does one whose children couldn't be listed, even if it then exits.
 - Each process is read twice, at least 50 ms apart, and only what's there both times counts.
@@ -48,10 +40,8 @@
 - POSIX record locks aren't inherited, so they don't count as locks. Locks from flock and open file
   description locks do. A descriptor can hold several, and its locks only clear it if none of them
   matches, or if its flock is a different one.
-- If an exclusive lock comes or goes between any process's two readings, neither it nor any lock
-  that would conflict with it counts in that audit. On one file, a flock conflicts with a flock, and
-  a range with a range that overlaps it. Descriptors are weighed without those locks, and their
-  findings say that the lock kept changing.
+- For the rule on busy locks, a flock conflicts with a flock on the same file, and a range with a
+  range that overlaps it. A descriptor keeps any other locks that it holds.
 - An offset isn't telling if it's 0, if it's moving, or if it's a reader's at the end of the file,
   or anywhere in a folder or in a file of /proc or /sys. Nor is an appender's, or that of a
   read-write descriptor at the end, but those make up for the parent not being seen with it.

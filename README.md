@@ -73,6 +73,11 @@ blocked signals, and an ignored SIGHUP, SIGINT, SIGQUIT or SIGCHLD rank **medium
 - `inspect` can't find a process that was orphaned and adopted outside the family. `launch` can.
   But it can't tell whose child an orphan was. If the launched process has exited too, orphans'
   signals and folders aren't compared with each other, and nobody is named for what they share.
+- If a process exits during the inspection, that's at most a note, and `inspect` can lose its
+  children. So the exit code can be 0 though they hold a lock.
+- A lock that only one process holds isn't reported if its taker is gone or unknown, except after a
+  launched process has failed. A daemon that locks and then detaches looks just the same.
+- A socket on descriptor 0, 1 or 2 isn't reported, since inetd and systemd pass those on purpose.
 - A crash after detaching isn't noticed, since `launch` only learns how the launched process ended.
   Nor is one whose core dump is still being written when the inspection is over.
 - A daemon that waits in sigwait doesn't seem to block what it waits for. If it leaks a blocked
@@ -111,13 +116,14 @@ never matched. Nor are unlocked epoll instances and the like, if one has a watch
 readings that the other has in neither, and the inode that they all share is never given as a
 reason. A child's exact copy of its parent's descriptor is always matched, unless it's
 close-on-exec, and so is any copy of a socket, an eventfd or a terminal master. That a match then
-becomes a finding is only tested.
+becomes a finding is only tested. So is setting busy locks aside beforehand, and that a lock which
+is held throughout is still reported.
 
 **Signals and folders.** It's proved that once a child has been found to block or ignore a signal as
 its parent does, no signalfd or other doubt clears it while that signal is waiting to get in. A
-descendant that blocks SIGTERM or one of the five signals above, and has it waiting, is proved to be
-weighed as an heir whatever its parent blocks. The rest of their tracing is only tested, including
-that each reaches the report, and only once.
+descendant that blocks SIGTERM, SIGHUP, SIGINT, SIGQUIT, SIGUSR1 or SIGUSR2, and has it waiting, is
+proved to be weighed as an heir whatever its parent blocks. The rest of their tracing is only
+tested, including that each reaches the report, and only once.
 
 **Reused IDs.** It's proved that a reading of a process is only kept if, afterward, its ID still
 belongs to a live process that started before the inspection's cutoff. That this keeps processes
@@ -134,8 +140,10 @@ that line are only tested.
 tested, against a model with dups, locks, execs and orphans.
 
 **Marks.** It's proved that applying marks excuses just the heirs that they cover, and changes
-nothing else in a finding, and that a finding is kept just if an heir is left. Reading a mark, and
-merging and ranking the findings afterward, are tested by comparing audits with and without marks.
+nothing else in a finding, and that a finding is kept just if an heir is left. Only a `file` or
+`lock` mark can cover an heir in a finding about a lock. Noting which of a finding's descriptors
+have locks is only tested. Reading a mark, and merging and ranking the findings afterward, are
+tested by comparing audits with and without marks.
 
 **Thin evidence.** It's proved that if the evidence against every heir is thin, the finding is
 assessed below high, and its explanation says "The evidence for that is thin." The word on each
@@ -151,5 +159,9 @@ and a hidden one only in simulation.
 **Only observing.** The build checks that the program has no call to signal a process. The runtime
 lets it write no file but `--output`.
 
-Launching is only tested. The scripts in test/ need Python 3, and run the tool on real families of
-up to 1,001 processes.
+**A failed daemon.** It's proved that `launch` only gives the all-clear if the launched process had
+exited with 0, or hadn't ended, when it was last asked. That this is asked after the inspection, the
+warning's words, finding the lock that an orphan is left with and the rest of launching are only
+tested.
+
+The scripts in test/ need Python 3, and run the tool on real families of up to 1,001 processes.
