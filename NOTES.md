@@ -1,15 +1,14 @@
 # Notes
 
 ## Open questions
-- **Is a finding whose lock kept changing "about a lock", for marks?** Such a lock doesn't count as
-  evidence or for rank. But rule 9 is the safer reading, so `lock N` hides the finding, and `fd N`
-  doesn't.
-- **Does a lock "go" when one process closes its copy?** Not for the other copies, or rule 10 would
-  break. An exclusive lock on a descriptor that only one reading found still stops any different,
-  conflicting lock from counting.
-- **Does a launched process that fails during the inspection get a warning?** An exit during the
-  inspection is at most a note, but rule 8 allows no all-clear for a daemon that fails before it
-  detaches. Rule 8 wins, so a failure at any time until the inspection is over gets the warning.
+- **How many do hidden connections count as, in "N more marked as intended"?** As many findings as
+  they would have made. So marking `39 connections` gives "1 more", or "39 more" with `--expand`.
+- **What hides a socket that holds a lock?** Rule 9 outranks the socket marks, so it takes `lock N`,
+  which the report suggests. Such a connection isn't joined with others.
+- **Is a TCP socket that's still connecting a connection?** Not yet, so it's shown by inode.
+- **Can rule 11 hold against a name that's made to deceive?** Not wholly. /proc prints a Unix
+  socket's name as it is, so a name with a line break can imitate a row of the table. That's caught
+  if the row is about one of the family's sockets that /proc lists too. README.md has what's left.
 
 ## Rules that must always hold
 1. No process is blamed just because it has a file of the same name open.
@@ -27,11 +26,15 @@
 9. Only a `file` or `lock` mark can hide a lock.
 10. A leaked lock that's held throughout the inspection is still reported, whatever other locks come
     and go.
+11. A socket is only ever shown or marked by addresses that it really has. Sharing an address never
+    makes two sockets count as copies of one.
+12. A `listener` mark never hides a connection, nor a `connection` mark a listener.
+13. Joining connections never loses an heir.
 
 ## Other rules that a user would notice
 - The audit is of the family as it was when the inspection began. Later processes, zombies and the
   auditor itself are left out. A process that exits after it was first seen gets a note, and no
-  warning, unless it's the launched process and has failed.
+  warning, unless it's the launched process and fails at any time before the inspection is over.
 - A process gets a warning if /proc hides it, or if the walk missed it because it was being adopted
   within the family. So does one whose children couldn't be listed, even if it then exits.
 - Each process is read twice, at least 50 ms apart, and only what's there both times counts.
@@ -41,7 +44,9 @@
   description locks do. A descriptor can hold several, and its locks only clear it if none of them
   matches, or if its flock is a different one.
 - For the rule on busy locks, a flock conflicts with a flock on the same file, and a range with a
-  range that overlaps it. A descriptor keeps any other locks that it holds.
+  range that overlaps it. A descriptor keeps any other locks that it holds. One process closing its
+  copy doesn't make a lock go for the other copies, but an exclusive lock on a descriptor that only
+  one reading found still stops any different, conflicting lock from counting.
 - An offset isn't telling if it's 0, if it's moving, or if it's a reader's at the end of the file,
   or anywhere in a folder or in a file of /proc or /sys. Nor is an appender's, or that of a
   read-write descriptor at the end, but those make up for the parent not being seen with it.
@@ -67,8 +72,8 @@
 - An ignored SIGPIPE or SIGXFSZ and a blocked SIGCHLD are always thin evidence.
 - The working folder / is never reported. In a mark, a deleted one is called `(unnamed)`.
 - A finding is about a lock if any descriptor in it holds one, or had one that kept changing. If
-  there's no path, the report suggests `lock N` for such a finding, and `fd N` for any other. No
-  mark names one socket or pipe.
+  there's no path, the report suggests `lock N` for such a finding, and `fd N` for any other that
+  isn't about a listener or a connection. No mark names one pipe.
 - A finding is hidden once marks cover all of its heirs. A mark that matches nothing gets a note.
 - A launched daemon gets its own session, /dev/null as its input, and none of the auditor's other
   descriptors.
@@ -77,3 +82,15 @@
   if they look alike. An orphan whose descendants have the lock too is named for it as usual.
 - If the auditor already has children when it launches a daemon, as after a shell's `exec`, it only
   takes orphans in the daemon's session, and warns of any others by their IDs.
+- Addresses are looked up between the two readings, in the network namespace of each thread in the
+  family, and in the auditor's own if a socket is in none of those. A namespace whose tables can't
+  be read gets one warning for each such table. A family with no sockets needs none.
+- A socket that /proc gives conflicting addresses for is shown by inode.
+- A Unix connection has only its own name, since /proc doesn't give its peer's. So a client's end is
+  usually `(unnamed)`. A character that can't be printed is shown, and matched, as U+FFFD.
+- An IPv4 address on an IPv6 socket is shown as in `[::ffff:10.0.0.2]:80`.
+- Any listener in the family counts when an end is suggested, even one that's in no finding.
+- Connections that nobody is named for aren't joined. Those that a process may once have had are
+  joined with those that it still has, and the finding says so.
+- A joined finding's chain counts each process's descriptors, and doesn't list their numbers. A
+  process is drawn as an heir if it's the heir of any of them.
