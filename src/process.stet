@@ -67,6 +67,18 @@ pub data OpenState {
   details: List<Text> = [],  // Each thing that an anonymous object watches, or is set to.
 }
 
+pub type Protocol = tcp | udp | unix
+pub type Purpose = listener | connection
+
+// A socket that's known by its addresses, which are written as the report shows them.
+pub data Socket {
+  purpose: Purpose,
+  protocol: Protocol,
+  own: Text,
+  far: Text? = none,  // Only a TCP or UDP connection has one.
+  port: u16? = none,  // That of its own end. A Unix socket has none.
+}
+
 pub data Descriptor {
   number: Int,
   target: Target,
