@@ -21,6 +21,8 @@ Adoptions is Processes {
 
   fn signals(edit self, _pid: Pid) -> Processes.signals { :unreadable("not asked") }
   fn files(edit self, _pid: Pid) -> Processes.files { :unreadable("not asked") }
+  fn networks(edit self, _pid: Pid) -> Processes.networks { :unreadable("not asked") }
+  fn sockets(edit self, _pid: Pid, _network: Int) -> Processes.sockets { :unreadable("not asked") }
 }
 
 with Processes = Adoptions {}

@@ -83,6 +83,7 @@ pub data Descriptor {
   number: Int,
   target: Target,
   path: Text? = none,
+  socket: Socket? = none,  // It's none for a socket that's only known by its inode.
   is_deleted: Bool = false,
   file_size: Int = 0,  // It's 0 if the size doesn't say where a reader would stop.
   closes_on_exec: Bool = false,

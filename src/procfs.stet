@@ -6,9 +6,10 @@ import system
 import unix
 import ./proc_text
 import ./process {
-  Descriptor, FileId, Files, Folder, Kind, Pid, SignalState, Status, Target, Ticks,
+  Descriptor, FileId, Files, Folder, Kind, Pid, Protocol, SignalState, Status, Target, Ticks,
 }
-import ./survey { Processes }
+import ./socket_tables { Row }
+import ./survey { Listing, Network, Processes }
 
 pub data ProcFs {}
 
@@ -30,6 +31,15 @@ pub ProcFs is Processes {
 
   fn files(self, pid: Pid) -> Processes.files {
     :found(read_files(pid) catch e { return :unreadable(describe(e)) })
+  }
+
+  fn networks(self, pid: Pid) -> Processes.networks {
+    :found(read_networks(pid) catch e { return :unreadable(describe(e)) })
+  }
+
+  fn sockets(self, pid: Pid, network: Network) -> Processes.sockets {
+    listing = read_sockets(pid, network) catch e { return :unreadable(describe(e)) }
+    if listing is some(found) { :found(found) } else { :left }
   }
 }
 
@@ -153,6 +163,81 @@ fn read_descriptor(thread: Path, number: Int) -> Descriptor? {
     first: info.state,
     latest: info.state,
   }
+}
+
+fn read_networks(pid: Pid) -> List<Network> {
+  tasks: Path = "/proc/{pid}/task"
+  Set.of(list_numbers(tasks).filter_map(id => network_of("{tasks}/{id}"))).keys()
+}
+
+// Returns none if the thread has ended. A kernel with only one network has no link for it.
+fn network_of(thread: Path) -> Network? {
+  if metadata_behind("{thread}/ns/net") is some(namespace) { return namespace.inode }
+  if io.exists("{thread}/net/dev") { 0 } else { none }
+}
+
+// Reads through a thread that's in the network both before and afterward, if there is one.
+fn read_sockets(pid: Pid, network: Network) -> Listing? {
+  tasks: Path = "/proc/{pid}/task"
+  for id in list_numbers(tasks) {
+    thread: Path = "{tasks}/{id}"
+    if network_of(thread) != network { continue }
+    listing = read_tables("{thread}/net")
+    if network_of(thread) == network { return listing }
+  }
+
+  none
+}
+
+table SocketTable | protocol: Protocol | is_ipv6: Bool {
+  tcp             | :tcp               | false
+  tcp6            | :tcp               | true
+  udp             | :udp               | false
+  udp6            | :udp               | true
+  unix            | :unix              | false
+}
+
+fn read_tables(net: Path) -> Listing {
+  var listing = Listing {}
+  for table in SocketTable.all {
+    if table.protocol is :tcp and is_known_empty(net, table) { continue }
+    rows = read_table("{net}/{table.name}", table.protocol) catch e {
+      if not (table.is_ipv6 and e.reason is :missing) { listing.problems.push(describe(e)) }
+      continue
+    }
+
+    listing.rows.append(rows)
+  }
+
+  listing
+}
+
+// To list one network's TCP sockets, the kernel goes through those of the whole machine. That's too
+// slow for a thousand workers that each have an empty network. Counting them is quick.
+fn is_known_empty(net: Path, table: SocketTable) -> Bool {
+  path: Path = if table.is_ipv6 { "{net}/sockstat6" } else { "{net}/sockstat" }
+  counts = io.read(path) catch _ { return false }  // Then the table itself is read.
+  counts.contains(if table.is_ipv6 { "TCP6: inuse 0\n" } else { "\nTCP: inuse 0 " })
+}
+
+const page_bytes = 4096
+
+// The kernel lists a page at a time, and may skip a socket if another closes between two pages. So
+// a long table is read twice.
+fn read_table(path: Path, protocol: Protocol) -> List<Row> {
+  var rows = List<Row>()
+  for _ in 0..2 {
+    text = io.read(path)
+    parsed = match protocol {
+      :tcp | :udp => socket_tables.parse_internet(protocol, text)
+      :unix => socket_tables.parse_unix(text)
+    }
+
+    rows.append(parsed else fail malformed(path))
+    if text.size < page_bytes { break }
+  }
+
+  rows
 }
 
 data LinkTarget { metadata: unix.Metadata, path: Text? }

@@ -7,7 +7,7 @@ import ./chain
 import ./family { Family }
 import ./findings { Finding, Item }
 import ./marks
-import ./process { Descriptor }
+import ./process { Descriptor, Socket }
 import ./ranking { Ranked }
 import ./signals
 import ./survey { Gap }
@@ -65,9 +65,23 @@ fn descriptor_title(held: Descriptor) -> Text {
     :anonymous(label) | :other(label) => label
   }
 
-  subject = "{noun} {held.path else "(inode {held.target.file.inode})"}"
-  lock = held.lock() else return "Open {subject}"
-  "{if lock.is_exclusive { "Exclusive" } else { "Shared" }} lock on {subject}"
+  subject = if held.socket is some(socket) {
+    "{socket.purpose.name} {addresses_of(socket)}"
+  } else {
+    "{noun} {held.path else "(inode {held.target.file.inode})"}"
+  }
+
+  if held.lock() is some(lock) {
+    return "{if lock.is_exclusive { "Exclusive" } else { "Shared" }} lock on {subject}"
+  }
+
+  socket = held.socket else return "Open {subject}"
+  "{if socket.purpose is :listener { "Listener" } else { "Connection" }} {addresses_of(socket)}"
+}
+
+fn addresses_of(socket: Socket) -> Text {
+  far = if socket.far is some(address) { " to {address}" } else { "" }
+  "{socket.protocol.name} {socket.own}{far}"
 }
 
 fn explain(family: Family, entry: Ranked, folds_siblings: Bool) -> List<Text> {

@@ -1,7 +1,7 @@
 import ./family { Member }
 import ./kernel { Kernel }
 import ./process { Lock, Status }
-import ./samples { family_of, file, member, object }
+import ./samples { connection, family_of, file, listener, member, object }
 import ./survey { Survey }
 
 fn written(members: [Member], gaps: [Gap] = [], intended: Str = "") -> Text {
@@ -38,6 +38,16 @@ test "a whole report" {
     3 findings in 3 processes.
 
     """
+}
+
+test "a socket's title gives its addresses, if they're known" {
+  expect descriptor_title(listener(3, 1, 53, :udp)) == "Listener udp 0.0.0.0:53"
+  expect descriptor_title(connection(3, 1)) == "Connection tcp 10.0.0.1:80 to 10.0.0.2:5000"
+  expect descriptor_title(object(3, 1, :socket)) == "Open socket (inode 1)"
+
+  locked = file(3, 1, lock: Lock { is_exclusive: true }).latest
+  expect descriptor_title(Descriptor { ..listener(3, 1), first: locked, latest: locked })
+    == "Exclusive lock on listener tcp 0.0.0.0:80"
 }
 
 test "what couldn't be seen is reported" {

@@ -2,7 +2,8 @@
 import ./family { Family, Member, MemberId }
 import ./findings { Finding }
 import ./process {
-  Descriptor, FileId, Files, Folder, Kind, Lock, OpenState, SignalState, Status, Target,
+  Descriptor, FileId, Files, Folder, Kind, Lock, OpenState, Protocol, SignalState, Socket, Status,
+  Target,
 }
 
 // An open file, whose inode number is also its name.
@@ -28,6 +29,19 @@ pub fn file(
 pub fn object(number: Int, inode: Int, kind: Kind, flags: Int = 1) -> Descriptor {
   plain = file(number, inode, flags: flags)
   Descriptor { ..plain, target: Target { ..plain.target, kind }, path: none }
+}
+
+// A socket that's listening on this port of every address.
+pub fn listener(number: Int, inode: Int, port: u16 = 80, protocol: Protocol = :tcp) -> Descriptor {
+  socket = Socket { purpose: :listener, protocol, own: "0.0.0.0:{port}", port }
+  Descriptor { ..object(number, inode, :socket), socket }
+}
+
+// A TCP connection from a port of 10.0.0.1 to a port of 10.0.0.2.
+pub fn connection(number: Int, inode: Int, from: u16 = 80, to: u16 = 5000) -> Descriptor {
+  own = "10.0.0.1:{from}"
+  socket = Socket { purpose: :connection, protocol: :tcp, own, far: "10.0.0.2:{to}", port: from }
+  Descriptor { ..object(number, inode, :socket), socket }
 }
 
 pub fn member(parent: MemberId?, descriptors: [Descriptor] = [], name: Str = "worker") -> Member {

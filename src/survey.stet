@@ -6,8 +6,10 @@
 // read is its own. Later processes are left out, which also stops a survey from chasing a family
 // that keeps growing.
 import tasks
+import unix
 import ./family { Family, Member, MemberId }
-import ./process { Descriptor, FileId, Files, Lock, Pid, SignalState, Status, Ticks }
+import ./process { Descriptor, FileId, Files, Lock, Pid, SignalState, Socket, Status, Ticks }
+import ./socket_tables { Row }
 
 pub port Processes {
   now() readonly -> Ticks
@@ -15,7 +17,15 @@ pub port Processes {
   children(pid: Pid) readonly within forever -> found(List<Pid>) | unreadable(Text)
   signals(pid: Pid) readonly within forever -> found(SignalState) | unreadable(Text)
   files(pid: Pid) within forever -> found(Files) | unreadable(Text)
+  networks(pid: Pid) within forever -> found(List<Network>) | unreadable(Text)
+  sockets(pid: Pid, network: Network) within forever -> found(Listing) | left | unreadable(Text)
 }
+
+// A network namespace. Each of a process's threads can be in its own.
+pub type Network = Int
+
+// The rows of a network's tables of sockets, and what was wrong with any that couldn't be read.
+pub data Listing { rows: List<Row> = [], problems: List<Text> = [] }
 
 // Something that the survey couldn't see.
 pub type Gap =
@@ -211,6 +221,9 @@ pub fn survey(root: Pid, orphans: [Pid], cutoff: Cutoff) -> Survey {
   var gaps = List<Gap>(), family = Family.new()
   visits = walk(root, orphans, cutoff, edit gaps)
   visited = Set.of(visits.map(visit => visit.look.status.pid))
+
+  // A socket that both looks find was open in between, and so is in the tables now.
+  sockets = find_sockets(visits, cutoff, edit gaps)
   pause(pause_between_looks)
 
   // For each visit, this has its member or, if it was lost, the nearest member above it.
@@ -233,7 +246,7 @@ pub fn survey(root: Pid, orphans: [Pid], cutoff: Cutoff) -> Survey {
           none => pid != root
         }
 
-        member = family.add(Member { ..lasting_state(first, latest), parent, is_orphan })
+        member = family.add(Member { ..lasting_state(first, latest, sockets), parent, is_orphan })
         warn(pid, first.problems + latest.problems, edit gaps)
         unvisited = (latest.children else []).filter(child => not visited.has(child))
         check_all_unvisited(unvisited, first, cutoff, edit gaps)
@@ -251,6 +264,87 @@ pub fn survey(root: Pid, orphans: [Pid], cutoff: Cutoff) -> Survey {
   }
 
   Survey { family, gaps }
+}
+
+// Looks up the family's sockets, by their inodes. A socket is only listed in the network where it
+// was made, which its holder may have left. So this reads every member's, and each only once.
+fn find_sockets(visits: [Visit], cutoff: Cutoff, edit gaps: List<Gap>) -> Map<Int, Socket> {
+  claim if succeeds and (has_warning(old gaps) or Processes.status returned :unreadable(_)) {
+    has_warning(gaps)
+  }
+
+  var wanted = Set<Int>(), readable = List<Pid>()
+  for visit in visits {
+    files = visit.look.files else continue
+    readable.push(visit.look.status.pid)
+    for held in files.descriptors {
+      if held.target.kind is :socket { wanted.add(held.target.file.inode) }
+    }
+  }
+
+  if wanted.is_empty() { return Map() }
+  var rows = List<Row>(), done = Set<Network>()
+  for pid in readable {
+    rows.append(
+      list_sockets(pid, cutoff, edit done, edit gaps).filter(row => wanted.has(row.inode))
+    )
+  }
+
+  // The whole family may have left the network that it was started in.
+  if Set.of(rows.map(row => row.inode)).size < wanted.size {
+    own = list_sockets(Process.pid(), cutoff, edit done, edit gaps)
+    rows.append(own.filter(row => wanted.has(row.inode)))
+  }
+
+  socket_tables.settle(rows)
+}
+
+// Reads those of a process's networks that aren't done yet.
+fn list_sockets(
+  pid: Pid,
+  cutoff: Cutoff,
+  edit done: Set<Network>,
+  edit gaps: List<Gap>,
+) -> List<Row> {
+  claim if succeeds and (has_warning(old gaps) or Processes.status returned :unreadable(_)) {
+    has_warning(gaps)
+  }
+
+  var rows = List<Row>()
+  var problems = List<Text>()
+  var networks = List<Network>()
+  var listed = List<Network>()
+  match Processes.networks(pid) {
+    :found(found) => networks = found.filter(network => not done.has(network))
+    :unreadable(why) => problems.push(why)
+    :timed_out | :canceled | :malformed => fail NoAnswer {}
+  }
+
+  for network in networks {
+    match take Processes.sockets(pid, network) {
+      :found(listing) => {
+        listed.push(network)
+        problems.extend(listing.problems)
+        rows.append(listing.rows)
+      }
+      :left => {}
+      :unreadable(why) => problems.push(why)
+      :timed_out | :canceled | :malformed => fail NoAnswer {}
+    }
+  }
+
+  if listed.is_empty() and problems.is_empty() { return [] }
+  match presence(pid, cutoff) {
+    :present(_) => {
+      done.extend(listed)
+      warn(pid, problems.map(why => "sockets' addresses couldn't be read: {why}"), edit gaps)
+      return rows
+    }
+    :absent => {}
+    :unreadable(why) => gaps.push(:unreadable(pid, why))
+  }
+
+  []
 }
 
 fn warn(pid: Pid, problems: [Text], edit gaps: List<Gap>) {
@@ -304,12 +398,30 @@ fn check_hidden(child: Pid, parent: Pid, cutoff: Cutoff) -> Gap? {
 }
 
 // Keeps what both looks found, since something that came and went isn't a leak.
-fn lasting_state(first: Look, latest: Look) -> Member {
+fn lasting_state(first: Look, latest: Look, sockets: Map<Int, Socket>) -> Member {
   Member {
     status: latest.status,
     signals: lasting_signals(first.signals, latest.signals),
-    files: lasting_files(first.files, latest.files),
+    files: lasting_files(first.files, latest.files).map(files => with_addresses(files, sockets)),
   }
+}
+
+fn with_addresses(take files: Files, sockets: Map<Int, Socket>) -> Files {
+  // Only a socket gets addresses, and they're those of its own inode.
+  claim every held in result.descriptors {
+    held.socket
+      == if held.target.kind is :socket { sockets.get(held.target.file.inode) } else { none }
+  }
+
+  for edit held in files.descriptors {
+    held.socket = if held.target.kind is :socket {
+      sockets.get(held.target.file.inode)
+    } else {
+      none
+    }
+  }
+
+  files
 }
 
 fn lasting_signals(first: SignalState?, latest: SignalState?) -> SignalState? {

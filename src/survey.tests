@@ -1,4 +1,4 @@
-import ./samples { file }
+import ./samples { file, listener, object }
 
 // A fake process ignores one set of signals and holds one file, which both give away its serial
 // number. So a reading that mixes two processes can be recognized.
@@ -8,6 +8,7 @@ data Fake {
   started: Ticks = 0,
   is_denied: Bool = false,
   is_hidden: Bool = false,
+  network: Network = 1,
 }
 
 type SmallPid = Int where 1 <= it <= 7
@@ -18,7 +19,7 @@ data Event { at_call: u8, pid: SmallPid, change: Change }
 const cutoff = Cutoff { time: 100 }
 
 // One question about one process is refused for a stretch of calls.
-type Question = status | children | signals | files
+type Question = status | children | signals | files | networks | sockets
 data Denial { pid: SmallPid, question: Question, from_call: u8, calls: u8 }
 
 shared type FakeProcesses {
@@ -28,6 +29,8 @@ shared type FakeProcesses {
   denied: Set<Pid> = Set(),    // The processes about which a question has been refused.
   is_subreaper: Bool = false,  // The root adopts the family's orphans.
   calls: Int = 0,
+  // If there are any, every process has a copy of each. This gives the network that made it.
+  listeners: Map<u16, Network> = Map(),
 }
 
 // 2 is the root, with children 3 and 4 and grandchildren 5 and 6. 1 and 7 are outside the family.
@@ -102,7 +105,26 @@ FakeProcesses is Processes {
   fn files(edit self, pid: Pid) -> Processes.files {
     fake = @step(pid) else return :unreadable("gone")
     if fake.is_denied or @denies(pid, :files) { return :unreadable("denied") }
-    :found(Files { descriptors: [file(3, fake.serial)] })
+    sockets = @listeners.keys().map(port => object(port, port, :socket))
+    :found(Files { descriptors: [file(3, fake.serial)] + sockets })
+  }
+
+  fn networks(edit self, pid: Pid) -> Processes.networks {
+    fake = @step(pid) else return :unreadable("gone")
+    if @denies(pid, :networks) { :unreadable("denied") } else { :found([fake.network]) }
+  }
+
+  // A listener's inode is its port. A stranger's table has other addresses for them all.
+  fn sockets(edit self, pid: Pid, network: Network) -> Processes.sockets {
+    fake = @step(pid) else return :left
+    if @denies(pid, :sockets) { return :found(Listing { problems: ["denied"] }) }
+    ports = @listeners.keys().filter(port => @listeners[port] == network)
+    :found(Listing {
+      rows: ports.map(port => Row {
+        inode: port,
+        socket: listener(port, port, if fake.serial == 99 { 99 } else { port }).socket,
+      }),
+    })
   }
 }
 
@@ -284,4 +306,48 @@ test "the locks on descriptors that came or went are kept aside" {
   latest = Files { descriptors: [file(3, 1, lock: lock), file(4, 5, lock: lock), file(6, 7)] }
   expect lasting_files(first, latest)?.passing_locks
     == [2, 5].map(inode => (FileId { device: 1, inode }, lock))
+}
+
+// Writes the ports that each member's sockets are known by, with 0 for one that isn't known.
+fn ports_in(found: Survey) -> Set<List<u16>> {
+  Set.of(found.family.members.map(member => {
+    (member.files?.descriptors else [])
+      .filter(held => held.target.kind is :socket)
+      .map(held => held.socket?.port else 0)
+  }))
+}
+
+test "a socket is found in any member's network or the auditor's, and each is read once" {
+  Process.pid.answer_next(7)
+  Processes.listeners = Map.of_pairs([(u16(80), 1), (81, 2), (82, 3), (83, 4)])
+  Processes.running[5].network = 2
+  Processes.running[7].network = 3
+  found = survey(2, [], cutoff)
+  expect ports_in(found).keys() == [[80, 81, 82, 0]] and found.gaps.is_empty()
+  expect Processes.sockets.calls.map(call => call.args.network) == [1, 2, 3]
+}
+
+test "a file never gets the addresses of a socket that has its inode number" {
+  Processes.listeners[2] = 1
+  daemon = survey(2, [], cutoff).family.members[0]
+  expect daemon.files?.descriptors == [file(3, 2), listener(2, 2, 2)]
+}
+
+test "an exit or a reuse, at every possible moment, spoils no address and needs no warning" {
+  Processes.listeners[80] = 1
+  change: Change = each(:exit, :reused_by_stranger)
+  Processes.events = [Event { at_call: u8(each(0..60)), pid: each(2..7), change }]
+  found = survey(2, [], cutoff)
+  expect ports_in(found).all(ports => ports == [80]) and found.is_complete()
+}
+
+test "addresses that can't be read get one warning, unless there are no sockets" {
+  question: Question = each(:networks, :sockets)
+  Processes.denials = [Denial { pid: 2, question, from_call: 0, calls: 255 }]
+  expect survey(2, [], cutoff).gaps.is_empty()
+
+  Process.pid.answer_next(7)
+  Processes.listeners[80] = 1
+  expect survey(2, [], cutoff).gaps
+    == [:unreadable(2, "sockets' addresses couldn't be read: denied")]
 }

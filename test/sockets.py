@@ -1,0 +1,113 @@
+#!/usr/bin/env python3
+"""Leaks real sockets, and checks what they're called."""
+import re
+import socket
+import subprocess
+
+from harness import audit, daemon, expect, run_tests
+
+
+def titles(output):
+    return re.findall(r"^\d+\. \[\w+\] (.*)", output, re.M)
+
+
+def has_ipv6():
+    try:
+        socket.create_server(("::1", 0), family=socket.AF_INET6).close()
+        return True
+    except OSError:
+        print("  skipped, since this machine has no IPv6")
+        return False
+
+
+def has_namespaces():
+    if subprocess.run(["unshare", "-rn", "true"]).returncode == 0:
+        return True
+    print("  skipped, since this machine allows no network namespaces")
+    return False
+
+
+def test_each_kind_of_socket():
+    with daemon("""
+        def unix(kind=socket.SOCK_STREAM, name=None):
+            made = socket.socket(socket.AF_UNIX, kind)
+            if name:
+                made.bind(name)
+            return made
+        web = socket.create_server(("0.0.0.0", 0))
+        port = web.getsockname()[1]
+        client = socket.create_connection(("127.0.0.1", port))
+        web.accept()[0].close()
+        bound, sender = socket.socket(type=socket.SOCK_DGRAM), socket.socket(type=socket.SOCK_DGRAM)
+        bound.bind(("127.0.0.1", 0))
+        sender.connect(("127.0.0.1", 8125))
+        control, caller = unix(name=f"\\0control{port}"), unix()
+        control.listen()
+        caller.connect(control.getsockname())
+        accepted, _ = control.accept()
+        log, logger = unix(socket.SOCK_DGRAM, f"{HERE}/a log\\n"), unix(socket.SOCK_DGRAM)
+        logger.connect(log.getsockname())
+        forsaken = socket.socketpair()[0]
+        others = [socket.socket(), unix(name=f"{HERE}/bound"), socket.socket(socket.AF_NETLINK, socket.SOCK_RAW)]
+        for leak in [web, client, bound, sender, control, accepted, log, forsaken, *others]:
+            leak.set_inheritable(True)
+        worker = spawn()
+        ready(HERE, *[leak.getsockname()[1] for leak in [web, client, bound, sender]],
+              *[os.fstat(other.fileno()).st_ino for other in others])
+    """) as (pid, [here, web, client, bound, sender, *inodes]):
+        output = audit("inspect", pid, status=1)
+        assert sorted(titles(output)) == sorted([
+            f"Listener tcp 0.0.0.0:{web}",
+            f"Connection tcp 127.0.0.1:{client} to 127.0.0.1:{web}",
+            f"Listener udp 127.0.0.1:{bound}",
+            f"Connection udp 127.0.0.1:{sender} to 127.0.0.1:8125",
+            f"Listener unix @control{web}",
+            f"Connection unix @control{web}",
+            f"Listener unix {here}/a log\ufffd",
+            "Connection unix (unnamed)",
+            *[f"Open socket (inode {inode})" for inode in inodes]]), output
+        assert "Warning" not in output, output
+
+
+def test_ipv6():
+    if has_ipv6():
+        with daemon("""
+            web = socket.create_server(("::1", 0), family=socket.AF_INET6)
+            web.set_inheritable(True)
+            worker = spawn()
+            ready(web.getsockname()[1])
+        """) as (pid, [port]):
+            assert titles(audit("inspect", pid, status=1)) == [f"Listener tcp [::1]:{port}"]
+
+
+def test_processes_that_have_left_the_network_of_their_sockets():
+    if has_namespaces():
+        with daemon("""
+            CLONE_NEWUSER, CLONE_NEWNET = 0x10000000, 0x40000000
+            outer = socket.create_server(("127.0.0.1", 0))
+            assert ctypes.CDLL(None).unshare(CLONE_NEWUSER | CLONE_NEWNET) == 0
+            inner = socket.create_server(("0.0.0.0", 8080))
+            if os.fork() == 0:
+                assert ctypes.CDLL(None).unshare(CLONE_NEWNET) == 0
+                ready(outer.getsockname()[1])
+            time.sleep(60)
+        """) as (pid, [port]):
+            assert titles(audit("inspect", pid, status=1)) == [
+                f"Listener tcp 127.0.0.1:{port}", "Listener tcp 0.0.0.0:8080"]
+
+
+def test_an_outsiders_name_that_imitates_a_row():
+    # The true row is too long to be part of a name, so it's the one that's believed.
+    with daemon("""
+        ours, name = socket.socket(socket.AF_UNIX), f"{os.getpid():060}"
+        ours.bind(f"\\0{name}")
+        ours.listen()
+        ours.set_inheritable(True)
+        worker = spawn()
+        ready(os.fstat(ours.fileno()).st_ino, name)
+    """) as (pid, [inode, name]), socket.socket(socket.AF_UNIX) as imitator:
+        imitator.bind(f"\0\n{0:016}: 00000002 00000000 00010000 0001 01 {inode:>5} /false")
+        assert titles(audit("inspect", pid, status=1)) == [f"Listener unix @{name}"]
+
+
+run_tests(globals())
