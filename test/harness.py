@@ -70,6 +70,13 @@ def launch(*arguments, status):
     return output
 
 
+def has_namespaces():
+    if subprocess.run(["unshare", "-rn", "true"]).returncode == 0:
+        return True
+    print("  skipped, since this machine allows no network namespaces")
+    return False
+
+
 def expect(output, *parts):
     for part in parts:
         assert part in output, f"expected {part!r} in:\n{output}"

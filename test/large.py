@@ -2,7 +2,7 @@
 """Audits families that are wide, deep or hold many descriptors."""
 import time
 
-from harness import audit, daemon, expect, run_tests
+from harness import audit, daemon, expect, has_namespaces, run_tests
 
 
 def timed_audit(pid, status):
@@ -48,6 +48,38 @@ def test_everyone_opens_one_file_many_times():
         ready()
     """) as (pid, _):
         expect(timed_audit(pid, 0), "0 findings in 41 processes.")
+
+
+def test_twenty_thousand_unrelated_sockets_beside_a_thousand_workers():
+    # Half of the workers move to networks of their own, where that's allowed.
+    with daemon(f"""
+        web = socket.create_server(("127.0.0.1", 0))
+        unlisted = socket.socket(socket.AF_NETLINK, socket.SOCK_RAW)
+        for worker in range(1000):
+            if os.fork() == 0:
+                if worker % 2 and {has_namespaces()}:
+                    CLONE_NEWUSER, CLONE_NEWNET = 0x10000000, 0x40000000
+                    ctypes.CDLL(None).unshare(CLONE_NEWUSER | CLONE_NEWNET)
+                os.kill(os.getpid(), signal.SIGSTOP)
+            os.wait3(os.WUNTRACED)
+        ready()
+    """) as (pid, _):
+        began = time.monotonic()
+        quiet = timed_audit(pid, 1)
+        quiet_time = time.monotonic() - began
+        expect(quiet, "Listener tcp 127.0.0.1:", " x1000 (", "2 findings in 1,001 processes.\n")
+        with daemon("""
+            for batch in range(25):
+                if os.fork() == 0:
+                    pairs = [socket.socketpair() for _ in range(200)]
+                    servers = [socket.create_server((f"127.0.1.{batch}", 0)) for _ in range(400)]
+                    os.kill(os.getpid(), signal.SIGSTOP)
+                os.wait3(os.WUNTRACED)
+            ready()
+        """):
+            began = time.monotonic()
+            assert timed_audit(pid, 1) == quiet
+            assert time.monotonic() - began < 2 * quiet_time + 5
 
 
 run_tests(globals())

@@ -2,9 +2,8 @@
 """Leaks real sockets, and checks what they're called."""
 import re
 import socket
-import subprocess
 
-from harness import audit, daemon, expect, run_tests
+from harness import audit, daemon, has_namespaces, run_tests
 
 
 def titles(output):
@@ -18,13 +17,6 @@ def has_ipv6():
     except OSError:
         print("  skipped, since this machine has no IPv6")
         return False
-
-
-def has_namespaces():
-    if subprocess.run(["unshare", "-rn", "true"]).returncode == 0:
-        return True
-    print("  skipped, since this machine allows no network namespaces")
-    return False
 
 
 def test_each_kind_of_socket():
