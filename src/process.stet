@@ -95,6 +95,7 @@ pub data Descriptor {
 pub fn Descriptor.is_readable(self) -> Bool { @latest.flags % 4 != 1 }
 pub fn Descriptor.is_writable(self) -> Bool { @latest.flags % 4 != 0 }
 pub fn Descriptor.is_appending(self) -> Bool { (@latest.flags & 0o2000) != 0 }
+pub fn Descriptor.is_listener(self) -> Bool { @socket?.purpose == :listener }
 
 // Returns true if the lock was held throughout the inspection.
 pub fn Descriptor.holds(self, lock: Lock) -> Bool {

@@ -11,6 +11,7 @@ pub type Rank = high | medium | low
 pub table Harm      | rank: Rank | text: Str {
   stop_waiting      | :high      | "A process has been asked to stop, and the signal is still waiting to get in."
   lock_held         | :high      | "The lock stays held until every one of these processes has closed it."
+  address_in_use    | :high      | "The address stays in use until every one of these processes has closed it."
   cannot_be_stopped | :high      | "A plain kill has no effect on the processes that inherited this."
   socket_held       | :medium    | "Its port or connection stays open until every one of them has closed it."
   pipe_never_ends   | :medium    | "Its reader sees no end of input until every one of them has closed it."
@@ -83,7 +84,7 @@ fn harm_of_signals(treatment: Treatment, set: SignalSet, pending: SignalSet) -> 
 fn harm_of_descriptor(held: Descriptor) -> Harm {
   if held.lock() is not none { return :lock_held }
   match held.target.kind {
-    :socket => :socket_held
+    :socket => if held.is_listener() { :address_in_use } else { :socket_held }
     :pipe | :named_pipe if held.is_writable() => :pipe_never_ends
     :file if held.is_deleted => :space_held
     else => :access_granted

@@ -1,7 +1,7 @@
 import ./descriptor_trails
 import ./family { Member }
 import ./process { Lock, SignalState }
-import ./samples { blocking, family_of, file, member, object }
+import ./samples { blocking, connection, family_of, file, listener, member, object }
 import ./signal_trails
 
 const locked = file(9, 1, lock: Lock { is_exclusive: true })
@@ -32,6 +32,20 @@ test "the worst harm comes first, and then the most heirs" {
     "low access_granted 1",
     "low access_granted 1",
   ]
+}
+
+test "a listener comes just after a lock, and a connection ranks as any other socket" {
+  all = [connection(3, 2), listener(4, 3), locked]
+  var deaf = blocking(0, signals.only(signals.term))
+  deaf.files = member(0, all).files
+  family = family_of([Member { ..deaf, parent: none }, deaf])
+  found = rank(family, signal_trails.trace(family) + descriptor_trails.trace(family))
+  expect found.map(entry => "{entry.assessment.rank.name} {entry.assessment.harm.name}")
+    == ["high lock_held", "high address_in_use", "high cannot_be_stopped", "medium socket_held"]
+
+  var fork = member(0, all[..2])
+  fork.status.has_execed = false
+  expect ranked([member(none, all), fork]) == ["medium address_in_use 1", "low socket_held 1"]
 }
 
 test "thin evidence costs a rank" {

@@ -8,7 +8,7 @@ import ./family { Family }
 import ./findings { Finding, Item }
 import ./marks
 import ./process { Descriptor, Socket }
-import ./ranking { Ranked }
+import ./ranking { Harm, Ranked }
 import ./signals
 import ./survey { Gap }
 
@@ -95,6 +95,10 @@ fn explain(family: Family, entry: Ranked, folds_siblings: Bool) -> List<Text> {
 
   blamed = blame.assign(family, entry.finding)
   var lines: List<Text> = [entry.assessment.harm.text]
+  if entry.finding.item is :descriptor(held) and held.is_listener() {
+    lines.push_unique(Harm.address_in_use.text)  // Its harm is another if it holds a lock.
+  }
+
   lines.append(describe_blame(family, blamed))
   if blamed.confidence is :thin { lines.push("The evidence for that is thin.") }
   if busy_lock_remark(entry.finding) is some(remark) { lines.push(remark) }

@@ -50,6 +50,12 @@ test "a socket's title gives its addresses, if they're known" {
     == "Exclusive lock on listener tcp 0.0.0.0:80"
 }
 
+test "a listener's finding says that its address stays in use, even if it holds a lock" {
+  state = file(3, 1, lock: each(none, some(Lock { is_exclusive: true }))).latest
+  held = Descriptor { ..listener(3, 1), first: state, latest: state }
+  expect written([member(none, [held]), member(0, [held])]).count("The address stays in use") == 1
+}
+
 test "what couldn't be seen is reported" {
   gone: Gap = :exited(Status { pid: 7, name: "job", parent: 100 })
   expect written([member(none)], [gone])

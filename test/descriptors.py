@@ -145,7 +145,7 @@ def test_each_kind_of_descriptor():
         worker = spawn()
         ready()
     """) as (pid, _):
-        expect(audit("inspect", pid, status=1), "[medium] Listener tcp 127.0.0.1:", "[medium] Open write end",
+        expect(audit("inspect", pid, status=1), "[high] Listener tcp 127.0.0.1:", "[medium] Open write end",
                "[low] Open read end", "Open eventfd", "Open master side", "Open device /dev/pts/",
                "[medium] Open deleted", "Open named pipe", "odd\ufffd\ufffdname", "9 findings",
                f"readlink /proc/{pid}/fd/9")
