@@ -1,5 +1,5 @@
 // The family tree, as a list in which ancestors come before their descendants.
-import ./process { Files, SignalState, Status }
+import ./process { Files, Protocol, SignalState, Socket, Status }
 
 // A position in a Family's list of members.
 pub type MemberId = Size
@@ -12,7 +12,10 @@ pub data Member {
   files: Files? = none,
 }
 
-pub type Family { pub readonly members: List<Member> = [] }
+pub type Family {
+  pub readonly members: List<Member> = [],
+  listening_ports: Set<(Protocol, u16)> = Set(),  // Those of all the members' listeners.
+}
   // So the tree has no cycles, and a walk up it always ends.
   claim every id in 0..@members.size {
     if @members[id].parent is some(parent) { parent < id }
@@ -23,8 +26,25 @@ pub fn Family.new() -> Family { Family {} }
 pub fn Family.add(edit self, take member: Member) -> MemberId {
   require if member.parent is some(parent) { parent < @members.size }
 
+  if member.files is some(files) {
+    for held in files.descriptors {
+      if held.is_listener() and held.socket is some(socket) and socket.port is some(port) {
+        @listening_ports.add((socket.protocol, port))
+      }
+    }
+  }
+
   @members.push(member)
   @members.size - 1
+}
+
+// Returns the one of a socket's addresses that's likeliest to be the same in another run. For a
+// connection that's the server's end, which is its own if the family listens on that port.
+pub fn Family.steady_address(self, socket: Socket) -> Text {
+  claim result == socket.own or result == socket.far
+
+  is_served = socket.port is some(port) and @listening_ports.has((socket.protocol, port))
+  if is_served { socket.own } else { socket.far else socket.own }
 }
 
 pub fn Family.parent_of(self, id: MemberId) -> MemberId? { @members[id].parent }

@@ -3,13 +3,14 @@ import glob
 import printf
 import ./family { Family }
 import ./findings { Carrier, Finding, Item, Role, times_listed }
-import ./process { Folder }
+import ./process { Folder, Protocol, Purpose, Socket }
 import ./signals { SignalSet, Treatment }
 
 pub type Subject =
   | file(pattern: Text)
   | descriptor(number: Int)
   | lock(number: Int)
+  | socket(Purpose, Protocol, pattern: Text)
   | folder(pattern: Text)
   | signals(Treatment, SignalSet)
 
@@ -30,6 +31,12 @@ pub fn parse(line: Str) -> Mark {
       number = value.parse_digits(10) else fail InvalidMark { text, problem: "expected a number" }
       if kind == "fd" { :descriptor(number) } else { :lock(number) }
     }
+    "listener" | "connection" => {
+      problem = "expected tcp, udp or unix, and then an address"
+      (name, some(address)) = value.cut(' ') else fail InvalidMark { text, problem }
+      protocol = Protocol.from_name(name) else fail InvalidMark { text, problem }
+      :socket(if kind == "listener" { :listener } else { :connection }, protocol, address.trim())
+    }
     "blocked" | "ignored" => {
       set = signals.parse_set(value)
         else fail InvalidMark { text, problem: "expected signals, such as HUP,TERM" }
@@ -37,7 +44,7 @@ pub fn parse(line: Str) -> Mark {
     }
     else => fail InvalidMark {
       text,
-      problem: "expected file, fd, lock, folder, blocked or ignored, and then a value",
+      problem: "expected file, fd, lock, listener, connection, folder, blocked or ignored, and then a value",
     }
   }
 
@@ -66,6 +73,12 @@ pub spec fn Mark.is_about(
     (:lock(number), _) => carrier.number == number and is_lock
     (:file(pattern), :descriptor(held)) =>
       held.path is some(path) and glob.matches_wildcard(pattern, path)
+    (:socket(purpose, protocol, pattern), :descriptor(held)) => not is_lock
+      and held.socket is some(socket)
+      and socket.purpose == purpose
+      and socket.protocol == protocol
+      and (glob.matches_wildcard(pattern, socket.own)
+        or (socket.far is some(far) and glob.matches_wildcard(pattern, far)))
     (:folder(pattern), :folder(folder)) =>
       glob.matches_wildcard(pattern, folder.path else "(unnamed)")
     (:signals(treatment, marked), :signals(how, found)) =>
@@ -86,10 +99,23 @@ fn Mark.covers(self, family: Family, item: Item, is_lock: Bool, carrier: Carrier
       item is :descriptor(held) and held.path is some(path) and glob.matches_wildcard(pattern, path)
     :descriptor(number) => not is_lock and carrier.number == number
     :lock(number) => is_lock and carrier.number == number
+    :socket(purpose, protocol, pattern) => {
+      :descriptor(held) = item else return false
+      socket = held.socket else return false
+      not is_lock
+        and socket.purpose == purpose
+        and socket.protocol == protocol
+        and has_address(socket, pattern)
+    }
     :folder(pattern) => item is :folder(folder) and glob.matches_wildcard(pattern, name_of(folder))
     :signals(treatment, set) =>
       item is :signals(how, found) and how == treatment and (found & ~set) == 0
   }
+}
+
+fn has_address(socket: Socket, pattern: Str) -> Bool {
+  glob.matches_wildcard(pattern, socket.own)
+    or (socket.far is some(far) and glob.matches_wildcard(pattern, far))
 }
 
 fn name_of(folder: Folder) -> Text { folder.path else "(unnamed)" }
@@ -125,6 +151,18 @@ pub proof fn a_lock_is_only_hidden_on_purpose(
       and (held.lock() is not none
         or any carrier in finding.carriers { carrier.has_lock or carrier.has_busy_lock }) {
     mark.subject is :file(_) | :lock(_)
+  }
+}
+
+// So marking a server's port never hides a client that a worker is keeping waiting, or the reverse.
+pub proof fn listeners_and_connections_are_marked_apart(
+  mark: Mark,
+  family: Family,
+  finding: Finding,
+  heir: Carrier,
+) {
+  claim if is_marked([mark], family, finding, heir) and mark.subject is :socket(purpose, _, _) {
+    finding.item is :descriptor(held) and held.socket is some(socket) and socket.purpose == purpose
   }
 }
 
@@ -219,11 +257,14 @@ pub fn apply(marks: [Mark], family: Family, take found: List<Finding>) -> Sorted
 
 // Returns marks that would excuse the heirs of this finding.
 pub fn suggest(family: Family, finding: Finding) -> List<Text> {
-  by_number = if finding.is_about_lock() { "lock" } else { "fd" }
+  is_lock = finding.is_about_lock()
+  by_number = if is_lock { "lock" } else { "fd" }
   Set.of(finding.heirs().map(heir => {
     subject = match finding.item {
       :descriptor(held) => if held.path is some(path) {
         "file {pattern_for(path)}"
+      } else if not is_lock and held.socket is some(socket) {
+        "{socket.purpose.name} {socket.protocol.name} {address_pattern(family.steady_address(socket))}"
       } else {
         "{by_number} {heir.number else panic("a descriptor's carrier has a number")}"
       }
@@ -235,6 +276,12 @@ pub fn suggest(family: Family, finding: Finding) -> List<Text> {
     name = family.members[heir.member].status.name
     if name.is_empty() { subject } else { "{subject} in {pattern_for(name)}" }
   })).keys()
+}
+
+// A Unix socket's name can be a relative path, and so can begin with the word "in".
+fn address_pattern(address: Str) -> Text {
+  pattern = pattern_for(address)
+  if pattern == "in" or pattern.starts_with("in ") { "\\{pattern}" } else { pattern }
 }
 
 // Characters that can't be printed become wildcards, and so does a space that would be trimmed.

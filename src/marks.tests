@@ -4,7 +4,7 @@ import ./family { Member }
 import ./folder_trails
 import ./kernel
 import ./process { Descriptor, Lock, SignalState }
-import ./samples { family_of, file, member, object, outline, working_in }
+import ./samples { connection, family_of, file, listener, member, object, outline, working_in }
 import ./signal_trails
 import ./survey { Survey }
 
@@ -68,6 +68,13 @@ test "mistakes are refused" {
     "blocked 65",
     "lock",
     "lock /a",
+    "listener",
+    "listener sctp *:8080",
+    "listener *:8080",
+    "listener tcp",
+    "listener tcp  in worker",
+    "connection unix ",
+    "connection tcp6 *",
   )
   expect parse(line) fails InvalidMark { .. }
 }
@@ -223,4 +230,83 @@ test "a worker's lock takes a lock mark, even if the daemon was only seen with i
   expect suggest(family, all[0]) == ["lock 3 in worker"]
   expect apply(parse_lines("fd 3\nlock 4\nlock 3 in other"), family, all).open == all
   expect apply(parse_lines("lock 3 in worker"), family, all).open.is_empty()
+}
+
+// A daemon and a worker, which both have these.
+fn sharing(descriptors: [Descriptor]) -> Family {
+  family_of([member(none, descriptors), member(0, descriptors)])
+}
+
+fn unix_socket(number: Int, purpose: Purpose, name: Str) -> Descriptor {
+  Descriptor {
+    ..object(number, number, :socket),
+    socket: Socket { purpose, protocol: :unix, own: name },
+  }
+}
+
+// Returns the numbers of the descriptors that the mark hides.
+fn sockets_hidden_by(line: Str) -> List<Int> {
+  family = sharing([
+    listener(3, 3, 80),
+    listener(4, 4, 80, :udp),
+    connection(5, 5, from: 80, to: 5000),
+    connection(6, 6, from: 6000, to: 80),
+    unix_socket(7, :listener, "/run/ctl"),
+    unix_socket(8, :connection, "/run/ctl"),
+    unix_socket(9, :connection, "(unnamed)"),
+    object(10, 10, :socket),
+  ])
+
+  apply([parse(line)], family, traced(family)).intended.filter_map(gone => gone.carriers[0].number)
+}
+
+test "a socket's mark goes by its purpose, its protocol and either end" {
+  expect sockets_hidden_by("listener tcp *:80") == [3]
+  expect sockets_hidden_by("listener udp   * in work*") == [4]
+  expect sockets_hidden_by("connection tcp *:80") == [5, 6]
+  expect sockets_hidden_by("connection tcp 10.0.0.2:5???") == [5]
+  expect sockets_hidden_by("listener unix *") == [7]
+  expect sockets_hidden_by("connection unix */ctl") == [8]
+  expect sockets_hidden_by("connection unix (unnamed)") == [9]
+  expect sockets_hidden_by("fd 3") == [3]
+  expect sockets_hidden_by(
+    each(
+      "listener tcp *:8",
+      "listener tcp * in other",
+      "connection udp *",
+      "connection tcp * to *",
+      "file *",
+    )
+  ).is_empty()
+}
+
+test "a connection's own end is suggested only if the family listens on that port" {
+  server = each(listener(3, 3, 80), listener(3, 3, 81), listener(3, 3, 80, :udp), connection(3, 3))
+  held = connection(4, 4, from: 80, to: 5000)
+  family = family_of([
+    member(none, [held]),
+    member(0, [held]),
+    member(0, [Descriptor { ..server, number: 0 }]),
+  ])
+  end = if server == listener(3, 3, 80) { "10.0.0.1:80" } else { "10.0.0.2:5000" }
+  expect traced(family).map(found => suggest(family, found)) == [["connection tcp {end} in worker"]]
+}
+
+test "the mark that's suggested for a Unix socket hides it, and no other" (drawn: Text) {
+  purpose = each(Purpose.all)
+  for name in ["in", "in x", " a in b ", "@*?\\", printf.replace_control_chars("{drawn}.")] {
+    family = sharing([unix_socket(3, purpose, name)])
+    expect suggestion_hides(family, family)
+    expect not suggestion_hides(family, sharing([unix_socket(3, purpose, "{name}x")]))
+  }
+}
+
+test "a socket that holds a lock takes a lock mark" {
+  locked = file(3, 1, lock: Lock { is_exclusive: true }).latest
+  family = sharing([
+    Descriptor { ..each(listener(3, 1), connection(3, 1)), first: locked, latest: locked },
+  ])
+  all = traced(family)
+  expect apply(parse_lines("listener tcp *\nconnection tcp *"), family, all).open == all
+  expect suggest(family, all[0]) == ["lock 3 in worker"]
 }

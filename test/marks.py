@@ -15,7 +15,7 @@ def test_the_mark_for_a_socket_leaves_another_workers_lock_reported():
         spawn()
         ready()
     """) as (pid, _):
-        expect(audit("inspect", pid, status=1), "Listener tcp", "--intended 'fd 3 in cat'")
+        expect(audit("inspect", pid, status=1), "Listener tcp", "--intended 'listener tcp 127.0.0.1:")
         expect(audit("inspect", pid, "--intended", "fd 3 in cat", status=1), "1. [high] Exclusive lock",
                "1 finding in 4 processes. 1 more marked as intended.")
 

@@ -1,9 +1,13 @@
 #!/usr/bin/env python3
-"""Leaks real sockets, and checks what they're called."""
+"""Leaks real sockets, and checks how they're named, marked and joined."""
+import os
 import re
+import shlex
 import socket
+import sys
+import textwrap
 
-from harness import audit, daemon, has_namespaces, run_tests
+from harness import audit, daemon, expect, has_namespaces, launch, run_tests
 
 
 def titles(output):
@@ -59,6 +63,9 @@ def test_each_kind_of_socket():
             "Connection unix (unnamed)",
             *[f"Open socket (inode {inode})" for inode in inodes]]), output
         assert "Warning" not in output, output
+        suggested = shlex.split(" ".join(re.findall(r"If it's on purpose: (.*)", output)))
+        assert audit("inspect", pid, *suggested, status=0) == (
+            "0 findings in 2 processes. 11 more marked as intended.\n")
 
 
 def test_ipv6():
@@ -100,6 +107,78 @@ def test_an_outsiders_name_that_imitates_a_row():
     """) as (pid, [inode, name]), socket.socket(socket.AF_UNIX) as imitator:
         imitator.bind(f"\0\n{0:016}: 00000002 00000000 00010000 0001 01 {inode:>5} /false")
         assert titles(audit("inspect", pid, status=1)) == [f"Listener unix @{name}"]
+
+
+def python(code):
+    """Saves a daemon, and returns the command that runs it."""
+    with open("daemon.py", "w") as script:
+        script.write("import os, signal, socket, subprocess, sys, time\n" + textwrap.dedent(code))
+    return ["--settle", "2s", "--", sys.executable, "daemon.py"]
+
+
+SERVER = """
+    listener = socket.create_server(("127.0.0.1", 0))
+    client = socket.create_connection(listener.getsockname())
+    accepted, _ = listener.accept()
+    control = socket.socket(socket.AF_UNIX)
+    control.bind(os.path.abspath("ctl.sock"))
+    control.listen()
+    os.chdir("/")
+    leaked = [listener.fileno(), accepted.fileno(), control.fileno()]
+    workers = [subprocess.Popen(["sleep", "30"], pass_fds=leaked) for _ in range(3)]
+    time.sleep(30)
+"""
+
+
+def test_a_server_that_leaks_two_listeners_and_a_connection():
+    output = launch(*python(SERVER), status=1)
+    os.remove("ctl.sock")
+    port = re.search(r"\[high\] Listener tcp 127.0.0.1:(\d+)\n", output)[1]
+    expect(output, f"[high] Listener unix {os.getcwd()}/ctl.sock\n", "3 findings in 4 processes.",
+           f"3. [medium] Connection tcp 127.0.0.1:{port} to 127.0.0.1:",
+           f"--intended 'connection tcp 127.0.0.1:{port} in sleep'")
+    assert output.count("Passed down by python") == output.count("sleep x3 (") == 3, output
+
+
+def test_marking_its_listeners_leaves_the_connection():
+    output = launch("--intended", "listener tcp 127.0.0.1:*",
+                    "--intended", "listener unix */ctl.sock in sleep", *python(SERVER), status=1)
+    os.remove("ctl.sock")
+    expect(output, "1. [medium] Connection tcp", "1 finding in 4 processes. 2 more marked as intended.")
+
+
+def test_marks_for_udp():
+    if has_ipv6():
+        output = launch("--intended", "listener udp [::1]:*", "--intended", "connection udp *:8125 in sleep",
+                        *python("""
+            os.chdir("/")
+            bound = socket.socket(socket.AF_INET6, socket.SOCK_DGRAM)
+            bound.bind(("::1", 0))
+            metrics = socket.socket(socket.AF_INET, socket.SOCK_DGRAM)
+            metrics.connect(("127.0.0.1", 8125))
+            worker = subprocess.Popen(["sleep", "30"], pass_fds=[bound.fileno(), metrics.fileno()])
+            time.sleep(30)
+        """), status=0)
+        expect(output, "0 findings in 2 processes. 2 more marked as intended.")
+
+
+def test_a_mark_for_a_daemon_in_its_own_network():
+    if has_namespaces():
+        *options, interpreter, script = python("""
+            os.chdir("/")
+            listener = socket.create_server(("0.0.0.0", 8080))
+            worker = subprocess.Popen(["sleep", "30"], pass_fds=[listener.fileno()])
+            time.sleep(30)
+        """)
+        output = launch("--intended", "listener tcp 0.0.0.0:8080 in sleep", *options,
+                        "unshare", "-rn", interpreter, script, status=0)
+        expect(output, "0 findings in 2 processes. 1 more marked as intended.")
+
+
+def test_a_mark_with_another_protocol_is_invalid():
+    output = launch("--intended", "listener sctp *:8080", "sleep", "2", status=2)
+    expect(output, "invalid mark")
+    assert "findings" not in output, output
 
 
 run_tests(globals())
