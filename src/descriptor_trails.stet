@@ -230,7 +230,8 @@ fn fingerprint(held: Descriptor, has_execed: Bool) -> Fingerprint? {
 }
 
 // A carrier with no source still seems to be an heir if it shares the open file with another such
-// process, if an ancestor took its lock, or if a failed daemon left it alone with one.
+// process, if an ancestor took its lock, if a failed daemon left it alone with one, or if it's
+// alone with a listener that could have come through exec.
 fn judge_tops(family: Family, index: Index, after_failure: Bool, edit trail: Finding) {
   claim every who: Int, number: Int {
     trail.times_listing(who, number) == (old trail).times_listing(who, number)
@@ -249,6 +250,8 @@ fn judge_tops(family: Family, index: Index, after_failure: Bool, edit trail: Fin
       found
     } else if after_failure and is_alone and is_stranded(holder, held) {
       Evidence { confidence: :thin, clues: [:left_by_failure] }
+    } else if is_alone and is_left_listener(holder, held, after_failure) {
+      Evidence { confidence: :thin, clues: [:lone_listener] }
     } else {
       weigh_lock_taker(family, carrier.member, held)
     }
@@ -286,6 +289,15 @@ fn is_stranded(holder: Member, held: Descriptor) -> Bool {
     and holder.parent is none
     and held.lock() is not none
     and held.flock()?.taker != holder.status.pid
+}
+
+// Most programs make their own sockets close-on-exec. An orphan with no ancestor left is taken to
+// be the daemon itself, unless that has failed.
+fn is_left_listener(holder: Member, held: Descriptor, after_failure: Bool) -> Bool {
+  held.is_listener()
+    and holder.status.has_execed
+    and not held.closes_on_exec
+    and (holder.parent is not none or (holder.is_orphan and after_failure))
 }
 
 // The kernel only records the taker's ID, which may since have been reused, so this is thin.

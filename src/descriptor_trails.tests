@@ -2,7 +2,7 @@ import ./family { Member }
 import ./kernel { Holding }
 import ./proc_text
 import ./process { OpenState, Pid }
-import ./samples { family_of, file, member, object, outline }
+import ./samples { connection, family_of, file, listener, member, object, outline }
 
 const locked = file(5, 1, lock: Lock { is_exclusive: true, taker: 100 })
 
@@ -482,4 +482,74 @@ test "once an exclusive lock is seen to come or go, its file's flocks change no 
 
   expect outline(trace(busy)) == outline(trace(unlocked))
   expect heirs_of_locks(world, busy) == heirs_of_locks(world, unlocked)
+}
+
+test "a listener that one worker is left with is a finding, if it could have come through exec" {
+  held = listener(3, 1)
+  expect traced([member(none), member(0, [held])]) == ["1 heir thin"]
+  expect traced([member(none), member(0, [held, listener(4, 1)])]) == ["1 heir thin, 1 heir thin"]
+  expect traced([member(none), Member { ..member(0, [held]), is_orphan: true }]) == ["1 heir thin"]
+  expect traced([orphan([]), member(0, [held])]) == ["1 heir thin"]
+  expect left_behind([orphan([held])]) == ["0 heir thin"]
+
+  var fork = member(0, [held])
+  fork.status.has_execed = false
+  expect traced([member(none), fork]).is_empty()
+  expect traced([orphan([held])]).is_empty()
+  expect left_behind([member(none, [held])]).is_empty()
+  for own in [
+    Descriptor { ..held, closes_on_exec: true },
+    listener(each(0..3), 1),
+    connection(3, 1),
+  ] {
+    expect left_behind([member(none), member(0, [own])]).is_empty()
+  }
+}
+
+test "addresses add the listeners that one descendant is left with, and change nothing else" (
+  steps: List<kernel.Step>,
+  after_failure: Bool,
+) {
+  // The daemon opens a listener, starts a worker with it, and closes it.
+  start: List<kernel.Action> = [
+    :open(:epoll),
+    :close(2),
+    :open(:epoll),
+    :close(2),
+    :open(:socket),
+    :fork_and_exec,
+    :close(2),
+  ]
+  world = kernel.run(start.map(action => kernel.Step { who: 0, action }) + steps)
+  family = world.family_with_addresses()
+  holdings = world.holdings()
+  found = trace(family, after_failure)
+  all = reported(holdings, found)
+  before = reported(holdings, trace(world.family(), after_failure))
+  for held in holdings {
+    holder = family.members[held.member]
+    now = all.first_where(entry => entry.truth == held)?.carrier
+    is_left = held.with_address().is_listener()
+      and holdings.all(other => other.open_file != held.open_file or other.member == held.member)
+      and holder.status.has_execed
+      and not held.descriptor.closes_on_exec
+      and holder.status.pid != 100
+      and (after_failure or not family.ancestors(held.member).is_empty())
+    if is_left {
+      expect now?.role == :heir and now?.evidence?.confidence == :thin
+    } else if now?.role != :origin {
+      expect now == before.first_where(entry => entry.truth == held)?.carrier
+    } else {
+      expect not before.any(entry => entry.truth == held and entry.carrier.role is not :origin)
+    }
+  }
+
+  // Sockets that share an address are never taken for copies.
+  for entry in all {
+    if entry.truth.descriptor.target.kind is :socket {
+      expect all.all(
+        other => other.finding != entry.finding or other.truth.open_file == entry.truth.open_file
+      )
+    }
+  }
 }

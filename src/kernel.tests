@@ -2,7 +2,7 @@
 // which descriptors are really copies, and who really forked whom.
 import ./family { Family, Member, MemberId }
 import ./process { Descriptor, FileId, Files, Folder, Lock, OpenState, SignalState, Status }
-import ./samples { file, object }
+import ./samples { connection, file, listener, object }
 
 // There are few of each thing, so that steps often meet. Every epoll instance has the same inode.
 pub type Opening = log | data_file | socket | epoll
@@ -149,7 +149,21 @@ fn Kernel.lock(edit self, who: Size, id: Size, how: Locking) {
 // top if that has exited too.
 pub fn Kernel.family(self) -> Family { @family_as_read(held => held.descriptor) }
 
-// The same, if each descriptor's two readings are what `as_read` makes of it.
+// The same, but sockets have addresses. There are few of those, so that many sockets share one.
+pub fn Kernel.family_with_addresses(self) -> Family { @family_as_read(held => held.with_address()) }
+
+pub fn Holding.with_address(self) -> Descriptor {
+  if @descriptor.target.kind is not :socket { return @descriptor }
+  model = match @open_file % 4 {
+    0 => listener(0, 0, 80)
+    1 | 2 => connection(0, 0, from: 80, to: 5000)
+    else => connection(0, 0, from: 81, to: 5000)
+  }
+
+  Descriptor { ..@descriptor, socket: model.socket }
+}
+
+// Returns what a survey would see if each descriptor's two readings are what `as_read` makes of it.
 pub fn Kernel.family_as_read(self, as_read: fn(Holding) -> Descriptor) -> Family {
   running = @running()
   var family = Family.new()

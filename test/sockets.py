@@ -162,6 +162,34 @@ def test_marks_for_udp():
         expect(output, "0 findings in 2 processes. 2 more marked as intended.")
 
 
+def test_a_listener_that_is_left_with_one_worker():
+    output = launch(*python("""
+        os.chdir("/")
+        listener = socket.create_server(("127.0.0.1", 0))
+        worker = subprocess.Popen(["sleep", "30"], pass_fds=[listener.fileno()])
+        listener.close()
+        time.sleep(30)
+    """), status=1)
+    expect(output, "1. [medium] Listener tcp 127.0.0.1:", "The evidence for that is thin.",
+           "1 finding in 2 processes.")
+    assert re.search(r"python\S* \(\d+\) may once have had it", output), output
+    assert re.search(r"└─ sleep \(\d+\): fd 3, thin", output), output
+
+
+def test_a_worker_with_its_own_listener_on_the_same_address():
+    expect(launch(*python("""
+        script = os.path.abspath(sys.argv[0])
+        os.chdir("/")
+        for number in (signal.SIGPIPE, signal.SIGXFSZ):
+            signal.signal(number, signal.SIG_DFL)
+        port = int(sys.argv[1]) if sys.argv[1:] else 0
+        listener = socket.create_server(("127.0.0.1", port), reuse_port=True)
+        if port == 0:
+            worker = subprocess.Popen([sys.executable, script, str(listener.getsockname()[1])])
+        time.sleep(30)
+    """), status=0), "0 findings in 2 processes.\n")
+
+
 def test_a_mark_for_a_daemon_in_its_own_network():
     if has_namespaces():
         *options, interpreter, script = python("""
