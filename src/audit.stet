@@ -1,6 +1,7 @@
 // Turns a survey into ranked findings.
 import ./descriptor_trails
 import ./folder_trails
+import ./joining
 import ./marks { Mark }
 import ./ranking { Ranked }
 import ./signal_trails
@@ -13,7 +14,7 @@ pub data Audit {
   unused_marks: List<Mark>,
 }
 
-pub fn run(take surveyed: Survey, intended: [Mark]) -> Audit {
+pub fn run(take surveyed: Survey, intended: [Mark], joins_connections: Bool = true) -> Audit {
   claim result.survey.gaps == (old surveyed).gaps and result.survey.family == (old surveyed).family
 
   // No descriptor is in two findings, or twice in one.
@@ -27,15 +28,16 @@ pub fn run(take surveyed: Survey, intended: [Mark]) -> Audit {
     + signal_trails.trace(family)
     + folder_trails.trace(family)
 
-  // Signals are merged after this, so that a mark can pick one signal out of a mask.
+  // Findings are merged after this, so that a mark can pick out one signal or one connection.
   sorted = marks.apply(intended, family, traced)
-  findings = ranking.rank(family, signal_trails.merge(sorted.open))
-  Audit {
-    survey: surveyed,
-    findings,
-    intended_count: signal_trails.merge(sorted.intended).size,
-    unused_marks: sorted.unused,
+  var open = signal_trails.merge(sorted.open), hidden = signal_trails.merge(sorted.intended)
+  if joins_connections {
+    open = joining.join_connections(family, open)
+    hidden = joining.join_connections(family, hidden.map(finding => finding.unmarked()))
   }
+
+  findings = ranking.rank(family, open)
+  Audit { survey: surveyed, findings, intended_count: hidden.size, unused_marks: sorted.unused }
 }
 
 pub fn Audit.exit_code(self) -> u8 {

@@ -2,7 +2,7 @@
 import printf
 import ./blame { Culprit }
 import ./family { Family, MemberId }
-import ./findings { Carrier, Finding }
+import ./findings { Carrier, Finding, Role }
 
 const max_listed_pids = 4
 
@@ -17,6 +17,9 @@ pub fn name_group(family: Family, ids: [MemberId]) -> Text {
 
 type Tree {
   notes: Map<MemberId, Text>,  // What to say about each process that's drawn.
+  // How many descriptors each has of joined connections. It's not in the notes, so siblings can
+  // fold.
+  counts: Map<MemberId, Int>,
   children: Map<MemberId, List<MemberId>>,
   folds_siblings: Bool,
 }
@@ -27,7 +30,17 @@ pub fn draw(
   culprit: Culprit,
   folds_siblings: Bool,
 ) -> List<Text> {
-  var tree = Tree { notes: notes_for(family, finding, culprit), children: Map(), folds_siblings }
+  var tree = Tree {
+    notes: notes_for(family, finding, culprit),
+    counts: Map(),
+    children: Map(),
+    folds_siblings,
+  }
+
+  if finding.item is :connections(_, _, _) {
+    for carrier in finding.carriers { tree.counts.increment(carrier.member) }
+  }
+
   var roots = List<MemberId>(), lines = List<Text>()
   for id in tree.notes.keys().sorted() {
     if family.parent_of(id) is some(parent) and tree.notes.has(parent) {
@@ -44,10 +57,12 @@ pub fn draw(
 // Covers the carriers, and the processes that the item must have passed through to reach them.
 fn notes_for(family: Family, finding: Finding, culprit: Culprit) -> Map<MemberId, Text> {
   var notes = Map<MemberId, Text>()
-  for carrier in finding.carriers {
-    edit note = notes.get_or_insert(carrier.member, "")
-    if not note.is_empty() { note.add("; ") }
-    note.add(describe(carrier))
+  for id, own in finding.carriers.group_by(carrier => carrier.member) {
+    notes[id] = if finding.item is :connections(_, _, _) {
+      verdict_on(own.max_by(carrier => gravity(carrier.role)) else panic("a group isn't empty"))
+    } else {
+      own.map(carrier => describe(carrier)).join("; ")
+    }
   }
 
   former = if culprit is :former_carrier(id) { id } else { none }
@@ -66,13 +81,31 @@ fn notes_for(family: Family, finding: Finding, culprit: Culprit) -> Map<MemberId
 
 fn describe(carrier: Carrier) -> Text {
   holding = if carrier.number is some(number) { "fd {number}" } else { "has it" }
-  found = carrier.evidence else return holding
+  holding + verdict_on(carrier)
+}
+
+// Returns the words that follow what a process holds.
+fn verdict_on(carrier: Carrier) -> Text {
+  found = carrier.evidence else return ""
   match carrier.role {
-    :intended => "{holding}, marked as intended"
-    :standard_stream => "{holding}, a standard stream"
-    :origin | :heir =>
-      "{holding}, {found.confidence.name}: {found.clues.map(clue => clue.text).join(", ")}"
+    :intended => ", marked as intended"
+    :standard_stream => ", a standard stream"
+    :origin | :heir => ", {found.confidence.name}: {found.clues.map(clue => clue.text).join(", ")}"
   }
+}
+
+table gravity(role: Role) -> Int {
+  :heir            => 3
+  :intended        => 2
+  :standard_stream => 1
+  :origin          => 0
+}
+
+// Says how many descriptors of joined connections each of these processes has, if it has any.
+fn Tree.counted(self, group: [MemberId]) -> Text {
+  counts = group.filter_map(id => @counts.get(id))
+  (some(fewest), some(most)) = (counts.min(), counts.max()) else return ""
+  "{if fewest < most { "{fewest} to " } else { "" }}{most.with_noun("descriptor", "descriptors")}"
 }
 
 fn Tree.group(self, family: Family, ids: [MemberId]) -> List<List<MemberId>> {
@@ -95,7 +128,7 @@ fn Tree.draw_group(
   edit lines: List<Text>,
 ) {
   orphan = if family.members[group[0]].is_orphan { ", orphaned" } else { "" }
-  lines.push("{branch}{name_group(family, group)}{orphan}: {@notes[group[0]]}")
+  lines.push("{branch}{name_group(family, group)}{orphan}: {@counted(group)}{@notes[group[0]]}")
 
   var children = List<MemberId>()
   for id in group {

@@ -1,15 +1,19 @@
 // A finding is one thing that seems to have been inherited, with all the processes that carry it.
 import ./evidence { Evidence }
 import ./family { Member, MemberId }
-import ./process { Descriptor, Folder }
+import ./process { Descriptor, Folder, Protocol }
 import ./signals { SignalSet, Treatment }
 
-pub type Item = descriptor(Descriptor) | signals(Treatment, SignalSet) | folder(Folder)
+pub type Item =
+  | descriptor(Descriptor)
+  | connections(Protocol, address: Text, count: Int)  // Several that were joined, after any marks.
+  | signals(Treatment, SignalSet)
+  | folder(Folder)
 
 // Returns true if the part of the process that could have this item was read.
 pub fn Item.is_visible_in(self, member: Member) -> Bool {
   match self {
-    :descriptor(_) | :folder(_) => member.files is not none
+    :descriptor(_) | :connections(_, _, _) | :folder(_) => member.files is not none
     :signals(_, _) => member.signals is not none
   }
 }
@@ -41,6 +45,16 @@ pub fn Finding.is_about_lock(self) -> Bool {
 }
 
 pub fn Finding.heirs(self) -> List<Carrier> { @carriers.filter(carrier => carrier.role is :heir) }
+
+// Returns the finding as it was before any marks.
+pub fn Finding.unmarked(self) -> Finding {
+  var finding = copy self
+  for edit carrier in finding.carriers {
+    if carrier.role is :intended { carrier.role = :heir }
+  }
+
+  finding
+}
 
 // Says that there's nothing better than thin evidence against any heir.
 pub spec fn Finding.is_all_thin(self) -> Bool {

@@ -14,7 +14,7 @@ import ./survey { Processes, Survey }
 data Options {
   intended: List<Text>,  // don't report this, as in 'file /var/log/* in worker'
   intended_file: List<cli.File>,  // read such marks from a file, one on each line
-  expand: Bool,  // give each process its own line, even if it's just like its siblings
+  expand: Bool,  // give each process its own line, and each connection its own finding
   command: Command,
 }
 
@@ -77,7 +77,7 @@ fn run(options: Options) -> u8 {
     fail Refusal { message: "it exited before it could be inspected" }
   }
 
-  audited = audit.run(surveyed, intended)
+  audited = audit.run(surveyed, intended, joins_connections: not options.expand)
   io.write_stdout(report.write(audited, folds_siblings: not options.expand))
   if options.command is :launch(_, _, _) {
     io.write_stdout(report.left_running(audited.survey.family))

@@ -268,6 +268,7 @@ pub fn suggest(family: Family, finding: Finding) -> List<Text> {
       } else {
         "{by_number} {heir.number else panic("a descriptor's carrier has a number")}"
       }
+      :connections(protocol, address, _) => "connection {protocol.name} {address_pattern(address)}"
       :folder(folder) => "folder {pattern_for(name_of(folder))}"
       :signals(treatment, set) =>
         "{treatment.name} {signals.list(set).map(signal => signals.name(signal)).join(",")}"

@@ -60,6 +60,7 @@ table discount(rank: Rank, is_doubtful: Bool) -> Rank {
 fn harm_of(family: Family, finding: Finding) -> Harm {
   match finding.item {
     :descriptor(held) => harm_of_descriptor(held)
+    :connections(_, _, _) => :socket_held
     :folder(folder) => if folder.is_deleted { :folder_gone } else { :mount_busy }
     :signals(treatment, set) => {
       var pending: SignalSet = 0

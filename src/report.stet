@@ -41,6 +41,7 @@ fn lines_of(audited: Audit, folds_siblings: Bool) -> List<Text> {
 fn title(item: Item) -> Text {
   match item {
     :descriptor(held) => descriptor_title(held)
+    :connections(protocol, address, count) => "{count} connections {protocol.name} {address}"
     :folder(folder) => {
       name = folder.path else "(inode {folder.file.inode})"
       "{if folder.is_deleted { "Deleted working" } else { "Working" }} folder {name}"
@@ -100,6 +101,10 @@ fn explain(family: Family, entry: Ranked, folds_siblings: Bool) -> List<Text> {
   }
 
   lines.append(describe_blame(family, blamed))
+  if has_shorter_trails(entry.finding, blamed) {
+    lines.push("It wasn't seen with some of them, whose trails end below it.")
+  }
+
   if blamed.confidence is :thin { lines.push("The evidence for that is thin.") }
   if busy_lock_remark(entry.finding) is some(remark) { lines.push(remark) }
   if entry.assessment.is_fork_only {
@@ -114,6 +119,13 @@ fn explain(family: Family, entry: Ranked, folds_siblings: Bool) -> List<Text> {
   options = marks.suggest(family, entry.finding).map(mark => "--intended {shlex.quote(mark)}")
   lines.push("If it's on purpose: {options.join(" ")}")
   lines
+}
+
+// A process can be named both for connections that it has and for others that it may once have had.
+fn has_shorter_trails(finding: Finding, blamed: Blame) -> Bool {
+  finding.item is :connections(_, _, _)
+    and blamed.culprit is :carriers(named, _)
+    and finding.carriers.any(carrier => carrier.source is none and not named.has(carrier.member))
 }
 
 fn busy_lock_remark(finding: Finding) -> Text? {

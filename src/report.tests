@@ -56,6 +56,35 @@ test "a listener's finding says that its address stays in use, even if it holds 
   expect written([member(none, [held]), member(0, [held])]).count("The address stays in use") == 1
 }
 
+test "joined connections show each process once, and siblings fold whichever they hold" {
+  all = [3, 4, 5, 6].map(number => connection(number, number))
+  members = [
+    member(none, all[..3], "daemon"),
+    member(0, all[..1]),
+    member(0, all[1..]),
+    member(0, [connection(0, 3), all[3]]),
+    member(0, all[..2], "helper"),
+    member(0, [], "shell"),
+    member(5, all[2..3], "job"),
+  ]
+
+  expect written(members, intended: "connection tcp * in helper") == """
+    1. [medium] 4 connections tcp 10.0.0.2:5000
+       Its port or connection stays open until every one of them has closed it.
+       Passed down by daemon (100). The trail ends there: nothing above it was inspected.
+       It wasn't seen with some of them, whose trails end below it.
+         daemon (100): 3 descriptors
+         ├─ worker x3 (101, 102, 103): 1 to 3 descriptors, strong: the very same kernel object
+         ├─ helper (104): 2 descriptors, marked as intended
+         └─ shell (105): doesn't have it now
+            └─ job (106): 1 descriptor, strong: the very same kernel object
+       If it's on purpose: --intended 'connection tcp 10.0.0.2:5000 in worker' --intended 'connection tcp 10.0.0.2:5000 in job'
+
+    1 finding in 7 processes.
+
+    """
+}
+
 test "what couldn't be seen is reported" {
   gone: Gap = :exited(Status { pid: 7, name: "job", parent: 100 })
   expect written([member(none)], [gone])

@@ -22,7 +22,8 @@ def finding(title):
 
 
 expect(finding("lock on"), "1. [high]", "Passed down by leaky-daemon", "worker x40")
-expect(finding("Blocked SIGTERM"), "2. [high]", "passed down by supervisor", "worker x40")
+expect(finding("Listener tcp 127.0.0.1:"), "2. [high]", "Passed down by leaky-daemon", "worker x40")
+expect(finding("Blocked SIGTERM"), "3. [high]", "passed down by supervisor", "worker x40")
 expect(finding("pipe"), "no ancestor was seen with it", "helper x2")
 expect(finding("Working folder"), "passed down by leaky-daemon")
 expect(finding("daemon.log"), "Possibly passed down by leaky-daemon")

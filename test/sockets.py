@@ -190,6 +190,29 @@ def test_a_worker_with_its_own_listener_on_the_same_address():
     """), status=0), "0 findings in 2 processes.\n")
 
 
+def test_a_channel_for_each_of_forty_workers():
+    command = python("""
+        os.chdir("/")
+        for number in (signal.SIGPIPE, signal.SIGXFSZ):
+            signal.signal(number, signal.SIG_DFL)
+        channels = []
+        for _ in range(40):
+            ours, theirs = socket.socketpair()
+            if os.fork() == 0:
+                ours.close()
+                time.sleep(30)
+                os._exit(0)
+            theirs.close()
+            channels.append(ours)
+        time.sleep(30)
+    """)
+    output = launch(*command, status=1)
+    expect(output, "1. [low] 39 connections unix (unnamed)\n", "Passed down by python", " x39 (",
+           "1 finding in 41 processes.")
+    assert len(output.splitlines()) <= 15, output
+    assert titles(launch("--expand", *command, status=1)) == ["Connection unix (unnamed)"] * 39
+
+
 def test_a_mark_for_a_daemon_in_its_own_network():
     if has_namespaces():
         *options, interpreter, script = python("""
