@@ -16,15 +16,19 @@ pub data Row {
 // Returns the sockets that the rows leave no doubt about, by their inodes.
 pub fn settle(rows: [Row]) -> Map<Int, Socket> {
   // No socket is given another's addresses, or any that a row which can't be an imitation denies.
-  claim every inode, socket in result {
-    (any row in rows { row.inode == inode and row.socket == socket }) and every row in rows {
-      if row.inode == inode and row.maybe_inside is none { row.socket == socket }
-    }
-  }
+  claim every inode, socket in result { is_borne_out(rows, inode, socket) }
 
   var known = Map<Int, Socket>(), cut_short = Set<Int>()
   for inode, own in rows.group_by(row => row.inode) {
+    invariant every done, found in known { is_borne_out(rows, done, found) }
+
     socket = agreed_by(own)
+    prove every row in own { rows.has(row) and row.inode == inode }
+    prove every row in rows {
+      if row.inode == inode { own.has(row) }
+    }
+
+    prove if socket is some(found) { is_borne_out(rows, inode, found) }
     if socket is some(found) { known[inode] = found }
     for row in own {
       if row.socket != socket and row.maybe_inside is some(imitator) { cut_short.add(imitator) }
@@ -35,8 +39,20 @@ pub fn settle(rows: [Row]) -> Map<Int, Socket> {
   known
 }
 
+spec fn is_borne_out(rows: [Row], inode: Int, socket: Socket) -> Bool {
+  (any row in rows { row.inode == inode and row.socket == socket }) and every row in rows {
+    if row.inode == inode and row.maybe_inside is none { row.socket == socket }
+  }
+}
+
 // Takes the rows about one socket. Those that could be imitations only count if there's no other.
 fn agreed_by(rows: [Row]) -> Socket? {
+  claim if result is not none {
+    (any row in rows { row.socket == result }) and every row in rows {
+      if row.maybe_inside is none { row.socket == result }
+    }
+  }
+
   best = try (rows.first_where(row => row.maybe_inside is none) else rows.first())
   is_agreed = rows.all(row => {
     row.socket == best.socket or (best.maybe_inside is none and row.maybe_inside is not none)
