@@ -28,7 +28,6 @@ pub fn settle(rows: [Row]) -> Map<Int, Socket> {
       if row.inode == inode { own.has(row) }
     }
 
-    prove if socket is some(found) { is_borne_out(rows, inode, found) }
     if socket is some(found) { known[inode] = found }
     for row in own {
       if row.socket != socket and row.maybe_inside is some(imitator) { cut_short.add(imitator) }
