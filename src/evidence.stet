@@ -30,7 +30,7 @@ pub table Clue        | text: Str {
   indirect            | "but the parent wasn't seen with it"
   lock_taken_above    | "the lock was taken under an ancestor's process ID"
   left_by_failure     | "the daemon failed, and this orphan wasn't seen to take the lock"
-  lone_listener       | "no other process has this listener, but it isn't close-on-exec"
+  lone_listener       | "nobody else was seen with this listener, but it isn't close-on-exec"
   same_setting        | "set in its ancestor too"
   same_folder         | "same inode"
   only_some_threads   | "but only some of the parent's threads block it"
