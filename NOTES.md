@@ -83,9 +83,10 @@
 - If the auditor already has children when it launches a daemon, as after a shell's `exec`, it only
   takes orphans in the daemon's session, and warns of any others by their IDs.
 - Addresses are looked up between the two readings, in the network namespace of each thread in the
-  family, and in the auditor's own if a socket is in none of those. A namespace whose tables can't
-  be read gets one warning for each such table. A family with no sockets needs none.
-- A socket that /proc gives conflicting addresses for is shown by inode.
+  family, and in the auditor's own if a socket is in none of those. If a table can't be read, the
+  warning names the first process in that namespace. A family with no sockets needs none.
+- A socket that /proc gives conflicting rows for is shown by inode, unless the others could be part
+  of a name and one couldn't. So is a socket whose name seems to have imitated a row.
 - A Unix connection has only its own name, since /proc doesn't give its peer's. So a client's end is
   usually `(unnamed)`. A character that can't be printed is shown, and matched, as U+FFFD.
 - An IPv4 address on an IPv6 socket is shown as in `[::ffff:10.0.0.2]:80`.

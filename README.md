@@ -17,9 +17,10 @@ The demo's report begins like this:
          └─ supervisor (19701): fd 9, strong: the same exclusive lock
             └─ worker x40 (19707, 19709, 19710, 19711, ...): fd 9, strong: the same exclusive lock
 
-`--expand` gives every process its own line. `launch` waits for `--settle` (1s) before it looks,
-follows a daemon that forks twice, and **leaves it running**. The daemon's output is discarded,
-unless you pass `--output FILE`. Put options before the daemon's command.
+`--expand` gives every process its own line, and every connection its own finding. `launch` waits
+for `--settle` (1s) before it looks, follows a daemon that forks twice, and **leaves it running**.
+The daemon's output is discarded, unless you pass `--output FILE`. Put options before the daemon's
+command.
 
 It exits with 0 for no findings, 1 for findings, 2 for an error, and 3 if there were no findings but
 part of the family couldn't be read, or the launched process failed.
@@ -28,6 +29,28 @@ A launched process has failed if it's killed, or exits with anything but 0, befo
 over. The report then warns, giving the signal or code. A lock that one orphan is left alone with is
 a finding too, on thin evidence, unless that orphan took it itself. A launched process that exits
 with 0 is taken to be detaching, and one that leaves nothing to inspect is an error.
+
+## Sockets
+A **listener** is a TCP or Unix socket that's listening, a UDP socket that's bound and not connected,
+or a Unix datagram socket with a name. Any other connected TCP, UDP or Unix socket is a
+**connection**, even if its peer has closed. Its own end comes first, and `@` begins an abstract name.
+
+    Listener udp [::1]:53
+    Listener unix /run/app.sock
+    Connection tcp 10.0.0.2:41000 to 10.0.0.5:5432
+    39 connections unix (unnamed)
+
+Addresses are looked up in all of the family's network namespaces. If they can't be read, that's a
+warning, but a kernel without IPv6 needs none.
+
+A listener that only one descendant holds is a finding, on thin evidence, if that process has been
+through exec and the descriptor isn't close-on-exec. An orphan with no ancestor left only counts if
+the launched process failed. **A program that opens its own listener that way looks the same, and
+needs a mark.**
+
+After marks are applied, connections become one finding if the same process is named for them, and
+the same protocol and address are suggested for them. It ranks as the highest of them. Listeners are
+never joined.
 
 ## Marking things as intended
 Each finding ends with the options that would silence it. `--intended-file` reads marks from a file,
@@ -39,14 +62,19 @@ an error if any of the files can't be read.
 | Mark | Covers |
 |-|-|
 | `file /var/log/*` | descriptors open on such a path, locked or not |
-| `fd 3` | that descriptor number in the child, as for a listening socket, but never a lock |
+| `listener tcp *:8080` | `tcp`, `udp` or `unix` listeners with such an address, but never a lock |
+| `connection unix @control` | connections with such an address at either end, but never a lock |
+| `fd 3` | that descriptor number in the child, as for a pipe, but never a lock |
 | `lock 9` | that descriptor number in the child, only in a finding about a lock |
 | `blocked TERM,USR1`, `ignored PIPE` | those signals |
 | `folder /srv/app` | that working folder |
 
 End a mark with `in worker` to limit it to processes of that name, which Linux cuts to 15 bytes.
-Names and paths can use `*` and `?`. A backslash makes the next character an ordinary one, as in
-`file /srv/work \in progress`.
+Names, paths and addresses can use `*` and `?`. A backslash makes the next character an ordinary one,
+as in `file /srv/work \in progress`.
+
+An address is matched as it's shown. For a TCP or UDP connection, the report suggests its own end if
+a listener in the family has that protocol and port, and otherwise the far end.
 
 ## Evidence and rank
 Two descriptors are only related if they have the same inode, mount and flags, apart from flags that
@@ -65,9 +93,9 @@ If an exclusive lock comes or goes between any process's two readings, neither i
 would conflict with it counts in that audit. Those descriptors are weighed as unlocked, and their
 findings say that the lock kept changing. It still takes a `file` or `lock` mark to hide one.
 
-Locks and SIGTERM rank **high**. Sockets, write ends of pipes, deleted files and folders, other
-blocked signals, and an ignored SIGHUP, SIGINT, SIGQUIT or SIGCHLD rank **medium**, and the rest
-**low**. A finding drops a rank if its evidence is thin, or if only plain forks have it.
+Locks, listeners and SIGTERM rank **high**. Other sockets, write ends of pipes, deleted files and
+folders, other blocked signals, and an ignored SIGHUP, SIGINT, SIGQUIT or SIGCHLD rank **medium**,
+and the rest **low**. A finding drops a rank if its evidence is thin, or if only plain forks have it.
 
 ## What it can't see
 - `inspect` can't find a process that was orphaned and adopted outside the family. `launch` can.
@@ -97,8 +125,15 @@ blocked signals, and an ignored SIGHUP, SIGINT, SIGQUIT or SIGCHLD rank **medium
     standard stream, or if nothing but the lock would have given it away.
   - A lock that's held throughout seems to change if its range grows or shrinks, if a process
     replaces its copy with a new open under the same number, or if its taker exits in a container.
-- Sockets and deleted files are shown by inode. For a deleted file, the report gives a `readlink`
-  command that prints its old name.
+- A socket that's neither a listener nor a connection is shown by inode. So is one that /proc doesn't
+  list, such as a TCP connection that has been reset, or a socket from a network namespace that
+  neither the auditor nor anyone in the family is in. If only one process has it, it isn't reported.
+- A Unix socket has the name that it was bound to, which may be relative, or have been moved since.
+  /proc writes a zero byte in an abstract name as `@`, and doesn't give a peer's name.
+- A Unix socket's name can hold a line break, and then imitate a row of /proc/net/unix. That's only
+  caught if the row is about one of the family's sockets that /proc really lists. Otherwise an
+  unlisted socket can be given a false address, and the imitator's name is cut at the break.
+- Deleted files are shown by inode. The report gives a `readlink` command that prints the old name.
 - It needs the right to trace the processes, and a kernel that has /proc/PID/task/TID/children.
 
 It reads about 10,000 descriptors a second.
@@ -118,6 +153,14 @@ reason. A child's exact copy of its parent's descriptor is always matched, unles
 close-on-exec, and so is any copy of a socket, an eventfd or a terminal master. That a match then
 becomes a finding is only tested. So is setting busy locks aside beforehand, and that a lock which
 is held throughout is still reported.
+
+**Sockets.** It's proved that a socket is only given addresses from a row with its own inode, and
+never ones that differ from those on a row which can't be an imitation. A `listener` mark is proved
+to cover only listeners, and a `connection` mark only connections. It's proved that joining keeps
+every carrier of every finding as it was, and so loses no heir. Parsing the tables, telling which
+rows could be imitations, searching the namespaces and warning of a table that can't be read are
+only tested. So are titles, ranks, suggested marks, which connections are joined, and finding a
+listener that one worker is left with.
 
 **Signals and folders.** It's proved that once a child has been found to block or ignore a signal as
 its parent does, no signalfd or other doubt clears it while that signal is waiting to get in. A
@@ -142,8 +185,8 @@ tested, against a model with dups, locks, execs and orphans.
 **Marks.** It's proved that applying marks excuses just the heirs that they cover, and changes
 nothing else in a finding, and that a finding is kept just if an heir is left. Only a `file` or
 `lock` mark can cover an heir in a finding about a lock. Noting which of a finding's descriptors
-have locks is only tested. Reading a mark, and merging and ranking the findings afterward, are
-tested by comparing audits with and without marks.
+have locks is only tested. Reading a mark, and merging, joining and ranking the findings afterward,
+are tested by comparing audits with and without marks.
 
 **Thin evidence.** It's proved that if the evidence against every heir is thin, the finding is
 assessed below high, and its explanation says "The evidence for that is thin." The word on each
