@@ -1,14 +1,10 @@
 # Notes
 
 ## Open questions
-- **How many do hidden connections count as, in "N more marked as intended"?** As many findings as
-  they would have made. So marking `39 connections` gives "1 more", or "39 more" with `--expand`.
-- **What hides a socket that holds a lock?** Rule 9 outranks the socket marks, so it takes `lock N`,
-  which the report suggests. Such a connection isn't joined with others.
-- **Is a TCP socket that's still connecting a connection?** Not yet, so it's shown by inode.
-- **Can rule 11 hold against a name that's made to deceive?** Not wholly. /proc prints a Unix
-  socket's name as it is, so a name with a line break can imitate a row of the table. That's caught
-  if the row is about one of the family's sockets that /proc lists too. README.md has what's left.
+- **May `--min-rank` leave out a lock?** Its ticket leaves out any finding below the rank, and a lock
+  can rank below high: on thin evidence, if only forks have it, or if it kept changing. But the
+  ticket doesn't lift rules 9 and 10, so they win. A finding about a lock is shown with its usual
+  rank, and fails the audit, until a `file` or `lock` mark hides it.
 
 ## Rules that must always hold
 1. No process is blamed just because it has a file of the same name open.
@@ -27,9 +23,13 @@
 10. A leaked lock that's held throughout the inspection is still reported, whatever other locks come
     and go.
 11. A socket is only ever shown or marked by addresses that it really has. Sharing an address never
-    makes two sockets count as copies of one.
+    makes two sockets count as copies of one. The one exception is a socket that /proc doesn't list,
+    for which another socket's name imitates a row, as README.md describes.
 12. A `listener` mark never hides a connection, nor a `connection` mark a listener.
 13. Joining connections never loses an heir.
+14. A finding that's shown reads just as it does without `--min-rank`, apart from its number.
+15. Every finding that would be shown without `--min-rank` is either shown or counted as left out,
+    and never both.
 
 ## Other rules that a user would notice
 - The audit is of the family as it was when the inspection began. Later processes, zombies and the
@@ -75,6 +75,12 @@
   there's no path, the report suggests `lock N` for such a finding, and `fd N` for any other that
   isn't about a listener or a connection. No mark names one pipe.
 - A finding is hidden once marks cover all of its heirs. A mark that matches nothing gets a note.
+- A socket that holds a lock takes `lock N`, and not a socket's mark. It isn't joined with others.
+- Connections that marks hide, or that `--min-rank` leaves out, count as the findings that they would
+  have made. So `39 connections` gives "1 more", or "39 more" with `--expand`.
+- A finding that marks hide counts as marked whatever its rank, and those marks get no note.
+- `--min-rank` leaves out no warning or note. If it leaves out every finding and there's a warning,
+  the exit code is 3.
 - A launched daemon gets its own session, /dev/null as its input, and none of the auditor's other
   descriptors.
 - A launched process that couldn't be inspected gets a warning if it hasn't ended a second later.
@@ -89,6 +95,7 @@
   of a name and one couldn't. So is a socket whose name seems to have imitated a row.
 - A Unix connection has only its own name, since /proc doesn't give its peer's. So a client's end is
   usually `(unnamed)`. A character that can't be printed is shown, and matched, as U+FFFD.
+- A TCP socket that's still connecting isn't yet a connection, so it's shown by inode.
 - An IPv4 address on an IPv6 socket is shown as in `[::ffff:10.0.0.2]:80`.
 - Any listener in the family counts when an end is suggested, even one that's in no finding.
 - Connections that nobody is named for aren't joined. Those that a process may once have had are
