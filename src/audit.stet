@@ -3,7 +3,7 @@ import ./descriptor_trails
 import ./folder_trails
 import ./joining
 import ./marks { Mark }
-import ./ranking { Ranked }
+import ./ranking { Rank, Ranked }
 import ./signal_trails
 import ./survey { Survey }
 
@@ -12,6 +12,8 @@ pub data Audit {
   findings: List<Ranked>,
   intended_count: Size,  // How many findings the marks hid.
   unused_marks: List<Mark>,
+  min_rank: Rank = :low,
+  left_out_count: Size = 0,  // How many findings were left out for ranking below that.
 }
 
 pub fn run(take surveyed: Survey, intended: [Mark], joins_connections: Bool = true) -> Audit {
@@ -38,6 +40,17 @@ pub fn run(take surveyed: Survey, intended: [Mark], joins_connections: Bool = tr
 
   findings = ranking.rank(family, open)
   Audit { survey: surveyed, findings, intended_count: hidden.size, unused_marks: sorted.unused }
+}
+
+// A finding about a lock stays whatever its rank, since only a mark may hide one.
+pub fn Audit.leave_out_below(edit self, min_rank: Rank) {
+  count = @findings.size
+  @findings.retain(entry => {
+    not entry.assessment.rank.is_below(min_rank) or entry.finding.is_about_lock()
+  })
+
+  @min_rank = min_rank
+  @left_out_count += count - @findings.size
 }
 
 pub fn Audit.exit_code(self) -> u8 {

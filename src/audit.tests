@@ -1,6 +1,7 @@
 import ./family { Member, MemberId, Family }
 import ./findings { Item }
 import ./kernel
+import ./process { Descriptor, Lock }
 import ./samples { family_of, file, member }
 import ./survey { Gap }
 
@@ -20,6 +21,40 @@ test "a family that couldn't all be read doesn't get the all-clear" {
 test "nor does a daemon that failed" {
   expect exit_code(is_leaky: false, gaps: [:failed(7, "exited with 1")]) == 3
   expect exit_code(is_leaky: true, gaps: [:failed(7, "exited with 1")]) == 1
+}
+
+fn only_high(members: [Member], gaps: [Gap] = [], intended: Str = "") -> Audit {
+  var audited =
+    run(Survey { family: family_of(members), gaps: copy gaps }, marks.parse_lines(intended))
+  audited.leave_out_below(:high)
+  audited
+}
+
+test "a finding that's left out doesn't fail the audit, but a warning still does" {
+  members = [member(none, [file(3, 1)]), member(0, [file(3, 1)])]
+  expect only_high(members).exit_code() == 0
+  expect only_high(members, [:unreadable(7, "denied")]).exit_code() == 3
+  expect only_high(members, [:failed(7, "exited with 1")]).exit_code() == 3
+}
+
+fn expect_shown_until_marked(members: [Member], gaps: [Gap] = []) {
+  audited = only_high(members, gaps)
+  expect audited.findings is [entry] and entry.assessment.rank is not :high
+  expect audited.left_out_count == 0 and audited.exit_code() == 1
+  for mark in ["lock 3", "file *"] { expect only_high(members, gaps, mark).findings.is_empty() }
+}
+
+test "a lock that ranks below high fails the audit until it's marked" {
+  locked = file(3, 1, lock: Lock { is_exclusive: true, taker: 99 })
+  var fork = member(0, [locked])
+  fork.status.has_execed = false
+  expect_shown_until_marked([member(none, [locked]), fork])
+
+  orphan = Member { ..member(none, [locked]), is_orphan: true }
+  expect_shown_until_marked([orphan], [:failed(99, "exited with 1")])
+
+  busy = Descriptor { ..locked, first: file(3, 1).first }
+  expect_shown_until_marked([member(none, [busy]), member(0, [busy])])
 }
 
 // Returns the family with a second copy of `top` and all its descendants, as if its parent had

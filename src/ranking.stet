@@ -7,6 +7,8 @@ import ./signals { SignalSet, Treatment }
 
 pub type Rank = high | medium | low
 
+pub fn Rank.is_below(self, other: Rank) -> Bool { Int(self) > Int(other) }
+
 // Findings of one rank are listed in this order.
 pub table Harm      | rank: Rank | text: Str {
   stop_waiting      | :high      | "A process has been asked to stop, and the signal is still waiting to get in."

@@ -180,6 +180,10 @@ fn summary(audited: Audit) -> Text {
     text.add(" {audited.intended_count} more marked as intended.")
   }
 
+  if audited.left_out_count > 0 {
+    text.add(" {audited.left_out_count} more ranked below {audited.min_rank.name}.")
+  }
+
   if audited.survey.gaps.any(gap => gap is :unreadable(_, _)) {
     text.add(" Part of the family couldn't be read, so there may be more.")
   } else if audited.survey.has_failed_daemon() {

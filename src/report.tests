@@ -1,12 +1,15 @@
 import ./family { Member }
 import ./kernel { Kernel }
 import ./process { Lock, Status }
+import ./ranking { Rank }
 import ./samples { connection, family_of, file, listener, member, object }
 import ./survey { Survey }
 
-fn written(members: [Member], gaps: [Gap] = [], intended: Str = "") -> Text {
+fn written(members: [Member], gaps: [Gap] = [], intended: Str = "", min_rank: Rank = :low) -> Text {
   surveyed = Survey { family: family_of(members), gaps: copy gaps }
-  write(audit.run(surveyed, marks.parse_lines(intended)), folds_siblings: true)
+  var audited = audit.run(surveyed, marks.parse_lines(intended))
+  audited.leave_out_below(min_rank)
+  write(audited, folds_siblings: true)
 }
 
 test "a whole report" {
@@ -154,6 +157,26 @@ test "what's marked as intended is counted, and a stale mark is pointed out" {
       """
 }
 
+test "what ranks too low is counted after what's marked, and before any doubt" {
+  all = [file(3, 1), file(4, 2), connection(5, 5), connection(6, 6)]
+  expect written([member(none, all), member(0, all)], [:unreadable(8, "denied")], "fd 3", :high)
+    == """
+      Warning: process 8: denied.
+      0 findings in 2 processes. 1 more marked as intended. 2 more ranked below high. Part of the family couldn't be read, so there may be more.
+
+      """
+}
+
+test "a finding is left out by the rank that it has after marks" {
+  held = [listener(3, 1)]
+  var fork = member(0, held, "fork")
+  fork.status.has_execed = false
+  members = [member(none, held), member(0, held), fork]
+  expect written(members, min_rank: :high) == written(members)
+  expect written(members, intended: "fd 3 in worker", min_rank: :high)
+    == "0 findings in 3 processes. 1 more ranked below high.\n"
+}
+
 // Returns the numbers that are alone or listed in parentheses, as in "worker x2 (101, 102)".
 fn pids_in(line: Str) -> List<Int> {
   line.split('(')
@@ -248,5 +271,51 @@ test "whoever took a lock and is still above all who hold it is named" (
     if entry.finding.carriers.all(carrier => family.ancestors(carrier.member).has(taker)) {
       expect pids_in(explain(family, entry, folds_siblings: false)[1]) == [pid]
     }
+  }
+}
+
+// Makes the report for a lowest rank from the text of the whole one. The model's locks are on
+// files.
+fn cut_down(whole: Str, min_rank: Rank) -> Text {
+  wanted: List<Text> = match min_rank {
+    :high => ["[high]"]
+    :medium => ["[high]", "[medium]"]
+    :low => return whole
+  }
+
+  parts = whole.split_text("\n\n").list()
+  var text = "", shown = 0, left_out = 0
+  for part in parts[..parts.size - 1] {
+    body = part.cut(' ').1 else panic("a finding begins with its number")
+    if wanted.any(rank => body.starts_with(rank)) or body.contains(" lock on file ") {
+      shown += 1
+      text.add("{shown}. {body}\n\n")
+    } else {
+      left_out += 1
+    }
+  }
+
+  ending = parts[parts.size - 1].lines()
+  for note in ending[..ending.size - 1] { text.add("{note}\n") }
+  rest = ending[ending.size - 1].cut_text(" in ").1 else panic("the summary counts processes")
+  text.add("{shown} finding{if shown == 1 { "" } else { "s" }} in {rest}")
+  if left_out > 0 { text.add(" {left_out} more ranked below {min_rank.name}.") }
+  "{text}\n"
+}
+
+test "a report with a lowest rank is the whole one, less the findings that it counts" (
+  steps: List<kernel.Step>,
+  mark_choice: u8,
+  expand: Bool,
+) {
+  choices = ["", "fd 3", "fd 4 in odd", "file * in odd", "folder *", "blocked TERM in odd"]
+  intended = marks.parse_lines(choices[Int(mark_choice) % choices.size])
+  surveyed = Survey { family: kernel.run(steps).family_with_addresses(), gaps: [] }
+  whole = audit.run(surveyed, intended, joins_connections: not expand)
+  whole_text = write(whole, folds_siblings: not expand)
+  for min_rank in Rank.all {
+    var audited = copy whole
+    audited.leave_out_below(min_rank)
+    expect write(audited, folds_siblings: not expand) == cut_down(whole_text, min_rank)
   }
 }
