@@ -23,7 +23,8 @@ The daemon's output is discarded, unless you pass `--output FILE`. Put options b
 command.
 
 It exits with 0 for no findings, 1 for findings, 2 for an error, and 3 if there were no findings but
-part of the family couldn't be read, or the launched process failed.
+part of the family couldn't be read, or the launched process failed. Only findings that are shown
+count, and not those that marks hide or that `--min-rank` leaves out.
 
 A launched process has failed if it's killed, or exits with anything but 0, before the inspection is
 over. The report then warns, giving the signal or code. A lock that one orphan is left alone with is
@@ -96,6 +97,20 @@ findings say that the lock kept changing. It still takes a `file` or `lock` mark
 Locks, listeners and SIGTERM rank **high**. Other sockets, write ends of pipes, deleted files and
 folders, other blocked signals, and an ignored SIGHUP, SIGINT, SIGQUIT or SIGCHLD rank **medium**,
 and the rest **low**. A finding drops a rank if its evidence is thin, or if only plain forks have it.
+
+## Choosing the lowest rank
+`--min-rank RANK` leaves out the findings that rank below `high`, `medium` or `low`, so that they
+don't fail the audit. It works with `inspect` and `launch`. The default is `low`, which shows them all.
+
+    out/inherit-audit launch --min-rank high demo/leaky-daemon
+
+It goes by the rank that a finding would have been shown with, after marks, joining and any drop.
+The summary counts those that were left out, as they would have been shown:
+
+    1 finding in 4 processes. 2 more marked as intended. 3 more ranked below high.
+
+**A finding about a lock is never left out,** even if it has dropped a rank or its lock kept changing.
+It fails the audit until a `file` or `lock` mark hides it. Warnings are never left out either.
 
 ## What it can't see
 - `inspect` can't find a process that was orphaned and adopted outside the family. `launch` can.

@@ -6,6 +6,7 @@ import ./launch { LaunchError }
 import ./marks { InvalidMark, Mark }
 import ./process { Pid }
 import ./procfs
+import ./ranking { Rank }
 import ./report
 import ./survey { Processes, Survey }
 
@@ -14,6 +15,7 @@ import ./survey { Processes, Survey }
 data Options {
   intended: List<Text>,  // don't report this, as in 'file /var/log/* in worker'
   intended_file: List<cli.File>,  // read such marks from a file, one on each line
+  min_rank: Text = "low",  // high, medium or low: leave out findings below this, except for locks
   expand: Bool,  // give each process its own line, and each connection its own finding
   command: Command,
 }
@@ -29,7 +31,10 @@ data Launch {
 }
 
 Launch is cli.Cli
-Options is cli.Cli { intended as "--intended MARK", command as "COMMAND" }
+
+Options is cli.Cli {
+  intended as "--intended MARK", min_rank as "--min-rank RANK", command as "COMMAND"
+}
 
 // The audit couldn't begin.
 data Refusal { message: Text }
@@ -66,6 +71,9 @@ fn run(options: Options) -> u8 {
     every launch.start_and_survey(_, _, _, _) returned seen { not survey.has_warning(seen.gaps) }
   }
 
+  min_rank = Rank.from_name(options.min_rank)
+    else fail Refusal { message: "invalid rank '{options.min_rank}': expected high, medium or low" }
+
   intended = read_marks(options)
   surveyed = match options.command {
     :inspect(pid) => inspect(pid)
@@ -77,7 +85,8 @@ fn run(options: Options) -> u8 {
     fail Refusal { message: "it exited before it could be inspected" }
   }
 
-  audited = audit.run(surveyed, intended, joins_connections: not options.expand)
+  var audited = audit.run(surveyed, intended, joins_connections: not options.expand)
+  audited.leave_out_below(min_rank)
   io.write_stdout(report.write(audited, folds_siblings: not options.expand))
   if options.command is :launch(_, _, _) {
     io.write_stdout(report.left_running(audited.survey.family))
