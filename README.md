@@ -203,6 +203,11 @@ nothing else in a finding, and that a finding is kept just if an heir is left. O
 have locks is only tested. Reading a mark, and merging, joining and ranking the findings afterward,
 are tested by comparing audits with and without marks.
 
+**The lowest rank.** It's proved that leaving findings out keeps just those that are of the chosen
+rank or above, or are about a lock, unchanged and in order, and counts just the others. It changes
+no warning, and nothing that's said of marks. Reading the option, the summary's words, and that the
+findings which stay are then printed as before, apart from their numbers, are only tested.
+
 **Thin evidence.** It's proved that if the evidence against every heir is thin, the finding is
 assessed below high, and its explanation says "The evidence for that is thin." The word on each
 heir's own line, weighing a trail by its weakest step, and saying where it ends are only tested.
@@ -210,7 +215,7 @@ heir's own line, weighing a trail by its weakest step, and saying where it ends 
 **What couldn't be read.** It's proved that there's a warning if any process's status was refused,
 if a member's signals or files are missing, or if the children of a process that outlasted the
 reading couldn't be listed. Each warning in an audit has a line in the report. A finished audit's
-exit code is 0 just when it has no findings and no warnings, and a warning from the survey always
+exit code is 0 just when it shows no findings and no warnings, and a warning from the survey always
 gets that far. Noticing a process that's hidden, or is adopted or orphaned midway, is only tested,
 and a hidden one only in simulation.
 

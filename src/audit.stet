@@ -42,8 +42,31 @@ pub fn run(take surveyed: Survey, intended: [Mark], joins_connections: Bool = tr
   Audit { survey: surveyed, findings, intended_count: hidden.size, unused_marks: sorted.unused }
 }
 
+spec fn is_wanted(entry: Ranked, min_rank: Rank) -> Bool {
+  entry.finding.is_about_lock() or match min_rank {
+    :high => entry.assessment.rank is :high
+    :medium => entry.assessment.rank is :high | :medium
+    :low => true
+  }
+}
+
 // A finding about a lock stays whatever its rank, since only a mark may hide one.
 pub fn Audit.leave_out_below(edit self, min_rank: Rank) {
+  // Just the wanted findings stay, unchanged and in order, and just the others are counted.
+  claim @findings == (old @findings).filter(entry => is_wanted(entry, min_rank))
+  claim @findings.size + @left_out_count == (old @findings).size + old @left_out_count
+
+  // No choice of rank loses a lock or a warning, or changes what's said of marks.
+  claim every entry in old @findings {
+    if (entry.finding.item is :descriptor(held) and held.lock() is not none)
+        or any carrier in entry.finding.carriers { carrier.has_lock or carrier.has_busy_lock } {
+      @findings.has(entry)
+    }
+  }
+
+  claim @survey == old @survey
+  claim @intended_count == old @intended_count and @unused_marks == old @unused_marks
+
   count = @findings.size
   @findings.retain(entry => {
     not entry.assessment.rank.is_below(min_rank) or entry.finding.is_about_lock()
