@@ -154,34 +154,44 @@ It fails the audit until a `file` or `lock` mark hides it. Warnings are never le
 It reads about 10,000 descriptors a second.
 
 ## What's proved, and what's tested
-The proofs begin with what has been read from /proc, and end with the report's lines and the exit
-code. Reading and parsing /proc, and printing, are only tested. "Ancestor" below means in the tree
-that was read. That this is the real tree, with nobody from outside the family, is only tested.
+Below, an "heir" is a process that seems to have inherited something by accident, and "ancestor"
+means in the tree that was read. The proofs are about single steps of the audit. These things, which
+several of the rules rely on, are only tested:
+- reading and parsing /proc, combining each process's two readings, and printing;
+- that the tree is the real one, with nobody from outside the family;
+- which rank a finding gets, apart from the rule on thin evidence, and noticing that it's about a
+  lock;
+- **that a leak reaches the report, and as one finding.** That goes for a lock that's held
+  throughout, too. REVIEWS.md has cases where a leak is missed, reported twice or ranked too low.
 
-**Comparing descriptors.** It's proved that their names make no difference. They're never matched
-unless their inodes are the same, and for a regular file, the number, a nonzero offset or a lock
-too. An unlocked file that's idle, and is open for appending or has been read to its end, is only
-matched by its number, on thin evidence. Unlocked regular files at rest at different offsets are
-never matched. Nor are unlocked epoll instances and the like, if one has a watch or setting in both
-readings that the other has in neither, and the inode that they all share is never given as a
-reason. A child's exact copy of its parent's descriptor is always matched, unless it's
-close-on-exec, and so is any copy of a socket, an eventfd or a terminal master. That a match then
-becomes a finding is only tested. So is setting busy locks aside beforehand, and that a lock which
-is held throughout is still reported.
+**Comparing descriptors.** When two descriptors are compared, it's proved that:
+- Their names make no difference.
+- They only match if they have the same inode. Regular files must also share the descriptor number,
+  a nonzero offset or a lock.
+- An unlocked file that's idle, and is open for appending or has been read to its end, only matches
+  by its number, on thin evidence.
+- Unlocked regular files that are idle at different offsets never match.
+- Nor do unlocked epoll instances and the like, if one has a watch or setting in both readings that
+  the other has in neither. The inode that they all share is never given as a reason.
+- Copies of a socket, an eventfd or a terminal master always match.
+- A child's descriptor matches its parent's if the two read just the same both times, unless it's
+  close-on-exec. A real copy may not read the same, if its offset, flags or locks are changing.
+
+Choosing which descriptors to compare, and setting busy locks aside beforehand, are only tested.
 
 **Sockets.** It's proved that a socket is only given addresses from a row with its own inode, and
 never ones that differ from those on a row which can't be an imitation. A `listener` mark is proved
-to cover only listeners, and a `connection` mark only connections. It's proved that joining keeps
-every carrier of every finding as it was, and so loses no heir. Parsing the tables, telling which
-rows could be imitations, searching the namespaces and warning of a table that can't be read are
-only tested. So are titles, ranks, suggested marks, which connections are joined, and finding a
+to cover only listeners, and a `connection` mark only connections. It's proved that joining
+connections loses no heir, and doesn't change the evidence against any. Parsing the tables, telling
+which rows could be imitations, searching the namespaces and warning of a table that can't be read
+are only tested. So are titles, suggested marks, which connections are joined, and finding a
 listener that one worker is left with.
 
 **Signals and folders.** It's proved that once a child has been found to block or ignore a signal as
 its parent does, no signalfd or other doubt clears it while that signal is waiting to get in. A
 descendant that blocks SIGTERM, SIGHUP, SIGINT, SIGQUIT, SIGUSR1 or SIGUSR2, and has it waiting, is
-proved to be weighed as an heir whatever its parent blocks. The rest of their tracing is only
-tested, including that each reaches the report, and only once.
+proved to count as an heir whatever its parent blocks. The rest of tracing signals, and all of
+tracing folders, is only tested.
 
 **Reused IDs.** It's proved that a reading of a process is only kept if, afterward, its ID still
 belongs to a live process that started before the inspection's cutoff. That this keeps processes
@@ -189,9 +199,9 @@ apart is tested, with an exit or a reused ID at every step of a simulated inspec
 
 **Who's named.** It's proved, for descriptors, signals and folders, that a process which is named
 for a finding is an ancestor of one of its heirs, and that if anyone is named, each heir is such a
-process or descends from one. A descriptor's source is always an ancestor. That someone is named
-whenever the inspected or launched process is still there, that it's the highest, and the words of
-that line are only tested.
+process or descends from one. A descriptor is only ever traced back to an ancestor. That someone is
+named whenever the inspected or launched process is still there, that it's the highest, and the
+words of that line are only tested.
 
 **Once.** It's proved that an audit lists no descriptor in two findings, or twice in one, given that
 /proc lists each number once. That all the copies of an open file land in the same finding is only
@@ -199,9 +209,8 @@ tested, against a model with dups, locks, execs and orphans.
 
 **Marks.** It's proved that applying marks excuses just the heirs that they cover, and changes
 nothing else in a finding, and that a finding is kept just if an heir is left. Only a `file` or
-`lock` mark can cover an heir in a finding about a lock. Noting which of a finding's descriptors
-have locks is only tested. Reading a mark, and merging, joining and ranking the findings afterward,
-are tested by comparing audits with and without marks.
+`lock` mark can cover an heir in a finding about a lock. Reading a mark, and merging, joining and
+ranking the findings afterward, are only tested, by comparing audits with and without marks.
 
 **The lowest rank.** It's proved that leaving findings out keeps just those that are of the chosen
 rank or above, or are about a lock, unchanged and in order, and counts just the others. It changes
@@ -213,11 +222,11 @@ assessed below high, and its explanation says "The evidence for that is thin." T
 heir's own line, weighing a trail by its weakest step, and saying where it ends are only tested.
 
 **What couldn't be read.** It's proved that there's a warning if any process's status was refused,
-if a member's signals or files are missing, or if the children of a process that outlasted the
-reading couldn't be listed. Each warning in an audit has a line in the report. A finished audit's
-exit code is 0 just when it shows no findings and no warnings, and a warning from the survey always
-gets that far. Noticing a process that's hidden, or is adopted or orphaned midway, is only tested,
-and a hidden one only in simulation.
+if a process in the audit had signals or files that couldn't be read, or if the children of a
+process that outlasted the reading couldn't be listed. Each warning in an audit has a line in the
+report. A finished audit's exit code is 0 just when it shows no findings and no warnings, and the
+tool never exits with 0 once the inspection has raised a warning. Noticing a process that's hidden,
+or is adopted or orphaned midway, is only tested, and a hidden one only in simulation.
 
 **Only observing.** The build checks that the program has no call to signal a process. The runtime
 lets it write no file but `--output`.
