@@ -509,6 +509,7 @@ test "a listener that one worker is left with is a finding, if it could have com
 test "addresses add the listeners that one descendant is left with, and change nothing else" (
   steps: List<kernel.Step>,
   after_failure: Bool,
+  goes_to_background: Bool,
 ) {
   // The daemon opens a listener, starts a worker with it, and closes it.
   start: List<kernel.Action> = [
@@ -520,7 +521,13 @@ test "addresses add the listeners that one descendant is left with, and change n
     :fork_and_exec,
     :close(2),
   ]
-  world = kernel.run(start.map(action => kernel.Step { who: 0, action }) + steps)
+  workers: List<kernel.Action> = if goes_to_background { [:fork, :exit] } else { [] }
+  world = kernel.run(
+    start.map(action => kernel.Step { who: 0, action })
+      + workers.map(action => kernel.Step { who: 3, action })
+      + steps
+  )
+
   family = world.family_with_addresses()
   holdings = world.holdings()
   found = trace(family, after_failure)
@@ -529,9 +536,11 @@ test "addresses add the listeners that one descendant is left with, and change n
   for held in holdings {
     holder = family.members[held.member]
     now = all.first_where(entry => entry.truth == held)?.carrier
+    programs =
+      [some(held.member), holder.parent].filter_map(id => family.members[try id].files?.executable)
     is_left = held.with_address().is_listener()
       and holdings.all(other => other.open_file != held.open_file or other.member == held.member)
-      and holder.status.has_execed
+      and (holder.status.has_execed or (holder.is_orphan and Set.of(programs).size == 2))
       and not held.descriptor.closes_on_exec
       and holder.status.pid != 100
       and (after_failure or not family.ancestors(held.member).is_empty())

@@ -42,6 +42,7 @@ data Slot { number: Int, open_file: Size, closes_on_exec: Bool = false }
 data Task {
   forked_by: Size? = none,
   has_execed: Bool = true,
+  executable: Int? = 0,  // Its inode, unless it can't be examined.
   has_exited: Bool = false,
   is_unreadable: Bool = false,
   slots: List<Slot> = [],
@@ -81,6 +82,7 @@ fn Kernel.act(edit self, who: Size, action: Action) {
     :exec => {
       task.slots.retain(slot => not slot.closes_on_exec)
       task.has_execed = true
+      task.executable = if who % 5 == 4 { none } else { who % 5 }
       task.is_unreadable = false
     }
     :exit => task = Task { forked_by: task.forked_by, has_exited: true }
@@ -180,6 +182,7 @@ pub fn Kernel.family_as_read(self, as_read: fn(Holding) -> Descriptor) -> Family
       as_read(Holding { member, descriptor: @descriptor(slot), open_file: slot.open_file })
     })
 
+    executable = task.executable.map(inode => FileId { device: 2, inode })
     _ = family.add(Member {
       status: Status {
         pid: 100 + at,
@@ -190,7 +193,7 @@ pub fn Kernel.family_as_read(self, as_read: fn(Holding) -> Descriptor) -> Family
       parent: if is_orphan { running.find(0) } else { parent },
       is_orphan,
       signals: task.signals,
-      files: if task.is_unreadable { none } else { Files { descriptors, folder } },
+      files: if task.is_unreadable { none } else { Files { descriptors, folder, executable } },
     })
   }
 

@@ -123,5 +123,6 @@ pub data Folder { file: FileId, path: Text? = none, is_deleted: Bool = false }
 pub data Files {
   descriptors: List<Descriptor> = [],
   folder: Folder? = none,  // It's none if the process moved to another during the inspection.
+  executable: FileId? = none,  // It's none if it couldn't be examined, or if it changed.
   passing_locks: List<(FileId, Lock)> = [],  // Those on descriptors that only one reading found.
 }

@@ -319,3 +319,33 @@ test "a report with a lowest rank is the whole one, less the findings that it co
     expect write(audited, folds_siblings: not expand) == cut_down(whole_text, min_rank)
   }
 }
+
+test "a finding is put down to forks just if no heir is seen to run another program" (
+  steps: List<kernel.Step>,
+) {
+  // Both workers put themselves in the background. One is a fork, and the other is a helper.
+  start: List<kernel.Action> = [:fork, :exit, :fork, :exit]
+  family =
+    kernel.run(start.map(action => kernel.Step { who: 1, action }) + steps).family_with_addresses()
+  for entry in audit.run(Survey { family, gaps: [] }, []).findings {
+    culprit = blame.assign(family, entry.finding).culprit
+    drawn = chain.draw(family, entry.finding, culprit, folds_siblings: false)
+      .flat_map(line => pids_in(line))
+    programs = Set.of(
+      family.members
+        .filter(other => drawn.has(other.status.pid))
+        .filter_map(other => other.files?.executable)
+    )
+    has_loaded_another = entry.finding.heirs().any(heir => {
+      holder = family.members[heir.member]
+      holder.status.has_execed
+        or (holder.is_orphan and holder.files?.executable is not none and programs.size > 1)
+    })
+
+    lines = explain(family, entry, folds_siblings: true)
+    expect lines.any(line => line.starts_with("Only forks")) != has_loaded_another
+    if has_loaded_another and entry.assessment.confidence is not :thin {
+      expect entry.assessment.rank == entry.assessment.harm.rank
+    }
+  }
+}
