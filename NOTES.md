@@ -56,6 +56,9 @@
   if its lock was taken under the ID of an ancestor that's still running. That ancestor is named.
 - Descriptors that agree in all but their numbers are taken for dups, and share a finding, if they
   lead back to one process, or have a telling offset or a lock with a known taker.
+- An orphan's chain is the processes that are drawn in its finding, marked or not. For a lone
+  listener, that's just its nearest ancestor. Executables are compared by inode, and one that
+  changes between the readings, or can't be examined, counts for nothing and gets no warning.
 - The blame is as sure as the best trail from an heir to the process that's named, and a trail is as
   good as its weakest step. A process is only named for heirs that no mark covers.
 - A signal only counts as blocked if every thread blocks it. A signalfd for it excuses that, unless

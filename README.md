@@ -98,6 +98,10 @@ Locks, listeners and SIGTERM rank **high**. Other sockets, write ends of pipes, 
 folders, other blocked signals, and an ignored SIGHUP, SIGINT, SIGQUIT or SIGCHLD rank **medium**,
 and the rest **low**. A finding drops a rank if its evidence is thin, or if only plain forks have it.
 
+A helper that puts itself in the background forks after its exec. So for rank, and for a lone
+listener, an orphan counts as having been through exec if anyone else in its chain runs a different
+executable. Names don't count, and nor does an executable that can't be examined.
+
 ## Choosing the lowest rank
 `--min-rank RANK` leaves out the findings that rank below `high`, `medium` or `low`, so that they
 don't fail the audit. It works with `inspect` and `launch`. The default is `low`, which shows them all.
@@ -120,6 +124,9 @@ It fails the audit until a `file` or `lock` mark hides it. Warnings are never le
   children. So the exit code can be 0 though they hold a lock.
 - A lock that only one process holds isn't reported if its taker is gone or unknown, except after a
   launched process has failed. A daemon that locks and then detaches looks just the same.
+- A helper in the background is taken for a fork if it runs the same executable as the rest of its
+  chain, as two Python scripts do, or if nobody else in the chain is left. So are the helper's own
+  forks. A real fork is taken for a helper if someone in its chain runs something else.
 - A socket on descriptor 0, 1 or 2 isn't reported, since inetd and systemd pass those on purpose.
 - A crash after detaching isn't noticed, since `launch` only learns how the launched process ended.
   Nor is one whose core dump is still being written when the inspection is over.

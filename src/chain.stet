@@ -54,6 +54,11 @@ pub fn draw(
   lines
 }
 
+// Returns the processes that are drawn.
+pub fn members(family: Family, finding: Finding, culprit: Culprit) -> List<MemberId> {
+  notes_for(family, finding, culprit).keys()
+}
+
 // Covers the carriers, and the processes that the item must have passed through to reach them.
 fn notes_for(family: Family, finding: Finding, culprit: Culprit) -> Map<MemberId, Text> {
   var notes = Map<MemberId, Text>()

@@ -250,7 +250,7 @@ fn judge_tops(family: Family, index: Index, after_failure: Bool, edit trail: Fin
       found
     } else if after_failure and is_alone and is_stranded(holder, held) {
       Evidence { confidence: :thin, clues: [:left_by_failure] }
-    } else if is_alone and is_left_listener(holder, held, after_failure) {
+    } else if is_alone and is_left_listener(family, holder, held, after_failure) {
       Evidence { confidence: :thin, clues: [:lone_listener] }
     } else {
       weigh_lock_taker(family, carrier.member, held)
@@ -293,9 +293,10 @@ fn is_stranded(holder: Member, held: Descriptor) -> Bool {
 
 // Most programs make their own sockets close-on-exec. An orphan with no ancestor left is taken to
 // be the daemon itself, unless that has failed.
-fn is_left_listener(holder: Member, held: Descriptor, after_failure: Bool) -> Bool {
+fn is_left_listener(family: Family, holder: Member, held: Descriptor, after_failure: Bool) -> Bool {
+  rest_of_chain: List<MemberId> = if holder.parent is some(parent) { [parent] } else { [] }
   held.is_listener()
-    and holder.status.has_execed
+    and holder.seems_to_have_execed(family.executables(rest_of_chain))
     and not held.closes_on_exec
     and (holder.parent is not none or (holder.is_orphan and after_failure))
 }

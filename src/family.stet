@@ -1,5 +1,5 @@
 // The family tree, as a list in which ancestors come before their descendants.
-import ./process { Files, Protocol, SignalState, Socket, Status }
+import ./process { FileId, Files, Protocol, SignalState, Socket, Status }
 
 // A position in a Family's list of members.
 pub type MemberId = Size
@@ -10,6 +10,13 @@ pub data Member {
   is_orphan: Bool = false,       // Its real parent has exited, so `parent` is somebody further up.
   signals: SignalState? = none,  // This and `files` are none if they couldn't be read.
   files: Files? = none,
+}
+
+// A helper that puts itself in the background forks after its exec, so the kernel calls it a plain
+// fork. It's given away by what the others in its chain are running.
+pub fn Member.seems_to_have_execed(self, chain_executables: Set<FileId>) -> Bool {
+  if @status.has_execed { return true }
+  @is_orphan and @files?.executable is some(own) and chain_executables.any(other => other != own)
 }
 
 pub type Family {
@@ -45,6 +52,11 @@ pub fn Family.steady_address(self, socket: Socket) -> Text {
 
   is_served = socket.port is some(port) and @listening_ports.has((socket.protocol, port))
   if is_served { socket.own } else { socket.far else socket.own }
+}
+
+// Leaves out those that couldn't be examined.
+pub fn Family.executables(self, ids: [MemberId]) -> Set<FileId> {
+  Set.of(ids.filter_map(id => @members[id].files?.executable))
 }
 
 pub fn Family.parent_of(self, id: MemberId) -> MemberId? { @members[id].parent }

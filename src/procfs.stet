@@ -145,7 +145,13 @@ fn read_files_of(thread: Path) -> Files {
     Folder { file: found.id(), path: found.path, is_deleted: found.metadata.links == 0 }
   })
 
-  Files { descriptors, folder }
+  Files { descriptors, folder, executable: read_executable(thread) }
+}
+
+// An executable that can't be examined doesn't count, and needs no warning.
+fn read_executable(thread: Path) -> FileId? {
+  metadata = try (metadata_behind("{thread}/exe") catch _ { return none })
+  FileId { device: metadata.device, inode: metadata.inode }
 }
 
 // Returns none if the descriptor has been closed.

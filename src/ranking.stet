@@ -1,4 +1,6 @@
 // Orders findings by the harm that they can do, and by how likely they are to be real accidents.
+import ./blame
+import ./chain
 import ./evidence { Confidence }
 import ./family { Family }
 import ./findings { Finding, times_listed }
@@ -42,7 +44,7 @@ pub fn assess(family: Family, finding: Finding) -> Assessment {
   harm = harm_of(family, finding)
   confidence = evidence.strongest(heirs.filter_map(heir => heir.evidence?.confidence))
     else panic("a finding has an heir, and an heir has evidence")
-  is_fork_only = not heirs.any(heir => family.members[heir.member].status.has_execed)
+  is_fork_only = not has_heir_through_exec(family, finding)
   Assessment {
     rank: discount(harm.rank, is_doubtful: confidence is :thin or is_fork_only),
     harm,
@@ -50,6 +52,12 @@ pub fn assess(family: Family, finding: Finding) -> Assessment {
     is_fork_only,
     heir_count: Set.of(heirs.map(heir => heir.member)).size,
   }
+}
+
+fn has_heir_through_exec(family: Family, finding: Finding) -> Bool {
+  drawn = chain.members(family, finding, blame.assign(family, finding).culprit)
+  executables = family.executables(drawn)
+  finding.heirs().any(heir => family.members[heir.member].seems_to_have_execed(executables))
 }
 
 table discount(rank: Rank, is_doubtful: Bool) -> Rank {

@@ -1,6 +1,6 @@
 import ./descriptor_trails
 import ./family { Member }
-import ./process { Lock, SignalState }
+import ./process { FileId, Lock, SignalState }
 import ./samples { blocking, connection, family_of, file, listener, member, object }
 import ./signal_trails
 
@@ -82,4 +82,29 @@ test "a signal that's only found by its waiting ranks as its own signal" {
   is_stop_request = (set & signals.stop_requests) != 0
   expect assess(both, signal_trails.trace(both)[0]).rank
     == if is_stop_request { Rank.high } else { Rank.medium }
+}
+
+fn running(executable: Int?, original: Member) -> Member {
+  var runner = original
+  if edit runner.files is some(files) {
+    files.executable = executable.map(inode => FileId { device: 2, inode })
+  }
+
+  runner
+}
+
+test "an orphan counts as exec'd if anyone in its chain is seen to run another executable" {
+  (ours, theirs) = (each(none, some(1)), each(none, some(1), some(2)))
+  var fork = running(ours, Member { ..member(0, [locked]), is_orphan: true })
+  fork.status.has_execed = false
+  rank = if ours == 1 and theirs == 2 { "high" } else { "medium" }
+  expect ranked([running(theirs, member(none, [locked])), fork]) == ["{rank} lock_held 1"]
+
+  // The daemon has detached too, so it isn't the helper's ancestor any more.
+  detached = Member { ..fork, parent: none }
+  expect ranked([running(theirs, detached), detached]) == ["{rank} lock_held 2"]
+
+  // A process that has nothing to do with the lock isn't in its chain.
+  expect ranked([running(ours, member(none, [locked])), running(theirs, member(0)), fork])
+    == ["medium lock_held 1"]
 }

@@ -453,6 +453,7 @@ fn lasting_files(first: Files?, latest: Files?) -> Files? {
   Files {
     descriptors,
     folder: if a.folder?.file == b.folder?.file { a.folder } else { none },
+    executable: if a.executable == b.executable { a.executable } else { none },
     passing_locks: locks_apart_from(kept, a) + locks_apart_from(kept, b),
   }
 }
