@@ -1,6 +1,8 @@
 #!/usr/bin/env python3
 """Leaks real descriptors, and checks who is blamed."""
-from harness import audit, daemon, expect, run_tests
+import sys
+
+from harness import audit, daemon, expect, launch, run_tests
 
 
 def test_a_lock_in_forty_workers_appears_once():
@@ -164,6 +166,44 @@ def test_a_worker_whose_first_thread_has_ended():
         time.sleep(60)
     """) as (pid, [worker]):
         expect(audit("inspect", pid, status=1), f"({worker}): fd 3, strong", "Only forks")
+
+
+SHARED_RANGE = """
+import fcntl, os, struct, subprocess, time
+def locked(name):
+    fd = os.open(name, os.O_RDWR | os.O_CREAT)
+    fcntl.fcntl(fd, fcntl.F_OFD_SETLK, struct.pack("hhqqi4x", fcntl.F_RDLCK, 0, 100, 50, 0))
+    return fd
+"""
+
+
+def test_a_shared_range_that_is_closed_in_the_background_or_a_standard_input():
+    output = launch("--settle", "3s", "--expand", sys.executable, "-c", SHARED_RANGE + """
+closed, background, given = locked("closed"), locked("background"), locked("input")
+os.chdir("/")
+workers = [subprocess.Popen(["sleep", "30"], pass_fds=[closed]) for _ in range(40)]
+os.close(closed)
+subprocess.run("sleep 30 &", shell=True, pass_fds=[background])
+reader = subprocess.Popen(["sleep", "30"], stdin=given)
+time.sleep(30)
+""", status=1)
+    expect(output, "3 findings in 43 processes.\n")
+    for name, heirs in [("closed", 40), ("background", 1), ("input", 1)]:
+        [finding] = [text for text in output.split("\n\n") if f"/{name}\n" in text]
+        expect(finding, "[medium] Shared lock on file /", "The evidence for that is thin.")
+        assert finding.count(", thin: ") == heirs, finding
+
+
+def test_a_shared_range_that_a_detached_daemon_leaks_to_the_background():
+    output = launch("--settle", "3s", sys.executable, "-c", SHARED_RANGE + """
+if os.fork(): os._exit(0)
+fd = locked("detached")
+os.chdir("/")
+subprocess.run("sleep 30 &", shell=True, pass_fds=[fd])
+time.sleep(30)
+""", status=1)
+    expect(output, "1. [medium] Shared lock on file /", "orphaned: fd 3\n", "orphaned: fd 3, thin: ",
+           "1 finding in 2 processes.\n")
 
 
 run_tests(globals())
