@@ -562,3 +562,34 @@ test "addresses add the listeners that one descendant is left with, and change n
     }
   }
 }
+
+test "whoever shares a locked range with a relative is an heir, and all are in one finding" (
+  steps: List<kernel.Step>,
+  first_steps: List<kernel.Action>,
+) {
+  // The daemon locks its log, and then acts by itself, so that it often closes that or exits.
+  start = [kernel.Action.lock(0, :shared_range)] + first_steps.first_items(4)
+  world = kernel.run(start.map(action => kernel.Step { who: 0, action }) + steps)
+  family = world.family()
+  holdings = world.holdings()
+  heirs = reported(holdings, trace(family)).filter(entry => entry.carrier.role is :heir)
+  var finding_of = Map<Size, Size>()
+  for held in holdings {
+    if held.descriptor.lock()?.scope != :range(100, 149) { continue }
+    lookalikes = holdings.filter(other => {
+      other.member != held.member
+        and not family.ancestors(other.member).has(held.member)
+        and other.descriptor.target == held.descriptor.target
+        and other.descriptor.latest == held.descriptor.latest
+    })
+
+    // Nobody is the heir of their own descendants, or of an open that can be told apart.
+    entry = heirs.first_where(heir => heir.truth == held)
+    if lookalikes.is_empty() {
+      expect entry is none
+    } else if not held.descriptor.closes_on_exec {
+      expect entry is some(heir)
+        and finding_of.get_or_insert(held.open_file, heir.finding) == heir.finding
+    }
+  }
+}

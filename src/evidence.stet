@@ -93,6 +93,17 @@ pub fn weigh(source: Descriptor, held: Descriptor, heir: Heir) -> Evidence? {
   // What a child simply inherited is never missed.
   claim if held == source and heir.is_child and not held.closes_on_exec { result is not none }
 
+  // Nor is a copy that keeps a range locked, under any number, unless it's close-on-exec.
+  claim if source.target == held.target
+      and source.first == held.first
+      and source.latest == held.latest
+      and not held.closes_on_exec
+      and any lock in held.latest.locks {
+        lock.scope is :range(_, _) and held.first.locks.has(lock)
+      } {
+    result is not none
+  }
+
   // Nor is a copy of something that can't be opened twice, whatever state it was seen in.
   claim if source.target == held.target
       and held.target.kind is :socket | :eventfd(_) | :terminal_master(_) {

@@ -6,7 +6,7 @@ import ./samples { connection, file, listener, object }
 
 // There are few of each thing, so that steps often meet. Every epoll instance has the same inode.
 pub type Opening = log | data_file | socket | epoll
-pub type Locking = shared_flock | exclusive_flock | shared_with_no_taker
+pub type Locking = shared_flock | exclusive_flock | shared_with_no_taker | shared_range
 pub type Place = root | home | spool
 
 pub table KnownSignal | bit: u64 {
@@ -143,7 +143,11 @@ fn Kernel.lock(edit self, who: Size, id: Size, how: Locking) {
   }
 
   @open_files[id].state.locks = [
-    Lock { is_exclusive, taker: if how is :shared_with_no_taker { none } else { 100 + who } },
+    match how {
+      :shared_flock | :exclusive_flock => Lock { is_exclusive, taker: 100 + who }
+      :shared_with_no_taker => Lock { is_exclusive }
+      :shared_range => Lock { is_exclusive, scope: :range(100, 149) }
+    },
   ]
 }
 
