@@ -55,7 +55,9 @@
 - A descriptor that no ancestor has now is still reported if relatives can be seen to share it, or
   if its lock was taken under the ID of an ancestor that's still running. That ancestor is named.
 - Descriptors that agree in all but their numbers are taken for dups, and share a finding, if they
-  lead back to one process, or have a telling offset or a lock with a known taker.
+  lead back to one process, or have a telling offset, a lock with a known taker or a shared range.
+- A shared range has to have the same first and last byte to count. The relative that has it too may
+  be close-on-exec, but can't be a descendant: nobody is the heir of their own children.
 - An orphan's chain is the processes that are drawn in its finding, marked or not. For a lone
   listener, that's just its nearest ancestor. Executables are compared by inode, and one that
   changes between the readings, or can't be examined, counts for nothing and gets no warning.

@@ -90,6 +90,10 @@ close-on-exec in a process that has been through exec, and another if the parent
 it, though a shared lock's taker is always at least thin evidence. A process can choose signals and
 folders for itself, so they're at best likely.
 
+Holding the same shared lock on a range as a relative is at least thin evidence, under any number, if
+the descriptor isn't close-on-exec and nothing clears it. **Workers that each lock the range for
+themselves in that way look the same, and need a mark.**
+
 If an exclusive lock comes or goes between any process's two readings, neither it nor any lock that
 would conflict with it counts in that audit. Those descriptors are weighed as unlocked, and their
 findings say that the lock kept changing. It still takes a `file` or `lock` mark to hide one.
@@ -181,6 +185,8 @@ several of the rules rely on, are only tested:
 - Nor do unlocked epoll instances and the like, if one has a watch or setting in both readings that
   the other has in neither. The inode that they all share is never given as a reason.
 - Copies of a socket, an eventfd or a terminal master always match.
+- Descriptors that read the same, and keep a range locked, match under any numbers, unless the heir's
+  is close-on-exec.
 - A child's descriptor matches its parent's if the two read just the same both times, unless it's
   close-on-exec. A real copy may not read the same, if its offset, flags or locks are changing.
 

@@ -18,6 +18,12 @@ data Link { source: MemberId, trail: Size, evidence: Evidence }
 // a fingerprint in common.
 data Fingerprint { target: Target, flags: Int, lock: Lock?, number_and_offset: (Int, Int)? }
 
+// A shared range needs no fingerprint, since it's evidence under any number. For each one, this has
+// the descriptors that hold it and have no source.
+type RangeHolders = Map<(Target, Lock), List<RangeHolder>>
+
+data RangeHolder { member: MemberId, number: Int, closes_on_exec: Bool }
+
 // `after_failure` says that the family is what's left of a launched daemon that failed.
 pub fn trace(family: Family, after_failure: Bool = false) -> List<Finding> {
   // So a descriptor is never in two findings, or twice in one.
@@ -27,6 +33,7 @@ pub fn trace(family: Family, after_failure: Bool = false) -> List<Finding> {
 
   busy = busy_locks.find(family)
   var trails = List<Finding>(), index: Index = Map(), by_fingerprint = Map<Fingerprint, Size>()
+  var range_holders: RangeHolders = Map()
   for id, member in family.members {
     invariant every who: Int, number: Int {
       times_listed(trails, who, number) == if who < id { family.times_open(who, number) } else { 0 }
@@ -62,8 +69,11 @@ pub fn trace(family: Family, after_failure: Bool = false) -> List<Finding> {
         trail = link.trail
       } else {
         keys = fingerprints(held, member.status.has_execed)
-        trail = keys.filter_map(key => by_fingerprint.get(key)).first() else trails.size
+        trail = keys.filter_map(key => by_fingerprint.get(key)).first()
+          else find_range_trail(range_holders, index, ancestors, held)
+          else trails.size
         for key in keys { _ = by_fingerprint.get_or_insert(key, trail) }
+        add_range_holder(edit range_holders, id, held)
       }
 
       if trail == trails.size {
@@ -205,6 +215,45 @@ fn find_match(candidates: Map<Int, Traced>, held: Descriptor, heir: Heir) -> (Si
   none
 }
 
+fn shared_ranges(held: Descriptor) -> List<Lock> {
+  held.lasting_locks().filter(lock => lock.is_shared_range())
+}
+
+fn add_range_holder(edit holders: RangeHolders, member: MemberId, held: Descriptor) {
+  for lock in shared_ranges(held) {
+    holders.get_or_insert((held.target, lock), [])
+      .push(RangeHolder { member, number: held.number, closes_on_exec: held.closes_on_exec })
+  }
+}
+
+// Finds the trail of a relative that has a range in common with this descriptor, if that's evidence
+// against either. An ancestor has been weighed already, and can't be its descendant's heir.
+fn find_range_trail(
+  holders: RangeHolders,
+  index: Index,
+  ancestors: [MemberId],
+  held: Descriptor,
+) -> Size? {
+  relative = Heir { has_execed: true, is_child: false }
+  var weighed = Set<RangeHolder>()
+  for lock in shared_ranges(held) {
+    others = holders.get((held.target, lock)) else continue
+    for other in others {
+      if (other.closes_on_exec and held.closes_on_exec) or not weighed.add(other) { continue }
+      theirs = index[(other.member, held.target)][other.number]
+      found = if held.closes_on_exec {
+        evidence.weigh(held, theirs.descriptor, relative)
+      } else {
+        evidence.weigh(theirs.descriptor, held, relative)
+      }
+
+      if found is not none and not ancestors.has(other.member) { return theirs.trail }
+    }
+  }
+
+  none
+}
+
 // Each lock makes its own, so that one which comes and goes doesn't disguise another.
 fn fingerprints(held: Descriptor, has_execed: Bool) -> List<Fingerprint> {
   var view = held
@@ -238,13 +287,13 @@ fn judge_tops(family: Family, index: Index, after_failure: Bool, edit trail: Fin
   }
 
   :descriptor(first) = trail.item else panic("these are trails of descriptors")
-  first_member = trail.carriers[0].member
-  is_alone = trail.carriers.all(other => other.member == first_member)
+  sources = Set.of(trail.carriers.filter_map(carrier => carrier.source))
   tops = trail.carriers.filter(carrier => carrier.source is none)
   for edit carrier in trail.carriers {
     if carrier.source is not none { continue }
     holder = family.members[carrier.member]
     held = descriptor_of(index, first.target, carrier)
+    is_alone = not sources.has(carrier.member)  // Other tops are weighed before this counts.
     carrier.evidence = if weigh_other_tops(index, tops, carrier.member, holder, held)
         is some(found) {
       found

@@ -374,14 +374,18 @@ test "a failure adds the locks that orphans were left alone with, and nothing el
   }
 }
 
-// Returns what fdinfo shows of a file that has a flock, and perhaps a lock on a range too. Each
+// Returns what fdinfo shows of a file that has a lock, and perhaps another on a range too. Each
 // open file has its own exclusive range, since two that took turns with one, and were never seen
 // to, would look just like copies.
-fn reading(held: Holding, flock: Lock, range_is_exclusive: Bool?) -> OpenState {
+fn reading(held: Holding, lasting: Lock, range_is_exclusive: Bool?) -> OpenState {
   state = held.descriptor.latest
-  access = if flock.is_exclusive { "WRITE" } else { "READ" }
+  access = if lasting.is_exclusive { "WRITE" } else { "READ" }
   var text = "pos:\t{state.offset}\nflags:\t0{state.flags}\nmnt_id:\t1\n"
-    + "lock:\t1: FLOCK ADVISORY {access} {flock.taker else 0} fe:00:9 0 EOF\n"
+  text.add(match lasting.scope {
+    :flock => "lock:\t1: FLOCK ADVISORY {access} {lasting.taker else 0} fe:00:9 0 EOF\n"
+    :range(first, last) => "lock:\t1: OFDLCK ADVISORY {access} -1 fe:00:9 {first} {last}\n"
+  })
+
   own = 10 + held.open_file
   match range_is_exclusive {
     some(true) => text.add("lock:\t2: OFDLCK ADVISORY WRITE -1 fe:00:9 {own} {own}\n")
@@ -408,13 +412,13 @@ test "a lock that's held throughout is still reported, whatever other locks come
   world = kernel.run([kernel.Step { who: 0, action: :lock(0, locking) }] + steps)
   var readings = 0
   busy = world.family_as_read(held => {
-    flock = held.descriptor.lock() else return held.descriptor
+    lasting = held.descriptor.lock() else return held.descriptor
     at = readings % 16
     readings += 2
     Descriptor {
       ..held.descriptor,
-      first: reading(held, flock, ranges[at]),
-      latest: reading(held, flock, ranges[at + 1]),
+      first: reading(held, lasting, ranges[at]),
+      latest: reading(held, lasting, ranges[at + 1]),
     }
   })
 
@@ -575,7 +579,7 @@ test "whoever shares a locked range with a relative is an heir, and all are in o
   heirs = reported(holdings, trace(family)).filter(entry => entry.carrier.role is :heir)
   var finding_of = Map<Size, Size>()
   for held in holdings {
-    if held.descriptor.lock()?.scope != :range(100, 149) { continue }
+    if held.descriptor.lock()?.scope != :range(0, 4) { continue }
     lookalikes = holdings.filter(other => {
       other.member != held.member
         and not family.ancestors(other.member).has(held.member)
@@ -592,4 +596,26 @@ test "whoever shares a locked range with a relative is an heir, and all are in o
         and finding_of.get_or_insert(held.open_file, heir.finding) == heir.finding
     }
   }
+}
+
+const range = file(3, 1, lock: Lock { is_exclusive: false, scope: :range(5, 9) })
+const own_range = Descriptor { ..range, closes_on_exec: true }
+
+test "a close-on-exec range is evidence against a relative, but not against an ancestor" {
+  expect traced([orphan([own_range]), orphan([range])]) == ["0 origin, 1 heir thin"]
+  expect traced([orphan([range]), orphan([own_range])]) == ["0 heir thin, 1 origin"]
+  expect traced([orphan([own_range, Descriptor { ..range, number: 4 }]), orphan([own_range])])
+    == ["0 origin, 0 heir thin, 1 origin"]
+  expect left_behind([orphan([own_range]), orphan([range])]) == ["0 heir thin, 1 heir thin"]
+  expect traced([member(none), member(0, [own_range]), member(0, [own_range])]).is_empty()
+  expect traced([member(none, [range]), member(0, [own_range])]).is_empty()
+}
+
+test "a range is one finding, though a process on its way has set close-on-exec" {
+  expect traced([
+    member(none, [range]),
+    member(0, [range]),
+    member(0, [own_range]),
+    member(2, [range]),
+  ]).size == 1
 }

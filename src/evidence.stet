@@ -23,6 +23,7 @@ pub table Clue        | text: Str {
   same_number         | "same descriptor number"
   same_offset         | "same offset"
   same_shared_lock    | "a shared lock with the same taker"
+  same_shared_range   | "a shared lock on the same range"
   no_offset           | "no telling offset"
   ordinary_offset     | "an offset that separate opens often share"
   moving_offset       | "the offset kept moving"
@@ -131,18 +132,23 @@ pub fn weigh(source: Descriptor, held: Descriptor, heir: Heir) -> Evidence? {
   if not heir.is_child { doubts.push(:indirect) }
 
   // An ordinary offset only makes up for distance, so that a log which the daemon has closed is
-  // still found. Only one process took a lock, so no doubt explains how two come to hold it.
+  // still found.
   allowance = if offsets is :ordinary and not heir.is_child and not support.is_empty() {
     1
   } else {
     0
   }
 
-  if support.size + allowance <= doubts.size and not support.has(:same_shared_lock) { return none }
+  // Only one process took a flock, so no doubt explains how two come to hold it. Each could have
+  // locked a range for itself, so that's never more than thin evidence.
+  shares_range = not held.closes_on_exec and have_same_shared_range(source, held)
+  is_lock_enough = shares_range or support.has(:same_shared_lock)
+  if support.size + allowance <= doubts.size and not is_lock_enough { return none }
   if have_different_details(source, held) { return none }
   shares_inode = held.target.kind is :anonymous(_) | :signalfd(_)
   var clues: List<Clue> = [if shares_inode { :same_kind } else { :same_inode }]
   clues.extend(support)
+  if shares_range { clues.push(:same_shared_range) }
   if offsets is :ordinary { clues.push(:ordinary_offset) }
   if offsets is :meaningless {
     clues.push(if is_at_rest(source) and is_at_rest(held) { :no_offset } else { :moving_offset })
@@ -176,6 +182,7 @@ pub fn is_recognizable(held: Descriptor) -> Bool {
   conclusive_clue(held, held) is not none
     or compare_offsets(held, held) is :telling
     or have_same_locker(held, held)
+    or have_same_shared_range(held, held)
 }
 
 const switchable_flags = 0o4000 | 0o20000  // O_NONBLOCK and O_ASYNC
@@ -271,4 +278,8 @@ fn compare_offsets(a: Descriptor, b: Descriptor) -> OffsetMatch {
 
 fn have_same_locker(a: Descriptor, b: Descriptor) -> Bool {
   a.flock() is some(lock) and lock.taker is not none and b.flock() == lock
+}
+
+fn have_same_shared_range(a: Descriptor, b: Descriptor) -> Bool {
+  b.latest.locks.any(lock => lock.is_shared_range() and b.holds(lock) and a.holds(lock))
 }

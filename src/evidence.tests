@@ -131,3 +131,20 @@ test "a range that both have locked doesn't make up for different flocks" {
 
   expect verdict(ours, theirs) is none
 }
+
+test "a shared range is thin evidence, unless it's close-on-exec or something clears it" {
+  range = Lock { is_exclusive: false, scope: :range(5, 9) }
+  ours = Descriptor { ..file(3, 1, lock: range), closes_on_exec: each(true, false) }
+  heir = Heir { has_execed: each(true, false), is_child: each(true, false) }
+  expect verdict(ours, file(each(0, 3, 4), 1, lock: range), heir) == :thin
+  for other in [
+    Descriptor { ..file(4, 1, lock: range), closes_on_exec: true },
+    Descriptor { ..file(4, 1, lock: range), first: file(4, 1).first },
+    file(4, 1, lock: Lock { ..range, scope: :range(5, 8) }),
+    file(4, 1, offset: 7, lock: range),
+    file(4, 1, flags: 2, lock: range),
+    file(4, 2, lock: range),
+  ] {
+    expect verdict(ours, other, heir) is none
+  }
+}

@@ -146,7 +146,7 @@ fn Kernel.lock(edit self, who: Size, id: Size, how: Locking) {
     match how {
       :shared_flock | :exclusive_flock => Lock { is_exclusive, taker: 100 + who }
       :shared_with_no_taker => Lock { is_exclusive }
-      :shared_range => Lock { is_exclusive, scope: :range(100, 149) }
+      :shared_range => Lock { is_exclusive, scope: :range(0, 4) }
     },
   ]
 }
