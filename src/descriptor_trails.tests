@@ -619,3 +619,32 @@ test "a range is one finding, though a process on its way has set close-on-exec"
     member(2, [range]),
   ]).size == 1
 }
+
+// Lists the carriers of each finding about a lock with a known taker, without their evidence.
+fn carriers_of_taken_locks(seen: Family) -> List<List<Carrier>> {
+  trace(seen)
+    .filter(found => found.item is :descriptor(held) and held.lock()?.taker is not none)
+    .map(found => found.carriers.map(carrier => Carrier { ..carrier, evidence: none }))
+}
+
+test "seeking never hides or splits a lock whose taker is known" (
+  steps: List<kernel.Step>,
+  first_steps: List<kernel.Action>,
+  offsets: [u8; 16],
+  is_exclusive: Bool,
+) {
+  locking: kernel.Locking = if is_exclusive { :exclusive_flock } else { :shared_flock }
+  start = [kernel.Action.lock(0, locking)] + first_steps.first_items(4)
+  world = kernel.run(start.map(action => kernel.Step { who: 0, action }) + steps)
+  var readings = 0
+  seeking = world.family_as_read(held => {
+    var seen = held.descriptor
+    if seen.lock()?.taker is none { return seen }
+    seen.first.offset = Int(offsets[readings % 16]) % 3
+    seen.latest.offset = Int(offsets[readings % 16 + 1]) % 3
+    readings += 2
+    seen
+  })
+
+  expect carriers_of_taken_locks(seeking) == carriers_of_taken_locks(world.family())
+}

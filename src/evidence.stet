@@ -105,6 +105,16 @@ pub fn weigh(source: Descriptor, held: Descriptor, heir: Heir) -> Evidence? {
     result is not none
   }
 
+  // Nor is a copy whose lock has a known taker, wherever either was seen to be in the file.
+  claim if source.target == held.target
+      and source.latest.flags == held.latest.flags
+      and source.latest.details == held.latest.details
+      and source.flock() is some(lock)
+      and lock.taker is not none
+      and held.flock() == lock {
+    result is not none
+  }
+
   // Nor is a copy of something that can't be opened twice, whatever state it was seen in.
   claim if source.target == held.target
       and held.target.kind is :socket | :eventfd(_) | :terminal_master(_) {
