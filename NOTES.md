@@ -5,6 +5,10 @@
   can rank below high: on thin evidence, if only forks have it, or if it kept changing. But the
   ticket doesn't lift rules 9 and 10, so they win. A finding about a lock is shown with its usual
   rank, and fails the audit, until a `file` or `lock` mark hides it.
+- **Should two opens that one process has locked be two findings, if their numbers and offsets
+  differ?** The ticket on real leaks only joins those with the same number, but it also has seeking
+  never hide or split such a lock (rule 16). A dup, or a worker's standard input, reads just like a
+  second open while the daemon seeks. So the rule wins, and they're one finding under any numbers.
 
 ## Rules that must always hold
 1. No process is blamed just because it has a file of the same name open.
@@ -30,6 +34,8 @@
 14. A finding that's shown reads just as it does without `--min-rank`, apart from its number.
 15. Every finding that would be shown without `--min-rank` is either shown or counted as left out,
     and never both.
+16. Seeking in a file never hides or splits a leaked lock whose taker is known, and that's held
+    throughout.
 
 ## Other rules that a user would notice
 - The audit is of the family as it was when the inspection began. Later processes, zombies and the

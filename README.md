@@ -87,8 +87,11 @@ may just have been switched on a socket, pipe, eventfd or terminal master. Then 
 
 Short of strong evidence, different offsets or locks clear a descriptor. It also loses a step if it's
 close-on-exec in a process that has been through exec, and another if the parent wasn't seen with
-it, though a shared lock's taker is always at least thin evidence. A process can choose signals and
-folders for itself, so they're at best likely.
+it. A process can choose signals and folders for itself, so they're at best likely.
+
+A shared lock that's held throughout, and has the same known taker, is always at least thin
+evidence. Offsets neither clear it nor split its finding, since the daemon may be seeking. So if one
+process locks two opens of a file and leaks both, that's one finding. Only a flock has a taker.
 
 Holding the same shared lock on a range as a relative is at least thin evidence, under any number, if
 the descriptor isn't close-on-exec and nothing clears it. **Workers that each lock the range for
@@ -142,6 +145,9 @@ It fails the audit until a `file` or `lock` mark hides it. Warnings are never le
   only watch eventfds or timers, or nothing. They count as thin evidence.
 - Separate opens of a file look alike if they have the same number or offset, as when workers each
   open one log as descriptor 3. Most count as thin evidence.
+- While a process seeks back and forth in a file, its copies can seem to rest at different offsets.
+  The leak can then be missed or reported twice, unless the file has an exclusive lock, or a flock
+  whose taker is known. A shared range has no taker.
 - A log that the daemon has closed is missed while its workers keep writing to it.
 - Processes are read in turn, so a busy lock can still mislead in these ways:
   - If no process's two readings happen to differ, it goes unnoticed. It can then be missed,
@@ -187,6 +193,8 @@ several of the rules rely on, are only tested:
 - Copies of a socket, an eventfd or a terminal master always match.
 - Descriptors that read the same, and keep a range locked, match under any numbers, unless the heir's
   is close-on-exec.
+- Descriptors with the same flags, that hold the same flock throughout, match at any offsets if its
+  taker is known.
 - A child's descriptor matches its parent's if the two read just the same both times, unless it's
   close-on-exec. A real copy may not read the same, if its offset, flags or locks are changing.
 

@@ -16,7 +16,7 @@ data Link { source: MemberId, trail: Size, evidence: Evidence }
 
 // Relatives can have copies of a descriptor that their ancestor has since closed. Such copies have
 // a fingerprint in common.
-data Fingerprint { target: Target, flags: Int, lock: Lock?, number_and_offset: (Int, Int)? }
+data Fingerprint { target: Target, flags: Int, lock: Lock?, number: Int?, offset: Int? }
 
 // A shared range needs no fingerprint, since it's evidence under any number. For each one, this has
 // the descriptors that hold it and have no source.
@@ -104,7 +104,9 @@ data Likeness {
   target: Target,
   path: Text?,
   state: OpenState,
-  resting_offset: Int?,  // Dups are read in turn, so they needn't agree on an offset that's moving.
+  // Dups are read in turn, so they needn't agree on an offset that's moving. One can also move and
+  // come back unseen, which mustn't split a lock whose taker is known.
+  offset: Int?,
   holder: MemberId?,
 }
 
@@ -113,6 +115,7 @@ fn likeness(family: Family, after_failure: Bool, trail: Finding) -> Likeness {
   top = trail.carriers[0].member
   stands_out =
     evidence.is_recognizable(held) or (after_failure and is_stranded(family.members[top], held))
+  has_offset = evidence.is_at_rest(held) and not held.has_known_taker()
   Likeness {
     target: held.target,
     path: held.path,
@@ -121,7 +124,7 @@ fn likeness(family: Family, after_failure: Bool, trail: Finding) -> Likeness {
       locks: held.lasting_locks(),
       details: held.latest.details,
     },
-    resting_offset: if evidence.is_at_rest(held) { held.latest.offset } else { none },
+    offset: if has_offset { held.latest.offset } else { none },
     holder: if stands_out { none } else { top },
   }
 }
@@ -274,7 +277,8 @@ fn fingerprint(held: Descriptor, has_execed: Bool) -> Fingerprint? {
     target: held.target,
     flags: evidence.telling_flags(held, held.latest),
     lock: held.lock(),
-    number_and_offset: if is_conclusive { none } else { (held.number, held.latest.offset) },
+    number: if is_conclusive { none } else { held.number },
+    offset: if is_conclusive or held.has_known_taker() { none } else { held.latest.offset },
   }
 }
 

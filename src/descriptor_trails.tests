@@ -198,10 +198,13 @@ test "through dups, locks, execs and exits, an open file is reported once" (
         expect a.finding == b.finding
       }
 
-      // Nor does a finding gather opens that can be told apart.
+      // Nor does a finding gather opens that can be told apart. With one taker's lock on both,
+      // different offsets could be one that's moving.
       if a.finding == b.finding {
         expect a.truth.descriptor.target == b.truth.descriptor.target
-        expect a.truth.descriptor.latest == b.truth.descriptor.latest
+        (ours, theirs) = (a.truth.descriptor.latest, b.truth.descriptor.latest)
+        offset = if a.truth.descriptor.lock()?.taker is none { ours.offset } else { theirs.offset }
+        expect OpenState { ..ours, offset } == theirs
       }
     }
   }
@@ -240,9 +243,12 @@ test "through them too, what's plainly inherited is found, and the rest is at mo
     if not is_unique {
       expect confidence is :thin or (confidence is :likely and held.lock()?.taker is not none)
     } else if heir.carrier.source is some(source) {
-      expect holdings.any(
-        other => other.member == source and other.open_file == heir.truth.open_file
-      )
+      expect holdings.any(other => {
+        has_same_taker = other.descriptor.target == held.target
+          and held.lock()?.taker is not none
+          and other.descriptor.lock() == held.lock()
+        other.member == source and (other.open_file == heir.truth.open_file or has_same_taker)
+      })
     }
   }
 }

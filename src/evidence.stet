@@ -126,14 +126,18 @@ pub fn weigh(source: Descriptor, held: Descriptor, heir: Heir) -> Evidence? {
     return Evidence { confidence: :strong, clues: [clue] }
   }
 
-  if have_different_locks(source, held) or have_different_offsets(source, held) { return none }
+  if have_different_locks(source, held) { return none }
+
+  // A process that seeks back and forth can make copies seem to rest at different offsets.
+  is_same_locker = have_same_locker(source, held)
+  if not is_same_locker and have_different_offsets(source, held) { return none }
 
   // Each of these could be a coincidence, as when two programs both get descriptor 3.
   var support = List<Clue>()
   if source.number == held.number { support.push(:same_number) }
   offsets = compare_offsets(source, held)
   if offsets is :telling { support.push(:same_offset) }
-  if have_same_locker(source, held) { support.push(:same_shared_lock) }
+  if is_same_locker { support.push(:same_shared_lock) }
 
   // An exec would have closed a close-on-exec descriptor. That isn't the end of the matter, since
   // some runtimes set the flag on all that they inherit.
@@ -152,8 +156,10 @@ pub fn weigh(source: Descriptor, held: Descriptor, heir: Heir) -> Evidence? {
   // Only one process took a flock, so no doubt explains how two come to hold it. Each could have
   // locked a range for itself, so that's never more than thin evidence.
   shares_range = not held.closes_on_exec and have_same_shared_range(source, held)
-  is_lock_enough = shares_range or support.has(:same_shared_lock)
-  if support.size + allowance <= doubts.size and not is_lock_enough { return none }
+  if support.size + allowance <= doubts.size and not (is_same_locker or shares_range) {
+    return none
+  }
+
   if have_different_details(source, held) { return none }
   shares_inode = held.target.kind is :anonymous(_) | :signalfd(_)
   var clues: List<Clue> = [if shares_inode { :same_kind } else { :same_inode }]
@@ -161,7 +167,7 @@ pub fn weigh(source: Descriptor, held: Descriptor, heir: Heir) -> Evidence? {
   if shares_range { clues.push(:same_shared_range) }
   if offsets is :ordinary { clues.push(:ordinary_offset) }
   if offsets is :meaningless {
-    clues.push(if is_at_rest(source) and is_at_rest(held) { :no_offset } else { :moving_offset })
+    clues.push(if rest_together(source, held) { :no_offset } else { :moving_offset })
   }
 
   clues.extend(doubts)
@@ -191,7 +197,7 @@ pub proof fn names_carry_no_weight(
 pub fn is_recognizable(held: Descriptor) -> Bool {
   conclusive_clue(held, held) is not none
     or compare_offsets(held, held) is :telling
-    or have_same_locker(held, held)
+    or held.has_known_taker()
     or have_same_shared_range(held, held)
 }
 
@@ -262,6 +268,10 @@ pub fn is_at_rest(descriptor: Descriptor) -> Bool {
   descriptor.first.offset == descriptor.latest.offset
 }
 
+fn rest_together(a: Descriptor, b: Descriptor) -> Bool {
+  is_at_rest(a) and is_at_rest(b) and a.first.offset == b.first.offset
+}
+
 fn passes(descriptor: Descriptor, offset: Int) -> Bool {
   from = descriptor.first.offset
   to = descriptor.latest.offset
@@ -275,10 +285,7 @@ type OffsetMatch = meaningless | ordinary | telling
 // writer may have got to the end by itself, and an appender starts wherever the end then was.
 fn compare_offsets(a: Descriptor, b: Descriptor) -> OffsetMatch {
   offset = b.first.offset
-  if not is_at_rest(a) or not is_at_rest(b) or a.first.offset != offset or offset == 0 {
-    return :meaningless
-  }
-
+  if not rest_together(a, b) or offset == 0 { return :meaningless }
   if b.is_readable() and offset >= b.file_size {
     return if b.is_writable() { :ordinary } else { :meaningless }
   }

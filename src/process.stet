@@ -120,6 +120,8 @@ pub fn Descriptor.flock(self) -> Lock? {
   @latest.locks.first_where(lock => lock.scope is :flock and @first.locks.has(lock))
 }
 
+pub fn Descriptor.has_known_taker(self) -> Bool { @flock()?.taker is not none }
+
 pub data Folder { file: FileId, path: Text? = none, is_deleted: Bool = false }
 
 pub data Files {
