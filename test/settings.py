@@ -71,4 +71,27 @@ def test_a_working_folder_that_is_then_deleted():
         expect(audit("inspect", pid, status=1), "1. [medium] Deleted working folder")
 
 
+def test_a_busy_shell_script_is_not_reported_for_what_it_blocks_as_it_starts_a_command():
+    with open("daemon.sh", "w") as script:
+        script.write("""cd /
+work='for i in $(seq 4000); do /bin/true; done'
+for n in 1 2 3 4; do sh -c "$work" & done
+eval "$work"
+wait
+""")
+    for _ in range(20):
+        expect(launch("--settle", "300ms", "--min-rank", "medium", "sh", "daemon.sh", status=0),
+               "0 findings in ")
+
+
+def test_a_worker_that_keeps_every_signal_blocked_is_reported_busy_or_idle():
+    for work in ["time.sleep(60)", "[subprocess.run('true') for _ in range(60_000)]"]:
+        with daemon(f"""
+            signal.pthread_sigmask(signal.SIG_BLOCK, signal.valid_signals())
+            ready(spawn(sys.executable, "-c", "import subprocess, time; {work}").pid)
+        """) as (pid, [worker]):
+            expect(audit("inspect", pid, "--expand", status=1),
+                   "1. [high] Blocked SIGHUP, SIGINT, SIGQUIT, SIGTERM and ", f"({worker}): has it, likely")
+
+
 run_tests(globals())
