@@ -1,4 +1,6 @@
+import ./findings
 import ./samples { file, listener, object }
+import ./signal_trails
 
 // A fake process ignores one set of signals and holds one file, which both give away its serial
 // number. So a reading that mixes two processes can be recognized.
@@ -9,6 +11,17 @@ data Fake {
   is_denied: Bool = false,
   is_hidden: Bool = false,
   network: Network = 1,
+  mask: Mask = Mask {},
+  mask_readings: Size = 0,
+}
+
+// A process always blocks `steady`. It blocks `brief` too, apart from one reading in every
+// `period`.
+data Mask { steady: u16 = 0, brief: u16 = 0, period: Period = 1 }
+type Period = Int where 1 <= it <= 40
+
+fn Mask.at(self, reading: Size) -> u64 {
+  if (reading + 1) % @period == 0 { @steady } else { @steady | @brief }
 }
 
 type SmallPid = Int where 1 <= it <= 7
@@ -99,7 +112,9 @@ FakeProcesses is Processes {
   fn signals(edit self, pid: Pid) -> Processes.signals {
     fake = @step(pid) else return :unreadable("gone")
     if @denies(pid, :signals) { return :unreadable("denied") }
-    :found(SignalState { ignored: fake.serial })
+    @running[pid].mask_readings += 1
+    blocked = fake.mask.at(fake.mask_readings)
+    :found(SignalState { blocked, blocked_somewhere: blocked, ignored: fake.serial })
   }
 
   fn files(edit self, pid: Pid) -> Processes.files {
@@ -350,4 +365,31 @@ test "addresses that can't be read get one warning, unless there are no sockets"
   Processes.listeners[80] = 1
   expect survey(2, [], cutoff).gaps
     == [:unreadable(2, "sockets' addresses couldn't be read: denied")]
+}
+
+// Lists each heir of a blocked signal, with its source and the evidence against it.
+fn blocked_heirs(family: Family) -> List<(u64, findings.Carrier)> {
+  signal_trails.trace(family).flat_map(finding => {
+    :signals(:blocked, set) = finding.item else return []
+    finding.heirs().map(heir => (set, heir))
+  })
+}
+
+test "just the signals that stay blocked are reported, and as two readings would have them" (
+  masks: [Mask; 5],
+) {
+  for at, mask in masks { Processes.running[at + 2].mask = mask }
+  began = Clock.monotonic()
+  found = survey(2, [], cutoff)
+  expect Clock.monotonic() - began < 1s and found.gaps.is_empty()
+
+  var read_twice = Family.new()
+  for id, member in found.family.members {
+    blocked = masks[id].at(0) & masks[id].at(1)
+    signals = SignalState { blocked, blocked_somewhere: blocked }
+    _ = read_twice.add(Member { ..member, signals })
+  }
+
+  expect blocked_heirs(found.family)
+    == blocked_heirs(read_twice).filter(((set, heir)) => (set & masks[heir.member].steady) != 0)
 }
