@@ -36,6 +36,8 @@
     and never both.
 16. Seeking in a file never hides or splits a leaked lock whose taker is known, and that's held
     throughout.
+17. An inherited signal that stays blocked throughout is reported just as the two readings show it.
+    Watching a mask for longer only ever clears the process that let the signal in.
 
 ## Other rules that a user would notice
 - The audit is of the family as it was when the inspection began. Later processes, zombies and the
@@ -72,6 +74,8 @@
 - A signal only counts as blocked if every thread blocks it. A signalfd for it excuses that, unless
   the signal stays pending or the parent has the same signalfd. A plain fork may be reading its
   parent's, so that's thin evidence.
+- A parent that's seen to let a signal in still counts as passing it down, if both readings found it
+  blocked. A process that exits while its mask is watched keeps what it was last seen to block.
 - Signals 32 and 33 belong to the C library, and are never reported.
 - A descendant that blocks or ignores SIGTERM is reported, on thin evidence, even if its parent
   doesn't. So is one that blocks SIGHUP, SIGINT, SIGQUIT, SIGUSR1 or SIGUSR2, and has that signal

@@ -101,6 +101,9 @@ If an exclusive lock comes or goes between any process's two readings, neither i
 would conflict with it counts in that audit. Those descriptors are weighed as unlocked, and their
 findings say that the lock kept changing. It still takes a `file` or `lock` mark to hide one.
 
+A descendant is only reported for a blocked signal if **every reading finds it blocked.** After the
+usual two, its mask is read again every 10 ms for half a second, or until it has let them all in.
+
 Locks, listeners and SIGTERM rank **high**. Other sockets, write ends of pipes, deleted files and
 folders, other blocked signals, and an ignored SIGHUP, SIGINT, SIGQUIT or SIGCHLD rank **medium**,
 and the rest **low**. A finding drops a rank if its evidence is thin, or if only plain forks have it.
@@ -140,6 +143,10 @@ It fails the audit until a `file` or `lock` mark hides it. Warnings are never le
 - A daemon that waits in sigwait doesn't seem to block what it waits for. If it leaks a blocked
   SIGHUP, SIGINT, SIGQUIT, SIGUSR1 or SIGUSR2, that's missed until the signal is sent to the worker.
   Of the other signals that it waits for, only SIGTERM is found.
+- A process is still reported if it happens to block a signal at every reading. That's likelier if
+  it's kept waiting for a processor, if it exits just after the second reading, or if hundreds of
+  processes or threads block signals, so that fewer readings fit in the half second. And one that
+  lets an inherited signal in for a moment, as in sigwait or pselect, is cleared if that's seen.
 - A descriptor that was sent over a socket looks just like one that was inherited.
 - Two epoll instances that watch the same sockets under the same numbers look alike, as do two that
   only watch eventfds or timers, or nothing. They count as thin evidence.

@@ -1,5 +1,6 @@
 // The family tree, as a list in which ancestors come before their descendants.
 import ./process { FileId, Files, Protocol, SignalState, Socket, Status }
+import ./signals { SignalSet }
 
 // A position in a Family's list of members.
 pub type MemberId = Size
@@ -43,6 +44,14 @@ pub fn Family.add(edit self, take member: Member) -> MemberId {
 
   @members.push(member)
   @members.size - 1
+}
+
+// Takes what a later reading found the member to be blocking.
+pub fn Family.keep_blocked(edit self, id: MemberId, still_blocked: SignalSet) {
+  if edit @members[id].signals is some(state) {
+    state.blocked_briefly |= state.blocked & ~still_blocked
+    state.blocked &= still_blocked
+  }
 }
 
 // Returns the one of a socket's addresses that's likeliest to be the same in another run. For a

@@ -20,6 +20,7 @@ pub data Status {
 pub data SignalState {
   blocked: SignalSet = 0,            // Every thread blocks these, so they can't be delivered.
   blocked_somewhere: SignalSet = 0,  // At least one thread blocks these, and could pass that on.
+  blocked_briefly: SignalSet = 0,    // These were in `blocked`, until a later reading let them in.
   ignored: SignalSet = 0,
   pending: SignalSet = 0,
 }

@@ -60,6 +60,11 @@ fn can_pass_on(member: Member, treatment: Treatment, signal: Signal) -> Bool {
   signals.has(if treatment is :blocked { state.blocked_somewhere } else { state.ignored }, signal)
 }
 
+// A parent can pass on a signal that it only blocks at times.
+fn all_threads_pass_on(member: Member, signal: Signal) -> Bool {
+  member.signals is some(state) and signals.has(state.blocked | state.blocked_briefly, signal)
+}
+
 // A blocked signal still gets through if one thread accepts it.
 fn is_deaf_to(member: Member, treatment: Treatment, signal: Signal) -> Bool {
   state = member.signals else return false
@@ -102,7 +107,10 @@ fn weigh(
   parent = family.members[member.parent else panic("it matches its parent")]
   var doubts = List<Clue>()
   if member.is_orphan { doubts.push(:indirect) }
-  if not is_deaf_to(parent, treatment, signal) { doubts.push(:only_some_threads) }
+  if treatment is :blocked and not all_threads_pass_on(parent, signal) {
+    doubts.push(:only_some_threads)
+  }
+
   if is_commonly_set(treatment, signal) { doubts.push(:commonly_set) }
   if not readers.is_empty() and not member.status.has_execed { doubts.push(:may_read_signalfd) }
   var clues: List<Clue> = [:same_setting]

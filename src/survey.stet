@@ -9,6 +9,7 @@ import tasks
 import unix
 import ./family { Family, Member, MemberId }
 import ./process { Descriptor, FileId, Files, Lock, Pid, SignalState, Socket, Status, Ticks }
+import ./signals { reserved_by_libc }
 import ./socket_tables { Row }
 
 pub port Processes {
@@ -46,6 +47,10 @@ pub spec fn has_warning(gaps: [Gap]) -> Bool {
 
 // It's long enough for a child that's between fork and exec to get past that.
 const pause_between_looks = 50ms
+
+// A busy shell blocks every signal for much of the time, but never for long.
+const time_to_watch_signals = 500ms
+const pause_between_glances = 10ms
 
 // Only `wait_for_cutoff` makes one, so it's always in the past.
 pub type Cutoff { pub readonly time: Ticks }
@@ -263,7 +268,57 @@ pub fn survey(root: Pid, orphans: [Pid], cutoff: Cutoff) -> Survey {
     nearest.push(member)
   }
 
+  watch_blocked_signals(edit family, cutoff, edit gaps)
   Survey { family, gaps }
+}
+
+// Keeps reading the masks of descendants that seem to block a signal, until they're all seen to let
+// it in or the time is up.
+fn watch_blocked_signals(edit family: Family, cutoff: Cutoff, edit gaps: List<Gap>) {
+  claim if succeeds and (has_warning(old gaps) or Processes.status returned :unreadable(_)) {
+    has_warning(gaps)
+  }
+
+  deadline = Clock.monotonic() + time_to_watch_signals
+  var watched = List<MemberId>()
+  for id, member in family.members {
+    if (member.parent is not none or member.is_orphan) and blocks_any(member) { watched.push(id) }
+  }
+
+  while not watched.is_empty() {
+    pause(pause_between_glances)
+    for id in replace(edit watched, []) {
+      if Clock.monotonic() >= deadline { return }
+      state = glance_at_signals(family.members[id].status.pid, cutoff, edit gaps) else continue
+      family.keep_blocked(id, state.blocked)
+      if blocks_any(family.members[id]) { watched.push(id) }
+    }
+  }
+}
+
+fn blocks_any(member: Member) -> Bool {
+  member.signals is some(state) and (state.blocked & ~reserved_by_libc) != 0
+}
+
+// Returns none if the process has exited, or with a warning if it couldn't be read.
+fn glance_at_signals(pid: Pid, cutoff: Cutoff, edit gaps: List<Gap>) -> SignalState? {
+  claim if succeeds and result is not none { last presence(pid, cutoff) returned :present(_) }
+  claim if succeeds and (has_warning(old gaps) or Processes.status returned :unreadable(_)) {
+    has_warning(gaps)
+  }
+
+  unchecked = Processes.signals(pid)
+  match presence(pid, cutoff) {
+    :present(_) => match unchecked {
+      :found(state) => return state
+      :unreadable(why) => gaps.push(:unreadable(pid, "its signals couldn't be read: {why}"))
+      :timed_out | :canceled | :malformed => fail NoAnswer {}
+    }
+    :absent => {}
+    :unreadable(why) => gaps.push(:unreadable(pid, why))
+  }
+
+  none
 }
 
 // Looks up the family's sockets, by their inodes. A socket is only listed in the network where it
