@@ -206,4 +206,17 @@ time.sleep(30)
            "1 finding in 2 processes.\n")
 
 
+def test_a_file_that_the_daemon_has_closed_appears_once_though_each_worker_has_a_wrapper():
+    output = launch("--settle", "3s", sys.executable, "-c", """
+import os, subprocess, time
+fd = os.open("data", os.O_RDWR | os.O_CREAT)
+os.chdir("/")
+workers = [subprocess.Popen("sleep 30; :", shell=True, pass_fds=[fd]) for _ in range(40)]
+os.close(fd)
+time.sleep(30)
+""", status=1)
+    expect(output, "1 finding in 81 processes.\n", "1. [low] Open file /", "Possibly passed down by sh x40 (",
+           "The evidence for that is thin.", "...): fd 3\n", "└─ sleep x40 (", "...): fd 3, thin: ")
+
+
 run_tests(globals())
