@@ -1,5 +1,5 @@
 import ./family { Member, MemberId, Family }
-import ./findings { Item }
+import ./findings { Finding, Item }
 import ./kernel
 import ./process { Descriptor, Lock }
 import ./samples { family_of, file, member }
@@ -85,5 +85,33 @@ test "running a job twice adds no finding about signals or folders" (steps: List
   for top in 0..min(family.members.size, 6) {
     twice = settings_found(with_branch_repeated(family, top))
     expect twice.size == once.size and Set.of(twice) == Set.of(once)
+  }
+}
+
+// Returns the findings about descriptors that have nothing to be recognized by. A copy of any other
+// would be a new leak, or new evidence.
+fn ordinary_leaks(family: Family) -> List<Finding> {
+  run(Survey { family, gaps: [] }, []).findings.map(entry => entry.finding).filter(finding => {
+    finding.item is :descriptor(held)
+      and held.target.kind is not :socket
+      and held.latest.offset == 0
+      and held.latest.locks.is_empty()
+  })
+}
+
+test "nor does it add one about a descriptor, or make an heir of anyone who wasn't" (
+  steps: List<kernel.Step>,
+  job_steps: List<kernel.Action>,
+) {
+  // The job has a file that the daemon doesn't, and passes it on.
+  job = [kernel.Action.open(:data_file)] + job_steps.first_items(4) + [:fork]
+  family = kernel.run(job.map(action => kernel.Step { who: 2, action }) + steps).family()
+  once = ordinary_leaks(family)
+  for top in 0..min(family.members.size, 6) {
+    twice = ordinary_leaks(with_branch_repeated(family, top))
+    expect twice.size == once.size
+    expect Set.of(
+      twice.flat_map(finding => finding.heirs()).filter(heir => heir.member < family.members.size)
+    ) == Set.of(once.flat_map(finding => finding.heirs()))
   }
 }
