@@ -101,6 +101,10 @@ If an exclusive lock comes or goes between any process's two readings, neither i
 would conflict with it counts in that audit. Those descriptors are weighed as unlocked, and their
 findings say that the lock kept changing. It still takes a `file` or `lock` mark to hide one.
 
+Trails of descriptors that agree in file, flags, number, offset and locks share a finding if they
+begin in siblings, or in cousins whose ancestors have the same names. So forty wrappers that each
+pass a file on are named together. That makes nobody an heir who wasn't one.
+
 A descendant is only reported for a blocked signal if **every reading finds it blocked.** After the
 usual two, its mask is read again every 10 ms for half a second, or until it has let them all in.
 
@@ -152,6 +156,9 @@ It fails the audit until a `file` or `lock` mark hides it. Warnings are never le
   only watch eventfds or timers, or nothing. They count as thin evidence.
 - Separate opens of a file look alike if they have the same number or offset, as when workers each
   open one log as descriptor 3. Most count as thin evidence.
+- Once the daemon has closed an ordinary file, its leak makes several findings if the wrappers have it
+  under different numbers, are below processes with different names, or are read while its offset
+  starts or stops moving. Wrappers that each opened it for themselves can share one.
 - While a process seeks back and forth in a file, its copies can seem to rest at different offsets.
   The leak can then be missed or reported twice, unless the file has an exclusive lock, or a flock
   whose taker is known. A shared range has no taker.

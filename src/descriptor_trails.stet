@@ -1,8 +1,9 @@
 // Traces each descriptor up the family tree, and gathers the copies of one open file in one
 // finding.
+import graph
 import ./busy_locks
 import ./evidence { Evidence, Heir }
-import ./family { Family, Member, MemberId }
+import ./family { Family, Lineage, Member, MemberId }
 import ./findings { Carrier, Finding, Role, times_listed }
 import ./process { Descriptor, Lock, OpenState, Target }
 
@@ -97,24 +98,17 @@ pub fn trace(family: Family, after_failure: Bool = false) -> List<Finding> {
   merge(family, after_failure, findings.with_heirs(trails))
 }
 
-// All that dups of one open file have in common. If that's too ordinary to recognize the file by,
-// `holder` keeps apart the processes that could each have opened it. Locks that a failed daemon
-// left behind aren't kept apart, or forty orphans could make forty findings.
+// All that copies of one open file have in common.
 data Likeness {
   target: Target,
   path: Text?,
   state: OpenState,
-  // Dups are read in turn, so they needn't agree on an offset that's moving. One can also move and
-  // come back unseen, which mustn't split a lock whose taker is known.
+  // Copies are read in turn, so they needn't agree on an offset that's moving. One can also move
+  // and come back unseen, which mustn't split a lock whose taker is known.
   offset: Int?,
-  holder: MemberId?,
 }
 
-fn likeness(family: Family, after_failure: Bool, trail: Finding) -> Likeness {
-  :descriptor(held) = trail.item else panic("these are trails of descriptors")
-  top = trail.carriers[0].member
-  stands_out =
-    evidence.is_recognizable(held) or (after_failure and is_stranded(family.members[top], held))
+fn likeness(held: Descriptor) -> Likeness {
   has_offset = evidence.is_at_rest(held) and not held.has_known_taker()
   Likeness {
     target: held.target,
@@ -125,23 +119,57 @@ fn likeness(family: Family, after_failure: Bool, trail: Finding) -> Likeness {
       details: held.latest.details,
     },
     offset: if has_offset { held.latest.offset } else { none },
-    holder: if stands_out { none } else { top },
   }
 }
 
-// A trail follows a descriptor's number where it can, so a dup can start a second one.
+// Where trails that look alike have to begin, to share a finding. If the file is too ordinary to
+// recognize, this keeps apart the processes that could each have opened it.
+type Beginning =
+  | anywhere
+  | in_process(MemberId)          // A trail follows a number where it can, so a dup starts another.
+  | below(Lineage?, number: Int)  // In siblings or cousins, as when each worker has a wrapper.
+
+// Returns a label for each trail, which is the same for those that are one leak.
+fn label_leaks(family: Family, after_failure: Bool, trails: [Finding]) -> List<Size> {
+  lineage_of = family.lineages()
+  var leaks = graph.UnionFind.new(), first_with = Map<(Likeness, Beginning), Size>()
+  for at, trail in trails {
+    :descriptor(held) = trail.item else panic("these are trails of descriptors")
+    top = trail.carriers[0].member
+
+    // Forty orphans mustn't make forty findings of a lock that a failed daemon left behind.
+    stands_out =
+      evidence.is_recognizable(held) or (after_failure and is_stranded(family.members[top], held))
+    var beginnings = Set.of([if stands_out { Beginning.anywhere } else { :in_process(top) }])
+    for carrier in trail.carriers {
+      if carrier.source is none and carrier.number is some(number) {
+        above = family.parent_of(carrier.member).map(parent => lineage_of[parent])
+        beginnings.add(:below(above, number))
+      }
+    }
+
+    looks = likeness(held)
+    for beginning in beginnings {
+      _ = leaks.union(at, first_with.get_or_insert((looks, beginning), at))
+    }
+  }
+
+  leaks.labels(trails.size)
+}
+
 fn merge(family: Family, after_failure: Bool, take trails: List<Finding>) -> List<Finding> {
   claim every who: Int, number: Int {
     times_listed(result, who, number) == times_listed(old trails, who, number)
   }
 
-  var merged = List<Finding>(), positions = Map<Likeness, Size>()
+  labels = label_leaks(family, after_failure, trails)
+  var merged = List<Finding>(), positions = Map<Size, Size>()
   for at, trail in take trails {
     invariant every who: Int, number: Int {
       times_listed(merged, who, number) == times_listed((old trails)[..at], who, number)
     }
 
-    position = positions.get_or_insert(likeness(family, after_failure, trail), merged.size)
+    position = positions.get_or_insert(labels[at], merged.size)
     if position == merged.size {
       merged.push(trail)
     } else {

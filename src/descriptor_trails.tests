@@ -89,16 +89,44 @@ test "a shared lock is one finding, though each worker has moved it or set close
     == ["0 origin, 1<0 heir thin, 2<0 heir thin, 3<0 heir thin"]
 }
 
-test "what can't be recognized isn't merged across processes, names or watches" {
-  plain = file(3, 1)
+// Traces a family in which each wrapper has a parent of this name, and a child with all it holds.
+fn below_wrappers(jobs: [(Text, List<Descriptor>)]) -> List<Text> {
+  var members: List<Member> = [member(none)]
+  for (name, held) in jobs {
+    at = members.size
+    members.extend([member(0, [], name), member(at, held), member(at + 1, held)])
+  }
+
+  traced(members)
+}
+
+test "trails that agree are one finding if they begin in siblings, or in cousins that look alike" {
+  (plain, dup) = (file(3, 1), file(4, 1))
   expect traced([
     member(none),
     member(0, [plain]),
+    member(0, [plain], "other"),
     member(0, [plain]),
     member(1, [plain]),
     member(2, [plain]),
-  ]) == ["1 origin, 3<1 heir thin", "2 origin, 4<2 heir thin"]
+  ]) == ["1 origin, 2 origin, 4<1 heir thin, 5<2 heir thin"]
 
+  expect below_wrappers([("job", [plain]), ("job", [plain])]).size == 1
+  expect below_wrappers([("job", [plain]), ("job", [dup]), ("job", [plain, dup])]).size == 1
+  expect below_wrappers([("job", [plain]), ("other", [plain])]).size == 2
+  other = each(
+    dup,
+    file(3, 2),
+    file(3, 1, offset: 9),
+    file(3, 1, flags: 2),
+    file(3, 1, lock: Lock { is_exclusive: false }),
+  )
+
+  expect below_wrappers([("job", [plain]), ("job", [other])]).size == 2
+}
+
+test "what can't be recognized isn't merged across names or watches" {
+  plain = file(3, 1)
   links = [plain, Descriptor { ..file(4, 1), path: "/other" }]
   expect traced([member(none, links), member(0, links)]).size == 2
 

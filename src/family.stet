@@ -134,6 +134,19 @@ pub fn Family.highest_in(self, set: Set<MemberId>, id: MemberId) -> MemberId {
   @ancestors(id).last_where(above => set.has(above)) else id
 }
 
+// Two processes have the same lineage if they, their parents and so on up have the same names.
+pub type Lineage = Size
+
+pub fn Family.lineages(self) -> List<Lineage> {
+  var known = Map<(Lineage?, Text), Lineage>(), lineage_of = List<Lineage>()
+  for member in @members {
+    above = member.parent.map(parent => lineage_of[parent])
+    lineage_of.push(known.get_or_insert((above, member.status.name), known.size))
+  }
+
+  lineage_of
+}
+
 // Counts the member's descriptors that have this number. /proc lists each number once.
 pub spec fn Family.times_open(self, id: Int, number: Int) -> Int {
   if not 0 <= id < @members.size { return 0 }

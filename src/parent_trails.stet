@@ -2,7 +2,7 @@
 // Unlike an open file, a setting has no identity, so it's traced to the nearest ancestor that has
 // it.
 import ./evidence { Evidence }
-import ./family { Family, Member, MemberId }
+import ./family { Family, Lineage, Member, MemberId }
 import ./findings { Carrier }
 
 // Returns the carriers of each trail that has an heir. `setting_of` is none for a process with
@@ -18,7 +18,7 @@ pub fn trace<K: Key + Copy>(
 
   // Siblings with the same setting go on one trail, so that it's reported once. So do cousins whose
   // ancestors look alike, as when each worker has a wrapper.
-  lineage_of = lineages(family)
+  lineage_of = family.lineages()
   var trails = Map<(K, Lineage?), List<Carrier>>(), trail_of = Map<MemberId, (K, Lineage?)>()
   var sources = Set<MemberId>()
   for id, member in family.members {
@@ -51,17 +51,4 @@ pub fn trace<K: Key + Copy>(
       carriers => carriers.filter(carrier => carrier.role is :heir or sources.has(carrier.member))
     )
     .filter(carriers => not carriers.is_empty())
-}
-
-// Two processes have the same lineage if they, their parents and so on up have the same names.
-type Lineage = Size
-
-fn lineages(family: Family) -> List<Lineage> {
-  var known = Map<(Lineage?, Text), Lineage>(), lineage_of = List<Lineage>()
-  for member in family.members {
-    above = member.parent.map(parent => lineage_of[parent])
-    lineage_of.push(known.get_or_insert((above, member.status.name), known.size))
-  }
-
-  lineage_of
 }
