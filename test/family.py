@@ -88,6 +88,27 @@ def test_a_family_that_cannot_be_read_gets_no_all_clear():
         assert run.returncode == 3 and run.stderr == "", run
 
 
+def test_a_file_with_a_very_long_path_hides_no_other_descriptor():
+    with daemon("""
+        fcntl.flock(leaky("near.lock"), fcntl.LOCK_EX)
+        os.chdir(HERE)
+        for _ in range(20):
+            os.mkdir("d" * 250)
+            os.chdir("d" * 250)
+        deep = os.open("deep.lock", os.O_RDWR | os.O_CREAT)
+        os.set_inheritable(deep, True)
+        fcntl.flock(deep, fcntl.LOCK_EX)
+        os.chdir("/")
+        ready(spawn().pid)
+    """) as (pid, [worker]):
+        output = audit("inspect", pid, status=1)
+        expect(output, "1. [high] Exclusive lock on file /", "near.lock\n", f"({pid}). The trail ends there",
+               f"Warning: process {pid}: its descriptor 4 couldn't be read.\n",
+               f"Warning: process {worker}: its descriptor 4 couldn't be read.\n", "1 finding in 2 processes.")
+        assert "denied" not in output and output.count("Warning") == 2, output
+        audit("inspect", pid, "--intended", "file */near.lock", status=3)
+
+
 def test_only_a_running_process_can_be_inspected():
     expect(audit("inspect", 2**22 + 1, status=2), "no process 4194305 is running")
     audit("inspect", 0, status=2)
