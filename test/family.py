@@ -1,6 +1,7 @@
 #!/usr/bin/env python3
 """Checks which real processes the auditor finds."""
 import ctypes
+import re
 import subprocess
 
 from harness import PROGRAM, audit, daemon, expect, run_tests
@@ -107,6 +108,49 @@ def test_a_file_with_a_very_long_path_hides_no_other_descriptor():
                f"Warning: process {worker}: its descriptor 4 couldn't be read.\n", "1 finding in 2 processes.")
         assert "denied" not in output and output.count("Warning") == 2, output
         audit("inspect", pid, "--intended", "file */near.lock", status=3)
+
+
+# Each of a worker's links in /proc that can have a long path, and what a warning would call it.
+LINKS = [
+    ("os.open(name, os.O_RDWR | os.O_CREAT)", "its descriptor 3"),
+    ("os.mkdir(name); os.open(name, os.O_RDONLY)", "its descriptor 3"),
+    ("os.mkfifo(name); os.open(name, os.O_RDWR)", "its descriptor 3"),
+    ("os.open(name, os.O_RDWR | os.O_CREAT); os.unlink(name)", "its descriptor 3"),
+    ("os.mkdir(name); folder = name", "its working folder"),
+    ("shutil.copy('/bin/sleep', name); program = f'./{name}'; folder = '.'", "its working folder"),
+]
+
+
+def test_any_link_of_any_length_costs_only_itself_and_a_true_warning():
+    for serial, (making, subject) in enumerate(LINKS):
+        for length in [4000, 4095, 4096, 4097, 9000]:
+            with daemon(f"""
+                import shutil
+                os.chdir(HERE)
+                left = {length} - len(HERE)
+                while left > 250:
+                    os.makedirs("e" * 199, exist_ok=True)
+                    os.chdir("e" * 199)
+                    left -= 200
+                name, folder, program = "{serial}" * (left - 1), "/", "sleep"
+                {making}
+                if os.path.lexists("/proc/self/fd/3"):
+                    os.set_inheritable(3, True)
+                fcntl.flock(leaky("beside.lock"), fcntl.LOCK_EX)
+                worker = spawn("sleep", "60", executable=program, cwd=folder)
+                os.chdir("/")
+                ready(worker.pid)
+            """) as (pid, [worker]):
+                output = audit("inspect", pid, status=1)
+                expect(output, "1. [high] Exclusive lock on file /", "beside.lock\n")
+                warnings = set(re.findall(r"^Warning: process \d+: (.*)", output, re.M))
+                assert warnings <= {f"{subject} couldn't be read."} and "denied" not in output, output
+                if length == 4000:
+                    assert not warnings, output
+                if length == 9000:
+                    expect(output, f"Warning: process {worker}: {subject}")
+                if subject == "its descriptor 3":
+                    assert warnings or f"({worker}): fd 3" in output, output
 
 
 def test_only_a_running_process_can_be_inspected():
