@@ -45,6 +45,8 @@
   warning, unless it's the launched process and fails at any time before the inspection is over.
 - A process gets a warning if /proc hides it, or if the walk missed it because it was being adopted
   within the family. So does one whose children couldn't be listed, even if it then exits.
+- A descriptor or working folder that either reading couldn't read gets its own warning, and is left
+  out. "Permission denied" is only given as a reason if the whole process is denied.
 - Each process is read twice, at least 50 ms apart, and only what's there both times counts.
 - Descriptors 0, 1 and 2 are meant to be inherited, so they're only reported if they hold a lock.
   One of them that's a pipe, and was opened again by a name such as /dev/stdout, counts as the same.

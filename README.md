@@ -179,6 +179,9 @@ It fails the audit until a `file` or `lock` mark hides it. Warnings are never le
 - A Unix socket's name can hold a line break, and then imitate a row of /proc/net/unix. That's only
   caught if the row is about one of the family's sockets that /proc really lists. Otherwise an
   unlisted socket can be given a false address, and the imitator's name is cut at the break.
+- A descriptor or working folder whose path has about 4,096 bytes or more can't be read. It gets a
+  warning, which gives a descriptor's number, and the rest of the process is audited. A leak of that
+  one, even of a lock, isn't a finding.
 - Deleted files are shown by inode. The report gives a `readlink` command that prints the old name.
 - It needs the right to trace the processes, and a kernel that has /proc/PID/task/TID/children.
 

@@ -130,4 +130,5 @@ pub data Files {
   folder: Folder? = none,  // It's none if the process moved to another during the inspection.
   executable: FileId? = none,  // It's none if it couldn't be examined, or if it changed.
   passing_locks: List<(FileId, Lock)> = [],  // Those on descriptors that only one reading found.
+  problems: List<Text> = [],  // One for each descriptor or folder that couldn't be read.
 }

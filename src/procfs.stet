@@ -140,12 +140,35 @@ fn read_files(pid: Pid) -> Files {
 }
 
 fn read_files_of(thread: Path) -> Files {
-  descriptors = list_numbers("{thread}/fd").filter_map(number => read_descriptor(thread, number))
-  folder = follow("{thread}/cwd").map(found => {
-    Folder { file: found.id(), path: found.path, is_deleted: found.metadata.links == 0 }
-  })
+  var files = Files { executable: read_executable(thread) }
+  for number in list_numbers("{thread}/fd") {
+    found = read_descriptor(thread, number) catch e {
+      files.problems.push(describe_unread(thread, "its descriptor {number}", e))
+      continue
+    }
 
-  Files { descriptors, folder, executable: read_executable(thread) }
+    if found is some(held) { files.descriptors.push(held) }
+  }
+
+  files.folder = read_folder(thread) catch e {
+    files.problems.push(describe_unread(thread, "its working folder", e))
+    none
+  }
+
+  files
+}
+
+// Describes the failure to read one of a thread's links, or fails if they're all denied. The
+// runtime also says "denied" of a link to a path that's too long, so that's not given as a reason.
+fn describe_unread(thread: Path, subject: Str, error: io.Error) -> Text {
+  if error.reason is not :denied { return "{subject} couldn't be read: {describe(error)}" }
+  _ = metadata_behind("{thread}/ns/mnt")  // This needs the same right, and leads to no path.
+  "{subject} couldn't be read"
+}
+
+fn read_folder(thread: Path) -> Folder? {
+  found = try follow("{thread}/cwd")
+  Folder { file: found.id(), path: found.path, is_deleted: found.metadata.links == 0 }
 }
 
 // An executable that can't be examined doesn't count, and needs no warning.

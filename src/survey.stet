@@ -223,6 +223,13 @@ pub fn survey(root: Pid, orphans: [Pid], cutoff: Cutoff) -> Survey {
     }
   }
 
+  // There's one too if just one of a member's descriptors, or its folder, couldn't be read.
+  claim if succeeds {
+    every member in result.family.members {
+      if member.files is some(files) and files.problems.size > 0 { has_warning(result.gaps) }
+    }
+  }
+
   var gaps = List<Gap>(), family = Family.new()
   visits = walk(root, orphans, cutoff, edit gaps)
   visited = Set.of(visits.map(visit => visit.look.status.pid))
@@ -251,8 +258,9 @@ pub fn survey(root: Pid, orphans: [Pid], cutoff: Cutoff) -> Survey {
           none => pid != root
         }
 
-        member = family.add(Member { ..lasting_state(first, latest, sockets), parent, is_orphan })
-        warn(pid, first.problems + latest.problems, edit gaps)
+        state = lasting_state(first, latest, sockets)
+        warn(pid, first.problems + latest.problems + (state.files?.problems else []), edit gaps)
+        member = family.add(Member { ..state, parent, is_orphan })
         unvisited = (latest.children else []).filter(child => not visited.has(child))
         check_all_unvisited(unvisited, first, cutoff, edit gaps)
       }
@@ -494,6 +502,9 @@ fn lasting_signals(first: SignalState?, latest: SignalState?) -> SignalState? {
 
 fn lasting_files(first: Files?, latest: Files?) -> Files? {
   claim (result is none) == (first is none or latest is none)
+  claim if result is some(kept) and first is some(a) and latest is some(b) {
+    kept.problems == a.problems + b.problems
+  }
 
   a = try first
   b = try latest
@@ -510,6 +521,7 @@ fn lasting_files(first: Files?, latest: Files?) -> Files? {
     folder: if a.folder?.file == b.folder?.file { a.folder } else { none },
     executable: if a.executable == b.executable { a.executable } else { none },
     passing_locks: locks_apart_from(kept, a) + locks_apart_from(kept, b),
+    problems: a.problems + b.problems,
   }
 }
 

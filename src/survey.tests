@@ -433,3 +433,15 @@ test "watching masks takes under a second, however many there are" {
   expect Clock.monotonic() - began < unwatched * 2 + 1s
   expect found.family.members.count(member => member.signals?.blocked == 0x4000) == 390
 }
+
+test "a descriptor that either look couldn't read gets one warning, and the others are kept" {
+  (at_first, at_latest) = each((true, false), (false, true), (true, true))
+  for is_unread in [at_first, at_latest] {
+    problems: List<Text> = if is_unread { ["its descriptor 4 couldn't be read"] } else { [] }
+    Processes.files.answer_next(:found(Files { descriptors: [file(3, 4)], problems }))
+  }
+
+  found = survey(4, [], cutoff)
+  expect found.family.members[0].files?.descriptors == [file(3, 4)]
+  expect found.gaps == [:unreadable(4, "its descriptor 4 couldn't be read")]
+}
