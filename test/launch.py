@@ -70,6 +70,14 @@ def test_a_daemon_that_fails():
     expect(audit("launch", "./missing", status=2), "can't start ./missing")
 
 
+def test_an_output_that_cannot_be_opened_is_named_and_nothing_is_launched():
+    os.mkdir("folder")
+    for path, reason in [("missing/log", "no such file or folder"), ("folder", "it's a folder")]:
+        output = audit("launch", "--output", path, "sh", "-c", "touch started; sleep 2", status=2)
+        expect(output, f"inherit-audit: can't open {path} for the daemon's output: {reason}\n")
+        assert "can't start" not in output and not os.path.exists("started"), output
+
+
 def test_a_daemon_that_is_killed_and_leaves_one_worker_with_its_lock():
     output = launch("sh", "-c", "exec 9>killed.lock; flock 9; cd /; sleep 30 & kill -KILL $$", status=1)
     expect(output, "1. [medium] Exclusive lock on file /", "killed.lock", "The evidence for that is thin.",
