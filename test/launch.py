@@ -78,6 +78,25 @@ def test_an_output_that_cannot_be_opened_is_named_and_nothing_is_launched():
         assert "can't start" not in output and not os.path.exists("started"), output
 
 
+def test_whichever_of_the_program_and_the_output_is_at_fault_is_named():
+    with open("no-interpreter", "w") as script:
+        script.write("#!/missing\n")
+    os.chmod("no-interpreter", 0o755)
+    os.mkfifo("unread")
+    os.symlink("loop", "loop")
+    os.symlink("missing/log", "dangling")
+    for path in [".", "alive/log", "unread", "loop", "dangling", "n" * 300, "/proc/version", "/sys/log",
+                 "/dev/stdout"]:
+        output = audit("launch", "--output", path, "sh", "-c", "touch started", status=2)
+        assert f"can't open {path} " in output and not os.path.exists("started"), output
+    for path in ["new.log", "alive", "/dev/null"]:
+        for program in ["./missing", "./alive", "./no-interpreter"]:
+            output = audit("launch", "--output", path, program, status=2)
+            assert f"can't start {program}: " in output and "can't open" not in output, output
+    audit("launch", "--output", "unmade.log", "./missing", status=2)
+    assert not os.path.exists("unmade.log")
+
+
 def test_a_daemon_that_is_killed_and_leaves_one_worker_with_its_lock():
     output = launch("sh", "-c", "exec 9>killed.lock; flock 9; cd /; sleep 30 & kill -KILL $$", status=1)
     expect(output, "1. [medium] Exclusive lock on file /", "killed.lock", "The evidence for that is thin.",
