@@ -19,8 +19,8 @@ The demo's report begins like this:
 
 `--expand` gives every process its own line, and every connection its own finding. `launch` waits
 for `--settle` (1s) before it looks, follows a daemon that forks twice, and **leaves it running**.
-The daemon's output is discarded, unless you pass `--output FILE`. Put options before the daemon's
-command.
+The daemon's output is discarded, unless you pass `--output FILE`. If that can't be opened, the
+error names it, and nothing is launched. Put options before the daemon's command.
 
 It exits with 0 for no findings, 1 for findings, 2 for an error, and 3 if there were no findings but
 part of the family couldn't be read, or the launched process failed. Only findings that are shown

@@ -1,11 +1,16 @@
 // Starts a daemon, and finds its descendants even if it forks and lets their parents exit.
 import exec
+import system
 import tasks
 import unix
 import ./process { Pid, Status }
 import ./survey { Cutoff, Gap, Processes, Survey, has_warning }
 
 pub data LaunchError { message: Text }
+
+// The program is there, but couldn't be started. The runtime doesn't say whether that's because of
+// the program or its output.
+pub data StartError { program: Text, output: Path?, reason: system.FsError }
 
 // The daemon is left running. Its output goes to the end of `output`, or is discarded. If it got
 // the auditor's streams, it would keep a reader of the report waiting.
@@ -38,10 +43,17 @@ pub fn start_and_survey(
     group: :new_session,
   }
 
-  child = match exec.start_detached(exec.any_program(program, arguments), options) {
+  command = exec.any_program(program, arguments)
+  child = match exec.start_detached(command, options) {
     :started(child) => child
     :not_runnable => fail LaunchError { message: "{program} isn't a program" }
-    :failed(reason) => fail LaunchError { message: "can't start {program}: {reason}" }
+    :failed(reason) => {
+      exec.check_exists(command) catch why {
+        fail LaunchError { message: "can't start {program}: {why}" }
+      }
+
+      fail StartError { program: "{program}", output, reason }
+    }
   }
 
   // Nothing waits for the child before the survey is over, so its ID can't be reused.

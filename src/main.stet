@@ -2,7 +2,7 @@ import cli
 import io
 import system
 import ./audit
-import ./launch { LaunchError }
+import ./launch { LaunchError, StartError }
 import ./marks { InvalidMark, Mark }
 import ./process { Pid }
 import ./procfs
@@ -95,6 +95,27 @@ fn run(options: Options) -> u8 {
   audited.exit_code()
 }
 
+fn explain(error: StartError) -> Text {
+  if error.output is some(path) and is_at_fault(path, error.reason) {
+    return "can't open {path.display()} for the daemon's output: {error.reason}"
+  }
+
+  "can't start {error.program}: {error.reason}"
+}
+
+fn is_at_fault(output: Path, reason: system.FsError) -> Bool {
+  // The runtime refuses /dev/stdout, though it can be opened.
+  if reason is :invalid { return true }
+
+  // The runtime has already tried to create it, so this leaves nothing new behind. A device fails
+  // here and yet makes a good output, which a name such as "." never does.
+  _ = io.open_to_write(output, durable: false) catch e {
+    return e.reason == reason or e.reason is :invalid
+  }
+
+  false
+}
+
 fn refuse(message: Str) -> u8 {
   io.report(2, "inherit-audit: {system.unquoted_line(message)}")
 }
@@ -108,6 +129,7 @@ fn main() -> u8 {
         Refusal(refusal) => refuse(refusal.message)
         InvalidMark(mark) => refuse("invalid mark '{mark.text}': {mark.problem}")
         LaunchError(error) => refuse(error.message)
+        StartError(error) => refuse(explain(error))
         io.Error(error) => refuse(error.unquoted())
         NoAnswer(_) => refuse("the inspection was interrupted")
       }

@@ -86,7 +86,7 @@ def test_whichever_of_the_program_and_the_output_is_at_fault_is_named():
     os.symlink("loop", "loop")
     os.symlink("missing/log", "dangling")
     for path in [".", "alive/log", "unread", "loop", "dangling", "n" * 300, "/proc/version", "/sys/log",
-                 "/dev/stdout"]:
+                 "/dev/stdout", "missing/."]:
         output = audit("launch", "--output", path, "sh", "-c", "touch started", status=2)
         assert f"can't open {path} " in output and not os.path.exists("started"), output
     for path in ["new.log", "alive", "/dev/null"]:
