@@ -4,7 +4,7 @@ import ./chain
 import ./evidence { Confidence }
 import ./family { Family }
 import ./findings { Finding, times_listed }
-import ./process { Descriptor }
+import ./process { Descriptor, FileId }
 import ./signals { SignalSet, Treatment }
 
 pub type Rank = high | medium | low
@@ -55,9 +55,16 @@ pub fn assess(family: Family, finding: Finding) -> Assessment {
 }
 
 fn has_heir_through_exec(family: Family, finding: Finding) -> Bool {
-  drawn = chain.members(family, finding, blame.assign(family, finding).culprit)
-  executables = family.executables(drawn)
-  finding.heirs().any(heir => family.members[heir.member].seems_to_have_execed(executables))
+  heirs = finding.heirs()
+
+  // A deep chain is slow to work out, and only matters for an orphan.
+  executables = if heirs.any(heir => family.members[heir.member].is_orphan) {
+    family.executables(chain.members(family, finding, blame.assign(family, finding).culprit))
+  } else {
+    Set<FileId>()
+  }
+
+  heirs.any(heir => family.members[heir.member].seems_to_have_execed(executables))
 }
 
 table discount(rank: Rank, is_doubtful: Bool) -> Rank {
