@@ -48,6 +48,25 @@ pub fn Family.add(edit self, take member: Member) -> MemberId {
 
 // Takes what a later reading found the member to be blocking.
 pub fn Family.keep_blocked(edit self, id: MemberId, still_blocked: SignalSet) {
+  // Nobody else is touched, and nothing but the member's signals.
+  claim @members.size == (old @members).size
+  claim every at, before in old @members {
+    @members[at]
+      == if at == id { Member { ..before, signals: @members[at].signals } } else { before }
+  }
+
+  // Just the signals that were let in stop counting as blocked, and it can still have passed them
+  // on.
+  claim if (old @members)[id].signals is some(before) {
+    @members[id].signals is some(after)
+      and after.blocked == (before.blocked & still_blocked)
+      and (after.blocked | after.blocked_briefly) == (before.blocked | before.blocked_briefly)
+      and after
+        == SignalState { ..before, blocked: after.blocked, blocked_briefly: after.blocked_briefly }
+  } else {
+    @members[id].signals is none
+  }
+
   if edit @members[id].signals is some(state) {
     state.blocked_briefly |= state.blocked & ~still_blocked
     state.blocked &= still_blocked

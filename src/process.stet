@@ -118,6 +118,12 @@ pub fn Descriptor.lock(self) -> Lock? {
 
 // Returns the flock, if one was held throughout.
 pub fn Descriptor.flock(self) -> Lock? {
+  claim if result is some(lock) {
+    lock.scope is :flock and @first.locks.has(lock) and @latest.locks.has(lock)
+  } else {
+    not any lock in @first.locks { lock.scope is :flock and @latest.locks.has(lock) }
+  }
+
   @latest.locks.first_where(lock => lock.scope is :flock and @first.locks.has(lock))
 }
 

@@ -310,6 +310,7 @@ fn blocks_any(member: Member) -> Bool {
 
 // Returns none if the process has exited, or with a warning if it couldn't be read.
 fn glance_at_signals(pid: Pid, cutoff: Cutoff, edit gaps: List<Gap>) -> SignalState? {
+  claim after Processes.signals(read_pid) returned _ { presence(read_pid, cutoff) called }
   claim if succeeds and result is not none { last presence(pid, cutoff) returned :present(_) }
   claim if succeeds and (has_warning(old gaps) or Processes.status returned :unreadable(_)) {
     has_warning(gaps)
