@@ -1,13 +1,9 @@
 # Notes
 
 ## Open questions
-- **May `--min-rank` leave out a lock?** Its ticket leaves out any finding below the rank, and a lock
-  can rank below high: on thin evidence, if only forks have it, or if it kept changing. But the
-  ticket doesn't lift rules 9 and 10, so they win. A finding about a lock is shown with its usual
-  rank, and fails the audit, until a `file` or `lock` mark hides it.
 - **Should two opens that one process has locked be two findings, if their numbers and offsets
-  differ?** The ticket on real leaks only joins those with the same number, but it also has seeking
-  never hide or split such a lock (rule 16). A dup, or a worker's standard input, reads just like a
+  differ?** The owner only asked to join those with the same number, but also that seeking never
+  hides or splits such a lock (rule 16). A dup, or a worker's standard input, reads just like a
   second open while the daemon seeks. So the rule wins, and they're one finding under any numbers.
 
 ## Rules that must always hold
@@ -23,7 +19,7 @@
 7. The report says when evidence is thin, where a trail ends and what couldn't be read. It never
    gives the all-clear for a family that it couldn't see.
 8. A daemon that fails before it detaches never gets the all-clear.
-9. Only a `file` or `lock` mark can hide a lock.
+9. Only a `file` or `lock` mark can hide a lock. `--min-rank` never leaves one out.
 10. A leaked lock that's held throughout the inspection is still reported, whatever other locks come
     and go.
 11. A socket is only ever shown or marked by addresses that it really has. Sharing an address never
@@ -36,8 +32,8 @@
     and never both.
 16. Seeking in a file never hides or splits a leaked lock whose taker is known, and that's held
     throughout.
-17. An inherited signal that stays blocked throughout is reported just as the two readings show it.
-    Watching a mask for longer only ever clears the process that let the signal in.
+17. An inherited signal that stays blocked throughout is reported, on the evidence that the two
+    readings give. Watching a mask for longer only ever clears the process that let the signal in.
 
 ## Other rules that a user would notice
 - The audit is of the family as it was when the inspection began. Later processes, zombies and the
@@ -77,7 +73,8 @@
   the signal stays pending or the parent has the same signalfd. A plain fork may be reading its
   parent's, so that's thin evidence.
 - A parent that's seen to let a signal in still counts as passing it down, if both readings found it
-  blocked. A process that exits while its mask is watched keeps what it was last seen to block.
+  blocked, but it's no heir, so the trail ends with it. A process that exits while its mask is
+  watched keeps what it was last seen to block.
 - Signals 32 and 33 belong to the C library, and are never reported.
 - A descendant that blocks or ignores SIGTERM is reported, on thin evidence, even if its parent
   doesn't. So is one that blocks SIGHUP, SIGINT, SIGQUIT, SIGUSR1 or SIGUSR2, and has that signal

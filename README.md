@@ -111,6 +111,8 @@ usual two, its mask is read again every 10 ms for half a second, or until it has
 Locks, listeners and SIGTERM rank **high**. Other sockets, write ends of pipes, deleted files and
 folders, other blocked signals, and an ignored SIGHUP, SIGINT, SIGQUIT or SIGCHLD rank **medium**,
 and the rest **low**. A finding drops a rank if its evidence is thin, or if only plain forks have it.
+The rank goes by the best evidence against any heir, so a finding can keep it and still be called
+thin, if the step down from the process that's named is.
 
 A helper that puts itself in the background forks after its exec. So for rank, and for a lone
 listener, an orphan counts as having been through exec if anyone else in its chain runs a different
@@ -130,6 +132,10 @@ The summary counts those that were left out, as they would have been shown:
 **A finding about a lock is never left out,** even if it has dropped a rank or its lock kept changing.
 It fails the audit until a `file` or `lock` mark hides it. Warnings are never left out either.
 
+Other real leaks do pass `--min-rank high` if their evidence is thin, as it is for a listener that
+one worker is left with, and for a SIGTERM that a daemon in sigwait left blocked, even while one is
+waiting. If the option is given twice, only the last is used or checked.
+
 ## What it can't see
 - `inspect` can't find a process that was orphaned and adopted outside the family. `launch` can.
   But it can't tell whose child an orphan was. If the launched process has exited too, orphans'
@@ -141,6 +147,16 @@ It fails the audit until a `file` or `lock` mark hides it. Warnings are never le
 - A helper in the background is taken for a fork if it runs the same executable as the rest of its
   chain, as two Python scripts do, or if nobody else in the chain is left. So are the helper's own
   forks. A real fork is taken for a helper if someone in its chain runs something else.
+- A daemon that leaks a lock to a helper in the background can be drawn as an heir of it too. If the
+  daemon has detached, nobody is named, and marking the helper doesn't hide the finding. If it's
+  under a wrapper, the wrapper is named.
+- An unlocked file, even a deleted one, is missed if it only leaks to helpers in the background and
+  its offset says nothing.
+- A pipe's end or a connection is missed if one worker is left with it, even while the daemon holds
+  the other end.
+- A working folder is missed once the daemon has left it, unless a worker passes it on again.
+- If the daemon's output is a pipe, the copy that bash saves during a redirection, as descriptor 10,
+  can be reported.
 - A socket on descriptor 0, 1 or 2 isn't reported, since inetd and systemd pass those on purpose.
 - A crash after detaching isn't noticed, since `launch` only learns how the launched process ended.
   Nor is one whose core dump is still being written when the inspection is over.
@@ -162,6 +178,8 @@ It fails the audit until a `file` or `lock` mark hides it. Warnings are never le
 - While a process seeks back and forth in a file, its copies can seem to rest at different offsets.
   The leak can then be missed or reported twice, unless the file has an exclusive lock, or a flock
   whose taker is known. A shared range has no taker.
+- A file or a named pipe can be missed or reported twice while a flag such as O_NONBLOCK is being
+  switched on and off, even if it has an exclusive lock.
 - A log that the daemon has closed is missed while its workers keep writing to it.
 - Processes are read in turn, so a busy lock can still mislead in these ways:
   - If no process's two readings happen to differ, it goes unnoticed. It can then be missed,
@@ -185,7 +203,8 @@ It fails the audit until a `file` or `lock` mark hides it. Warnings are never le
 - Deleted files are shown by inode. The report gives a `readlink` command that prints the old name.
 - It needs the right to trace the processes, and a kernel that has /proc/PID/task/TID/children.
 
-It reads about 10,000 descriptors a second.
+It reads about 10,000 descriptors a second. It's slower if processes each open one file thousands of
+times: eight workers with 15,000 opens each take about 90 seconds.
 
 ## What's proved, and what's tested
 Below, an "heir" is a process that seems to have inherited something by accident, and "ancestor"
@@ -196,7 +215,8 @@ several of the rules rely on, are only tested:
 - which rank a finding gets, apart from the rule on thin evidence, and noticing that it's about a
   lock;
 - **that a leak reaches the report, and as one finding.** That goes for a lock that's held
-  throughout, too. REVIEWS.md has cases where a leak is missed, reported twice or ranked too low.
+  throughout, too. The section above has cases where one is missed, reported twice or ranked too
+  low.
 
 **Comparing descriptors.** When two descriptors are compared, it's proved that:
 - Their names make no difference.
@@ -210,12 +230,13 @@ several of the rules rely on, are only tested:
 - Copies of a socket, an eventfd or a terminal master always match.
 - Descriptors that read the same, and keep a range locked, match under any numbers, unless the heir's
   is close-on-exec.
-- Descriptors with the same flags, that hold the same flock throughout, match at any offsets if its
-  taker is known.
+- Descriptors that hold the same flock throughout, with a known taker, match at any numbers and
+  offsets, if they agree in inode, mount, flags and watches.
 - A child's descriptor matches its parent's if the two read just the same both times, unless it's
   close-on-exec. A real copy may not read the same, if its offset, flags or locks are changing.
 
-Choosing which descriptors to compare, and setting busy locks aside beforehand, are only tested.
+Choosing which descriptors to compare, setting busy locks aside beforehand, and merging trails
+afterward are only tested. So is the rule that seeking never hides or splits a lock in a whole audit.
 
 **Sockets.** It's proved that a socket is only given addresses from a row with its own inode, and
 never ones that differ from those on a row which can't be an imitation. A `listener` mark is proved
@@ -228,8 +249,9 @@ listener that one worker is left with.
 **Signals and folders.** It's proved that once a child has been found to block or ignore a signal as
 its parent does, no signalfd or other doubt clears it while that signal is waiting to get in. A
 descendant that blocks SIGTERM, SIGHUP, SIGINT, SIGQUIT, SIGUSR1 or SIGUSR2, and has it waiting, is
-proved to count as an heir whatever its parent blocks. The rest of tracing signals, and all of
-tracing folders, is only tested.
+proved to count as an heir whatever its parent blocks. A later reading of a mask is proved to clear
+just the signals that it found unblocked, and only in that process. Whose masks are watched and for
+how long, the rest of tracing signals, and all of tracing folders are only tested.
 
 **Reused IDs.** It's proved that a reading of a process is only kept if, afterward, its ID still
 belongs to a live process that started before the inspection's cutoff. That this keeps processes
@@ -264,7 +286,9 @@ if a process in the audit had signals or files that couldn't be read, or if the 
 process that outlasted the reading couldn't be listed. Each warning in an audit has a line in the
 report. A finished audit's exit code is 0 just when it shows no findings and no warnings, and the
 tool never exits with 0 once the inspection has raised a warning. Noticing a process that's hidden,
-or is adopted or orphaned midway, is only tested, and a hidden one only in simulation.
+or is adopted or orphaned midway, is only tested, and a hidden one only in simulation. There's proved
+to be a warning if a single descriptor or folder was noted as unreadable. Noting it, and that the
+warning gives its number, are only tested.
 
 **Only observing.** The build checks that the program has no call to signal a process. The runtime
 lets it write no file but `--output`.
@@ -274,4 +298,4 @@ exited with 0, or hadn't ended, when it was last asked. That this is asked after
 warning's words, finding the lock that an orphan is left with and the rest of launching are only
 tested.
 
-The scripts in test/ need Python 3, and run the tool on real families of up to 1,001 processes.
+The scripts in test/ need Python 3 and Perl, and run the tool on real families of up to 1,001 processes.

@@ -1,5 +1,8 @@
 # Reviews
 
+Bugs 1, 3, 5 and 6 have since been fixed, as have bug 2 for a locked file, the long path and the
+error for `--output`. README.md gives the limits that remain.
+
 ## 2027-01-06, at 03a7780
 Two bugs were found, by running the built program on real families.
 
