@@ -81,9 +81,9 @@
   waiting at both readings. Its trail goes on from the nearest ancestor that has the setting.
 - A SIGHUP, SIGINT or SIGQUIT that's waiting ranks as SIGTERM does, but only where the parent is
   seen to have the setting too. Otherwise it ranks as its own signal.
-- Trails of one signal, folder or descriptor share a finding if they begin in siblings, or in cousins whose
-  ancestors have the same names. For descriptors, the path has to agree too, and offsets that are
-  all moving count as agreeing.
+- Trails of one signal, folder or descriptor share a finding if they begin in siblings, or in
+  cousins whose ancestors have the same names. For descriptors, the path has to agree too, and
+  offsets that are all moving count as agreeing.
 - An ignored SIGPIPE or SIGXFSZ and a blocked SIGCHLD are always thin evidence.
 - The working folder / is never reported. In a mark, a deleted one is called `(unnamed)`.
 - A finding is about a lock if any descriptor in it holds one, or had one that kept changing. If

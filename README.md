@@ -298,4 +298,5 @@ exited with 0, or hadn't ended, when it was last asked. That this is asked after
 warning's words, finding the lock that an orphan is left with and the rest of launching are only
 tested.
 
-The scripts in test/ need Python 3 and Perl, and run the tool on real families of up to 1,001 processes.
+The scripts in test/ need Python 3 and Perl, and run the tool on real families of up to 1,001
+processes.
