@@ -28,6 +28,19 @@ def test_a_shared_lock_and_its_dup_appear_once():
                f"({pid}): fd 3; fd 4", "cat x3 (", "1 finding in 4 processes.")
 
 
+def test_two_opens_that_one_process_has_locked_are_one_finding():
+    with daemon("""
+        for offset in (10, 20):
+            fd = leaky("twice.lock")
+            os.write(fd, b"x" * 100)
+            os.lseek(fd, offset, os.SEEK_SET)
+            fcntl.flock(fd, fcntl.LOCK_SH)
+        ready(spawn().pid)
+    """) as (pid, [worker]):
+        expect(audit("inspect", pid, status=1), "1. [high] Shared lock on file /",
+               f"({worker}): fd 3, likely: ", "; fd 4, likely: ", "1 finding in 2 processes.\n")
+
+
 def test_a_lock_that_the_daemon_has_closed():
     with daemon("""
         lock = leaky("closed.lock")
@@ -55,6 +68,19 @@ def test_the_same_name_earns_no_blame():
         ready()
     """) as (pid, _):
         audit("inspect", pid, status=0)
+
+
+def test_a_worker_that_opens_the_daemons_file_under_the_same_number():
+    output = launch("--settle", "2s", sys.executable, "-c", """
+import os, subprocess, time
+path = os.path.abspath("again")
+fd = os.open(path, os.O_RDWR | os.O_CREAT)
+os.write(fd, b"hello")
+os.chdir("/")
+worker = subprocess.Popen(["sh", "-c", f'exec sleep 30 {fd}<>"$0"', path])
+time.sleep(30)
+""", status=0)
+    assert output.startswith("0 findings in 2 processes.\n"), output
 
 
 def test_opening_a_file_in_the_usual_way_earns_no_blame():

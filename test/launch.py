@@ -70,6 +70,22 @@ def test_a_daemon_that_fails():
     expect(audit("launch", "./missing", status=2), "can't start ./missing")
 
 
+def test_a_daemon_that_exits_with_0_and_leaves_nothing_is_an_error():
+    assert audit("launch", "true", status=2) == (
+        "inherit-audit: true exited with 0, and left nothing to inspect\n")
+
+
+def test_a_program_that_cannot_be_run_leaves_an_old_output_as_it_was():
+    for name, text in [("daemon.sh", "#!/missing\n"), ("old.log", "an earlier run\n")]:
+        with open(name, "w") as file:
+            file.write(text)
+    for mode in [0o644, 0o755]:
+        os.chmod("daemon.sh", mode)
+        output = audit("launch", "--output", "old.log", "./daemon.sh", status=2)
+        assert "can't start ./daemon.sh: " in output and "old.log" not in output, output
+        assert open("old.log").read() == "an earlier run\n"
+
+
 def test_an_output_that_cannot_be_opened_is_named_and_nothing_is_launched():
     os.mkdir("folder")
     for path, reason in [("missing/log", "no such file or folder"), ("folder", "it's a folder")]:

@@ -36,6 +36,17 @@ def test_a_lock_mark_hides_nothing_else():
            "1. [low] Open file", "1 finding in 2 processes.\n", "Note: the mark 'lock 9' matched nothing.")
 
 
+def test_a_mark_for_one_ignored_signal_leaves_another_reported():
+    with daemon("""
+        for number in (signal.SIGHUP, signal.SIGTERM):
+            signal.signal(number, signal.SIG_IGN)
+        worker = spawn("sleep", "30")
+        ready()
+    """) as (pid, _):
+        expect(audit("inspect", pid, "--intended", "ignored HUP in sleep", status=1),
+               "1. [high] Ignored SIGTERM\n", "1 finding in 2 processes. 1 more marked as intended.\n")
+
+
 def test_every_file_of_marks_counts():
     for name in "ab":
         with open(f"{name}.marks", "w") as marks:

@@ -71,6 +71,22 @@ def test_a_working_folder_that_is_then_deleted():
         expect(audit("inspect", pid, status=1), "1. [medium] Deleted working folder")
 
 
+def test_a_closed_pipe_comes_before_a_deleted_working_folder():
+    with daemon("""
+        os.mkdir(f"{HERE}/old")
+        os.chdir(f"{HERE}/old")
+        reader, writer = os.pipe()
+        workers = [subprocess.Popen(["sleep", "30"], pass_fds=[writer]) for _ in range(2)]
+        os.close(writer)
+        os.rmdir(f"{HERE}/old")
+        ready()
+    """) as (pid, _):
+        pipe, folder, summary = audit("inspect", pid, status=1).split("\n\n")
+        expect(pipe, "1. [medium] Open write end of a pipe", f"({pid}) may once have had it", "sleep x2 (")
+        expect(folder, "2. [medium] Deleted working folder", "sleep x2 (")
+        assert summary == "2 findings in 3 processes.\n"
+
+
 def test_a_busy_shell_script_is_not_reported_for_what_it_blocks_as_it_starts_a_command():
     with open("daemon.sh", "w") as script:
         script.write("""cd /
