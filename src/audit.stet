@@ -58,7 +58,7 @@ pub fn Audit.leave_out_below(edit self, min_rank: Rank) {
 
   // No choice of rank loses a lock or a warning, or changes what's said of marks.
   claim every entry in old @findings {
-    if (entry.finding.item is :descriptor(held) and held.lock() is not none)
+    if (entry.finding.item is :descriptor(held) and held.strongest_lock() is not none)
         or any carrier in entry.finding.carriers { carrier.has_lock or carrier.has_busy_lock } {
       @findings.has(entry)
     }

@@ -59,7 +59,7 @@ pub fn trace(family: Family, after_failure: Bool = false) -> List<Finding> {
       var carrier = Carrier {
         member: id,
         number: seen.number,
-        has_lock: held.lock() is not none,
+        has_lock: held.strongest_lock() is not none,
         has_busy_lock: discounted is not none,
       }
 
@@ -187,7 +187,7 @@ fn merge(family: Family, after_failure: Bool, take trails: List<Finding>) -> Lis
 // A lock is worth knowing about even on a standard stream.
 fn role_of_copy(holder: Member, held: Descriptor) -> Role {
   is_stream = held.number <= 2 or is_reopened_stream(holder, held)
-  if is_stream and held.lock() is none { :standard_stream } else { :heir }
+  if is_stream and held.strongest_lock() is none { :standard_stream } else { :heir }
 }
 
 // O_LARGEFILE, on x86-64 and on ARM64. An end of a pipe only has it if it was opened by a name.
@@ -304,7 +304,7 @@ fn fingerprint(held: Descriptor, has_execed: Bool) -> Fingerprint? {
   Fingerprint {
     target: held.target,
     flags: evidence.telling_flags(held, held.latest),
-    lock: held.lock(),
+    lock: held.strongest_lock(),
     number: if is_conclusive { none } else { held.number },
     offset: if is_conclusive or held.has_known_taker() { none } else { held.latest.offset },
   }
@@ -368,7 +368,7 @@ fn descriptor_of(index: Index, target: Target, carrier: Carrier) -> Descriptor {
 fn is_stranded(holder: Member, held: Descriptor) -> Bool {
   holder.is_orphan
     and holder.parent is none
-    and held.lock() is not none
+    and held.strongest_lock() is not none
     and held.flock()?.taker != holder.status.pid
 }
 

@@ -194,7 +194,7 @@ test "findings match what really was inherited" (steps: List<Step>) {
 
 // Says whether a copy of this would give itself away, whatever its number.
 fn stands_out(held: Descriptor) -> Bool {
-  held.target.kind is :socket or held.latest.offset != 0 or held.lock()?.taker is not none
+  held.target.kind is :socket or held.latest.offset != 0 or held.strongest_lock()?.taker is not none
 }
 
 // A carrier, with the position of its finding and what it really holds.
@@ -231,7 +231,12 @@ test "through dups, locks, execs and exits, an open file is reported once" (
       if a.finding == b.finding {
         expect a.truth.descriptor.target == b.truth.descriptor.target
         (ours, theirs) = (a.truth.descriptor.latest, b.truth.descriptor.latest)
-        offset = if a.truth.descriptor.lock()?.taker is none { ours.offset } else { theirs.offset }
+        offset = if a.truth.descriptor.strongest_lock()?.taker is none {
+          ours.offset
+        } else {
+          theirs.offset
+        }
+
         expect OpenState { ..ours, offset } == theirs
       }
     }
@@ -255,7 +260,7 @@ test "through them too, what's plainly inherited is found, and the rest is at mo
       )
     is_above = copies.any(other => family.ancestors(held.member).has(other.member))
     is_unmistakable =
-      held.descriptor.target.kind is :socket or held.descriptor.lock()?.taker is not none
+      held.descriptor.target.kind is :socket or held.descriptor.strongest_lock()?.taker is not none
     if (is_in_parent and not held.descriptor.closes_on_exec) or (is_above and is_unmistakable) {
       expect heirs.any(heir => heir.truth == held)
     }
@@ -266,15 +271,17 @@ test "through them too, what's plainly inherited is found, and the rest is at mo
     confidence = heir.carrier.evidence?.confidence else panic("an heir has evidence")
 
     // Two opens only look alike if they're both unused, or if one process locked them both.
-    is_unique =
-      held.target.kind is not :file or held.latest.offset != 0 or held.lock()?.is_exclusive == true
+    is_unique = held.target.kind is not :file
+      or held.latest.offset != 0
+      or held.strongest_lock()?.is_exclusive == true
     if not is_unique {
-      expect confidence is :thin or (confidence is :likely and held.lock()?.taker is not none)
+      expect confidence is :thin
+        or (confidence is :likely and held.strongest_lock()?.taker is not none)
     } else if heir.carrier.source is some(source) {
       expect holdings.any(other => {
         has_same_taker = other.descriptor.target == held.target
-          and held.lock()?.taker is not none
-          and other.descriptor.lock() == held.lock()
+          and held.strongest_lock()?.taker is not none
+          and other.descriptor.strongest_lock() == held.strongest_lock()
         other.member == source and (other.open_file == heir.truth.open_file or has_same_taker)
       })
     }
@@ -392,8 +399,9 @@ test "a failure adds the locks that orphans were left alone with, and nothing el
     holder = family.members[held.member]
     now = after.first_where(entry => entry.truth == held)?.carrier
     was = before.first_where(entry => entry.truth == held)?.carrier
-    is_left =
-      holder.is_orphan and held.descriptor.lock() is some(lock) and lock.taker != holder.status.pid
+    is_left = holder.is_orphan
+      and held.descriptor.strongest_lock() is some(lock)
+      and lock.taker != holder.status.pid
     if not is_left or was is not none {
       expect now == was
     } else if now is some(heir) {
@@ -432,7 +440,8 @@ fn reading(held: Holding, lasting: Lock, range_is_exclusive: Bool?) -> OpenState
 
 // Lists the heirs in findings that are titled as locks.
 fn heirs_of_locks(world: kernel.Kernel, seen: Family) -> List<Holding> {
-  locks = trace(seen).filter(found => found.item is :descriptor(held) and held.lock() is not none)
+  locks = trace(seen)
+    .filter(found => found.item is :descriptor(held) and held.strongest_lock() is not none)
   reported(world.holdings(), locks)
     .filter(entry => entry.carrier.role is :heir)
     .map(entry => entry.truth)
@@ -446,7 +455,7 @@ test "a lock that's held throughout is still reported, whatever other locks come
   world = kernel.run([kernel.Step { who: 0, action: :lock(0, locking) }] + steps)
   var readings = 0
   busy = world.family_as_read(held => {
-    lasting = held.descriptor.lock() else return held.descriptor
+    lasting = held.descriptor.strongest_lock() else return held.descriptor
     at = readings % 16
     readings += 2
     Descriptor {
@@ -459,7 +468,7 @@ test "a lock that's held throughout is still reported, whatever other locks come
   still = heirs_of_locks(world, busy)
   for heir in heirs_of_locks(world, world.family()) {
     // A shared lock with no taker identifies nothing, so which of its copies are found can vary.
-    is_anonymous = heir.descriptor.lock() == Lock { is_exclusive: false }
+    is_anonymous = heir.descriptor.strongest_lock() == Lock { is_exclusive: false }
     expect still.has(heir)
       or (is_anonymous and still.any(other => other.open_file == heir.open_file))
   }
@@ -613,7 +622,7 @@ test "whoever shares a locked range with a relative is an heir, and all are in o
   heirs = reported(holdings, trace(family)).filter(entry => entry.carrier.role is :heir)
   var finding_of = Map<Size, Size>()
   for held in holdings {
-    if held.descriptor.lock()?.scope != :range(0, 4) { continue }
+    if held.descriptor.strongest_lock()?.scope != :range(0, 4) { continue }
     lookalikes = holdings.filter(other => {
       other.member != held.member
         and not family.ancestors(other.member).has(held.member)
@@ -657,7 +666,7 @@ test "a range is one finding, though a process on its way has set close-on-exec"
 // Lists the carriers of each finding about a lock with a known taker, without their evidence.
 fn carriers_of_taken_locks(seen: Family) -> List<List<Carrier>> {
   trace(seen)
-    .filter(found => found.item is :descriptor(held) and held.lock()?.taker is not none)
+    .filter(found => found.item is :descriptor(held) and held.strongest_lock()?.taker is not none)
     .map(found => found.carriers.map(carrier => Carrier { ..carrier, evidence: none }))
 }
 
@@ -673,7 +682,7 @@ test "seeking never hides or splits a lock whose taker is known" (
   var readings = 0
   seeking = world.family_as_read(held => {
     var seen = held.descriptor
-    if seen.lock()?.taker is none { return seen }
+    if seen.strongest_lock()?.taker is none { return seen }
     seen.first.offset = Int(offsets[readings % 16]) % 3
     seen.latest.offset = Int(offsets[readings % 16 + 1]) % 3
     readings += 2

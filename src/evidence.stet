@@ -219,7 +219,9 @@ fn conclusive_clue(a: Descriptor, b: Descriptor) -> Clue? {
   match a.target.kind {
     :pipe | :socket | :eventfd(_) | :terminal_master(_) => :same_object
     :file | :folder | :device | :named_pipe | :signalfd(_) | :anonymous(_) | :other(_) => {
-      both_hold = a.latest.locks.any(lock => lock.is_exclusive and b.holds(lock) and a.holds(lock))
+      both_hold = a.latest.locks.any(
+        lock => lock.is_exclusive and b.holds_throughout(lock) and a.holds_throughout(lock)
+      )
       if both_hold { :same_exclusive_lock } else { none }
     }
   }
@@ -241,8 +243,9 @@ fn have_different_locks(a: Descriptor, b: Descriptor) -> Bool {
 
 // Having one in common is enough, since the others may have come and gone unnoticed.
 fn lacks_lasting_locks(descriptor: Descriptor, of: Descriptor) -> Bool {
-  of.lock() is not none and not of.latest.locks.any(lock => {
-    (descriptor.first.locks.has(lock) or descriptor.latest.locks.has(lock)) and of.holds(lock)
+  of.strongest_lock() is not none and not of.latest.locks.any(lock => {
+    (descriptor.first.locks.has(lock) or descriptor.latest.locks.has(lock))
+      and of.holds_throughout(lock)
   })
 }
 
@@ -298,5 +301,7 @@ fn have_same_locker(a: Descriptor, b: Descriptor) -> Bool {
 }
 
 fn have_same_shared_range(a: Descriptor, b: Descriptor) -> Bool {
-  b.latest.locks.any(lock => lock.is_shared_range() and b.holds(lock) and a.holds(lock))
+  b.latest.locks.any(
+    lock => lock.is_shared_range() and b.holds_throughout(lock) and a.holds_throughout(lock)
+  )
 }

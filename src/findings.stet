@@ -40,7 +40,7 @@ pub data Finding { item: Item, carriers: List<Carrier> }
 pub fn Finding.has_heir(self) -> Bool { @carriers.any(carrier => carrier.role is :heir) }
 
 pub fn Finding.is_about_lock(self) -> Bool {
-  (@item is :descriptor(held) and held.lock() is not none)
+  (@item is :descriptor(held) and held.strongest_lock() is not none)
     or @carriers.any(carrier => carrier.has_lock or carrier.has_busy_lock)
 }
 

@@ -148,7 +148,7 @@ pub proof fn a_lock_is_only_hidden_on_purpose(
 ) {
   claim if is_marked([mark], family, finding, heir)
       and finding.item is :descriptor(held)
-      and (held.lock() is not none
+      and (held.strongest_lock() is not none
         or any carrier in finding.carriers { carrier.has_lock or carrier.has_busy_lock }) {
     mark.subject is :file(_) | :lock(_)
   }

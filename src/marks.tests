@@ -220,7 +220,9 @@ test "the marks that are suggested for all that has no lock and no path hide no 
   expect left.filter(found => is_lock(found.item)) == all.filter(found => is_lock(found.item))
 }
 
-fn is_lock(item: Item) -> Bool { item is :descriptor(held) and held.lock() is not none }
+fn is_lock(item: Item) -> Bool {
+  item is :descriptor(held) and held.strongest_lock() is not none
+}
 
 test "a worker's lock takes a lock mark, even if the daemon was only seen with it once" {
   held = Descriptor { ..file(3, 1, lock: Lock { is_exclusive: false, taker: 100 }), path: none }

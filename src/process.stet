@@ -95,28 +95,37 @@ pub data Descriptor {
   latest: OpenState,
 }
 
-pub fn Descriptor.is_readable(self) -> Bool { @latest.flags % 4 != 1 }
-pub fn Descriptor.is_writable(self) -> Bool { @latest.flags % 4 != 0 }
-pub fn Descriptor.is_appending(self) -> Bool { (@latest.flags & 0o2000) != 0 }
+const read_only = 0         // O_RDONLY
+const write_only = 1        // O_WRONLY
+const access_modes = 4      // The mode is in the two lowest bits of the flags.
+const append_flag = 0o2000  // O_APPEND
+
+fn Descriptor.access_mode(self) -> Int { @latest.flags % access_modes }
+
+pub fn Descriptor.is_readable(self) -> Bool { @access_mode() != write_only }
+pub fn Descriptor.is_writable(self) -> Bool { @access_mode() != read_only }
+pub fn Descriptor.is_appending(self) -> Bool { (@latest.flags & append_flag) != 0 }
 pub fn Descriptor.is_listener(self) -> Bool { @socket?.purpose == :listener }
 
-// Returns true if the lock was held throughout the inspection.
-pub fn Descriptor.holds(self, lock: Lock) -> Bool {
-  @latest.locks.has(lock) and @first.locks.has(lock)
+// Only a lock that both readings found counts. The functions below leave out any other.
+pub fn Descriptor.holds_throughout(self, lock: Lock) -> Bool {
+  @first.locks.has(lock) and @latest.locks.has(lock)
 }
 
 pub fn Descriptor.lasting_locks(self) -> List<Lock> {
+  claim result == @latest.locks.filter(lock => @holds_throughout(lock))
+
+  // There can be thousands of ranges, so it would be slow to ask about each in turn.
   earlier = Set.of(@first.locks)
   @latest.locks.filter(lock => earlier.has(lock))
 }
 
-// Returns the strongest of the locks that were held throughout.
-pub fn Descriptor.lock(self) -> Lock? {
-  @latest.locks.first_where(lock => lock.is_exclusive and @first.locks.has(lock))
-    else @latest.locks.first_where(lock => @first.locks.has(lock))
+// An exclusive lock is stronger than a shared one. Of equals, this picks the first.
+pub fn Descriptor.strongest_lock(self) -> Lock? {
+  @latest.locks.first_where(lock => lock.is_exclusive and @holds_throughout(lock))
+    else @latest.locks.first_where(lock => @holds_throughout(lock))
 }
 
-// Returns the flock, if one was held throughout.
 pub fn Descriptor.flock(self) -> Lock? {
   claim if result is some(lock) {
     lock.scope is :flock and @first.locks.has(lock) and @latest.locks.has(lock)
@@ -124,7 +133,7 @@ pub fn Descriptor.flock(self) -> Lock? {
     not any lock in @first.locks { lock.scope is :flock and @latest.locks.has(lock) }
   }
 
-  @latest.locks.first_where(lock => lock.scope is :flock and @first.locks.has(lock))
+  @latest.locks.first_where(lock => lock.scope is :flock and @holds_throughout(lock))
 }
 
 pub fn Descriptor.has_known_taker(self) -> Bool { @flock()?.taker is not none }

@@ -100,7 +100,7 @@ fn harm_of_signals(treatment: Treatment, set: SignalSet, pending: SignalSet) -> 
 }
 
 fn harm_of_descriptor(held: Descriptor) -> Harm {
-  if held.lock() is not none { return :lock_held }
+  if held.strongest_lock() is not none { return :lock_held }
   match held.target.kind {
     :socket => if held.is_listener() { :address_in_use } else { :socket_held }
     :pipe | :named_pipe if held.is_writable() => :pipe_never_ends

@@ -72,7 +72,7 @@ fn descriptor_title(held: Descriptor) -> Text {
     "{noun} {held.path else "(inode {held.target.file.inode})"}"
   }
 
-  if held.lock() is some(lock) {
+  if held.strongest_lock() is some(lock) {
     return "{if lock.is_exclusive { "Exclusive" } else { "Shared" }} lock on {subject}"
   }
 

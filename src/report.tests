@@ -266,7 +266,7 @@ test "whoever took a lock and is still above all who hold it is named" (
   family = kernel.run(start + steps).family()
   for entry in audit.run(Survey { family, gaps: [] }, []).findings {
     :descriptor(held) = entry.finding.item else continue
-    pid = held.lock()?.taker else continue
+    pid = held.strongest_lock()?.taker else continue
     taker = family.members.find_where(other => other.status.pid == pid) else continue
     if entry.finding.carriers.all(carrier => family.ancestors(carrier.member).has(taker)) {
       expect pids_in(explain(family, entry, folds_siblings: false)[1]) == [pid]
