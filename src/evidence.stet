@@ -1,5 +1,5 @@
 // Weighs whether one process's descriptor is a copy of another's, or was opened separately.
-import ./process { Descriptor, OpenState }
+import ./process { Descriptor, Kind, OpenState }
 
 pub type Confidence = thin | likely | strong
 
@@ -51,6 +51,7 @@ pub data Heir {
 
 // Returns the evidence that `held` is a copy of `source`, or none if there's no reason to think so.
 pub fn weigh(source: Descriptor, held: Descriptor, heir: Heir) -> Evidence? {
+  // Only descriptors with the same inode match.
   claim if result is not none { source.target.file == held.target.file }
 
   // Having the same file open isn't enough.
@@ -60,7 +61,8 @@ pub fn weigh(source: Descriptor, held: Descriptor, heir: Heir) -> Evidence? {
       or any lock in held.latest.locks { source.latest.locks.has(lock) }
   }
 
-  // Nor is an offset that comes with opening it to append, or with reading it all.
+  // An unlocked, idle file that's open to append, or has been read to its end, only matches by its
+  // number, and thinly.
   claim if result is some(found)
       and held.target.kind is :file | :folder
       and held.latest.locks.is_empty()
@@ -79,7 +81,7 @@ pub fn weigh(source: Descriptor, held: Descriptor, heir: Heir) -> Evidence? {
     result is none
   }
 
-  // Nor can one object watch something all along, and never be seen to in another process.
+  // Two objects aren't copies if one watches something all along, and the other is never seen to.
   claim if held.latest.locks.is_empty()
       and held.target.kind is :anonymous(_)
       and (only_first_has_a_detail(source, held) or only_first_has_a_detail(held, source)) {
@@ -94,7 +96,7 @@ pub fn weigh(source: Descriptor, held: Descriptor, heir: Heir) -> Evidence? {
   // What a child simply inherited is never missed.
   claim if held == source and heir.is_child and not held.closes_on_exec { result is not none }
 
-  // Nor is a copy that keeps a range locked, under any number, unless it's close-on-exec.
+  // A copy that keeps a range locked is found under any number, unless it's close-on-exec.
   claim if source.target == held.target
       and source.first == held.first
       and source.latest == held.latest
@@ -105,7 +107,7 @@ pub fn weigh(source: Descriptor, held: Descriptor, heir: Heir) -> Evidence? {
     result is not none
   }
 
-  // Nor is a copy whose lock has a known taker, wherever either was seen to be in the file.
+  // A copy whose lock has a known taker is found, wherever either was seen to be in the file.
   claim if source.target == held.target
       and source.latest.flags == held.latest.flags
       and source.latest.details == held.latest.details
@@ -115,7 +117,7 @@ pub fn weigh(source: Descriptor, held: Descriptor, heir: Heir) -> Evidence? {
     result is not none
   }
 
-  // Nor is a copy of something that can't be opened twice, whatever state it was seen in.
+  // A copy of something that can't be opened twice is strong evidence, in whatever state it's seen.
   claim if source.target == held.target
       and held.target.kind is :socket | :eventfd(_) | :terminal_master(_) {
     result is some(found) and found.confidence is :strong
@@ -126,52 +128,70 @@ pub fn weigh(source: Descriptor, held: Descriptor, heir: Heir) -> Evidence? {
     return Evidence { confidence: :strong, clues: [clue] }
   }
 
-  if have_different_locks(source, held) { return none }
+  if have_different_locks(source, held) or have_different_offsets(source, held) { return none }
+  grounds = Grounds {
+    same_number: source.number == held.number,
+    offsets: compare_offsets(source, held),
+    same_taker: have_same_taker(source, held),
+    same_range: not held.closes_on_exec and have_same_shared_range(source, held),
+    close_on_exec: heir.has_execed and held.closes_on_exec,
+    indirect: not heir.is_child,
+  }
 
-  // A process that seeks back and forth can make copies seem to rest at different offsets.
-  is_same_locker = have_same_locker(source, held)
-  if not is_same_locker and have_different_offsets(source, held) { return none }
+  confidence = try grounds.confidence()
+  if have_different_details(source, held) { return none }  // It's the slowest test, so it's last.
+  Evidence { confidence, clues: grounds.clues(held.target.kind) }
+}
 
+// What there is to go on, if nothing is conclusive and nothing clears the descriptor.
+data Grounds {
   // Each of these could be a coincidence, as when two programs both get descriptor 3.
-  var support = List<Clue>()
-  if source.number == held.number { support.push(:same_number) }
-  offsets = compare_offsets(source, held)
-  if offsets is :telling { support.push(:same_offset) }
-  if is_same_locker { support.push(:same_shared_lock) }
+  same_number: Bool,
+  offsets: OffsetMatch,
+  same_taker: Bool,  // Both hold a shared flock that one process is known to have taken.
+  same_range: Bool,  // Both hold a shared lock on one range, and the heir's isn't close-on-exec.
+  // An exec would have closed a close-on-exec descriptor. That's only a doubt, since some runtimes
+  // set the flag on all that they inherit.
+  close_on_exec: Bool,
+  indirect: Bool,  // The parent wasn't seen with it.
+}
 
-  // An exec would have closed a close-on-exec descriptor. That isn't the end of the matter, since
-  // some runtimes set the flag on all that they inherit.
-  var doubts = List<Clue>()
-  if heir.has_execed and held.closes_on_exec { doubts.push(:close_on_exec) }
-  if not heir.is_child { doubts.push(:indirect) }
+// This is README.md's scale. Each point of support is a step up, and each doubt is a step down.
+fn Grounds.confidence(self) -> Confidence? {
+  support = Int(@same_number) + Int(@offsets is :telling) + Int(@same_taker)
+  doubts = Int(@close_on_exec) + Int(@indirect)
+  steps = support - doubts
+  if steps >= 2 { :likely } else if steps == 1 or @are_at_least_thin() { :thin } else { none }
+}
 
-  // An ordinary offset only makes up for distance, so that a log which the daemon has closed is
+// These are the scale's only exceptions. None of them makes evidence better than thin.
+fn Grounds.are_at_least_thin(self) -> Bool {
+  // Only one process took a flock, so no doubt explains how two come to hold it.
+  if @same_taker { return true }
+
+  // Each could have locked the range for itself, so it isn't counted as support.
+  if @same_range { return true }
+
+  // An ordinary offset makes up for being indirect, so that a log which the daemon has closed is
   // still found.
-  allowance = if offsets is :ordinary and not heir.is_child and not support.is_empty() {
-    1
-  } else {
-    0
-  }
+  @same_number and @offsets is :ordinary and not @close_on_exec
+}
 
-  // Only one process took a flock, so no doubt explains how two come to hold it. Each could have
-  // locked a range for itself, so that's never more than thin evidence.
-  shares_range = not held.closes_on_exec and have_same_shared_range(source, held)
-  if support.size + allowance <= doubts.size and not (is_same_locker or shares_range) {
-    return none
-  }
-
-  if have_different_details(source, held) { return none }
-  shares_inode = held.target.kind is :anonymous(_) | :signalfd(_)
-  var clues: List<Clue> = [if shares_inode { :same_kind } else { :same_inode }]
-  clues.extend(support)
-  if shares_range { clues.push(:same_shared_range) }
-  if offsets is :ordinary { clues.push(:ordinary_offset) }
-  if offsets is :meaningless {
-    clues.push(if rest_together(source, held) { :no_offset } else { :moving_offset })
-  }
-
-  clues.extend(doubts)
-  Evidence { confidence: if support.size - doubts.size > 1 { :likely } else { :thin }, clues }
+// Lists the grounds in the order that the report gives them.
+fn Grounds.clues(self, kind: Kind) -> List<Clue> {
+  var clues: List<Clue> = [
+    if kind is :anonymous(_) | :signalfd(_) { :same_kind } else { :same_inode },
+  ]
+  if @same_number { clues.push(:same_number) }
+  if @offsets is :telling { clues.push(:same_offset) }
+  if @same_taker { clues.push(:same_shared_lock) }
+  if @same_range { clues.push(:same_shared_range) }
+  if @offsets is :ordinary { clues.push(:ordinary_offset) }
+  if @offsets is :meaningless { clues.push(:no_offset) }
+  if @offsets is :moving { clues.push(:moving_offset) }
+  if @close_on_exec { clues.push(:close_on_exec) }
+  if @indirect { clues.push(:indirect) }
+  clues
 }
 
 spec fn only_first_has_a_detail(a: Descriptor, b: Descriptor) -> Bool {
@@ -249,9 +269,14 @@ fn lacks_lasting_locks(descriptor: Descriptor, of: Descriptor) -> Bool {
   })
 }
 
+// A process that seeks back and forth can make copies seem to rest at different offsets. So those
+// don't count against a lock that one process is known to have taken.
 fn have_different_offsets(a: Descriptor, b: Descriptor) -> Bool {
-  (is_at_rest(a) and not passes(b, a.first.offset))
-    or (is_at_rest(b) and not passes(a, b.first.offset))
+  (rests_apart(a, from: b) or rests_apart(b, from: a)) and not have_same_taker(a, b)
+}
+
+fn rests_apart(descriptor: Descriptor, from: Descriptor) -> Bool {
+  is_at_rest(descriptor) and not passes(from, descriptor.first.offset)
 }
 
 // Details can clear a descriptor, but they're no support: workers that each make an epoll instance
@@ -282,13 +307,14 @@ fn passes(descriptor: Descriptor, offset: Int) -> Bool {
 }
 
 // How much it says if two descriptors are at the same offset.
-type OffsetMatch = meaningless | ordinary | telling
+type OffsetMatch = moving | meaningless | ordinary | telling
 
 // Every open starts at 0 and most readers stop at the end, so agreeing on those says nothing. A
 // writer may have got to the end by itself, and an appender starts wherever the end then was.
 fn compare_offsets(a: Descriptor, b: Descriptor) -> OffsetMatch {
+  if not rest_together(a, b) { return :moving }
   offset = b.first.offset
-  if not rest_together(a, b) or offset == 0 { return :meaningless }
+  if offset == 0 { return :meaningless }
   if b.is_readable() and offset >= b.file_size {
     return if b.is_writable() { :ordinary } else { :meaningless }
   }
@@ -296,7 +322,7 @@ fn compare_offsets(a: Descriptor, b: Descriptor) -> OffsetMatch {
   if b.is_appending() { :ordinary } else { :telling }
 }
 
-fn have_same_locker(a: Descriptor, b: Descriptor) -> Bool {
+fn have_same_taker(a: Descriptor, b: Descriptor) -> Bool {
   a.flock() is some(lock) and lock.taker is not none and b.flock() == lock
 }
 
