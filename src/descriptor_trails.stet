@@ -2,10 +2,11 @@
 // finding.
 import graph
 import ./busy_locks
+import ./descriptors/keys { Fingerprint, Likeness, fingerprints, likeness }
 import ./evidence { Evidence, Heir }
 import ./family { Family, Lineage, Member, MemberId }
 import ./findings { Carrier, Finding, Role, times_listed }
-import ./process { Descriptor, Lock, OpenState, Target }
+import ./process { Descriptor, Lock, Target }
 
 // A descriptor that has been traced, and the position of the trail that it's on.
 data Traced { descriptor: Descriptor, trail: Size }
@@ -14,10 +15,6 @@ data Traced { descriptor: Descriptor, trail: Size }
 type Index = Map<(MemberId, Target), Map<Int, Traced>>
 
 data Link { source: MemberId, trail: Size, evidence: Evidence }
-
-// Relatives can have copies of a descriptor that their ancestor has since closed. Such copies have
-// a fingerprint in common.
-data Fingerprint { target: Target, flags: Int, lock: Lock?, number: Int?, offset: Int? }
 
 // A shared range needs no fingerprint, since it's evidence under any number. For each one, this has
 // the descriptors that hold it and have no source.
@@ -69,11 +66,11 @@ pub fn trace(family: Family, after_failure: Bool = false) -> List<Finding> {
         carrier.role = role_of_copy(member, held)
         trail = link.trail
       } else {
-        keys = fingerprints(held, member.status.has_execed)
-        trail = keys.filter_map(key => by_fingerprint.get(key)).first()
+        prints = fingerprints(held, member.status.has_execed)
+        trail = prints.filter_map(key => by_fingerprint.get(key)).first()
           else find_range_trail(range_holders, index, ancestors, held)
           else trails.size
-        for key in keys { _ = by_fingerprint.get_or_insert(key, trail) }
+        for key in prints { _ = by_fingerprint.get_or_insert(key, trail) }
         add_range_holder(edit range_holders, id, held)
       }
 
@@ -96,30 +93,6 @@ pub fn trace(family: Family, after_failure: Bool = false) -> List<Finding> {
   }
 
   merge(family, after_failure, findings.with_heirs(trails))
-}
-
-// All that copies of one open file have in common.
-data Likeness {
-  target: Target,
-  path: Text?,
-  state: OpenState,
-  // Copies are read in turn, so they needn't agree on an offset that's moving. One can also move
-  // and come back unseen, which mustn't split a lock whose taker is known.
-  offset: Int?,
-}
-
-fn likeness(held: Descriptor) -> Likeness {
-  has_offset = evidence.is_at_rest(held) and not held.has_known_taker()
-  Likeness {
-    target: held.target,
-    path: held.path,
-    state: OpenState {
-      flags: evidence.telling_flags(held, held.latest),
-      locks: held.lasting_locks(),
-      details: held.latest.details,
-    },
-    offset: if has_offset { held.latest.offset } else { none },
-  }
 }
 
 // Where trails that look alike have to begin, to share a finding. If the file is too ordinary to
@@ -283,31 +256,6 @@ fn find_range_trail(
   }
 
   none
-}
-
-// Each lock makes its own, so that one which comes and goes doesn't disguise another.
-fn fingerprints(held: Descriptor, has_execed: Bool) -> List<Fingerprint> {
-  var view = held
-  locks = held.lasting_locks()
-  choices: List<List<Lock>> = if locks.is_empty() { [[]] } else { locks.map(lock => [lock]) }
-  choices.filter_map(chosen => {
-    view.first.locks = chosen
-    view.latest.locks = chosen
-    fingerprint(view, has_execed)
-  })
-}
-
-// Returns none for a descriptor that's too ordinary for a distant relative's copy to be recognized.
-fn fingerprint(held: Descriptor, has_execed: Bool) -> Fingerprint? {
-  twin = try evidence.weigh(held, held, Heir { has_execed, is_child: false })
-  is_conclusive = twin.confidence is :strong
-  Fingerprint {
-    target: held.target,
-    flags: evidence.telling_flags(held, held.latest),
-    lock: held.strongest_lock(),
-    number: if is_conclusive { none } else { held.number },
-    offset: if is_conclusive or held.has_known_taker() { none } else { held.latest.offset },
-  }
 }
 
 // A carrier with no source still seems to be an heir if it shares the open file with another such

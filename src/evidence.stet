@@ -1,5 +1,5 @@
 // Weighs whether one process's descriptor is a copy of another's, or was opened separately.
-import ./process { Descriptor, Kind, OpenState }
+import ./process { Descriptor, Kind, Lock, OpenState }
 
 pub type Confidence = thin | likely | strong
 
@@ -143,6 +143,27 @@ pub fn weigh(source: Descriptor, held: Descriptor, heir: Heir) -> Evidence? {
   Evidence { confidence, clues: grounds.clues(held.target.kind) }
 }
 
+// Returns how sure it would be that a distant relative had a copy of this descriptor, if the two
+// read just the same. It goes by this one of the descriptor's locks, and ignores any others.
+pub fn weigh_twin(held: Descriptor, lock: Lock?, has_execed: Bool) -> Confidence? {
+  // It agrees with `weigh` about a descriptor that has no other lock.
+  claim if held.first.locks == held.latest.locks
+      and held.latest.locks.size <= 1
+      and held.latest.locks.first() == lock {
+    result == weigh(held, held, Heir { has_execed, is_child: false })?.confidence
+  }
+
+  if cannot_be_opened_twice(held.target.kind) or lock?.is_exclusive == true { return :strong }
+  Grounds {
+    same_number: true,
+    offsets: compare_offsets(held, held),
+    same_taker: lock is some(taken) and taken.has_known_taker(),
+    same_range: not held.closes_on_exec and lock is some(range) and range.is_shared_range(),
+    close_on_exec: has_execed and held.closes_on_exec,
+    indirect: true,
+  }.confidence()
+}
+
 // What there is to go on, if nothing is conclusive and nothing clears the descriptor.
 data Grounds {
   // Each of these could be a coincidence, as when two programs both get descriptor 3.
@@ -233,17 +254,21 @@ pub fn telling_flags(held: Descriptor, reading: OpenState) -> Int {
   }
 }
 
-// Returns a clue that two separate opens of the same target couldn't produce. A pipe can be opened
-// again, but only through a descriptor that's already open on it.
+// Returns a clue that two separate opens of the same target couldn't produce.
 fn conclusive_clue(a: Descriptor, b: Descriptor) -> Clue? {
-  match a.target.kind {
-    :pipe | :socket | :eventfd(_) | :terminal_master(_) => :same_object
-    :file | :folder | :device | :named_pipe | :signalfd(_) | :anonymous(_) | :other(_) => {
-      both_hold = a.latest.locks.any(
-        lock => lock.is_exclusive and b.holds_throughout(lock) and a.holds_throughout(lock)
-      )
-      if both_hold { :same_exclusive_lock } else { none }
-    }
+  if cannot_be_opened_twice(a.target.kind) { return :same_object }
+  both_hold = a.latest.locks.any(lock => {
+    lock.is_exclusive and b.holds_throughout(lock) and a.holds_throughout(lock)
+  })
+
+  if both_hold { :same_exclusive_lock } else { none }
+}
+
+// A pipe counts, since it can only be opened again through a descriptor that's already open on it.
+fn cannot_be_opened_twice(kind: Kind) -> Bool {
+  match kind {
+    :pipe | :socket | :eventfd(_) | :terminal_master(_) => true
+    :file | :folder | :device | :named_pipe | :signalfd(_) | :anonymous(_) | :other(_) => false
   }
 }
 
@@ -323,7 +348,7 @@ fn compare_offsets(a: Descriptor, b: Descriptor) -> OffsetMatch {
 }
 
 fn have_same_taker(a: Descriptor, b: Descriptor) -> Bool {
-  a.flock() is some(lock) and lock.taker is not none and b.flock() == lock
+  a.flock() is some(lock) and lock.has_known_taker() and b.flock() == lock
 }
 
 fn have_same_shared_range(a: Descriptor, b: Descriptor) -> Bool {

@@ -51,6 +51,7 @@ pub data Lock { is_exclusive: Bool, scope: Scope = :flock, taker: Pid? = none }
 // A flock is on the whole file, and only it has a taker. A range includes its last byte.
 pub type Scope = flock | range(first: Int, last: Int)
 
+pub fn Lock.has_known_taker(self) -> Bool { @scope is :flock and @taker is not none }
 pub fn Lock.is_shared_range(self) -> Bool { not @is_exclusive and @scope is :range(_, _) }
 
 // Locks can only conflict if this is true. Linux keeps flocks and locks on ranges apart.
