@@ -1,26 +1,13 @@
 // Traces each descriptor up the family tree, and gathers the copies of one open file in one
 // finding.
 import graph
-import ./busy_locks
-import ./descriptors/keys { Fingerprint, Likeness, fingerprints, likeness }
+import ./descriptors/following { role_of_copy }
+import ./descriptors/index { Index }
+import ./descriptors/keys { Likeness, likeness }
 import ./evidence { Evidence, Heir }
 import ./family { Family, Lineage, Member, MemberId }
-import ./findings { Carrier, Finding, Role, times_listed }
-import ./process { Descriptor, Lock, Target }
-
-// A descriptor that has been traced, and the position of the trail that it's on.
-data Traced { descriptor: Descriptor, trail: Size }
-
-// All that has been traced, by process and target, and then by descriptor number.
-type Index = Map<(MemberId, Target), Map<Int, Traced>>
-
-data Link { source: MemberId, trail: Size, evidence: Evidence }
-
-// A shared range needs no fingerprint, since it's evidence under any number. For each one, this has
-// the descriptors that hold it and have no source.
-type RangeHolders = Map<(Target, Lock), List<RangeHolder>>
-
-data RangeHolder { member: MemberId, number: Int, closes_on_exec: Bool }
+import ./findings { Carrier, Finding, times_listed }
+import ./process { Descriptor, Target }
 
 // `after_failure` says that the family is what's left of a launched daemon that failed.
 pub fn trace(family: Family, after_failure: Bool = false) -> List<Finding> {
@@ -29,67 +16,13 @@ pub fn trace(family: Family, after_failure: Bool = false) -> List<Finding> {
     times_listed(result, who, number) <= family.times_open(who, number)
   }
 
-  busy = busy_locks.find(family)
-  var trails = List<Finding>(), index: Index = Map(), by_fingerprint = Map<Fingerprint, Size>()
-  var range_holders: RangeHolders = Map()
-  for id, member in family.members {
-    invariant every who: Int, number: Int {
-      times_listed(trails, who, number) == if who < id { family.times_open(who, number) } else { 0 }
-    }
-
-    files = member.files else continue
-    ancestors = family.ancestors(id)
-    for at, seen in files.descriptors {
-      invariant every who: Int, number: Int {
-        times_listed(trails, who, number)
-          == if who < id {
-            family.times_open(who, number)
-          } else if who == id {
-            files.descriptors[..at].count(done => done.number == number)
-          } else {
-            0
-          }
-      }
-
-      discounted = busy.discount(seen)
-      held = discounted else seen
-      var carrier = Carrier {
-        member: id,
-        number: seen.number,
-        has_lock: held.strongest_lock() is not none,
-        has_busy_lock: discounted is not none,
-      }
-
-      var trail = trails.size
-      if find_source(family, index, id, ancestors, held) is some(link) {
-        carrier = Carrier { ..carrier, source: link.source, evidence: link.evidence }
-        carrier.role = role_of_copy(member, held)
-        trail = link.trail
-      } else {
-        prints = fingerprints(held, member.status.has_execed)
-        trail = prints.filter_map(key => by_fingerprint.get(key)).first()
-          else find_range_trail(range_holders, index, ancestors, held)
-          else trails.size
-        for key in prints { _ = by_fingerprint.get_or_insert(key, trail) }
-        add_range_holder(edit range_holders, id, held)
-      }
-
-      if trail == trails.size {
-        trails.push(Finding { item: :descriptor(held), carriers: [] })
-      }
-
-      trails[trail].carriers.push(carrier)
-      index.get_or_insert((id, held.target), Map())
-        .put(held.number, Traced { descriptor: held, trail })
-    }
-  }
-
+  var (trails, traced) = following.follow(family)
   for edit trail in trails {
     invariant every who: Int, number: Int {
       times_listed(trails, who, number) == family.times_open(who, number)
     }
 
-    judge_tops(family, index, after_failure, edit trail)
+    judge_tops(family, traced, after_failure, edit trail)
   }
 
   merge(family, after_failure, findings.with_heirs(trails))
@@ -157,107 +90,6 @@ fn merge(family: Family, after_failure: Bool, take trails: List<Finding>) -> Lis
   merged
 }
 
-// A lock is worth knowing about even on a standard stream.
-fn role_of_copy(holder: Member, held: Descriptor) -> Role {
-  is_stream = held.number <= 2 or is_reopened_stream(holder, held)
-  if is_stream and held.strongest_lock() is none { :standard_stream } else { :heir }
-}
-
-// O_LARGEFILE, on x86-64 and on ARM64. An end of a pipe only has it if it was opened by a name.
-const opened_by_name = 0o100000 | 0o400000
-
-// Opening /dev/stdout gives a process another end of the pipe, which looks just like a copy of any
-// that its relatives opened in that way.
-fn is_reopened_stream(holder: Member, held: Descriptor) -> Bool {
-  if held.target.kind is not :pipe or (held.latest.flags & opened_by_name) == 0 { return false }
-  files = holder.files else return false
-  files.descriptors.any(stream => {
-    stream.number <= 2
-      and stream.target == held.target
-      and stream.is_writable() == held.is_writable()
-  })
-}
-
-// Finds the nearest ancestor that seems to have the same open file.
-fn find_source(
-  family: Family,
-  index: Index,
-  id: MemberId,
-  ancestors: [MemberId],
-  held: Descriptor,
-) -> Link? {
-  proved require every above in ancestors { family.descends(id, above) }
-  claim if result is some(link) { family.descends(id, link.source) }
-
-  member = family.members[id]
-  for distance, source in ancestors {
-    candidates = index.get((source, held.target)) else continue
-    heir = Heir {
-      has_execed: member.status.has_execed,
-      is_child: distance == 0 and not member.is_orphan,
-    }
-
-    if find_match(candidates, held, heir) is some((trail, found)) {
-      return Link { source, trail, evidence: found }
-    }
-  }
-
-  none
-}
-
-// Prefers the descriptor with the same number, since inheritance keeps it.
-fn find_match(candidates: Map<Int, Traced>, held: Descriptor, heir: Heir) -> (Size, Evidence)? {
-  if candidates.get(held.number) is some(same)
-      and evidence.weigh(same.descriptor, held, heir) is some(found) {
-    return (same.trail, found)
-  }
-
-  for _, other in candidates {
-    if evidence.weigh(other.descriptor, held, heir) is some(found) { return (other.trail, found) }
-  }
-
-  none
-}
-
-fn shared_ranges(held: Descriptor) -> List<Lock> {
-  held.lasting_locks().filter(lock => lock.is_shared_range())
-}
-
-fn add_range_holder(edit holders: RangeHolders, member: MemberId, held: Descriptor) {
-  for lock in shared_ranges(held) {
-    holders.get_or_insert((held.target, lock), [])
-      .push(RangeHolder { member, number: held.number, closes_on_exec: held.closes_on_exec })
-  }
-}
-
-// Finds the trail of a relative that has a range in common with this descriptor, if that's evidence
-// against either. An ancestor has been weighed already, and can't be its descendant's heir.
-fn find_range_trail(
-  holders: RangeHolders,
-  index: Index,
-  ancestors: [MemberId],
-  held: Descriptor,
-) -> Size? {
-  relative = Heir { has_execed: true, is_child: false }
-  var weighed = Set<RangeHolder>()
-  for lock in shared_ranges(held) {
-    others = holders.get((held.target, lock)) else continue
-    for other in others {
-      if (other.closes_on_exec and held.closes_on_exec) or not weighed.add(other) { continue }
-      theirs = index[(other.member, held.target)][other.number]
-      found = if held.closes_on_exec {
-        evidence.weigh(held, theirs.descriptor, relative)
-      } else {
-        evidence.weigh(theirs.descriptor, held, relative)
-      }
-
-      if found is not none and not ancestors.has(other.member) { return theirs.trail }
-    }
-  }
-
-  none
-}
-
 // A carrier with no source still seems to be an heir if it shares the open file with another such
 // process, if an ancestor took its lock, if a failed daemon left it alone with one, or if it's
 // alone with a listener that could have come through exec.
@@ -309,7 +141,7 @@ fn weigh_other_tops(
 
 fn descriptor_of(index: Index, target: Target, carrier: Carrier) -> Descriptor {
   number = carrier.number else panic("a descriptor's carrier has a number")
-  index[(carrier.member, target)][number].descriptor
+  index.at(carrier.member, target, number).descriptor
 }
 
 // Returns true for a lock that an orphan with no ancestor left holds, and wasn't seen to take.

@@ -1,7 +1,7 @@
 import ./family { Member }
 import ./kernel { Holding }
 import ./proc_text
-import ./process { OpenState, Pid }
+import ./process { Lock, OpenState, Pid }
 import ./samples { connection, family_of, file, listener, member, object, outline }
 
 const locked = file(5, 1, lock: Lock { is_exclusive: true, taker: 100 })
