@@ -1,7 +1,8 @@
-import ./family { Member }
+import ./family { Member, MemberId }
+import ./findings { Carrier }
 import ./kernel { Holding }
 import ./proc_text
-import ./process { Lock, OpenState, Pid }
+import ./process { Descriptor, Lock, OpenState, Pid }
 import ./samples { connection, family_of, file, listener, member, object, outline }
 
 const locked = file(5, 1, lock: Lock { is_exclusive: true, taker: 100 })
