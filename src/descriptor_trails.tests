@@ -291,7 +291,7 @@ test "through them too, what's plainly inherited is found, and the rest is at mo
 
 const nonblocking = 0o4000
 
-// Returns the descriptor as it reads if it's nonblocking at one look, both or neither.
+// Returns the descriptor as it reads if it's nonblocking at one reading, both or neither.
 fn switched(held: Descriptor, at_first: Bool, at_latest: Bool) -> Descriptor {
   var seen = held
   if at_first { seen.first.flags |= nonblocking }

@@ -46,11 +46,11 @@ pub spec fn has_warning(gaps: [Gap]) -> Bool {
 }
 
 // It's long enough for a child that's between fork and exec to get past that.
-const pause_between_looks = 50ms
+const pause_between_readings = 50ms
 
 // A busy shell blocks every signal for much of the time, but never for long.
 const time_to_watch_signals = 500ms
-const pause_between_glances = 10ms
+const pause_between_mask_readings = 10ms
 
 // Only `wait_for_cutoff` makes one, so it's always in the past.
 pub type Cutoff { pub readonly time: Ticks }
@@ -66,7 +66,7 @@ fn pause(time: Duration) {
 }
 
 // One reading of a process. Whatever is missing from it is explained in `problems`.
-type Look {
+type Reading {
   status: Status,
   children: List<Pid>? = none,
   signals: SignalState? = none,
@@ -102,8 +102,35 @@ pub fn presence(pid: Pid, cutoff: Cutoff) -> Presence {
   }
 }
 
-// Reads whichever process has this ID, so the result can't be trusted until `look` has checked it.
-fn read_unchecked(pid: Pid, status: Status) -> Look {
+pub type Checked<T> = kept(Status, T) | absent | unreadable(Text)
+
+// Takes what has just been read under this ID, and gives it back only if it's known to be from the
+// process that had the ID at the cutoff.
+pub fn check_owner<T>(pid: Pid, cutoff: Cutoff, take unchecked: T) -> Checked<T> {
+  claim if succeeds and result is :kept(status, _) {
+    last presence(pid, cutoff) returned :present(owner) and owner == status
+  }
+
+  match presence(pid, cutoff) {
+    :present(status) => :kept(status, unchecked)
+    :absent => :absent
+    :unreadable(why) => :unreadable(why)
+  }
+}
+
+// Returns none if the process has exited, or with a warning if its ID couldn't be checked.
+pub fn keep_or_warn<T>(pid: Pid, cutoff: Cutoff, take unchecked: T, edit gaps: List<Gap>) -> T? {
+  match take check_owner(pid, cutoff, unchecked) {
+    :kept(_, checked) => return checked
+    :absent => {}
+    :unreadable(why) => gaps.push(:unreadable(pid, why))
+  }
+
+  none
+}
+
+// Reads whichever process has this ID, so the result can't be trusted until its owner is checked.
+fn read_unchecked(pid: Pid, status: Status) -> Reading {
   // What wasn't read is missing, and never passed off as empty.
   claim if succeeds and result.children is some(listed) {
     Processes.children(pid: pid) returned :found(listed)
@@ -137,18 +164,18 @@ fn read_unchecked(pid: Pid, status: Status) -> Look {
     :timed_out | :canceled | :malformed => fail NoAnswer {}
   }
 
-  Look { status, children, signals, files, problems }
+  Reading { status, children, signals, files, problems }
 }
 
-type Sighting = seen(Look) | absent | exited(Status) | unreadable(Text)
+type Outcome = found(Reading) | absent | exited(Status) | unreadable(Text)
 
-fn look(pid: Pid, cutoff: Cutoff) -> Sighting {
+fn read_process(pid: Pid, cutoff: Cutoff) -> Outcome {
   // A reading is only kept if, after it, the ID still belongs to a process from before the cutoff.
   claim after read_unchecked(read_pid, _) returned _ { presence(read_pid, cutoff) called }
-  claim if succeeds and result is :seen(_) { last presence(pid, cutoff) returned :present(_) }
+  claim if succeeds and result is :found(_) { last presence(pid, cutoff) returned :present(_) }
   claim if succeeds and Processes.status returned :unreadable(_) { result is :unreadable(_) }
-  claim if succeeds and result is :seen(seen) {
-    any read_unchecked(_, _) returned reading { seen == Look { ..reading, status: seen.status } }
+  claim if succeeds and result is :found(seen) {
+    any read_unchecked(_, _) returned reading { seen == Reading { ..reading, status: seen.status } }
   }
 
   before = match presence(pid, cutoff) {
@@ -157,24 +184,23 @@ fn look(pid: Pid, cutoff: Cutoff) -> Sighting {
     :unreadable(why) => return :unreadable(why)
   }
 
-  unchecked = read_unchecked(pid, before)
-  match presence(pid, cutoff) {
-    :present(status) => :seen(Look { ..unchecked, status })
+  match take check_owner(pid, cutoff, read_unchecked(pid, before)) {
+    :kept(status, reading) => :found(Reading { ..reading, status })
     :absent => :exited(before)
     :unreadable(why) => :unreadable(why)
   }
 }
 
 // A process that the walk reached. `via` is the position of the visit that led to it.
-data Visit { look: Look, via: Size? }
+data Visit { reading: Reading, via: Size? }
 
 // Visits the root, the orphans and their descendants, each after its ancestors.
 fn walk(root: Pid, orphans: [Pid], cutoff: Cutoff, edit gaps: List<Gap>) -> List<Visit> {
   claim if succeeds and Processes.status returned :unreadable(_) { has_warning(gaps) }
   claim if succeeds {
-    every look(_, _) returned sighting {
-      if sighting is :seen(seen) {
-        any visit in result { visit.look == seen }
+    every read_process(_, _) returned outcome {
+      if outcome is :found(seen) {
+        any visit in result { visit.reading == seen }
       }
     }
   }
@@ -187,11 +213,11 @@ fn walk(root: Pid, orphans: [Pid], cutoff: Cutoff, edit gaps: List<Gap>) -> List
     reached.add(pid)
 
     var position: Size? = none
-    match take look(pid, cutoff) {
-      :seen(seen) => {
+    match take read_process(pid, cutoff) {
+      :found(seen) => {
         position = visits.size
         for child in seen.children else [] { queue.push_back((child, position)) }
-        visits.push(Visit { look: seen, via })
+        visits.push(Visit { reading: seen, via })
       }
       :absent => {}
       :exited(status) => gaps.push(:exited(status))
@@ -212,8 +238,8 @@ pub fn survey(root: Pid, orphans: [Pid], cutoff: Cutoff) -> Survey {
   // be listed, or if a member's signals or files are missing.
   claim if succeeds and Processes.status returned :unreadable(_) { has_warning(result.gaps) }
   claim if succeeds {
-    every look(_, _) returned sighting {
-      if sighting is :seen(seen) and seen.children is none { has_warning(result.gaps) }
+    every read_process(_, _) returned outcome {
+      if outcome is :found(seen) and seen.children is none { has_warning(result.gaps) }
     }
   }
 
@@ -232,27 +258,27 @@ pub fn survey(root: Pid, orphans: [Pid], cutoff: Cutoff) -> Survey {
 
   var gaps = List<Gap>(), family = Family.new()
   visits = walk(root, orphans, cutoff, edit gaps)
-  visited = Set.of(visits.map(visit => visit.look.status.pid))
+  visited = Set.of(visits.map(visit => visit.reading.status.pid))
 
-  // A socket that both looks find was open in between, and so is in the tables now.
+  // A socket that both readings find was open in between, and so is in the tables now.
   sockets = find_sockets(visits, cutoff, edit gaps)
-  pause(pause_between_looks)
+  pause(pause_between_readings)
 
   // For each visit, this has its member or, if it was lost, the nearest member above it.
   var nearest = List<MemberId?>()
   for at, visit in visits {
-    invariant has_warning(gaps) or every look(_, _) returned sighting {
-      if sighting is :seen(seen) and seen.children is none {
-        any left in visits[at..] { left.look.children is none }
+    invariant has_warning(gaps) or every read_process(_, _) returned outcome {
+      if outcome is :found(seen) and seen.children is none {
+        any left in visits[at..] { left.reading.children is none }
       }
     }
 
-    first = visit.look
+    first = visit.reading
     pid = first.status.pid
     parent = if visit.via is some(via) { nearest[via] } else { none }
     var member = parent
-    match look(pid, cutoff) {
-      :seen(latest) => {
+    match read_process(pid, cutoff) {
+      :found(latest) => {
         is_orphan = match parent {
           some(id) => family.members[id].status.pid != latest.status.parent
           none => pid != root
@@ -294,10 +320,10 @@ fn watch_blocked_signals(edit family: Family, cutoff: Cutoff, edit gaps: List<Ga
   }
 
   while not watched.is_empty() {
-    pause(pause_between_glances)
+    pause(pause_between_mask_readings)
     for id in replace(edit watched, []) {
       if Clock.monotonic() >= deadline { return }
-      state = glance_at_signals(family.members[id].status.pid, cutoff, edit gaps) else continue
+      state = reread_signals(family.members[id].status.pid, cutoff, edit gaps) else continue
       family.keep_blocked(id, state.blocked)
       if blocks_any(family.members[id]) { watched.push(id) }
     }
@@ -309,22 +335,17 @@ fn blocks_any(member: Member) -> Bool {
 }
 
 // Returns none if the process has exited, or with a warning if it couldn't be read.
-fn glance_at_signals(pid: Pid, cutoff: Cutoff, edit gaps: List<Gap>) -> SignalState? {
+fn reread_signals(pid: Pid, cutoff: Cutoff, edit gaps: List<Gap>) -> SignalState? {
   claim after Processes.signals(read_pid) returned _ { presence(read_pid, cutoff) called }
   claim if succeeds and result is not none { last presence(pid, cutoff) returned :present(_) }
   claim if succeeds and (has_warning(old gaps) or Processes.status returned :unreadable(_)) {
     has_warning(gaps)
   }
 
-  unchecked = Processes.signals(pid)
-  match presence(pid, cutoff) {
-    :present(_) => match unchecked {
-      :found(state) => return state
-      :unreadable(why) => gaps.push(:unreadable(pid, "its signals couldn't be read: {why}"))
-      :timed_out | :canceled | :malformed => fail NoAnswer {}
-    }
-    :absent => {}
-    :unreadable(why) => gaps.push(:unreadable(pid, why))
+  match try keep_or_warn(pid, cutoff, Processes.signals(pid), edit gaps) {
+    :found(state) => return state
+    :unreadable(why) => gaps.push(:unreadable(pid, "its signals couldn't be read: {why}"))
+    :timed_out | :canceled | :malformed => fail NoAnswer {}
   }
 
   none
@@ -339,8 +360,8 @@ fn find_sockets(visits: [Visit], cutoff: Cutoff, edit gaps: List<Gap>) -> Map<In
 
   var wanted = Set<Int>(), readable = List<Pid>()
   for visit in visits {
-    files = visit.look.files else continue
-    readable.push(visit.look.status.pid)
+    files = visit.reading.files else continue
+    readable.push(visit.reading.status.pid)
     for held in files.descriptors {
       if held.target.kind is :socket { wanted.add(held.target.file.inode) }
     }
@@ -374,41 +395,39 @@ fn list_sockets(
     has_warning(gaps)
   }
 
-  var rows = List<Row>()
-  var problems = List<Text>()
-  var networks = List<Network>()
-  var listed = List<Network>()
-  match Processes.networks(pid) {
-    :found(found) => networks = found.filter(network => not done.has(network))
-    :unreadable(why) => problems.push(why)
+  unchecked = read_networks_unchecked(pid, done)
+  if unchecked.networks.is_empty() and unchecked.problems.is_empty() { return [] }
+  tables = keep_or_warn(pid, cutoff, unchecked, edit gaps) else return []
+  done.extend(tables.networks)
+  warn(pid, tables.problems.map(why => "sockets' addresses couldn't be read: {why}"), edit gaps)
+  tables.rows
+}
+
+// The rows of some networks' tables, and what went wrong with any others.
+data Tables { networks: List<Network> = [], rows: List<Row> = [], problems: List<Text> = [] }
+
+fn read_networks_unchecked(pid: Pid, done: Set<Network>) -> Tables {
+  networks = match Processes.networks(pid) {
+    :found(found) => found.filter(network => not done.has(network))
+    :unreadable(why) => return Tables { problems: [why] }
     :timed_out | :canceled | :malformed => fail NoAnswer {}
   }
 
+  var tables = Tables {}
   for network in networks {
     match take Processes.sockets(pid, network) {
       :found(listing) => {
-        listed.push(network)
-        problems.extend(listing.problems)
-        rows.append(listing.rows)
+        tables.networks.push(network)
+        tables.problems.extend(listing.problems)
+        tables.rows.append(listing.rows)
       }
       :left => {}
-      :unreadable(why) => problems.push(why)
+      :unreadable(why) => tables.problems.push(why)
       :timed_out | :canceled | :malformed => fail NoAnswer {}
     }
   }
 
-  if listed.is_empty() and problems.is_empty() { return [] }
-  match presence(pid, cutoff) {
-    :present(_) => {
-      done.extend(listed)
-      warn(pid, problems.map(why => "sockets' addresses couldn't be read: {why}"), edit gaps)
-      return rows
-    }
-    :absent => {}
-    :unreadable(why) => gaps.push(:unreadable(pid, why))
-  }
-
-  []
+  tables
 }
 
 fn warn(pid: Pid, problems: [Text], edit gaps: List<Gap>) {
@@ -417,7 +436,7 @@ fn warn(pid: Pid, problems: [Text], edit gaps: List<Gap>) {
   for problem in Set.of(problems) { gaps.push(:unreadable(pid, problem)) }
 }
 
-fn check_all_unvisited(children: [Pid], parent: Look, cutoff: Cutoff, edit gaps: List<Gap>) {
+fn check_all_unvisited(children: [Pid], parent: Reading, cutoff: Cutoff, edit gaps: List<Gap>) {
   claim if succeeds and (has_warning(old gaps) or Processes.status returned :unreadable(_)) {
     has_warning(gaps)
   }
@@ -427,9 +446,9 @@ fn check_all_unvisited(children: [Pid], parent: Look, cutoff: Cutoff, edit gaps:
   }
 }
 
-// Takes a child that the second look listed and the walk didn't visit, and the first look at its
-// parent. Returns none if the child has no place in the survey, because it's new or has ended.
-fn check_unvisited(child: Pid, parent: Look, cutoff: Cutoff) -> Gap? {
+// Takes a child that the second reading listed and the walk didn't visit, and the first reading of
+// its parent. Returns none if the child has no place in the survey, because it's new or has ended.
+fn check_unvisited(child: Pid, parent: Reading, cutoff: Cutoff) -> Gap? {
   match Processes.status(child) {
     // In the last tick before the cutoff, a fork may have begun but not yet be listed.
     :found(status) if status.started < cutoff.time - 1 and not status.has_ended =>
@@ -461,8 +480,8 @@ fn check_hidden(child: Pid, parent: Pid, cutoff: Cutoff) -> Gap? {
   }
 }
 
-// Keeps what both looks found, since something that came and went isn't a leak.
-fn lasting_state(first: Look, latest: Look, sockets: Map<Int, Socket>) -> Member {
+// Keeps what both readings found, since something that came and went isn't a leak.
+fn lasting_state(first: Reading, latest: Reading, sockets: Map<Int, Socket>) -> Member {
   Member {
     status: latest.status,
     signals: lasting_signals(first.signals, latest.signals),

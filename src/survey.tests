@@ -308,7 +308,7 @@ test "the cutoff is after all that has started, and has come" {
   expect began < time <= Processes.now()
 }
 
-test "only what both looks found is kept" {
+test "only what both readings found is kept" {
   first = Files { descriptors: [file(3, 1, offset: 5), file(4, 2), file(5, 3)] }
   latest = Files { descriptors: [file(3, 1, offset: 9), file(4, 7), file(6, 3)] }
   moved = Descriptor { ..file(3, 1, offset: 5), latest: file(3, 1, offset: 9).latest }
@@ -396,7 +396,7 @@ test "just the signals that stay blocked are reported, and as two readings would
     == blocked_heirs(read_twice).filter(((set, heir)) => (set & masks[heir.member].steady) != 0)
 }
 
-// Process 5 keeps SIGTERM blocked, so it's watched after both looks, which take 50 calls.
+// Process 5 keeps SIGTERM blocked, so it's watched after both readings, which take 50 calls.
 fn survey_of_deaf_worker() -> Survey {
   Processes.running[5].mask = Mask { steady: 0x4000 }
   survey(2, [], cutoff)
@@ -434,7 +434,7 @@ test "watching masks takes under a second, however many there are" {
   expect found.family.members.count(member => member.signals?.blocked == 0x4000) == 390
 }
 
-test "a descriptor that either look couldn't read gets one warning, and the others are kept" {
+test "a descriptor that either reading couldn't read gets one warning, and the others are kept" {
   (at_first, at_latest) = each((true, false), (false, true), (true, true))
   for is_unread in [at_first, at_latest] {
     problems: List<Text> = if is_unread { ["its descriptor 4 couldn't be read"] } else { [] }
