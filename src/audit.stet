@@ -6,6 +6,7 @@ import ./marks { Mark }
 import ./ranking { Rank, Ranked }
 import ./signal_trails
 import ./survey { Survey }
+import ./survey/gaps { has_warning }
 
 pub data Audit {
   survey: Survey,
@@ -77,8 +78,7 @@ pub fn Audit.leave_out_below(edit self, min_rank: Rank) {
 }
 
 pub fn Audit.exit_code(self) -> u8 {
-  claim result
-    == if @findings.size > 0 { 1 } else if survey.has_warning(@survey.gaps) { 3 } else { 0 }
+  claim result == if @findings.size > 0 { 1 } else if has_warning(@survey.gaps) { 3 } else { 0 }
 
   if not @findings.is_empty() { 1 } else if @survey.is_complete() { 0 } else { 3 }
 }

@@ -3,7 +3,7 @@ import ./findings { Finding, Item }
 import ./kernel
 import ./process { Descriptor, Lock }
 import ./samples { family_of, file, member }
-import ./survey { Gap }
+import ./survey/gaps { Gap }
 
 fn exit_code(is_leaky: Bool, gaps: [Gap]) -> u8 {
   family =

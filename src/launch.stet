@@ -4,7 +4,10 @@ import system
 import tasks
 import unix
 import ./process { Pid, Status }
-import ./survey { Cutoff, Gap, Processes, Survey, has_warning }
+import ./survey { Survey }
+import ./survey/gaps { Gap, has_warning }
+import ./survey/identity { Cutoff }
+import ./survey/processes { Processes }
 
 pub data LaunchError { message: Text }
 
@@ -60,7 +63,7 @@ pub fn start_and_survey(
   root = Pid.of(Exec.pid(child)) else panic("a child has an ID until it's waited for")
   if tasks.sleep(settle) is not :woke { fail NoAnswer {} }
 
-  cutoff = survey.wait_for_cutoff()
+  cutoff = identity.wait_for_cutoff()
   var gaps = List<Gap>()
   orphans = find_orphans(root, earlier, Set(), cutoff, edit gaps)
   var surveyed = survey.survey(root, orphans, cutoff)
@@ -132,7 +135,7 @@ fn warn_of_late_orphans(root: Pid, earlier: [Pid], orphans: [Pid], edit surveyed
     if gap is :unreadable(pid, _) { known.add(pid) }
   }
 
-  late = find_orphans(root, earlier, known, survey.wait_for_cutoff(), edit surveyed.gaps)
+  late = find_orphans(root, earlier, known, identity.wait_for_cutoff(), edit surveyed.gaps)
   surveyed.gaps.append(late.map(pid => {
     Gap.unreadable(pid, "it was orphaned during the inspection (try a longer --settle)")
   }))
@@ -153,7 +156,7 @@ fn find_orphans(
   var orphans = List<Pid>()
   for pid in own_children() {
     if pid == root or earlier.has(pid) or known.has(pid) { continue }
-    match survey.presence(pid, cutoff) {
+    match identity.presence(pid, cutoff) {
       :present(status) if is_from_daemon(status, root, had_children: not earlier.is_empty()) =>
         orphans.push(pid)
       :present(_) =>

@@ -8,7 +8,10 @@ import ./process { Pid }
 import ./procfs
 import ./ranking { Rank }
 import ./report
-import ./survey { Processes, Survey }
+import ./survey { Survey }
+import ./survey/gaps { has_warning }
+import ./survey/identity
+import ./survey/processes { Processes }
 
 // Finds descriptors, blocked or ignored signals and working folders that a daemon's children
 // probably inherited by accident.
@@ -40,8 +43,8 @@ Options is cli.Cli {
 data Refusal { message: Text }
 
 fn inspect(pid: Pid) -> Survey {
-  cutoff = survey.wait_for_cutoff()
-  match survey.presence(pid, cutoff) {
+  cutoff = identity.wait_for_cutoff()
+  match identity.presence(pid, cutoff) {
     :present(status) if status.is_thread => fail Refusal {
       message: "{pid} is a thread, not a process",
     }
@@ -63,12 +66,12 @@ fn run(options: Options) -> u8 {
   claim if succeeds and result == 0 {
     survey.survey returned _
       and not Processes.status returned :unreadable(_)
-      and every survey.survey(_, _, _) returned seen { not survey.has_warning(seen.gaps) }
+      and every survey.survey(_, _, _) returned seen { not has_warning(seen.gaps) }
   }
 
   // Nor is it given after a launch that warned, as it does of a daemon that failed.
   claim if succeeds and result == 0 {
-    every launch.start_and_survey(_, _, _, _) returned seen { not survey.has_warning(seen.gaps) }
+    every launch.start_and_survey(_, _, _, _) returned seen { not has_warning(seen.gaps) }
   }
 
   min_rank = Rank.from_name(options.min_rank)

@@ -9,7 +9,7 @@ import ./process {
   Descriptor, FileId, Files, Folder, Kind, Pid, Protocol, SignalState, Status, Target, Ticks,
 }
 import ./socket_tables { Row }
-import ./survey { Listing, Network, Processes }
+import ./survey/processes { Listing, Network, Processes }
 
 pub data ProcFs {}
 

@@ -10,7 +10,7 @@ import ./marks
 import ./process { Descriptor, Socket }
 import ./ranking { Harm, Ranked }
 import ./signals
-import ./survey { Gap }
+import ./survey/gaps { Gap }
 
 pub fn write(audited: Audit, folds_siblings: Bool) -> Text {
   // Names of files and processes are chosen by the programs under inspection.

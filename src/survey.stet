@@ -1,38 +1,13 @@
 // Takes a picture of a family of processes while they start, change and exit.
-//
-// A process ID can be reused at any moment, so a survey is only about the processes that started
-// before its *cutoff*, and reads nothing until that time has come. If an ID's owner turns out,
-// after a read, to have started before the cutoff, then it has had the ID all along, and what was
-// read is its own. Later processes are left out, which also stops a survey from chasing a family
-// that keeps growing.
-import tasks
 import unix
 import ./family { Family, Member, MemberId }
-import ./process { Descriptor, FileId, Files, Lock, Pid, SignalState, Socket, Status, Ticks }
+import ./process { Descriptor, FileId, Files, Lock, Pid, SignalState, Socket, Status }
 import ./signals { reserved_by_libc }
 import ./socket_tables { Row }
-
-pub port Processes {
-  now() readonly -> Ticks
-  status(pid: Pid) readonly within forever -> found(Status) | gone | unreadable(Text)
-  children(pid: Pid) readonly within forever -> found(List<Pid>) | unreadable(Text)
-  signals(pid: Pid) readonly within forever -> found(SignalState) | unreadable(Text)
-  files(pid: Pid) within forever -> found(Files) | unreadable(Text)
-  networks(pid: Pid) within forever -> found(List<Network>) | unreadable(Text)
-  sockets(pid: Pid, network: Network) within forever -> found(Listing) | left | unreadable(Text)
-}
-
-// A network namespace. Each of a process's threads can be in its own.
-pub type Network = Int
-
-// The rows of a network's tables of sockets, and what was wrong with any that couldn't be read.
-pub data Listing { rows: List<Row> = [], problems: List<Text> = [] }
-
-// Something that the survey couldn't see.
-pub type Gap =
-  | exited(Status)
-  | unreadable(pid: Pid, problem: Text)
-  | failed(pid: Pid, how: Text)  // The launched process was killed, or exited with an error.
+import ./survey/gaps { Gap, has_warning, warn }
+import ./survey/identity { Cutoff, keep_or_warn, pause, presence }
+import ./survey/processes { Network, Processes }
+import ./survey/readings { Reading, read_process }
 
 pub data Survey { family: Family, gaps: List<Gap> }
 
@@ -41,155 +16,12 @@ pub fn Survey.is_complete(self) -> Bool { @gaps.all(gap => gap is :exited(_)) }
 
 pub fn Survey.has_failed_daemon(self) -> Bool { @gaps.any(gap => gap is :failed(_, _)) }
 
-pub spec fn has_warning(gaps: [Gap]) -> Bool {
-  any gap in gaps { gap is :unreadable(_, _) | :failed(_, _) }
-}
-
 // It's long enough for a child that's between fork and exec to get past that.
 const pause_between_readings = 50ms
 
 // A busy shell blocks every signal for much of the time, but never for long.
 const time_to_watch_signals = 500ms
 const pause_between_mask_readings = 10ms
-
-// Only `wait_for_cutoff` makes one, so it's always in the past.
-pub type Cutoff { pub readonly time: Ticks }
-
-pub fn wait_for_cutoff() -> Cutoff {
-  time = Processes.now() + 1
-  while Processes.now() < time { pause(10ms) }
-  Cutoff { time }
-}
-
-fn pause(time: Duration) {
-  if tasks.sleep(time) is not :woke { fail NoAnswer {} }
-}
-
-// One reading of a process. Whatever is missing from it is explained in `problems`.
-type Reading {
-  status: Status,
-  children: List<Pid>? = none,
-  signals: SignalState? = none,
-  files: Files? = none,
-  problems: List<Text> = [],
-}
-  claim @problems.size > 0
-    or (@children is not none and @signals is not none and @files is not none)
-
-pub type Presence = present(Status) | absent | unreadable(Text)
-
-// Finds out whether the process that had this ID at the cutoff is still running.
-pub fn presence(pid: Pid, cutoff: Cutoff) -> Presence {
-  claim if succeeds and result is :present(status) {
-    status.started < cutoff.time
-      and not status.has_ended
-      and Processes.status(pid: pid) returned :found(status)
-  }
-
-  // Only a process that's gone, has ended or is too new is taken to be absent.
-  claim if succeeds and result is :absent {
-    every Processes.status(_) returned answer {
-      answer is :gone
-        or (answer is :found(status) and (status.has_ended or status.started >= cutoff.time))
-    }
-  }
-
-  match Processes.status(pid) {
-    :found(status) if status.started < cutoff.time and not status.has_ended => :present(status)
-    :found(_) | :gone => :absent
-    :unreadable(why) => :unreadable(why)
-    :timed_out | :canceled | :malformed => fail NoAnswer {}
-  }
-}
-
-pub type Checked<T> = kept(Status, T) | absent | unreadable(Text)
-
-// Takes what has just been read under this ID, and gives it back only if it's known to be from the
-// process that had the ID at the cutoff.
-pub fn check_owner<T>(pid: Pid, cutoff: Cutoff, take unchecked: T) -> Checked<T> {
-  claim if succeeds and result is :kept(status, _) {
-    last presence(pid, cutoff) returned :present(owner) and owner == status
-  }
-
-  match presence(pid, cutoff) {
-    :present(status) => :kept(status, unchecked)
-    :absent => :absent
-    :unreadable(why) => :unreadable(why)
-  }
-}
-
-// Returns none if the process has exited, or with a warning if its ID couldn't be checked.
-pub fn keep_or_warn<T>(pid: Pid, cutoff: Cutoff, take unchecked: T, edit gaps: List<Gap>) -> T? {
-  match take check_owner(pid, cutoff, unchecked) {
-    :kept(_, checked) => return checked
-    :absent => {}
-    :unreadable(why) => gaps.push(:unreadable(pid, why))
-  }
-
-  none
-}
-
-// Reads whichever process has this ID, so the result can't be trusted until its owner is checked.
-fn read_unchecked(pid: Pid, status: Status) -> Reading {
-  // What wasn't read is missing, and never passed off as empty.
-  claim if succeeds and result.children is some(listed) {
-    Processes.children(pid: pid) returned :found(listed)
-  }
-
-  claim if succeeds and result.signals is some(state) {
-    Processes.signals(pid: pid) returned :found(state)
-  }
-
-  claim if succeeds and result.files is some(held) {
-    Processes.files(pid: pid) returned :found(held)
-  }
-
-  var problems = List<Text>(), children: List<Pid>? = none
-  var signals: SignalState? = none, files: Files? = none
-  match Processes.children(pid) {
-    :found(found) => children = found
-    :unreadable(why) => problems.push("its children couldn't be listed: {why}")
-    :timed_out | :canceled | :malformed => fail NoAnswer {}
-  }
-
-  match Processes.signals(pid) {
-    :found(found) => signals = found
-    :unreadable(why) => problems.push("its signals couldn't be read: {why}")
-    :timed_out | :canceled | :malformed => fail NoAnswer {}
-  }
-
-  match Processes.files(pid) {
-    :found(found) => files = found
-    :unreadable(why) => problems.push("its descriptors and folder couldn't be read: {why}")
-    :timed_out | :canceled | :malformed => fail NoAnswer {}
-  }
-
-  Reading { status, children, signals, files, problems }
-}
-
-type Outcome = found(Reading) | absent | exited(Status) | unreadable(Text)
-
-fn read_process(pid: Pid, cutoff: Cutoff) -> Outcome {
-  // A reading is only kept if, after it, the ID still belongs to a process from before the cutoff.
-  claim after read_unchecked(read_pid, _) returned _ { presence(read_pid, cutoff) called }
-  claim if succeeds and result is :found(_) { last presence(pid, cutoff) returned :present(_) }
-  claim if succeeds and Processes.status returned :unreadable(_) { result is :unreadable(_) }
-  claim if succeeds and result is :found(seen) {
-    any read_unchecked(_, _) returned reading { seen == Reading { ..reading, status: seen.status } }
-  }
-
-  before = match presence(pid, cutoff) {
-    :present(status) => status
-    :absent => return :absent
-    :unreadable(why) => return :unreadable(why)
-  }
-
-  match take check_owner(pid, cutoff, read_unchecked(pid, before)) {
-    :kept(status, reading) => :found(Reading { ..reading, status })
-    :absent => :exited(before)
-    :unreadable(why) => :unreadable(why)
-  }
-}
 
 // A process that the walk reached. `via` is the position of the visit that led to it.
 data Visit { reading: Reading, via: Size? }
@@ -428,12 +260,6 @@ fn read_networks_unchecked(pid: Pid, done: Set<Network>) -> Tables {
   }
 
   tables
-}
-
-fn warn(pid: Pid, problems: [Text], edit gaps: List<Gap>) {
-  claim if has_warning(old gaps) or problems.size > 0 { has_warning(gaps) }
-
-  for problem in Set.of(problems) { gaps.push(:unreadable(pid, problem)) }
 }
 
 fn check_all_unvisited(children: [Pid], parent: Reading, cutoff: Cutoff, edit gaps: List<Gap>) {

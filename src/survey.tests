@@ -1,7 +1,9 @@
 import sim
 import ./findings
+import ./process { Ticks }
 import ./samples { file, listener, object }
 import ./signal_trails
+import ./survey/processes { Listing }
 
 // A fake process ignores one set of signals and holds one file, which both give away its serial
 // number. So a reading that mixes two processes can be recognized.
@@ -30,7 +32,7 @@ type Change = exit | reused_by_stranger | reused_by_child(of: SmallPid)
 data Event { at_call: u8, pid: SmallPid, change: Change }
 
 // Time stands still at the cutoff, so an ID is reused in the very tick that's hardest to tell.
-const cutoff = Cutoff { time: 100 }
+const cutoff = identity.cutoff_at(100)
 
 // One question about one process is refused for a stretch of calls.
 type Question = status | children | signals | files | networks | sockets
@@ -304,7 +306,7 @@ test "a child that /proc hides isn't taken for one that has exited" {
 
 test "the cutoff is after all that has started, and has come" {
   began = Processes.now()
-  time = wait_for_cutoff().time
+  time = identity.wait_for_cutoff().time
   expect began < time <= Processes.now()
 }
 
