@@ -1,13 +1,22 @@
-// Takes a picture of a family of processes while they start, change and exit.
-import unix
+// Takes a picture of a family of processes while they start, change and exit. The steps are in
+// survey/, and each checks by `identity` that what it read is from the process that it meant:
+//
+// 1. `walk` finds the family, and takes a first reading of each process.
+// 2. `addresses` looks up the sockets that those readings found.
+// 3. After a pause, each process gets a second reading. `lasting` keeps what both found, and
+//    `unvisited` accounts for any child that the walk didn't reach.
+// 4. `masks` goes on reading the signals of those that seem to block some.
 import ./family { Family, Member, MemberId }
-import ./process { Descriptor, FileId, Files, Lock, Pid, SignalState, Socket, Status }
-import ./signals { reserved_by_libc }
-import ./socket_tables { Row }
+import ./process { Pid }
+import ./survey/addresses { find_sockets }
 import ./survey/gaps { Gap, has_warning, warn }
-import ./survey/identity { Cutoff, keep_or_warn, pause, presence }
-import ./survey/processes { Network, Processes }
-import ./survey/readings { Reading, read_process }
+import ./survey/identity { Cutoff, pause }
+import ./survey/lasting { lasting_state }
+import ./survey/masks { watch_blocked_signals }
+import ./survey/processes { Processes }
+import ./survey/readings { read_process }
+import ./survey/unvisited { check_all_unvisited }
+import ./survey/walk { walk }
 
 pub data Survey { family: Family, gaps: List<Gap> }
 
@@ -18,51 +27,6 @@ pub fn Survey.has_failed_daemon(self) -> Bool { @gaps.any(gap => gap is :failed(
 
 // It's long enough for a child that's between fork and exec to get past that.
 const pause_between_readings = 50ms
-
-// A busy shell blocks every signal for much of the time, but never for long.
-const time_to_watch_signals = 500ms
-const pause_between_mask_readings = 10ms
-
-// A process that the walk reached. `via` is the position of the visit that led to it.
-data Visit { reading: Reading, via: Size? }
-
-// Visits the root, the orphans and their descendants, each after its ancestors.
-fn walk(root: Pid, orphans: [Pid], cutoff: Cutoff, edit gaps: List<Gap>) -> List<Visit> {
-  claim if succeeds and Processes.status returned :unreadable(_) { has_warning(gaps) }
-  claim if succeeds {
-    every read_process(_, _) returned outcome {
-      if outcome is :found(seen) {
-        any visit in result { visit.reading == seen }
-      }
-    }
-  }
-
-  var visits = List<Visit>(), reached = Set<Pid>(), queue = Deque<(Pid, Size?)>()
-  queue.push_back((root, none))
-  while queue.pop_front() is some((pid, via)) {
-    // A process that's adopted during the walk can be listed under two parents.
-    if reached.has(pid) { continue }
-    reached.add(pid)
-
-    var position: Size? = none
-    match take read_process(pid, cutoff) {
-      :found(seen) => {
-        position = visits.size
-        for child in seen.children else [] { queue.push_back((child, position)) }
-        visits.push(Visit { reading: seen, via })
-      }
-      :absent => {}
-      :exited(status) => gaps.push(:exited(status))
-      :unreadable(why) => gaps.push(:unreadable(pid, why))
-    }
-
-    if pid == root {
-      for orphan in orphans { queue.push_back((orphan, position)) }
-    }
-  }
-
-  visits
-}
 
 // Inspects `root`, and `orphans`, which are known to descend from it, and all their descendants.
 pub fn survey(root: Pid, orphans: [Pid], cutoff: Cutoff) -> Survey {
@@ -136,243 +100,4 @@ pub fn survey(root: Pid, orphans: [Pid], cutoff: Cutoff) -> Survey {
 
   watch_blocked_signals(edit family, cutoff, edit gaps)
   Survey { family, gaps }
-}
-
-// Keeps reading the masks of descendants that seem to block a signal, until they're all seen to let
-// it in or the time is up.
-fn watch_blocked_signals(edit family: Family, cutoff: Cutoff, edit gaps: List<Gap>) {
-  claim if succeeds and (has_warning(old gaps) or Processes.status returned :unreadable(_)) {
-    has_warning(gaps)
-  }
-
-  deadline = Clock.monotonic() + time_to_watch_signals
-  var watched = List<MemberId>()
-  for id, member in family.members {
-    if (member.parent is not none or member.is_orphan) and blocks_any(member) { watched.push(id) }
-  }
-
-  while not watched.is_empty() {
-    pause(pause_between_mask_readings)
-    for id in replace(edit watched, []) {
-      if Clock.monotonic() >= deadline { return }
-      state = reread_signals(family.members[id].status.pid, cutoff, edit gaps) else continue
-      family.keep_blocked(id, state.blocked)
-      if blocks_any(family.members[id]) { watched.push(id) }
-    }
-  }
-}
-
-fn blocks_any(member: Member) -> Bool {
-  member.signals is some(state) and (state.blocked & ~reserved_by_libc) != 0
-}
-
-// Returns none if the process has exited, or with a warning if it couldn't be read.
-fn reread_signals(pid: Pid, cutoff: Cutoff, edit gaps: List<Gap>) -> SignalState? {
-  claim after Processes.signals(read_pid) returned _ { presence(read_pid, cutoff) called }
-  claim if succeeds and result is not none { last presence(pid, cutoff) returned :present(_) }
-  claim if succeeds and (has_warning(old gaps) or Processes.status returned :unreadable(_)) {
-    has_warning(gaps)
-  }
-
-  match try keep_or_warn(pid, cutoff, Processes.signals(pid), edit gaps) {
-    :found(state) => return state
-    :unreadable(why) => gaps.push(:unreadable(pid, "its signals couldn't be read: {why}"))
-    :timed_out | :canceled | :malformed => fail NoAnswer {}
-  }
-
-  none
-}
-
-// Looks up the family's sockets, by their inodes. A socket is only listed in the network where it
-// was made, which its holder may have left. So this reads every member's, and each only once.
-fn find_sockets(visits: [Visit], cutoff: Cutoff, edit gaps: List<Gap>) -> Map<Int, Socket> {
-  claim if succeeds and (has_warning(old gaps) or Processes.status returned :unreadable(_)) {
-    has_warning(gaps)
-  }
-
-  var wanted = Set<Int>(), readable = List<Pid>()
-  for visit in visits {
-    files = visit.reading.files else continue
-    readable.push(visit.reading.status.pid)
-    for held in files.descriptors {
-      if held.target.kind is :socket { wanted.add(held.target.file.inode) }
-    }
-  }
-
-  if wanted.is_empty() { return Map() }
-  var rows = List<Row>(), done = Set<Network>()
-  for pid in readable {
-    rows.append(
-      list_sockets(pid, cutoff, edit done, edit gaps).filter(row => wanted.has(row.inode))
-    )
-  }
-
-  // The whole family may have left the network that it was started in.
-  if Set.of(rows.map(row => row.inode)).size < wanted.size {
-    own = list_sockets(Process.pid(), cutoff, edit done, edit gaps)
-    rows.append(own.filter(row => wanted.has(row.inode)))
-  }
-
-  socket_tables.settle(rows)
-}
-
-// Reads those of a process's networks that aren't done yet.
-fn list_sockets(
-  pid: Pid,
-  cutoff: Cutoff,
-  edit done: Set<Network>,
-  edit gaps: List<Gap>,
-) -> List<Row> {
-  claim if succeeds and (has_warning(old gaps) or Processes.status returned :unreadable(_)) {
-    has_warning(gaps)
-  }
-
-  unchecked = read_networks_unchecked(pid, done)
-  if unchecked.networks.is_empty() and unchecked.problems.is_empty() { return [] }
-  tables = keep_or_warn(pid, cutoff, unchecked, edit gaps) else return []
-  done.extend(tables.networks)
-  warn(pid, tables.problems.map(why => "sockets' addresses couldn't be read: {why}"), edit gaps)
-  tables.rows
-}
-
-// The rows of some networks' tables, and what went wrong with any others.
-data Tables { networks: List<Network> = [], rows: List<Row> = [], problems: List<Text> = [] }
-
-fn read_networks_unchecked(pid: Pid, done: Set<Network>) -> Tables {
-  networks = match Processes.networks(pid) {
-    :found(found) => found.filter(network => not done.has(network))
-    :unreadable(why) => return Tables { problems: [why] }
-    :timed_out | :canceled | :malformed => fail NoAnswer {}
-  }
-
-  var tables = Tables {}
-  for network in networks {
-    match take Processes.sockets(pid, network) {
-      :found(listing) => {
-        tables.networks.push(network)
-        tables.problems.extend(listing.problems)
-        tables.rows.append(listing.rows)
-      }
-      :left => {}
-      :unreadable(why) => tables.problems.push(why)
-      :timed_out | :canceled | :malformed => fail NoAnswer {}
-    }
-  }
-
-  tables
-}
-
-fn check_all_unvisited(children: [Pid], parent: Reading, cutoff: Cutoff, edit gaps: List<Gap>) {
-  claim if succeeds and (has_warning(old gaps) or Processes.status returned :unreadable(_)) {
-    has_warning(gaps)
-  }
-
-  for child in children {
-    if check_unvisited(child, parent, cutoff) is some(gap) { gaps.push_unique(gap) }
-  }
-}
-
-// Takes a child that the second reading listed and the walk didn't visit, and the first reading of
-// its parent. Returns none if the child has no place in the survey, because it's new or has ended.
-fn check_unvisited(child: Pid, parent: Reading, cutoff: Cutoff) -> Gap? {
-  match Processes.status(child) {
-    // In the last tick before the cutoff, a fork may have begun but not yet be listed.
-    :found(status) if status.started < cutoff.time - 1 and not status.has_ended =>
-      :unreadable(child, "it was passed over, perhaps as it was being adopted (try again)")
-    :gone if parent.children is some(earlier) and earlier.has(child) =>
-      check_hidden(child, parent.status.pid, cutoff)
-    :found(_) | :gone => none
-    :unreadable(why) => :unreadable(child, why)
-    :timed_out | :canceled | :malformed => fail NoAnswer {}
-  }
-}
-
-// With the mount option hidepid, a process seems to be gone while its parent goes on listing it.
-fn check_hidden(child: Pid, parent: Pid, cutoff: Cutoff) -> Gap? {
-  match Processes.children(parent) {
-    :found(children) => if not children.has(child) { return none }
-    :unreadable(why) => {
-      if presence(parent, cutoff) is :absent { return none }
-      return :unreadable(parent, "its children couldn't be listed: {why}")
-    }
-    :timed_out | :canceled | :malformed => fail NoAnswer {}
-  }
-
-  match Processes.status(child) {
-    :found(_) => none  // The ID has just been reused.
-    :gone => :unreadable(child, "it's hidden in /proc")
-    :unreadable(why) => :unreadable(child, why)
-    :timed_out | :canceled | :malformed => fail NoAnswer {}
-  }
-}
-
-// Keeps what both readings found, since something that came and went isn't a leak.
-fn lasting_state(first: Reading, latest: Reading, sockets: Map<Int, Socket>) -> Member {
-  Member {
-    status: latest.status,
-    signals: lasting_signals(first.signals, latest.signals),
-    files: lasting_files(first.files, latest.files).map(files => with_addresses(files, sockets)),
-  }
-}
-
-fn with_addresses(take files: Files, sockets: Map<Int, Socket>) -> Files {
-  // Only a socket gets addresses, and they're those of its own inode.
-  claim every held in result.descriptors {
-    held.socket
-      == if held.target.kind is :socket { sockets.get(held.target.file.inode) } else { none }
-  }
-
-  for edit held in files.descriptors {
-    held.socket = if held.target.kind is :socket {
-      sockets.get(held.target.file.inode)
-    } else {
-      none
-    }
-  }
-
-  files
-}
-
-fn lasting_signals(first: SignalState?, latest: SignalState?) -> SignalState? {
-  claim (result is none) == (first is none or latest is none)
-
-  a = try first
-  b = try latest
-  SignalState {
-    blocked: a.blocked & b.blocked,
-    blocked_somewhere: a.blocked_somewhere & b.blocked_somewhere,
-    ignored: a.ignored & b.ignored,
-    pending: a.pending & b.pending,
-  }
-}
-
-fn lasting_files(first: Files?, latest: Files?) -> Files? {
-  claim (result is none) == (first is none or latest is none)
-  claim if result is some(kept) and first is some(a) and latest is some(b) {
-    kept.problems == a.problems + b.problems
-  }
-
-  a = try first
-  b = try latest
-  by_number = Map.of(b.descriptors, descriptor => (descriptor.number, descriptor))
-  descriptors = a.descriptors.filter_map(before => {
-    after = try by_number.get(before.number)
-    if after.target != before.target { return none }
-    Descriptor { ..before, closes_on_exec: after.closes_on_exec, latest: after.latest }
-  })
-
-  kept = Set.of(descriptors.map(held => held.number))
-  Files {
-    descriptors,
-    folder: if a.folder?.file == b.folder?.file { a.folder } else { none },
-    executable: if a.executable == b.executable { a.executable } else { none },
-    passing_locks: locks_apart_from(kept, a) + locks_apart_from(kept, b),
-    problems: a.problems + b.problems,
-  }
-}
-
-fn locks_apart_from(numbers: Set<Int>, reading: Files) -> List<(FileId, Lock)> {
-  reading.descriptors
-    .filter(held => not numbers.has(held.number))
-    .flat_map(held => held.latest.locks.map(lock => (held.target.file, lock)))
 }
