@@ -4,24 +4,22 @@ import system
 import tasks
 import unix
 import ./process { Pid, Status }
+import ./refusal { Refusal, refuse_if_empty }
 import ./survey { Survey }
 import ./survey/gaps { Gap, has_warning }
 import ./survey/identity { Cutoff }
 import ./survey/processes { Processes }
 
-pub data LaunchError { message: Text }
-
-// The program is there, but couldn't be started. The runtime doesn't say whether that's because of
-// the program or its output.
-pub data StartError { program: Text, output: Path?, reason: system.FsError }
-
-// The daemon is left running. Its output goes to the end of `output`, or is discarded. If it got
-// the auditor's streams, it would keep a reader of the report waiting.
+// Starts the daemon, lets it settle and surveys it. It's left running.
+//
+// If a program is there and yet can't be started, the runtime doesn't say whether that's because of
+// the program or its output. So `is_at_fault` is then asked about the output.
 pub fn start_and_survey(
   program: Setting,
   arguments: [Text],
   output: Path?,
   settle: Duration,
+  is_at_fault: fn(Path, system.FsError) -> Bool,
 ) -> Survey {
   claim if succeeds and Processes.status returned :unreadable(_) { has_warning(result.gaps) }
   claim if succeeds {
@@ -35,10 +33,33 @@ pub fn start_and_survey(
     last Exec.has_ended returned false or Exec.wait returned :exited(0)
   }
 
-  if Exec.adopt_orphans() is :failed(reason) {
-    fail LaunchError { message: "can't keep track of orphans: {reason}" }
-  }
+  daemon = start(program, arguments, output, is_at_fault)
+  if tasks.sleep(settle) is not :woke { fail NoAnswer {} }
+  var surveyed = survey_with_orphans(daemon)
+  judge_ending(daemon, edit surveyed)
+  surveyed
+}
 
+data Daemon {
+  program: Text,
+  child: exec.ChildId,
+  pid: Pid,  // Nothing waits for the child before the survey is over, so this can't be reused.
+  earlier: List<Pid>,  // The children that the auditor already had.
+}
+
+fn Daemon.is_in(self, surveyed: Survey) -> Bool {
+  surveyed.family.members.any(member => member.status.pid == @pid)
+}
+
+// The daemon's output goes to the end of `output`, or is discarded. If it got the auditor's
+// streams, it would keep a reader of the report waiting.
+fn start(
+  program: Setting,
+  arguments: [Text],
+  output: Path?,
+  is_at_fault: fn(Path, system.FsError) -> Bool,
+) -> Daemon {
+  if Exec.adopt_orphans() is :failed(reason) { fail cannot_track_orphans("{reason}") }
   earlier = own_children()
   options = exec.Start {
     output: if output is some(path) { :file(path, :append) } else { :discard },
@@ -49,49 +70,58 @@ pub fn start_and_survey(
   command = exec.any_program(program, arguments)
   child = match exec.start_detached(command, options) {
     :started(child) => child
-    :not_runnable => fail LaunchError { message: "{program} isn't a program" }
+    :not_runnable => fail Refusal { message: "{program} isn't a program" }
     :failed(reason) => {
-      exec.check_exists(command) catch why {
-        fail LaunchError { message: "can't start {program}: {why}" }
+      exec.check_exists(command) catch why { fail cannot_start(program, "{why}") }
+      if output is some(path) and is_at_fault(path, reason) {
+        fail Refusal { message: "can't open {path.display()} for the daemon's output: {reason}" }
       }
 
-      fail StartError { program: "{program}", output, reason }
+      fail cannot_start(program, "{reason}")
     }
   }
 
-  // Nothing waits for the child before the survey is over, so its ID can't be reused.
-  root = Pid.of(Exec.pid(child)) else panic("a child has an ID until it's waited for")
-  if tasks.sleep(settle) is not :woke { fail NoAnswer {} }
+  pid = Pid.of(Exec.pid(child)) else panic("a child has an ID until it's waited for")
+  Daemon { program: "{program}", child, pid, earlier }
+}
 
+fn cannot_start(program: Setting, why: Str) -> Refusal {
+  Refusal { message: "can't start {program}: {why}" }
+}
+
+fn cannot_track_orphans(why: Str) -> Refusal {
+  Refusal { message: "can't keep track of orphans: {why}" }
+}
+
+fn survey_with_orphans(daemon: Daemon) -> Survey {
   cutoff = identity.wait_for_cutoff()
   var gaps = List<Gap>()
-  orphans = find_orphans(root, earlier, Set(), cutoff, edit gaps)
-  var surveyed = survey.survey(root, orphans, cutoff)
+  orphans = find_orphans(daemon.pid, daemon.earlier, Set(), cutoff, edit gaps)
+  var surveyed = survey.survey(daemon.pid, orphans, cutoff)
 
   // A daemon that was still detaching itself, or failing, may have slipped past the survey. Its
   // children are only handed over at the very end of its exit.
-  is_inspected = surveyed.family.members.any(member => member.status.pid == root)
-  if not is_inspected {
-    _ = tasks.limit_waits(1s, () => Exec.wait_without_reaping(child))
+  if not daemon.is_in(surveyed) {
+    _ = tasks.limit_waits(1s, () => Exec.wait_without_reaping(daemon.child))
   }
 
   surveyed.gaps.append(gaps)
-  warn_of_late_orphans(root, earlier, orphans, edit surveyed)
-  ending = ending_of(child)
-  if surveyed.family.members.is_empty() and surveyed.is_complete() {
-    how = ending?.text() else "ended"
-    fail LaunchError { message: "{program} {how}, and left nothing to inspect" }
-  }
+  warn_of_late_orphans(daemon.pid, daemon.earlier, orphans, edit surveyed)
+  surveyed
+}
 
+// Adds a warning if the launched process has failed, or can't be accounted for.
+fn judge_ending(daemon: Daemon, edit surveyed: Survey) {
+  ending = ending_of(daemon.child)
+  how = ending?.text() else "ended"
+  refuse_if_empty(surveyed, "{daemon.program} {how}, and left nothing to inspect")
   match ending {
     some(:exited(0)) => {}  // It has detached.
-    some(failure) => surveyed.gaps.push(:failed(root, failure.text()))
-    none => if not is_inspected and surveyed.is_complete() {
-      surveyed.gaps.push(:unreadable(root, "it wasn't inspected, and wasn't seen to end"))
+    some(_) => surveyed.gaps.push(:failed(daemon.pid, how))
+    none => if not daemon.is_in(surveyed) and surveyed.is_complete() {
+      surveyed.gaps.push(:unreadable(daemon.pid, "it wasn't inspected, and wasn't seen to end"))
     }
   }
-
-  surveyed
 }
 
 type Ending = exited(code: Int) | killed(signal: Int)
@@ -117,7 +147,7 @@ fn ending_of(child: exec.ChildId) -> Ending? {
 fn own_children() -> List<Pid> {
   match Processes.children(Process.pid()) {
     :found(children) => children
-    :unreadable(why) => fail LaunchError { message: "can't keep track of orphans: {why}" }
+    :unreadable(why) => fail cannot_track_orphans(why)
     :timed_out | :canceled | :malformed => fail NoAnswer {}
   }
 }

@@ -2,11 +2,12 @@ import cli
 import io
 import system
 import ./audit
-import ./launch { LaunchError, StartError }
+import ./launch
 import ./marks { InvalidMark, Mark }
 import ./process { Pid }
 import ./procfs
 import ./ranking { Rank }
+import ./refusal { Refusal, refuse_if_empty }
 import ./report
 import ./survey { Survey }
 import ./survey/gaps { has_warning }
@@ -39,9 +40,6 @@ Options is cli.Cli {
   intended as "--intended MARK", min_rank as "--min-rank RANK", command as "COMMAND"
 }
 
-// The audit couldn't begin.
-data Refusal { message: Text }
-
 fn inspect(pid: Pid) -> Survey {
   cutoff = identity.wait_for_cutoff()
   match identity.presence(pid, cutoff) {
@@ -53,7 +51,9 @@ fn inspect(pid: Pid) -> Survey {
     :unreadable(why) => fail Refusal { message: "process {pid} can't be read: {why}" }
   }
 
-  survey.survey(pid, [], cutoff)
+  surveyed = survey.survey(pid, [], cutoff)
+  refuse_if_empty(surveyed, "it exited before it could be inspected")
+  surveyed
 }
 
 fn read_marks(options: Options) -> List<Mark> {
@@ -71,7 +71,7 @@ fn run(options: Options) -> u8 {
 
   // Nor is it given after a launch that warned, as it does of a daemon that failed.
   claim if succeeds and result == 0 {
-    every launch.start_and_survey(_, _, _, _) returned seen { not has_warning(seen.gaps) }
+    every launch.start_and_survey(_, _, _, _, _) returned seen { not has_warning(seen.gaps) }
   }
 
   min_rank = Rank.from_name(options.min_rank)
@@ -80,12 +80,13 @@ fn run(options: Options) -> u8 {
   intended = read_marks(options)
   surveyed = match options.command {
     :inspect(pid) => inspect(pid)
-    :launch(program, arguments, how) =>
-      launch.start_and_survey(program.setting(), arguments.texts(), how.output?.path(), how.settle)
-  }
-
-  if surveyed.family.members.is_empty() and surveyed.is_complete() {
-    fail Refusal { message: "it exited before it could be inspected" }
+    :launch(program, arguments, how) => launch.start_and_survey(
+      program.setting(),
+      arguments.texts(),
+      how.output?.path(),
+      how.settle,
+      is_at_fault,
+    )
   }
 
   var audited = audit.run(surveyed, intended, joins_connections: not options.expand)
@@ -98,14 +99,8 @@ fn run(options: Options) -> u8 {
   audited.exit_code()
 }
 
-fn explain(error: StartError) -> Text {
-  if error.output is some(path) and is_at_fault(path, error.reason) {
-    return "can't open {path.display()} for the daemon's output: {error.reason}"
-  }
-
-  "can't start {error.program}: {error.reason}"
-}
-
+// Returns true if the output is why the daemon couldn't be started. That takes opening it, so this
+// is here and not in launch.stet: package.stet keeps the code that runs programs from using files.
 fn is_at_fault(output: Path, reason: system.FsError) -> Bool {
   // The runtime refuses /dev/stdout, though it can be opened.
   if reason is :invalid { return true }
@@ -131,8 +126,6 @@ fn main() -> u8 {
       match e {
         Refusal(refusal) => refuse(refusal.message)
         InvalidMark(mark) => refuse("invalid mark '{mark.text}': {mark.problem}")
-        LaunchError(error) => refuse(error.message)
-        StartError(error) => refuse(explain(error))
         io.Error(error) => refuse(error.unquoted())
         NoAnswer(_) => refuse("the inspection was interrupted")
       }
