@@ -36,6 +36,9 @@ pub fn run(take surveyed: Survey, intended: [Mark], joins_connections: Bool = tr
   var open = signal_trails.merge(sorted.open), hidden = signal_trails.merge(sorted.intended)
   if joins_connections {
     open = joining.join_connections(family, open)
+
+    // Hidden findings are counted as they would have been shown. Joining goes by who's named for
+    // the heirs, and the marks have left these with none, so they get theirs back first.
     hidden = joining.join_connections(family, hidden.map(finding => finding.unmarked()))
   }
 

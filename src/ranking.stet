@@ -59,7 +59,8 @@ fn has_heir_through_exec(family: Family, finding: Finding) -> Bool {
 
   // A deep chain is slow to work out, and only matters for an orphan.
   executables = if heirs.any(heir => family.members[heir.member].is_orphan) {
-    family.executables(chain.members(family, finding, blame.assign(family, finding).culprit))
+    culprit = blame.assign(family, finding).culprit
+    family.executables(chain.members(family, finding, culprit).keys())
   } else {
     Set<FileId>()
   }

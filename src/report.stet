@@ -3,7 +3,7 @@ import printf
 import shlex
 import ./audit { Audit }
 import ./blame { Blame }
-import ./chain
+import ./drawing
 import ./family { Family }
 import ./findings { Finding, Item }
 import ./marks
@@ -111,7 +111,7 @@ fn explain(family: Family, entry: Ranked, folds_siblings: Bool) -> List<Text> {
     lines.push("Only forks of the same program have it, so it may be deliberate.")
   }
 
-  for line in chain.draw(family, entry.finding, blamed.culprit, folds_siblings) {
+  for line in drawing.draw(family, entry.finding, blamed.culprit, folds_siblings) {
     lines.push("  {line}")
   }
 
@@ -155,10 +155,10 @@ fn describe_blame(family: Family, blamed: Blame) -> List<Text> {
 
   match blamed.culprit {
     :carriers(ids, end) => [
-      "{verb} by {chain.name_group(family, ids)}. The trail ends there: {end.text}.",
+      "{verb} by {drawing.name_group(family, ids)}. The trail ends there: {end.text}.",
     ]
     :former_carrier(id) => [
-      "The trail ends: no ancestor was seen with it. {chain.name_group(family, [id])} may once have had it.",
+      "The trail ends: no ancestor was seen with it. {drawing.name_group(family, [id])} may once have had it.",
     ]
     :unknown => ["The trail ends: whatever passed it down has exited."]
   }
@@ -198,7 +198,7 @@ pub fn left_running(family: Family) -> Text {
   var text = ""
   for id, member in family.members {
     if member.parent is none or member.is_orphan {
-      text.add("Left running: {chain.name_group(family, [id])} and its descendants.\n")
+      text.add("Left running: {drawing.name_group(family, [id])} and its descendants.\n")
     }
   }
 

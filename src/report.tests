@@ -329,7 +329,7 @@ test "a finding is put down to forks just if no heir is seen to run another prog
     kernel.run(start.map(action => kernel.Step { who: 1, action }) + steps).family_with_addresses()
   for entry in audit.run(Survey { family, gaps: [] }, []).findings {
     culprit = blame.assign(family, entry.finding).culprit
-    drawn = chain.draw(family, entry.finding, culprit, folds_siblings: false)
+    drawn = drawing.draw(family, entry.finding, culprit, folds_siblings: false)
       .flat_map(line => pids_in(line))
     programs = Set.of(
       family.members
