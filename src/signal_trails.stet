@@ -16,7 +16,11 @@ pub fn trace(family: Family) -> List<Finding> {
     for signal in signals.list(~signals.reserved_by_libc) {
       trails = parent_trails.trace(
         family,
-        member => if can_pass_on(member, treatment, signal) { signal } else { none },
+        member => if has_setting(member, treatment, signal, :in_some_thread) {
+          signal
+        } else {
+          none
+        },
         (id, matches_parent) => weigh(family, id, treatment, signal, matches_parent),
       )
 
@@ -54,21 +58,23 @@ pub fn merge(found: [Finding]) -> List<Finding> {
     + sets.map(((treatment, carriers), set) => Finding { item: :signals(treatment, set), carriers })
 }
 
-// A child gets the mask of whichever thread forked it.
-fn can_pass_on(member: Member, treatment: Treatment, signal: Signal) -> Bool {
-  state = member.signals else return false
-  signals.has(if treatment is :blocked { state.blocked_somewhere } else { state.ignored }, signal)
-}
+// Each thread has its own mask, and can change it, so a process can block a signal in three senses.
+type Blocking =
+  | in_some_thread  // It can pass that on, since a child gets the mask of the thread that forks it.
+  | in_every_thread  // Any of them would pass it on, even if a later reading let the signal in.
+  | throughout  // No reading found a thread that accepts the signal, so it can't get through.
 
-// A parent can pass on a signal that it only blocks at times.
-fn all_threads_pass_on(member: Member, signal: Signal) -> Bool {
-  member.signals is some(state) and signals.has(state.blocked | state.blocked_briefly, signal)
-}
-
-// A blocked signal still gets through if one thread accepts it.
-fn is_deaf_to(member: Member, treatment: Treatment, signal: Signal) -> Bool {
+// Returns true if the member ignores the signal, or blocks it in this sense, as `treatment` says.
+fn has_setting(member: Member, treatment: Treatment, signal: Signal, sense: Blocking) -> Bool {
   state = member.signals else return false
-  signals.has(if treatment is :blocked { state.blocked } else { state.ignored }, signal)
+  set = match (treatment, sense) {
+    (:ignored, _) => state.ignored
+    (:blocked, :in_some_thread) => state.blocked_somewhere
+    (:blocked, :in_every_thread) => state.blocked | state.blocked_briefly
+    (:blocked, :throughout) => state.blocked
+  }
+
+  signals.has(set, signal)
 }
 
 // A process can always have set this for itself, so the evidence is never strong.
@@ -99,7 +105,7 @@ fn weigh(
   }
 
   member = family.members[id]
-  if not is_deaf_to(member, treatment, signal) { return none }
+  if not has_setting(member, treatment, signal, :throughout) { return none }
   readers = if treatment is :blocked { signalfds_for(member, signal) } else { List<Descriptor>() }
   if readers.any(held => is_own(family, member, held)) { return none }
   if not matches_parent { return weigh_alone(member, treatment, signal) }
@@ -107,7 +113,7 @@ fn weigh(
   parent = family.members[member.parent else panic("it matches its parent")]
   var doubts = List<Clue>()
   if member.is_orphan { doubts.push(:indirect) }
-  if treatment is :blocked and not all_threads_pass_on(parent, signal) {
+  if not has_setting(parent, treatment, signal, :in_every_thread) {
     doubts.push(:only_some_threads)
   }
 
