@@ -1,8 +1,8 @@
 import ./family { Member, MemberId, Family }
 import ./findings { Finding, Item }
-import ./kernel
+import ./kernel { steps_of }
 import ./process { Descriptor, Lock }
-import ./samples { family_of, file, member }
+import ./samples { family_of, file, forked, member, orphan, sharing }
 import ./survey/gaps { Gap }
 
 fn exit_code(is_leaky: Bool, gaps: [Gap]) -> u8 {
@@ -31,7 +31,7 @@ fn only_high(members: [Member], gaps: [Gap] = [], intended: Str = "") -> Audit {
 }
 
 test "a finding that's left out doesn't fail the audit, but a warning still does" {
-  members = [member(none, [file(3, 1)]), member(0, [file(3, 1)])]
+  members = sharing([file(3, 1)])
   expect only_high(members).exit_code() == 0
   expect only_high(members, [:unreadable(7, "denied")]).exit_code() == 3
   expect only_high(members, [:failed(7, "exited with 1")]).exit_code() == 3
@@ -46,15 +46,13 @@ fn expect_shown_until_marked(members: [Member], gaps: [Gap] = []) {
 
 test "a lock that ranks below high fails the audit until it's marked" {
   locked = file(3, 1, lock: Lock { is_exclusive: true, taker: 99 })
-  var fork = member(0, [locked])
-  fork.status.has_execed = false
+  fork = forked(member(0, [locked]))
   expect_shown_until_marked([member(none, [locked]), fork])
 
-  orphan = Member { ..member(none, [locked]), is_orphan: true }
-  expect_shown_until_marked([orphan], [:failed(99, "exited with 1")])
+  expect_shown_until_marked([orphan([locked])], [:failed(99, "exited with 1")])
 
   busy = Descriptor { ..locked, first: file(3, 1).first }
-  expect_shown_until_marked([member(none, [busy]), member(0, [busy])])
+  expect_shown_until_marked(sharing([busy]))
 }
 
 // Returns the family with a second copy of `top` and all its descendants, as if its parent had
@@ -79,7 +77,7 @@ fn settings_found(family: Family) -> List<Item> {
 
 test "running a job twice adds no finding about signals or folders" (steps: List<kernel.Step>) {
   // The steps happen below a job that has a child, so that there's a branch worth repeating.
-  job = [kernel.Step { who: 2, action: :fork }, kernel.Step { who: 3, action: :fork }]
+  job = steps_of(2, [:fork]) + steps_of(3, [:fork])
   family = kernel.run(job + steps).family()
   once = settings_found(family)
   for top in 0..min(family.members.size, 6) {
@@ -105,7 +103,7 @@ test "nor does it add one about a descriptor, or make an heir of anyone who wasn
 ) {
   // The job has a file that the daemon doesn't, and passes it on.
   job = [kernel.Action.open(:data_file)] + job_steps.first_items(4) + [:fork]
-  family = kernel.run(job.map(action => kernel.Step { who: 2, action }) + steps).family()
+  family = kernel.run(steps_of(2, job) + steps).family()
   once = ordinary_leaks(family)
   for top in 0..min(family.members.size, 6) {
     twice = ordinary_leaks(with_branch_repeated(family, top))

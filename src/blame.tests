@@ -1,7 +1,7 @@
 import ./descriptor_trails
 import ./family { Member }
 import ./marks
-import ./samples { blocking, family_of, file, ignoring, member, object }
+import ./samples { blocking, family_of, file, ignoring, member, object, orphan, orphaned }
 import ./signal_trails
 import ./signals
 import ./process { Descriptor, Lock }
@@ -21,7 +21,7 @@ test "the highest carrier is named, with the reason that the trail ends there" {
   expect blame([member(none)] + below).culprit == :carriers([1], :parent_lacks_it)
   expect blame([Member { ..member(none), files: none }] + below).culprit
     == :carriers([1], :parent_unreadable)
-  expect blame([member(none), Member { ..below[0], is_orphan: true }, below[1]]).culprit
+  expect blame([member(none), orphaned(below[0]), below[1]]).culprit
     == :carriers([1], :parent_exited)
 }
 
@@ -31,8 +31,7 @@ test "cousins point at the ancestor that they share" {
 }
 
 test "orphans with no ancestor left point at nobody" {
-  orphan = Member { ..member(none, [socket]), is_orphan: true }
-  expect blame([orphan, orphan]).culprit == :unknown
+  expect blame([orphan([socket]), orphan([socket])]).culprit == :unknown
 }
 
 test "good evidence lower down doesn't firm up a thin step at the top" {

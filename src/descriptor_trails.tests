@@ -1,9 +1,11 @@
 import ./family { Member, MemberId }
 import ./findings { Carrier }
-import ./kernel { Holding }
+import ./kernel { Holding, steps_of }
 import ./proc_text
 import ./process { Descriptor, Lock, OpenState, Pid }
-import ./samples { connection, family_of, file, listener, member, object, outline }
+import ./samples {
+  connection, family_of, file, forked, listener, member, object, orphan, orphaned, outline, sharing,
+}
 
 const locked = file(5, 1, lock: Lock { is_exclusive: true, taker: 100 })
 
@@ -31,7 +33,7 @@ test "a trail passes over a process that has closed its copy, or can't be read" 
 
 test "standard streams are meant to be inherited, unless they hold a lock" {
   output = object(1, 2, :pipe)
-  expect traced([member(none, [output]), member(0, [output])]).is_empty()
+  expect traced(sharing([output])).is_empty()
   expect traced([member(none, [output]), member(0, [output]), member(1, [object(7, 2, :pipe)])])
     == ["0 origin, 1<0 standard_stream strong, 2<1 heir strong"]
   expect traced([member(none, [locked]), member(0, [Descriptor { ..locked, number: 0 }])])
@@ -129,14 +131,14 @@ test "trails that agree are one finding if they begin in siblings, or in cousins
 test "what can't be recognized isn't merged across names or watches" {
   plain = file(3, 1)
   links = [plain, Descriptor { ..file(4, 1), path: "/other" }]
-  expect traced([member(none, links), member(0, links)]).size == 2
+  expect traced(sharing(links)).size == 2
 
   polls = [3, 4].map(number => {
     state = OpenState { details: ["tfd {number + 2}"] }
     Descriptor { ..object(number, 1, :anonymous("epoll instance")), first: state, latest: state }
   })
 
-  expect traced([member(none, polls), member(0, polls)]).size == 2
+  expect traced(sharing(polls)).size == 2
 }
 
 test "a lock that a worker took for itself is its own business" {
@@ -362,10 +364,6 @@ test "a pipe that was opened by name is still a leak where it isn't a standard s
     == ["0 origin, 1<0 heir strong"]
 }
 
-fn orphan(descriptors: [Descriptor]) -> Member {
-  Member { ..member(none, descriptors), is_orphan: true }
-}
-
 fn left_behind(members: [Member]) -> List<Text> {
   outline(trace(family_of(members), after_failure: true))
 }
@@ -389,8 +387,7 @@ test "a failure adds the locks that orphans were left alone with, and nothing el
   steps: List<kernel.Step>,
   locking: kernel.Locking,
 ) {
-  start = [kernel.Step { who: 0, action: :lock(0, locking) }, kernel.Step { who: 0, action: :exit }]
-  world = kernel.run(start + [kernel.Step { who: 0, action: :close(0) }] + steps)
+  world = kernel.run(steps_of(0, [:lock(0, locking), :exit, :close(0)]) + steps)
   family = world.family()
   holdings = world.holdings()
   before = reported(holdings, trace(family)).filter(entry => entry.carrier.role is :heir)
@@ -453,7 +450,7 @@ test "a lock that's held throughout is still reported, whatever other locks come
   locking: kernel.Locking,
   ranges: [Bool?; 16],
 ) {
-  world = kernel.run([kernel.Step { who: 0, action: :lock(0, locking) }] + steps)
+  world = kernel.run(steps_of(0, [:lock(0, locking)]) + steps)
   var readings = 0
   busy = world.family_as_read(held => {
     lasting = held.descriptor.strongest_lock() else return held.descriptor
@@ -536,12 +533,11 @@ test "a listener that one worker is left with is a finding, if it could have com
   held = listener(3, 1)
   expect traced([member(none), member(0, [held])]) == ["1 heir thin"]
   expect traced([member(none), member(0, [held, listener(4, 1)])]) == ["1 heir thin, 1 heir thin"]
-  expect traced([member(none), Member { ..member(0, [held]), is_orphan: true }]) == ["1 heir thin"]
+  expect traced([member(none), orphaned(member(0, [held]))]) == ["1 heir thin"]
   expect traced([orphan([]), member(0, [held])]) == ["1 heir thin"]
   expect left_behind([orphan([held])]) == ["0 heir thin"]
 
-  var fork = member(0, [held])
-  fork.status.has_execed = false
+  fork = forked(member(0, [held]))
   expect traced([member(none), fork]).is_empty()
   expect traced([orphan([held])]).is_empty()
   expect left_behind([member(none, [held])]).is_empty()
@@ -570,11 +566,7 @@ test "addresses add the listeners that one descendant is left with, and change n
     :close(2),
   ]
   workers: List<kernel.Action> = if goes_to_background { [:fork, :exit] } else { [] }
-  world = kernel.run(
-    start.map(action => kernel.Step { who: 0, action })
-      + workers.map(action => kernel.Step { who: 3, action })
-      + steps
-  )
+  world = kernel.run(steps_of(0, start) + steps_of(3, workers) + steps)
 
   family = world.family_with_addresses()
   holdings = world.holdings()
@@ -617,7 +609,7 @@ test "whoever shares a locked range with a relative is an heir, and all are in o
 ) {
   // The daemon locks its log, and then acts by itself, so that it often closes that or exits.
   start = [kernel.Action.lock(0, :shared_range)] + first_steps.first_items(4)
-  world = kernel.run(start.map(action => kernel.Step { who: 0, action }) + steps)
+  world = kernel.run(steps_of(0, start) + steps)
   family = world.family()
   holdings = world.holdings()
   heirs = reported(holdings, trace(family)).filter(entry => entry.carrier.role is :heir)
@@ -679,7 +671,7 @@ test "seeking never hides or splits a lock whose taker is known" (
 ) {
   locking: kernel.Locking = if is_exclusive { :exclusive_flock } else { :shared_flock }
   start = [kernel.Action.lock(0, locking)] + first_steps.first_items(4)
-  world = kernel.run(start.map(action => kernel.Step { who: 0, action }) + steps)
+  world = kernel.run(steps_of(0, start) + steps)
   var readings = 0
   seeking = world.family_as_read(held => {
     var seen = held.descriptor

@@ -1,4 +1,4 @@
-import ./samples { family_of, outline, working_in }
+import ./samples { family_of, orphaned, outline, working_in }
 
 fn traced(members: [Member]) -> List<Text> { outline(trace(family_of(members))) }
 
@@ -19,6 +19,6 @@ test "the root folder is fine, and so is one that workers were sent to" {
 }
 
 test "an orphan's folder is thin evidence" {
-  expect traced([working_in(none, 1, "/a"), Member { ..working_in(0, 1, "/a"), is_orphan: true }])
+  expect traced([working_in(none, 1, "/a"), orphaned(working_in(0, 1, "/a"))])
     == ["0 origin, 1<0 heir thin"]
 }

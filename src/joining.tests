@@ -1,10 +1,10 @@
 import ./audit
 import ./family { Member }
-import ./kernel
+import ./kernel { steps_of }
 import ./marks
 import ./process { Descriptor, Lock }
 import ./ranking { Ranked }
-import ./samples { connection, family_of, file, listener, member, object }
+import ./samples { connection, family_of, file, listener, member, object, orphan, sharing }
 import ./survey { Survey }
 
 fn audited(family: Family, intended: Str = "", joins_connections: Bool = true) -> audit.Audit {
@@ -16,26 +16,22 @@ fn counts(members: [Member], intended: Str = "") -> List<Int> {
   audited(family_of(members), intended).findings.map(entry => count_of(entry.finding.item)).sorted()
 }
 
-fn shared(descriptors: [Descriptor]) -> List<Member> {
-  [member(none, descriptors), member(0, descriptors)]
-}
-
 test "connections are joined by the address that's suggested for them" {
   clients = [connection(4, 4, 80, 5001), connection(5, 5, 80, 5002), connection(6, 6, 81, 5002)]
-  expect counts(shared(clients)) == [1, 2]
-  expect counts(shared(clients[..2])) == [1, 1]
-  expect counts(shared([listener(0, 3, 80)] + clients[..2])) == [2]
+  expect counts(sharing(clients)) == [1, 2]
+  expect counts(sharing(clients[..2])) == [1, 1]
+  expect counts(sharing([listener(0, 3, 80)] + clients[..2])) == [2]
 }
 
 test "a dup isn't another socket" {
-  expect counts(shared([connection(3, 3), connection(4, 3), connection(5, 5)])) == [2]
+  expect counts(sharing([connection(3, 3), connection(4, 3), connection(5, 5)])) == [2]
 }
 
 test "listeners, locks and unknown sockets are never joined" {
   locked = file(3, 1, lock: Lock { is_exclusive: true }).latest
-  expect counts(shared([listener(3, 3), listener(4, 4)])) == [1, 1]
-  expect counts(shared([object(3, 3, :socket), object(4, 4, :socket)])) == [1, 1]
-  expect counts(shared([
+  expect counts(sharing([listener(3, 3), listener(4, 4)])) == [1, 1]
+  expect counts(sharing([object(3, 3, :socket), object(4, 4, :socket)])) == [1, 1]
+  expect counts(sharing([
     connection(3, 3),
     Descriptor { ..connection(4, 4), first: locked, latest: locked },
   ])) == [1, 1]
@@ -44,11 +40,11 @@ test "listeners, locks and unknown sockets are never joined" {
 test "nor are connections that different processes are named for, or nobody is" {
   (a, b) = (connection(3, 3), connection(4, 4))
   expect counts([member(none, [a]), member(0, [a, b]), member(1, [b])]) == [1, 1]
-  expect counts(List.filled(2, Member { ..member(none, [a, b]), is_orphan: true })) == [1, 1]
+  expect counts(List.filled(2, orphan([a, b]))) == [1, 1]
 }
 
 test "marks come first, and what they hide is counted as it would have been shown" {
-  members = shared([3, 4, 5].map(number => connection(number, number)))
+  members = sharing([3, 4, 5].map(number => connection(number, number)))
   expect counts(members, "fd 4") == [2]
   expect audited(family_of(members), "connection tcp *").intended_count == 1
   expect audited(family_of(members), "connection tcp *", joins_connections: false).intended_count
@@ -85,7 +81,7 @@ test "a joined finding has all its parts' carriers, their culprit and their high
     :open(:socket),
     :fork,
   ]
-  world = kernel.run(start.map(action => kernel.Step { who: 0, action }) + steps)
+  world = kernel.run(steps_of(0, start) + steps)
   family = world.family_with_addresses()
   choices = ["", "fd 5", "fd 4 in odd", "connection tcp *:80 in even"]
   intended = choices[Int(mark_choice) % choices.size]

@@ -36,6 +36,11 @@ pub type Action =
 // `who` picks one of the running processes.
 pub data Step { who: u8, action: Action }
 
+// Has one process do all these things in turn.
+pub fn steps_of(who: u8, actions: [Action]) -> List<Step> {
+  actions.map(action => Step { who, action })
+}
+
 data OpenFile { opening: Opening, state: OpenState }
 data Slot { number: Int, open_file: Size, closes_on_exec: Bool = false }
 

@@ -2,9 +2,11 @@ import ./audit
 import ./descriptor_trails
 import ./family { Member }
 import ./folder_trails
-import ./kernel
+import ./kernel { steps_of }
 import ./process { Descriptor, Lock, SignalState }
-import ./samples { connection, family_of, file, listener, member, object, outline, working_in }
+import ./samples {
+  connection, family_of, file, listener, member, object, outline, sharing, working_in,
+}
 import ./signal_trails
 import ./survey { Survey }
 
@@ -210,7 +212,7 @@ test "the marks that are suggested for all that has no lock and no path hide no 
   steps: List<kernel.Step>,
   locking: kernel.Locking,
 ) {
-  family = kernel.run([kernel.Step { who: 0, action: :lock(0, locking) }] + steps).family()
+  family = kernel.run(steps_of(0, [:lock(0, locking)]) + steps).family()
   all = traced(family)
   given = all
     .filter(found => not is_lock(found.item))
@@ -234,11 +236,6 @@ test "a worker's lock takes a lock mark, even if the daemon was only seen with i
   expect apply(parse_lines("lock 3 in worker"), family, all).open.is_empty()
 }
 
-// A daemon and a worker, which both have these.
-fn sharing(descriptors: [Descriptor]) -> Family {
-  family_of([member(none, descriptors), member(0, descriptors)])
-}
-
 fn unix_socket(number: Int, purpose: Purpose, name: Str) -> Descriptor {
   Descriptor {
     ..object(number, number, :socket),
@@ -248,7 +245,7 @@ fn unix_socket(number: Int, purpose: Purpose, name: Str) -> Descriptor {
 
 // Returns the numbers of the descriptors that the mark hides.
 fn sockets_hidden_by(line: Str) -> List<Int> {
-  family = sharing([
+  family = family_of(sharing([
     listener(3, 3, 80),
     listener(4, 4, 80, :udp),
     connection(5, 5, from: 80, to: 5000),
@@ -257,7 +254,7 @@ fn sockets_hidden_by(line: Str) -> List<Int> {
     unix_socket(8, :connection, "/run/ctl"),
     unix_socket(9, :connection, "(unnamed)"),
     object(10, 10, :socket),
-  ])
+  ]))
 
   apply([parse(line)], family, traced(family)).intended.filter_map(gone => gone.carriers[0].number)
 }
@@ -297,17 +294,17 @@ test "a connection's own end is suggested only if the family listens on that por
 test "the mark that's suggested for a Unix socket hides it, and no other" (drawn: Text) {
   purpose = each(Purpose.all)
   for name in ["in", "in x", " a in b ", "@*?\\", printf.replace_control_chars("{drawn}.")] {
-    family = sharing([unix_socket(3, purpose, name)])
+    family = family_of(sharing([unix_socket(3, purpose, name)]))
     expect suggestion_hides(family, family)
-    expect not suggestion_hides(family, sharing([unix_socket(3, purpose, "{name}x")]))
+    expect not suggestion_hides(family, family_of(sharing([unix_socket(3, purpose, "{name}x")])))
   }
 }
 
 test "a socket that holds a lock takes a lock mark" {
   locked = file(3, 1, lock: Lock { is_exclusive: true }).latest
-  family = sharing([
+  family = family_of(sharing([
     Descriptor { ..each(listener(3, 1), connection(3, 1)), first: locked, latest: locked },
-  ])
+  ]))
   all = traced(family)
   expect apply(parse_lines("listener tcp *\nconnection tcp *"), family, all).open == all
   expect suggest(family, all[0]) == ["lock 3 in worker"]

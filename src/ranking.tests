@@ -1,7 +1,9 @@
 import ./descriptor_trails
 import ./family { Member }
 import ./process { FileId, Lock, SignalState }
-import ./samples { blocking, connection, family_of, file, listener, member, object }
+import ./samples {
+  blocking, connection, family_of, file, forked, listener, member, object, orphaned, sharing,
+}
 import ./signal_trails
 
 const locked = file(9, 1, lock: Lock { is_exclusive: true })
@@ -43,19 +45,17 @@ test "a listener comes just after a lock, and a connection ranks as any other so
   expect found.map(entry => "{entry.assessment.rank.name} {entry.assessment.harm.name}")
     == ["high lock_held", "high address_in_use", "high cannot_be_stopped", "medium socket_held"]
 
-  var fork = member(0, all[..2])
-  fork.status.has_execed = false
+  fork = forked(member(0, all[..2]))
   expect ranked([member(none, all), fork]) == ["medium address_in_use 1", "low socket_held 1"]
 }
 
 test "thin evidence costs a rank" {
   deleted = Descriptor { ..file(5, 4), is_deleted: true }
-  expect ranked([member(none, [deleted]), member(0, [deleted])]) == ["low space_held 1"]
+  expect ranked(sharing([deleted])) == ["low space_held 1"]
 }
 
 test "so does having only plain forks as heirs" {
-  var fork = member(0, [locked])
-  fork.status.has_execed = false
+  fork = forked(member(0, [locked]))
   expect ranked([member(none, [locked]), fork]) == ["medium lock_held 1"]
   expect ranked([member(none, [locked]), fork, member(1, [locked])]) == ["high lock_held 2"]
 }
@@ -95,8 +95,7 @@ fn running(executable: Int?, original: Member) -> Member {
 
 test "an orphan counts as exec'd if anyone in its chain is seen to run another executable" {
   (ours, theirs) = (each(none, some(1)), each(none, some(1), some(2)))
-  var fork = running(ours, Member { ..member(0, [locked]), is_orphan: true })
-  fork.status.has_execed = false
+  fork = forked(running(ours, orphaned(member(0, [locked]))))
   rank = if ours == 1 and theirs == 2 { "high" } else { "medium" }
   expect ranked([running(theirs, member(none, [locked])), fork]) == ["{rank} lock_held 1"]
 

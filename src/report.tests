@@ -1,8 +1,8 @@
 import ./family { Member }
-import ./kernel { Kernel }
+import ./kernel { Kernel, steps_of }
 import ./process { Lock, Status }
 import ./ranking { Rank }
-import ./samples { connection, family_of, file, listener, member, object }
+import ./samples { connection, family_of, file, forked, listener, member, object, orphan, sharing }
 import ./survey { Survey }
 
 fn written(members: [Member], gaps: [Gap] = [], intended: Str = "", min_rank: Rank = :low) -> Text {
@@ -56,7 +56,7 @@ test "a socket's title gives its addresses, if they're known" {
 test "a listener's finding says that its address stays in use, even if it holds a lock" {
   state = file(3, 1, lock: each(none, some(Lock { is_exclusive: true }))).latest
   held = Descriptor { ..listener(3, 1), first: state, latest: state }
-  expect written([member(none, [held]), member(0, [held])]).count("The address stays in use") == 1
+  expect written(sharing([held])).count("The address stays in use") == 1
 }
 
 test "joined connections show each process once, and siblings fold whichever they hold" {
@@ -101,8 +101,7 @@ test "what couldn't be seen is reported" {
 
 test "a failed daemon gets a warning, and nobody is named for the lock that it left" {
   locked = file(9, 1, lock: Lock { is_exclusive: true, taker: 99 })
-  orphan = Member { ..member(none, [locked]), is_orphan: true }
-  expect written([orphan], [:failed(99, "was killed by signal 9")]) == """
+  expect written([orphan([locked])], [:failed(99, "was killed by signal 9")]) == """
     1. [medium] Exclusive lock on file /files/1
        The lock stays held until every one of these processes has closed it.
        The trail ends: whatever passed it down has exited.
@@ -145,32 +144,29 @@ test "a lock that kept changing is weighed as none, but no fd mark hides it" {
 
 test "a file's name can't forge a line of the report" {
   held = Descriptor { ..file(3, 1), path: "/a\n0 findings" }
-  expect written([member(none, [held]), member(0, [held])]).contains("/a\u{fffd}0 findings")
+  expect written(sharing([held])).contains("/a\u{fffd}0 findings")
 }
 
 test "what's marked as intended is counted, and a stale mark is pointed out" {
-  expect written([member(none, [file(3, 1)]), member(0, [file(3, 1)])], intended: "fd 3\nfd 4")
-    == """
-      Note: the mark 'fd 4' matched nothing.
-      0 findings in 2 processes. 1 more marked as intended.
+  expect written(sharing([file(3, 1)]), intended: "fd 3\nfd 4") == """
+    Note: the mark 'fd 4' matched nothing.
+    0 findings in 2 processes. 1 more marked as intended.
 
-      """
+    """
 }
 
 test "what ranks too low is counted after what's marked, and before any doubt" {
   all = [file(3, 1), file(4, 2), connection(5, 5), connection(6, 6)]
-  expect written([member(none, all), member(0, all)], [:unreadable(8, "denied")], "fd 3", :high)
-    == """
-      Warning: process 8: denied.
-      0 findings in 2 processes. 1 more marked as intended. 2 more ranked below high. Part of the family couldn't be read, so there may be more.
+  expect written(sharing(all), [:unreadable(8, "denied")], "fd 3", :high) == """
+    Warning: process 8: denied.
+    0 findings in 2 processes. 1 more marked as intended. 2 more ranked below high. Part of the family couldn't be read, so there may be more.
 
-      """
+    """
 }
 
 test "a finding is left out by the rank that it has after marks" {
   held = [listener(3, 1)]
-  var fork = member(0, held, "fork")
-  fork.status.has_execed = false
+  fork = forked(member(0, held, "fork"))
   members = [member(none, held), member(0, held), fork]
   expect written(members, min_rank: :high) == written(members)
   expect written(members, intended: "fd 3 in worker", min_rank: :high)
@@ -257,12 +253,7 @@ test "whoever took a lock and is still above all who hold it is named" (
   locking: kernel.Locking,
 ) {
   // The daemon locks its log, which reaches a grandchild, and then lets go of it.
-  start = [
-    kernel.Step { who: 0, action: :lock(0, locking) },
-    kernel.Step { who: 2, action: :fork },
-    kernel.Step { who: 0, action: :close(0) },
-  ]
-
+  start = steps_of(0, [:lock(0, locking)]) + steps_of(2, [:fork]) + steps_of(0, [:close(0)])
   family = kernel.run(start + steps).family()
   for entry in audit.run(Survey { family, gaps: [] }, []).findings {
     :descriptor(held) = entry.finding.item else continue
@@ -325,8 +316,7 @@ test "a finding is put down to forks just if no heir is seen to run another prog
 ) {
   // Both workers put themselves in the background. One is a fork, and the other is a helper.
   start: List<kernel.Action> = [:fork, :exit, :fork, :exit]
-  family =
-    kernel.run(start.map(action => kernel.Step { who: 1, action }) + steps).family_with_addresses()
+  family = kernel.run(steps_of(1, start) + steps).family_with_addresses()
   for entry in audit.run(Survey { family, gaps: [] }, []).findings {
     culprit = blame.assign(family, entry.finding).culprit
     drawn = drawing.draw(family, entry.finding, culprit, folds_siblings: false)

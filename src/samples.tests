@@ -53,6 +53,22 @@ pub fn member(parent: MemberId?, descriptors: [Descriptor] = [], name: Str = "wo
   }
 }
 
+// The same member, as a plain fork that hasn't been through exec.
+pub fn forked(original: Member) -> Member {
+  Member { ..original, status: Status { ..original.status, has_execed: false } }
+}
+
+// The same member, after its real parent has exited.
+pub fn orphaned(original: Member) -> Member { Member { ..original, is_orphan: true } }
+
+// An orphan with no ancestor left.
+pub fn orphan(descriptors: [Descriptor]) -> Member { orphaned(member(none, descriptors)) }
+
+// A daemon and a worker, which both have these.
+pub fn sharing(descriptors: [Descriptor]) -> List<Member> {
+  [member(none, descriptors), member(0, descriptors)]
+}
+
 pub fn blocking(parent: MemberId?, set: u64) -> Member {
   Member { ..member(parent), signals: SignalState { blocked: set, blocked_somewhere: set } }
 }

@@ -1,6 +1,6 @@
 import ./kernel
 import ./process { Descriptor, SignalState }
-import ./samples { blocking, family_of, ignoring, member, object, outline }
+import ./samples { blocking, family_of, forked, ignoring, member, object, orphaned, outline }
 
 const term = signals.only(signals.term)
 const hup = signals.only(signals.hup)
@@ -52,8 +52,7 @@ test "one thread can pass a mask on, but doesn't make a process deaf" {
 test "an ignored SIGPIPE and an orphan's signals are thin evidence" {
   pipe = signals.only(signals.pipe)
   expect traced([ignoring(none, pipe), ignoring(0, pipe)]) == ["0 origin, 1<0 heir thin"]
-  expect traced([ignoring(none, hup), Member { ..ignoring(0, hup), is_orphan: true }])
-    == ["0 origin, 1<0 heir thin"]
+  expect traced([ignoring(none, hup), orphaned(ignoring(0, hup))]) == ["0 origin, 1<0 heir thin"]
 }
 
 test "a signalfd excuses a blocked signal, unless it leaked too" {
@@ -68,8 +67,7 @@ test "a signalfd excuses a blocked signal, unless it leaked too" {
 test "a signalfd that a plain fork inherited isn't its own, and doesn't end a trail" {
   reader = Descriptor { ..object(3, 1, :signalfd(term)), closes_on_exec: true }
   daemon = Member { ..blocking(none, term), files: member(none, [reader]).files }
-  var fork = Member { ..daemon, parent: 0 }
-  fork.status.has_execed = false
+  var fork = forked(Member { ..daemon, parent: 0 })
   expect traced([daemon, fork]) == ["0 origin, 1<0 heir thin"]
   expect traced([daemon, fork, blocking(1, term)]) == ["0 origin, 1<0 heir thin, 2<1 heir likely"]
 

@@ -1,4 +1,4 @@
-fn outline(socket: Socket?) -> Text {
+fn describe(socket: Socket?) -> Text {
   found = socket else return "other"
   far = if found.far is some(address) { " to {address}" } else { "" }
   "{found.purpose.name} {found.protocol.name} {found.own}{far}"
@@ -9,7 +9,7 @@ fn internet(protocol: Protocol, columns: Str) -> Text {
     + "   0: {columns} 00000000:00000000 00:00000000 00000000     0        0 3243 1 0 100 0   \n"
   some([row]) = parse_internet(protocol, table) else panic("there's one row")
   expect row.inode == 3243
-  outline(row.socket)
+  describe(row.socket)
 }
 
 test "TCP and UDP sockets are listeners, connections or neither" {
@@ -48,7 +48,7 @@ fn unix_rows(rows: [Text]) -> List<Row> {
 }
 
 fn unix(columns: Str, name: Str? = none) -> Text {
-  outline(settle(unix_rows([unix_row(columns, 7, name)])).get(7))
+  describe(settle(unix_rows([unix_row(columns, 7, name)])).get(7))
 }
 
 test "so are Unix sockets" {

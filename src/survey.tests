@@ -151,7 +151,7 @@ FakeProcesses is Processes {
 with Processes = machine()
 
 // Writes each member as its ID and its parent's, with a ~ between them if it's an orphan.
-fn outline(found: Survey) -> Text {
+fn tree_of(found: Survey) -> Text {
   members = found.family.members
   members
     .map(member => {
@@ -187,7 +187,7 @@ fn expect_no_mix_up(events: List<Event>) {
 
 test "a quiet family is found whole, and nobody else is read" {
   found = survey(2, [], cutoff)
-  expect outline(found) == "2<0 3<2 4<2 5<3 6<3"
+  expect tree_of(found) == "2<0 3<2 4<2 5<3 6<3"
   expect found.gaps.is_empty()
   expect Processes.status.calls.all(call => 2 <= call.args.pid <= 6)
 }
@@ -204,19 +204,19 @@ test "many exits and reuses" (events: List<Event>) {
 test "the children of a process that exits midway are kept, as orphans" {
   Processes.events = [Event { at_call: 25, pid: 3, change: :reused_by_stranger }]
   found = survey(2, [], cutoff)
-  expect outline(found) == "2<0 4<2 5~2 6~2"
+  expect tree_of(found) == "2<0 4<2 5~2 6~2"
   expect found.gaps is [:exited(Status { pid: 3, .. })]
 }
 
 test "known orphans go below the root, or at the top if it's gone" {
-  expect outline(survey(3, [7], cutoff)) == "3<0 5<3 6<3 7~3"
-  expect outline(survey(8, [4, 7], cutoff)) == "4~0 7~0"
+  expect tree_of(survey(3, [7], cutoff)) == "3<0 5<3 6<3 7~3"
+  expect tree_of(survey(8, [4, 7], cutoff)) == "4~0 7~0"
 }
 
 test "a process that can't be read is kept, and reported once" {
   Processes.running[3].is_denied = true
   found = survey(2, [], cutoff)
-  expect outline(found) == "2<0 3<2 4<2 5<3 6<3"
+  expect tree_of(found) == "2<0 3<2 4<2 5<3 6<3"
   expect found.family.members[1].files is none
   expect found.gaps is [:unreadable(3, "its descriptors and folder couldn't be read: denied")]
 }
@@ -297,7 +297,7 @@ test "children that couldn't be listed are still missing once their parent has e
   Processes.denials = [Denial { pid: 3, question: :children, from_call: 0, calls: 15 }]
   Processes.events = [Event { at_call: 15, pid: 3, change: :exit }]
   found = survey(2, [], cutoff)
-  expect outline(found) == "2<0 4<2"
+  expect tree_of(found) == "2<0 4<2"
   expect found.gaps.has(:unreadable(3, "its children couldn't be listed: denied"))
 }
 
