@@ -18,7 +18,7 @@ test "a family that couldn't all be read doesn't get the all-clear" {
   expect exit_code(is_leaky: true, gaps: [:unreadable(7, "denied")]) == 1
 }
 
-test "nor does a daemon that failed" {
+test "a daemon that failed doesn't get the all-clear" {
   expect exit_code(is_leaky: false, gaps: [:failed(7, "exited with 1")]) == 3
   expect exit_code(is_leaky: true, gaps: [:failed(7, "exited with 1")]) == 1
 }
@@ -97,7 +97,7 @@ fn ordinary_leaks(family: Family) -> List<Finding> {
   })
 }
 
-test "nor does it add one about a descriptor, or make an heir of anyone who wasn't" (
+test "running a job twice adds no finding about a descriptor, and makes no new heir" (
   steps: List<kernel.Step>,
   job_steps: List<kernel.Action>,
 ) {

@@ -90,7 +90,7 @@ test "through dups, locks, execs and exits, an open file is reported once" (
   }
 }
 
-test "through them too, what's plainly inherited is found, and the rest is at most thin" (
+test "a descriptor that's plainly inherited is found, and a look-alike is at most thin" (
   steps: List<kernel.Step>,
 ) {
   world = kernel.run(steps)

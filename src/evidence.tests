@@ -33,7 +33,7 @@ test "different offsets, flags or locks show separate opens" {
   expect verdict(object(3, 1, :pipe, flags: 0), object(3, 1, :pipe, flags: 1)) is none
 }
 
-test "a pipe, a socket or an exclusive lock settles it, at any number" {
+test "a pipe, a socket or an exclusive lock is strong evidence, at any number" {
   expect verdict(object(3, 1, :pipe), object(9, 1, :pipe)) == :strong
   expect verdict(object(3, 1, :socket), object(9, 1, :socket)) == :strong
   expect verdict(file(3, 1, lock: exclusive), file(9, 1, lock: exclusive)) == :strong
@@ -73,7 +73,7 @@ test "epoll instances that watch different things aren't copies, even if they're
   expect verdict(epoll("ax", "ay"), epoll("bx", "bz")) is none
 }
 
-test "one that's shared is still found while its watches come and go, but only thinly" {
+test "a shared epoll instance is found while its watches come and go, but only thinly" {
   expect verdict(epoll("a", "a"), epoll("a", "a")) == :thin
   expect verdict(epoll("aw", "axy"), epoll("awx", "ayz")) == :thin
 }

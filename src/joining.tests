@@ -23,7 +23,7 @@ test "connections are joined by the address that's suggested for them" {
   expect counts(sharing([listener(0, 3, 80)] + clients[..2])) == [2]
 }
 
-test "a dup isn't another socket" {
+test "a dup isn't counted as another of the joined connections" {
   expect counts(sharing([connection(3, 3), connection(4, 3), connection(5, 5)])) == [2]
 }
 
@@ -37,7 +37,7 @@ test "listeners, locks and unknown sockets are never joined" {
   ])) == [1, 1]
 }
 
-test "nor are connections that different processes are named for, or nobody is" {
+test "connections aren't joined if different processes are named for them, or nobody is" {
   (a, b) = (connection(3, 3), connection(4, 4))
   expect counts([member(none, [a]), member(0, [a, b]), member(1, [b])]) == [1, 1]
   expect counts(List.filled(2, orphan([a, b]))) == [1, 1]

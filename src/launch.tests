@@ -41,7 +41,7 @@ test "a late orphan gets a warning, whether it's the daemon's, may be, or can't 
   expect warned([(102, session)]) == [102]
 }
 
-test "one that was inspected, or already has a warning, gets no more" {
+test "an orphan that was inspected, or already has a warning, isn't warned of as late" {
   expect warned([(101, 101)]).is_empty()
   expect warned([(102, 102)], [:unreadable(102, "left out")]) == [102]
 }

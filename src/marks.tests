@@ -58,7 +58,7 @@ test "marks that match nothing are listed" {
   expect sorted.unused.map(mark => mark.text) == ["fd 5"]
 }
 
-test "mistakes are refused" {
+test "a mark with a mistake in it is refused" {
   line = each(
     "",
     "file",

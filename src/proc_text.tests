@@ -3,7 +3,7 @@ fn stat(name: Str, flags: Int = 0x400000, threads: Int = 1, exit_signal: Int = 1
     + "18446744073709551615 9441 9442 1407 0 0 0 0 6 0 0 0 0 {exit_signal} 2 0 0 0 0 0 9443 0\n"
 }
 
-test "no name can disturb the fields after it" (name: Text) {
+test "no process's name can disturb the fields after it in stat" (name: Text) {
   for tricky in [name, "a) Z 1 (b", "{name}\n) R 7"] {
     expect parse_stat(stat(tricky))
       == Status { pid: 2520, name: tricky, parent: 2518, session: 1520, started: 16414 }
@@ -19,7 +19,7 @@ test "stat tells forks, threads and ended processes apart" {
   expect parse_stat(stat("a", flags: 0x400004, threads: 2))?.has_ended == false
 }
 
-test "a thread's signals" {
+test "a thread's status gives its signals, and whether it has ended" {
   text = "Name:\tSigBlk: ff\nState:\tS (sleeping)\nThreads:\t1\nSigPnd:\t0000000000000001\n"
     + "ShdPnd:\t0000000000004000\nSigBlk:\tfffffffffffbfeff\nSigIgn:\t0000000000001000\n"
   blocked: SignalSet = 0xffff_ffff_fffb_feff
@@ -74,7 +74,7 @@ test "an anonymous object's details are what it watches, or how it's set" {
   expect fdinfo("Pid:\t64\nNSpid:\t64\n").state.details == ["Pid 64"]
 }
 
-test "children" {
+test "a list of children is read as process IDs, or refused" {
   expect parse_children("12 345 ") is some([12, 345])
   expect parse_children("") is some([])
   expect parse_children("12 x") is none

@@ -16,7 +16,7 @@ test "a missing table is a problem, unless it's for IPv6" {
   expect read_tables("net").problems.size == if table is :tcp6 | :udp6 { 0 } else { 1 }
 }
 
-test "so is any table that's garbled, and the others still count" {
+test "a garbled table of sockets is a problem, and the others still count" {
   Fs.files["net/udp"] = copy bound.bytes
   Fs.files["net/{each("tcp", "tcp6", "udp6", "unix")}"] = copy "heading\nnonsense\n".bytes
   listing = read_tables("net")

@@ -54,7 +54,7 @@ test "thin evidence costs a rank" {
   expect ranked(sharing([deleted])) == ["low space_held 1"]
 }
 
-test "so does having only plain forks as heirs" {
+test "having only plain forks as heirs costs a rank" {
   fork = forked(member(0, [locked]))
   expect ranked([member(none, [locked]), fork]) == ["medium lock_held 1"]
   expect ranked([member(none, [locked]), fork, member(1, [locked])]) == ["high lock_held 2"]

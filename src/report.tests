@@ -12,7 +12,7 @@ fn written(members: [Member], gaps: [Gap] = [], intended: Str = "", min_rank: Ra
   write(audited, folds_siblings: true)
 }
 
-test "a whole report" {
+test "a report gives each finding's rank, harm, blame, chain and mark, and a summary" {
   locked = file(9, 1, lock: Lock { is_exclusive: true })
   worker = member(0, [file(3, 2), object(4, 3, :pipe), locked])
   expect written([member(none, [file(3, 2), locked], "daemon"), worker, worker]) == """

@@ -51,7 +51,7 @@ fn unix(columns: Str, name: Str? = none) -> Text {
   describe(settle(unix_rows([unix_row(columns, 7, name)])).get(7))
 }
 
-test "so are Unix sockets" {
+test "Unix sockets are listeners, connections or neither" {
   expect unix(listening, "/run/app.sock") == "listener unix /run/app.sock"
   expect unix("00010000 0005 01", "@packets") == "listener unix @packets"
   expect unix(connected, "@control") == "connection unix @control"
@@ -63,7 +63,7 @@ test "so are Unix sockets" {
   expect unix("00000000 0002 {each("01", "03")}", "/dev/log") == "listener unix /dev/log"
 }
 
-test "a name is kept whole, whatever is in it" (drawn: Text) {
+test "a Unix socket's name is kept whole, whatever is in it" (drawn: Text) {
   hex_words = "\naaaaaaaaaaaaaaaaaaaa aaaaaaaaaa aaaa aaaaaaaaaa aaaaa0"
   for name in [drawn, " a  b ", "a\nb\r\n", "\n{drawn}", hex_words] {
     known = settle(unix_rows([unix_row(listening, 7, name), unix_row(connected, 123456)]))

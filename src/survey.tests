@@ -48,12 +48,12 @@ test "a quiet family is found whole, and nobody else is read" {
   expect Processes.status.calls.all(call => 2 <= call.args.pid <= 6)
 }
 
-test "one exit or reuse, at every possible moment" {
+test "one exit or reuse, at every possible moment, mixes up no process with another" {
   change: Change = each(:exit, :reused_by_stranger, :reused_by_child(2), :reused_by_child(3))
   expect_no_mix_up([Event { at_call: u8(each(0..=calls_in_survey())), pid: each(2..7), change }])
 }
 
-test "many exits and reuses" (events: List<Event>) {
+test "many exits and reuses mix up no process with another" (events: List<Event>) {
   moments = u8(calls_in_survey() + 1)
   expect_no_mix_up(events.map(event => Event { ..event, at_call: event.at_call % moments }))
 }
@@ -126,7 +126,7 @@ test "a process that the daemon adopts, at every possible moment, is found or re
   )
 }
 
-test "refusals amid exits and reuses" (
+test "refusals amid exits and reuses lose no process without a warning" (
   events: List<Event>,
   denials: List<Denial>,
   is_subreaper: Bool,

@@ -65,7 +65,7 @@ def test_a_daemon_that_detaches_during_the_inspection_is_never_lost():
         assert "Left running" in run.stdout or "was orphaned" in run.stdout, run
 
 
-def test_a_daemon_that_fails():
+def test_a_daemon_that_fails_at_once_or_is_missing_is_an_error():
     expect(audit("launch", "--", "sh", "-c", "exit 7", status=2), "sh exited with 7")
     expect(audit("launch", "./missing", status=2), "can't start ./missing")
 

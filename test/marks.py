@@ -26,12 +26,12 @@ def test_an_fd_mark_does_not_hide_a_lock():
            "Note: the mark 'fd 9 in sleep' matched nothing.")
 
 
-def test_a_lock_mark_does():
+def test_a_lock_mark_hides_a_lock():
     expect(launch("--intended", "lock 9 in sleep", "sh", "-c", NAMELESS_LOCK, status=0),
            "0 findings in 2 processes. 1 more marked as intended.")
 
 
-def test_a_lock_mark_hides_nothing_else():
+def test_a_lock_mark_does_not_hide_an_unlocked_file():
     expect(launch("--intended", "lock 9", "sh", "-c", "exec 9>plain; cd /; sleep 30 & wait", status=1),
            "1. [low] Open file", "1 finding in 2 processes.\n", "Note: the mark 'lock 9' matched nothing.")
 

@@ -105,7 +105,7 @@ def test_only_a_mark_hides_a_lock_that_has_dropped_a_rank():
                       [], "0 findings in 2 processes. 1 more marked as intended. 1 more ranked below high.")
 
 
-def test_the_help_describes_it():
+def test_the_help_describes_min_rank():
     for command in [[], ["inspect"], ["launch"]]:
         expect(audit(*command, "--help", status=0), "--min-rank RANK", "high, medium or low")
 

@@ -68,7 +68,7 @@ def test_each_kind_of_socket():
             "0 findings in 2 processes. 11 more marked as intended.\n")
 
 
-def test_ipv6():
+def test_an_ipv6_listener_is_shown_by_its_address():
     if has_ipv6():
         with daemon("""
             web = socket.create_server(("::1", 0), family=socket.AF_INET6)
@@ -140,7 +140,7 @@ def test_a_server_that_leaks_two_listeners_and_a_connection():
     assert output.count("Passed down by python") == output.count("sleep x3 (") == 3, output
 
 
-def test_marking_its_listeners_leaves_the_connection():
+def test_marking_a_servers_listeners_leaves_its_connection():
     output = launch("--intended", "listener tcp 127.0.0.1:*",
                     "--intended", "listener unix */ctl.sock in sleep", *python(SERVER), status=1)
     os.remove("ctl.sock")
