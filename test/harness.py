@@ -31,13 +31,31 @@ def ready(*words):
     sys.stdin.read()
 """
 
+# Each worker gets one end of its own channel, and the daemon's end of all the earlier ones.
+FORTY_CHANNELS = """
+channels = []
+for _ in range(40):
+    ours, theirs = socket.socketpair()
+    if os.fork() == 0:
+        ours.close()
+        time.sleep(30)
+        os._exit(0)
+    theirs.close()
+    channels.append(ours)
+time.sleep(30)
+"""
+
+
+def python(*parts):
+    """Returns the command that runs the prelude and then these pieces of code."""
+    return [sys.executable, "-c", "\n".join([PRELUDE, *map(textwrap.dedent, parts)])]
+
 
 @contextlib.contextmanager
 def daemon(code):
     """Runs the code until it calls ready(), and yields its ID and the words that it passed."""
     process = subprocess.Popen(
-        [sys.executable, "-c", PRELUDE + textwrap.dedent(code)],
-        stdin=subprocess.PIPE, stdout=subprocess.PIPE, text=True, start_new_session=True)
+        python(code), stdin=subprocess.PIPE, stdout=subprocess.PIPE, text=True, start_new_session=True)
     try:
         line = process.stdout.readline()
         assert line, "the daemon didn't start"

@@ -3,10 +3,9 @@
 import os
 import re
 import subprocess
-import sys
 import time
 
-from harness import PRELUDE, PROGRAM, audit, default_signals, expect, launch, run_tests
+from harness import PROGRAM, audit, default_signals, expect, launch, python, run_tests
 
 LINGER = """
 def linger():
@@ -20,12 +19,8 @@ def linger():
 IDLE = f"tail --pid={os.getpid()} -f /dev/null >/dev/null 2>&1"
 
 
-def python(code):
-    return [sys.executable, "-c", PRELUDE + LINGER + code]
-
-
 def test_a_daemon_that_forks_twice_is_followed_and_left_running():
-    output = audit("launch", "--settle", "3s", "--output", "log", "--", *python("""
+    output = audit("launch", "--settle", "3s", "--output", "log", "--", *python(LINGER, """
 if os.fork(): os._exit(0)
 os.setsid()
 if os.fork(): os._exit(0)

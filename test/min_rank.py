@@ -4,7 +4,7 @@ import os
 import re
 import sys
 
-from harness import audit, daemon, expect, launch, run_tests
+from harness import FORTY_CHANNELS, audit, daemon, expect, launch, python, run_tests
 
 FOLDER_ONLY = ["sh", "-c", "sleep 30 & wait"]
 
@@ -26,23 +26,7 @@ workers = [subprocess.Popen(["sleep", "30"], pass_fds=[writer]) for _ in range(2
 time.sleep(30)
 """]
 
-POOL = [sys.executable, "-c", """
-import os, signal, socket, time
-os.chdir("/")
-for number in (signal.SIGPIPE, signal.SIGXFSZ):
-    signal.signal(number, signal.SIG_DFL)
-listener = socket.create_server(("127.0.0.1", 0))
-channels = []
-for _ in range(40):
-    ours, theirs = socket.socketpair()
-    if os.fork() == 0:
-        ours.close()
-        time.sleep(30)
-        os._exit(0)
-    theirs.close()
-    channels.append(ours)
-time.sleep(30)
-"""]
+POOL = python('listener = socket.create_server(("127.0.0.1", 0))', FORTY_CHANNELS)
 
 
 def expect_report(output, beginnings, summary):

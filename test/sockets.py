@@ -4,10 +4,8 @@ import os
 import re
 import shlex
 import socket
-import sys
-import textwrap
 
-from harness import audit, daemon, expect, has_namespaces, launch, run_tests
+from harness import FORTY_CHANNELS, audit, daemon, expect, has_namespaces, launch, python, run_tests
 
 
 def titles(output):
@@ -109,21 +107,15 @@ def test_an_outsiders_name_that_imitates_a_row():
         assert titles(audit("inspect", pid, status=1)) == [f"Listener unix @{name}"]
 
 
-def python(code):
-    """Saves a daemon, and returns the command that runs it."""
-    with open("daemon.py", "w") as script:
-        script.write("import os, signal, socket, subprocess, sys, time\n" + textwrap.dedent(code))
-    return ["--settle", "2s", "--", sys.executable, "daemon.py"]
-
+SETTLE = ["--settle", "2s", "--"]
 
 SERVER = """
     listener = socket.create_server(("127.0.0.1", 0))
     client = socket.create_connection(listener.getsockname())
     accepted, _ = listener.accept()
     control = socket.socket(socket.AF_UNIX)
-    control.bind(os.path.abspath("ctl.sock"))
+    control.bind(f"{HERE}/ctl.sock")
     control.listen()
-    os.chdir("/")
     leaked = [listener.fileno(), accepted.fileno(), control.fileno()]
     workers = [subprocess.Popen(["sleep", "30"], pass_fds=leaked) for _ in range(3)]
     time.sleep(30)
@@ -131,7 +123,7 @@ SERVER = """
 
 
 def test_a_server_that_leaks_two_listeners_and_a_connection():
-    output = launch(*python(SERVER), status=1)
+    output = launch(*SETTLE, *python(SERVER), status=1)
     os.remove("ctl.sock")
     port = re.search(r"\[high\] Listener tcp 127.0.0.1:(\d+)\n", output)[1]
     expect(output, f"[high] Listener unix {os.getcwd()}/ctl.sock\n", "3 findings in 4 processes.",
@@ -142,7 +134,7 @@ def test_a_server_that_leaks_two_listeners_and_a_connection():
 
 def test_marking_a_servers_listeners_leaves_its_connection():
     output = launch("--intended", "listener tcp 127.0.0.1:*",
-                    "--intended", "listener unix */ctl.sock in sleep", *python(SERVER), status=1)
+                    "--intended", "listener unix */ctl.sock in sleep", *SETTLE, *python(SERVER), status=1)
     os.remove("ctl.sock")
     expect(output, "1. [medium] Connection tcp", "1 finding in 4 processes. 2 more marked as intended.")
 
@@ -150,8 +142,7 @@ def test_marking_a_servers_listeners_leaves_its_connection():
 def test_marks_for_udp():
     if has_ipv6():
         output = launch("--intended", "listener udp [::1]:*", "--intended", "connection udp *:8125 in sleep",
-                        *python("""
-            os.chdir("/")
+                        *SETTLE, *python("""
             bound = socket.socket(socket.AF_INET6, socket.SOCK_DGRAM)
             bound.bind(("::1", 0))
             metrics = socket.socket(socket.AF_INET, socket.SOCK_DGRAM)
@@ -163,8 +154,7 @@ def test_marks_for_udp():
 
 
 def test_a_listener_that_is_left_with_one_worker():
-    output = launch(*python("""
-        os.chdir("/")
+    output = launch(*SETTLE, *python("""
         listener = socket.create_server(("127.0.0.1", 0))
         worker = subprocess.Popen(["sleep", "30"], pass_fds=[listener.fileno()])
         listener.close()
@@ -177,35 +167,17 @@ def test_a_listener_that_is_left_with_one_worker():
 
 
 def test_a_worker_with_its_own_listener_on_the_same_address():
-    expect(launch(*python("""
-        script = os.path.abspath(sys.argv[0])
-        os.chdir("/")
-        for number in (signal.SIGPIPE, signal.SIGXFSZ):
-            signal.signal(number, signal.SIG_DFL)
+    expect(launch(*SETTLE, *python("""
         port = int(sys.argv[1]) if sys.argv[1:] else 0
         listener = socket.create_server(("127.0.0.1", port), reuse_port=True)
         if port == 0:
-            worker = subprocess.Popen([sys.executable, script, str(listener.getsockname()[1])])
+            worker = subprocess.Popen([*sys.orig_argv, str(listener.getsockname()[1])])
         time.sleep(30)
     """), status=0), "0 findings in 2 processes.\n")
 
 
 def test_a_channel_for_each_of_forty_workers():
-    command = python("""
-        os.chdir("/")
-        for number in (signal.SIGPIPE, signal.SIGXFSZ):
-            signal.signal(number, signal.SIG_DFL)
-        channels = []
-        for _ in range(40):
-            ours, theirs = socket.socketpair()
-            if os.fork() == 0:
-                ours.close()
-                time.sleep(30)
-                os._exit(0)
-            theirs.close()
-            channels.append(ours)
-        time.sleep(30)
-    """)
+    command = [*SETTLE, *python(FORTY_CHANNELS)]
     output = launch(*command, status=1)
     expect(output, "1. [low] 39 connections unix (unnamed)\n", "Passed down by python", " x39 (",
            "1 finding in 41 processes.")
@@ -215,14 +187,13 @@ def test_a_channel_for_each_of_forty_workers():
 
 def test_a_mark_for_a_daemon_in_its_own_network():
     if has_namespaces():
-        *options, interpreter, script = python("""
-            os.chdir("/")
+        command = python("""
             listener = socket.create_server(("0.0.0.0", 8080))
             worker = subprocess.Popen(["sleep", "30"], pass_fds=[listener.fileno()])
             time.sleep(30)
         """)
-        output = launch("--intended", "listener tcp 0.0.0.0:8080 in sleep", *options,
-                        "unshare", "-rn", interpreter, script, status=0)
+        output = launch("--intended", "listener tcp 0.0.0.0:8080 in sleep", *SETTLE,
+                        "unshare", "-rn", *command, status=0)
         expect(output, "0 findings in 2 processes. 1 more marked as intended.")
 
 
