@@ -47,6 +47,20 @@ def test_a_mark_for_one_ignored_signal_leaves_another_reported():
                "1. [high] Ignored SIGTERM\n", "1 finding in 2 processes. 1 more marked as intended.\n")
 
 
+def test_marks_from_options_and_from_a_file():
+    with daemon("""
+        signal.pthread_sigmask(signal.SIG_BLOCK, [signal.SIGTERM, signal.SIGUSR1])
+        ready(spawn().pid)
+    """) as (pid, _):
+        expect(audit("inspect", pid, "--intended", "blocked TERM in cat", status=1),
+               "1. [medium] Blocked SIGUSR1\n", "1 more marked as intended.")
+        with open("marks", "w") as marks:
+            marks.write("# The worker waits for this one.\nblocked USR1\n")
+        audit("inspect", pid, "--intended", "blocked TERM", "--intended-file", "marks", status=0)
+        expect(audit("inspect", pid, "--intended", "blocked TERN", status=2), "invalid mark")
+        expect(audit("inspect", pid, "--intended-file", "missing", status=2), "no such file")
+
+
 def test_every_file_of_marks_counts():
     for name in "ab":
         with open(f"{name}.marks", "w") as marks:
