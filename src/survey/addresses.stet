@@ -3,7 +3,7 @@ import unix
 import ../process { Files, Pid, Socket }
 import ../socket_tables { Row }
 import ./gaps { Gap, has_warning, warn }
-import ./identity { Cutoff, keep_or_warn }
+import ./identity { Cutoff, keep_or_warn, presence }
 import ./processes { Network, Processes }
 import ./walk { Visit }
 
@@ -47,6 +47,7 @@ fn list_sockets(
   edit done: Set<Network>,
   edit gaps: List<Gap>,
 ) -> List<Row> {
+  claim if succeeds and result.size > 0 { last presence(pid, cutoff) returned :present(_) }
   claim if succeeds and (has_warning(old gaps) or Processes.status returned :unreadable(_)) {
     has_warning(gaps)
   }
