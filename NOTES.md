@@ -13,8 +13,8 @@
    a `listener` mark never hides a connection, nor a `connection` mark a listener.
 7. The report says when evidence is thin, where a trail ends and what couldn't be read. It never
    gives the all-clear for a family that it couldn't see, or a daemon that fails before it detaches.
-8. A leaked lock that's held throughout the inspection is reported, whatever other locks come and go.
-   If its taker is known, seeking in the file never hides or splits it.
+8. A leaked lock that's held throughout the inspection is reported, whatever other locks come and
+   go. If its taker is known, seeking in the file never hides or splits it.
 9. A socket is only ever shown or marked by addresses that it really has. The one exception is a
    socket that /proc doesn't list, for which another socket's name imitates a row, as README.md
    describes. Sharing an address never makes two sockets count as copies of one.
@@ -29,7 +29,6 @@ These are the ones that neither SPEC.md nor README.md gives. README.md explains 
 ### Inspecting and launching
 - The audit is of the family as it was when the inspection began. Later processes, zombies and the
   auditor itself are left out.
-- Each process is read twice, at least 50 ms apart, and only what's there both times counts.
 - A process gets a warning if /proc hides it, or if the walk missed it because it was being adopted
   within the family. So does one whose children couldn't be listed, even if it then exits, and a
   launched process that couldn't be inspected, if it hasn't ended a second later.
@@ -63,9 +62,9 @@ These are the ones that neither SPEC.md nor README.md gives. README.md explains 
 - A shared range has to have the same first and last byte to count. The relative that has it too may
   be close-on-exec, but can't be a descendant: nobody is the heir of their own children.
 - For the rule on busy locks, a flock conflicts with a flock on the same file, and a range with a
-  range that overlaps it. One process closing its copy doesn't make a lock go for the other copies,
-  but an exclusive lock on a descriptor that only one reading found still stops any different,
-  conflicting lock from counting.
+  range that overlaps it. A descriptor keeps any other locks that it holds. One process closing its
+  copy doesn't make a lock go for the other copies, but an exclusive lock on a descriptor that only
+  one reading found still stops any different, conflicting lock from counting.
 - Nobody is named for a lock that a failed daemon left with one orphan, unless the orphan has passed
   it on and so is named itself. Such locks share a finding if they look alike.
 
@@ -76,8 +75,8 @@ These are the ones that neither SPEC.md nor README.md gives. README.md explains 
 - A socket that /proc gives conflicting rows for is shown by inode, unless the others could be part
   of a name and one couldn't. So is a socket whose name seems to have imitated a row, and a TCP
   socket that's still connecting.
-- A character that can't be printed in a Unix socket's name is shown, and matched, as U+FFFD. An IPv4
-  address on an IPv6 socket is shown as in `[::ffff:10.0.0.2]:80`.
+- A character that can't be printed in a Unix socket's name is shown, and matched, as U+FFFD. An
+  IPv4 address on an IPv6 socket is shown as in `[::ffff:10.0.0.2]:80`.
 - A connection isn't joined with others if it holds a lock, or if nobody is named for it. Those that
   a process may once have had are joined with those that it still has, and the finding says so.
 - A joined finding's chain counts each process's descriptors, and doesn't list their numbers. A
